@@ -1,0 +1,123 @@
+// The traits that a volunteer can have, and which pairs of them need a tester.
+import json { Json }
+import unicode
+
+// The number of pairs grows with the square of this, and the map has a square for each.
+pub const max_traits = 80
+
+pub type CategoryId = Int
+pub type TraitId = Int
+
+// A question that each volunteer answers, such as "Editor".
+pub data Category { key id: CategoryId, name: Text }
+
+// One answer to it, such as "Neovim".
+pub data Trait { key id: TraitId, category: CategoryId, name: Text }
+
+// The ids are in order, so that there's only one way to write each pair.
+pub data Pair { low: TraitId, high: TraitId } where low <= high
+
+pub fn Pair.new(one: TraitId, other: TraitId) -> Pair {
+  Pair { low: min(one, other), high: max(one, other) }
+}
+
+pub fn Pair.has(self, id: TraitId) -> Bool { @low == id or @high == id }
+
+pub table CatalogError | message: Str {
+  blank                | "Type a name first."
+  taken                | "That name is already in use."
+  full                 | "The board has no room for more traits."
+  missing              | "That category has been removed."
+}
+
+pub type Catalog {
+  pub readonly categories: List<Category> = [],
+  pub readonly traits: List<Trait> = [],
+  pub readonly impossible: List<Pair> = [],
+  next_id: Int = 1,
+}
+
+pub Catalog is Json
+
+pub fn Catalog.new() -> Catalog { Catalog {} }
+
+// The pairs that need a tester: any two traits from different categories, unless they're
+// impossible.
+pub fn Catalog.possible_pairs(self) -> List<Pair> {
+  claim every pair in result { not @impossible.has(pair) }
+  claim every one in @traits {
+    every other in @traits {
+      if one.category != other.category and not @impossible.has(Pair(one.id, other.id)) {
+        result.has(Pair(one.id, other.id))
+      }
+    }
+  }
+
+  var pairs = Set<Pair>()
+  for one in @traits {
+    for other in @traits {
+      pair = Pair(one.id, other.id)
+      if one.category != other.category and not @impossible.has(pair) { pairs.add(pair) }
+    }
+  }
+
+  pairs.keys()
+}
+
+pub fn Catalog.set_impossible(edit self, pair: Pair, is_impossible: Bool) {
+  claim @impossible.has(pair) == is_impossible
+  claim every other: Pair {
+    other == pair or @impossible.has(other) == (old @impossible).has(other)
+  }
+
+  @impossible.retain(other => other != pair)
+  if is_impossible { @impossible.push(pair) }
+}
+
+pub fn Catalog.traits_in(self, category: CategoryId) -> List<Trait> {
+  @traits.filter(it => it.category == category)
+}
+
+// The traits that have these ids, in the order of their categories.
+pub fn Catalog.look_up(self, ids: [TraitId]) -> List<Trait> {
+  @traits.filter(it => ids.has(it.id)).sorted_by(it => it.category)
+}
+
+// Names a pair, as in "Linux + Neovim".
+pub fn Catalog.describe(self, pair: Pair) -> Text {
+  @look_up([pair.low, pair.high]).map(it => it.name).join(" + ")
+}
+
+pub fn is_same_name(one: Str, other: Str) -> Bool {
+  unicode.name_key(one) == unicode.name_key(other)
+}
+
+pub fn Catalog.category_named(self, name: Str) -> CategoryId? {
+  @categories.first_where(it => is_same_name(it.name, name))?.id
+}
+
+pub fn Catalog.trait_named(self, category: CategoryId, name: Str) -> TraitId? {
+  @traits.first_where(it => it.category == category and is_same_name(it.name, name))?.id
+}
+
+fn tidy_name(typed: Str) -> Text {
+  name = unicode.trim(typed)
+  if name.is_empty() { fail CatalogError.blank }
+  name
+}
+
+pub fn Catalog.add_category(edit self, name: Str) -> CategoryId {
+  if @category_named(name) is not none { fail CatalogError.taken }
+  @categories.push(Category { id: @next_id, name: tidy_name(name) })
+  @next_id += 1
+  @next_id - 1
+}
+
+pub fn Catalog.add_trait(edit self, category: CategoryId, name: Str) -> TraitId {
+  if not @categories.any(it => it.id == category) { fail CatalogError.missing }
+  if @trait_named(category, name) is not none { fail CatalogError.taken }
+  if @traits.size >= max_traits { fail CatalogError.full }
+  @traits.push(Trait { id: @next_id, category, name: tidy_name(name) })
+  @next_id += 1
+  @next_id - 1
+}

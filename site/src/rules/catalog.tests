@@ -1,0 +1,45 @@
+fn two_by_two() -> Catalog {
+  var catalog = Catalog()
+  (system, editor) = (catalog.add_category("System"), catalog.add_category("Editor"))
+  for (category, name) in [(system, "Mac"), (editor, "Vim"), (editor, "Xcode"), (system, "Linux")] {
+    _ = catalog.add_trait(category, name)
+  }
+
+  catalog
+}
+
+fn pair_names(catalog: Catalog) -> List<Text> {
+  catalog.possible_pairs().map(pair => catalog.describe(pair))
+}
+
+test "each trait is paired once with each trait of another category" {
+  expect pair_names(two_by_two()) == ["Mac + Vim", "Mac + Xcode", "Linux + Vim", "Linux + Xcode"]
+  expect pair_names(Catalog()) == []
+}
+
+test "an impossible pair is left out until it's allowed again, however often it was marked" {
+  var catalog = two_by_two()
+  pair = catalog.possible_pairs()[3]
+  catalog.set_impossible(pair, true)
+  catalog.set_impossible(Pair(pair.high, pair.low), true)
+  expect pair_names(catalog) == ["Mac + Vim", "Mac + Xcode", "Linux + Vim"]
+  catalog.set_impossible(pair, false)
+  expect catalog == two_by_two()
+}
+
+test "a name can't be blank, or repeat one of its neighbors" {
+  var catalog = two_by_two()
+  expect catalog.add_category("  ") fails CatalogError.blank
+  expect catalog.add_category(" EDITOR ") fails CatalogError.taken
+  expect catalog.add_trait(1, "linux") fails CatalogError.taken
+  expect catalog.add_trait(99, "BSD") fails CatalogError.missing
+  expect catalog == two_by_two()
+  _ = catalog.add_trait(2, " Linux ")
+  expect catalog.traits_in(2).map(it => it.name) == ["Vim", "Xcode", "Linux"]
+}
+
+test "there's room for eighty traits" {
+  var catalog = two_by_two()
+  for n in 4..80 { _ = catalog.add_trait(1, "System {n}") }
+  expect catalog.add_trait(1, "One more") fails CatalogError.full
+}
