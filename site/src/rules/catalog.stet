@@ -54,14 +54,27 @@ pub fn Catalog.possible_pairs(self) -> List<Pair> {
   }
 
   var pairs = Set<Pair>()
-  for one in @traits {
-    for other in @traits {
-      pair = Pair(one.id, other.id)
-      if one.category != other.category and not @impossible.has(pair) { pairs.add(pair) }
+  for done, one in @traits {
+    invariant every earlier in @traits[..done] {
+      every other in @traits {
+        if @go_together(earlier, other) { pairs.has(Pair(earlier.id, other.id)) }
+      }
+    }
+
+    for tried, other in @traits {
+      invariant every earlier in @traits[..tried] {
+        if @go_together(one, earlier) { pairs.has(Pair(one.id, earlier.id)) }
+      }
+
+      if @go_together(one, other) { pairs.add(Pair(one.id, other.id)) }
     }
   }
 
   pairs.keys()
+}
+
+fn Catalog.go_together(self, one: Trait, other: Trait) -> Bool {
+  one.category != other.category and not @impossible.has(Pair(one.id, other.id))
 }
 
 pub fn Catalog.set_impossible(edit self, pair: Pair, is_impossible: Bool) {

@@ -1,0 +1,105 @@
+// The volunteers, the stage that each has reached, and the places that there are for them.
+import json { Json }
+import ./catalog { Pair, TraitId }
+
+pub type VolunteerId = Int
+pub type Places = Int where it >= 0, "Enter a whole number, 0 or more."
+
+// Declining is a stage of its own, so that nobody can both have declined and be waiting.
+pub table Stage | label: Str   | holds_place: Bool {
+  waiting       | "Waiting"    | false
+  invited       | "Invited"    | true
+  active        | "Active"     | true
+  quiet         | "Gone quiet" | false
+  declined      | "Declined"   | false
+}
+
+// What a person has told us. They have one trait from each category that they answered.
+pub data Profile { name: Text, email: Text = "", note: Text = "", traits: List<TraitId> = [] }
+
+pub data Volunteer { key id: VolunteerId, profile: Profile, stage: Stage, since: Moment }
+
+pub fn Volunteer.covers(self, pair: Pair) -> Bool {
+  @profile.traits.has(pair.low) and @profile.traits.has(pair.high)
+}
+
+fn Volunteer.enter(edit self, stage: Stage, now: Moment) {
+  @stage = stage
+  @since = now
+}
+
+pub type Roster {
+  pub places: Places = 30,
+  pub readonly volunteers: List<Volunteer> = [],
+  next_id: Int = 1,
+}
+  // allow(slow-guard): A roster has hundreds of people, and this only compares numbers.
+  claim every later in 0..@volunteers.size {
+    every earlier in 0..later { @volunteers[earlier].id != @volunteers[later].id }
+  }
+  claim every volunteer in @volunteers { volunteer.id < @next_id }
+
+pub Roster is Json
+
+pub fn Roster.new() -> Roster { Roster {} }
+
+pub fn Roster.get(self, id: VolunteerId) -> Volunteer? {
+  @volunteers.first_where(it => it.id == id)
+}
+
+pub fn Roster.at_stage(self, stage: Stage) -> List<Volunteer> {
+  @volunteers.filter(it => it.stage == stage)
+}
+
+pub fn Roster.places_held(self) -> Size { @volunteers.count(it => it.stage.holds_place) }
+
+pub fn Roster.free_places(self) -> Int {
+  claim result == max(0, @places - @volunteers.count(it => it.stage is :active | :invited))
+
+  max(0, @places - @places_held())
+}
+
+pub fn Roster.add(edit self, profile: Profile, stage: Stage, now: Moment) {
+  @volunteers.push(Volunteer { id: @next_id, profile, stage, since: now })
+  @next_id += 1
+}
+
+// Someone who has declined has to volunteer again before anything else can happen to them.
+pub fn can_move(from: Stage, to: Stage) -> Bool {
+  from != to and (from != :declined or to == :waiting)
+}
+
+// A move by hand records what has happened, so it's allowed even when every place is held.
+pub fn Roster.move(edit self, id: VolunteerId, to: Stage, now: Moment) {
+  claim @volunteers.size == old @volunteers.size
+  claim every at, before in old @volunteers {
+    if before.id != id { @volunteers[at] == before }
+  }
+
+  claim every at, before in old @volunteers {
+    if before.stage == :declined { @volunteers[at].stage is :declined | :waiting }
+  }
+
+  claim every at, before in old @volunteers {
+    if before.id == id and before.stage != :declined { @volunteers[at].stage == to }
+  }
+
+  found = @volunteers.find_where(it => it.id == id) else return
+  if can_move(@volunteers[found].stage, to) { @volunteers[found].enter(to, now) }
+}
+
+// Acts on suggestions. The board may have changed since they were shown, as in another tab, so
+// this passes over anyone who's no longer waiting, and stops when the places run out.
+pub fn Roster.invite(edit self, ids: [VolunteerId], now: Moment) {
+  claim @places_held() <= max(@places, old @places_held())
+  claim @volunteers.size == old @volunteers.size
+  claim every at, before in old @volunteers {
+    if before.stage != :waiting or not ids.has(before.id) { @volunteers[at] == before }
+  }
+
+  for id in ids {
+    found = @volunteers.find_where(it => it.id == id and it.stage == :waiting) else continue
+    if @free_places() == 0 { return }
+    @volunteers[found].enter(:invited, now)
+  }
+}
