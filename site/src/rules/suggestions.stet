@@ -1,0 +1,120 @@
+// Whom to invite next. The search proposes people, and `admit`, which is proved, decides.
+import ./board { Board }
+import ./catalog { Pair }
+import ./coverage { open_gaps }
+import ./roster { Volunteer, VolunteerId }
+import ./search
+
+// `fills` leaves out what the earlier suggestions fill, so that the numbers add up.
+pub data Suggestion { person: Volunteer, fills: List<Pair> }
+
+// `is_best` is true if the search has ruled out every other choice of people.
+pub data Plan { suggestions: List<Suggestion>, left_open: List<Pair>, is_best: Bool }
+
+pub fn Plan.gaps_filled(self) -> Int { @suggestions.sum(it => it.fills.size) }
+
+pub fn Plan.ids(self) -> List<VolunteerId> { @suggestions.map(it => it.person.id) }
+
+spec fn accounted_for(plan: Plan) -> Int {
+  plan.suggestions.sum(it => it.fills.size) + plan.left_open.size
+}
+
+pub fn suggest(board: Board, skipped: [VolunteerId]) -> Plan {
+  spec held = board.roster.volunteers.count(it => it.stage is :active | :invited)
+  claim result.suggestions.size <= max(0, board.roster.places - held)
+  claim every it in result.suggestions {
+    board.roster.volunteers.has(it.person)
+      and it.person.stage == :waiting
+      and not skipped.has(it.person.id)
+  }
+
+  // Nobody who said no is asked again.
+  claim every person in board.roster.volunteers {
+    if person.stage == :declined { not result.ids().has(person.id) }
+  }
+
+  // No invitation is for nothing, or for the sake of a pair that can't exist.
+  claim every it in result.suggestions { not it.fills.is_empty() }
+  claim every it in result.suggestions {
+    every pair in it.fills {
+      it.person.covers(pair)
+        and open_gaps(board).has(pair)
+        and not board.catalog.impossible.has(pair)
+    }
+  }
+
+  claim accounted_for(result) == open_gaps(board).size
+
+  // A place is only left empty if nobody who could be asked would fill another gap.
+  claim if result.suggestions.size < board.roster.places - held {
+    every person in board.roster.volunteers {
+      if person.stage == :waiting and not skipped.has(person.id) {
+        every pair in result.left_open { not person.covers(pair) }
+      }
+    }
+  }
+
+  gaps = open_gaps(board)
+  places = board.roster.free_places()
+  candidates = board.roster.volunteers.filter(it => it.stage == :waiting and not skipped.has(it.id))
+  (favorites, is_best) = propose(candidates, gaps, places)
+  queue = candidates.sorted_by(it => favorites.find(it.id) else favorites.size)
+  Plan { ..admit(queue, gaps, places), is_best }
+}
+
+fn propose(candidates: [Volunteer], gaps: [Pair], places: Int) -> (List<VolunteerId>, Bool) {
+  numbers = List.filled_by(gaps.size, at => at)
+  offers = candidates.map(person => numbers.filter(at => person.covers(gaps[at])))
+  answer = search.best_offers(offers, gaps.size, places)
+  (answer.chosen.map(at => candidates[at].id), answer.is_best)
+}
+
+// Takes each person in turn who fills a gap that's still open, until the places run out.
+fn admit(queue: [Volunteer], gaps: [Pair], places: Int) -> Plan {
+  claim result.suggestions.size <= max(0, places)
+  claim every it in result.suggestions { queue.has(it.person) and not it.fills.is_empty() }
+  claim every it in result.suggestions {
+    every pair in it.fills { gaps.has(pair) and it.person.covers(pair) }
+  }
+
+  claim accounted_for(result) == gaps.size
+  claim if result.suggestions.size < places {
+    every person in queue {
+      every pair in result.left_open { not person.covers(pair) }
+    }
+  }
+
+  var plan = Plan { suggestions: [], left_open: gaps, is_best: false }
+  for at, person in queue {
+    invariant accounted_for(plan) == gaps.size
+    invariant every earlier in queue[..at] {
+      every pair in plan.left_open { not earlier.covers(pair) }
+    }
+
+    if plan.suggestions.size >= places { break }
+    (fills, rest) = split_gaps(plan.left_open, person)
+    if fills.is_empty() { continue }
+    plan.left_open = rest
+    plan.suggestions.push(Suggestion { person, fills })
+  }
+
+  plan
+}
+
+// Returns the gaps that this person would fill, and then the others.
+fn split_gaps(gaps: [Pair], person: Volunteer) -> (List<Pair>, List<Pair>) {
+  claim result.0.size + result.1.size == gaps.size
+  claim every pair in gaps {
+    if person.covers(pair) { result.0.has(pair) }
+  }
+
+  claim every pair in result.0 { gaps.has(pair) and person.covers(pair) }
+  claim every pair in result.1 { gaps.has(pair) and not person.covers(pair) }
+
+  var filled = List<Pair>(), rest = List<Pair>()
+  for pair in gaps {
+    if person.covers(pair) { filled.push(pair) } else { rest.push(pair) }
+  }
+
+  (filled, rest)
+}
