@@ -1,0 +1,100 @@
+// A made-up beta, so that there's something to try on a first visit. It's the same every time.
+import random
+import text_search
+import ./board { Board }
+import ./catalog { Catalog, Pair, TraitId }
+import ./roster { Profile, Stage }
+
+// Each trait has the percentage of volunteers who have it.
+const categories: List<(Text, List<(Text, F64)>)> = [
+  ("Operating system", [("macOS", 45.0), ("Linux", 25.0), ("Windows", 22.0), ("WSL", 8.0)]),
+  (
+    "Editor",
+    [
+      ("VS Code", 36.0), ("JetBrains", 20.0), ("Neovim", 12.0), ("Zed", 6.0),
+      ("Visual Studio", 13.0), ("Xcode", 13.0),
+    ],
+  ),
+  (
+    "Language",
+    [
+      ("TypeScript", 30.0), ("Python", 24.0), ("Go", 14.0), ("Rust", 12.0), ("C#", 11.0),
+      ("Swift", 9.0),
+    ],
+  ),
+  ("Project size", [("Small", 36.0), ("Medium", 34.0), ("Large", 20.0), ("Monorepo", 10.0)]),
+  ("Network", [("Direct", 68.0), ("Proxy", 23.0), ("Offline", 9.0)]),
+]
+
+const impossible: List<(Text, Text)> = [
+  ("Xcode", "Linux"), ("Xcode", "Windows"), ("Xcode", "WSL"), ("Xcode", "C#"), ("Xcode", "Go"),
+  ("Visual Studio", "macOS"), ("Visual Studio", "Linux"), ("Visual Studio", "Swift"),
+  ("Visual Studio", "Go"),
+]
+
+const crowd: List<(Stage, Int)> = [
+  (:active, 21), (:invited, 3), (:quiet, 5), (:declined, 9), (:waiting, 202),
+]
+
+// These have 31 and 29 names. Those are primes, so stepping through both never repeats a full name.
+const first_names =
+  "Amara Bruno Chiara Dev Elif Farid Greta Hugo Imani Jonas Keiko Luca Maya Nikhil "
+    + "Olga Pablo Quinn Rania Soren Tariq Uma Viktor Wen Ximena Yusuf Zofia Anders Bea Callum Dalia Emeka"
+
+const last_names =
+  "Okafor Lindqvist Tanaka Moreau Patel Novak Silva Haddad Kim Brennan Rossi Mensah "
+    + "Kowalski Nguyen Ortega Fischer Yilmaz Chen Dubois Rao Petrov Adeyemi Larsen Costa Ito Weiss Khan Vega Berg"
+
+pub fn sample_board(now: Moment) -> Board {
+  var board = Board()
+  board.is_sample = true
+  board.catalog = sample_catalog() catch _ { panic("the sample's names are all different") }
+
+  var rng = random.new(7)
+  for (stage, count) in crowd {
+    for _ in 0..count {
+      name = name_of(board.roster.volunteers.size)
+      email = "{text_search.fold(name).replace(" ", ".")}@example.com"
+      traits = draw_setup(board.catalog, edit rng)
+      days_ago = 1 + rng.below(if stage == :invited { 6 } else { 45 })
+      board.roster.add(Profile { name, email, traits }, stage, now - 24h * days_ago)
+    }
+  }
+
+  board
+}
+
+fn sample_catalog() -> Catalog {
+  var catalog = Catalog(), ids = Map<Text, TraitId>()
+  for (title, traits) in categories {
+    category = catalog.add_category(title)
+    for (name, _) in traits { ids[name] = catalog.add_trait(category, name) }
+  }
+
+  for (one, other) in impossible { catalog.set_impossible(Pair(ids[one], ids[other]), true) }
+
+  catalog
+}
+
+fn name_of(number: Int) -> Text {
+  (firsts, lasts) = (first_names.split(' ').list(), last_names.split(' ').list())
+  "{firsts[number % firsts.size]} {lasts[number % lasts.size]}"
+}
+
+fn draw_setup(catalog: Catalog, edit rng: random.Rng) -> List<TraitId> {
+  loop {
+    var setup = List<TraitId>()
+    for at, category in catalog.categories {
+      choice = rng.weighted(categories[at].1.map(it => it.1)) else panic("the shares are positive")
+      setup.push(catalog.traits_in(category.id)[choice].id)
+    }
+
+    if not catalog.impossible.any(it => setup.has(it.low) and setup.has(it.high)) { return setup }
+  }
+}
+
+test "the sample has 240 different people, and six free places" {
+  roster = sample_board(Clock.now()).roster
+  expect Set.of(roster.volunteers.map(it => it.profile.email)).size == 240
+  expect roster.free_places() == 6
+}

@@ -1,0 +1,42 @@
+// What the page tests share.
+import json
+import test_tabs { BrowserTab, css, open_blank_tab }
+import ./rules/board { Board }
+import ./rules/helpers { board_of, pair_of }
+
+// The tests' answers are worked out by hand from this board, which has two free places.
+//   Two testers:  Mac + Vim
+//   Only Ann:     Mac + Small, Vim + Small
+//   Only Bob:     Mac + Large, Vim + Large
+//   Invited only: Linux + Vim, Linux + Large
+//   Open:         Mac + Xcode, Linux + Small, Xcode + Small, Xcode + Large
+//   Impossible:   Linux + Xcode
+pub fn small_beta() -> Board {
+  var board = board_of(
+    [
+      ("Ann", :active, "Mac Vim Small"),
+      ("Bob", :active, "Mac Vim Large"),
+      ("Cy", :invited, "Linux Vim Large"),
+      ("Di", :waiting, "Mac Vim Small"),
+      ("Ed", :waiting, "Linux Vim Small"),
+      ("Flo", :waiting, "Mac Xcode Small"),
+      ("Gus", :quiet, "Mac Xcode Large"),
+      ("Hal", :declined, "Mac Xcode Large"),
+    ],
+    places: 5,
+  )
+  board.catalog.set_impossible(pair_of(board, "Linux Xcode"), true)
+  board
+}
+
+pub fn open_board(board: Board) -> BrowserTab {
+  tab = open_blank_tab()
+  tab.store(:local, "board", json.encode(board))
+  tab.visit("/")
+  tab
+}
+
+// The numbers of pairs with several testers, with one, with only an invitation, and with nobody.
+pub fn figures(tab: BrowserTab) -> Text { tab.texts(css("#confirmed b")).join(" ") }
+
+pub fn places(tab: BrowserTab) -> Text { tab.texts(css("#places .headline")).join("") }
