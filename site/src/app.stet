@@ -1,3 +1,5 @@
+import widgets/tooltips
+import ./views/overview { Overview }
 import ./views/summary { Summary }
 
 view Page() {
@@ -7,6 +9,8 @@ view Page() {
     </header>
     <main>
       <Summary/>
+      <Overview/>
     </main>
+    <tooltips.Tooltips/>
   </div>
 }

@@ -8,3 +8,4 @@ live saved = storage.slot("board", @sample)
 
 pub live board = @saved.value
 pub live tallies = coverage.tally(@board)
+pub live tally_of = Map.of(@tallies, it => (it.pair, it))

@@ -2,7 +2,7 @@
 import json
 import test_tabs { BrowserTab, css, open_blank_tab }
 import ./rules/board { Board }
-import ./rules/helpers { board_of, pair_of }
+import ./rules/helpers { board_of, names_of, pair_of }
 
 // The tests' answers are worked out by hand from this board, which has two free places.
 //   Two testers:  Mac + Vim
@@ -40,3 +40,12 @@ pub fn open_board(board: Board) -> BrowserTab {
 pub fn figures(tab: BrowserTab) -> Text { tab.texts(css("#confirmed b")).join(" ") }
 
 pub fn places(tab: BrowserTab) -> Text { tab.texts(css("#places .headline")).join("") }
+
+pub fn square(pair: Str) -> Text { css(".map [aria-label^=\"{pair}:\"]") }
+
+// Which of the small beta's twelve squares have this class.
+pub fn squares(tab: BrowserTab, class: Str) -> List<Text> {
+  board = board_of([])
+  names_of(board, board.catalog.possible_pairs())
+    .filter(pair => tab.count(css(".map .{class}[aria-label^=\"{pair}:\"]")) == 1)
+}

@@ -1,0 +1,1 @@
+.overview { display: grid; grid-template-columns: var(--two-columns); align-items: start; gap: 1rem }
