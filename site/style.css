@@ -35,3 +35,21 @@ body { background: var(--sidebar) }
 @media (max-width: 40rem) {
   .panel { padding: 0.9rem }
 }
+
+/* A list of people, each with an avatar, a name, a line of small print and some buttons. */
+.people { margin: 0; padding: 0; list-style: none }
+.people > li {
+  display: grid;
+  grid-template-columns: auto minmax(0, 1fr) auto auto;
+  align-items: center;
+  margin: 0 -0.5rem;
+  padding: 0.5rem;
+  border-radius: var(--radius);
+}
+.people > li:hover { background: var(--muted) }
+.people > li > :first-child { grid-row: span 2; margin-inline-end: 0.7rem }
+.people > li > button { margin-inline-start: 0.25rem }
+.people > li > small { grid-area: 2 / 2 / auto / -1; color: var(--muted-foreground); font-size: 0.8rem }
+.who { display: flex; flex-wrap: wrap; align-items: center; gap: 0.1rem 0.5rem }
+.name { font-weight: 600; text-align: start; overflow-wrap: anywhere }
+button.name:hover { text-decoration: underline }

@@ -1,3 +1,4 @@
+import widgets/toasts
 import widgets/tooltips
 import ./views/overview { Overview }
 import ./views/summary { Summary }
@@ -11,6 +12,7 @@ view Page() {
       <Summary/>
       <Overview/>
     </main>
+    <toasts.ToastList/>
     <tooltips.Tooltips/>
   </div>
 }

@@ -49,3 +49,5 @@ pub fn squares(tab: BrowserTab, class: Str) -> List<Text> {
   names_of(board, board.catalog.possible_pairs())
     .filter(pair => tab.count(css(".map .{class}[aria-label^=\"{pair}:\"]")) == 1)
 }
+
+pub fn suggested(tab: BrowserTab) -> List<Text> { tab.texts(css("#suggested .name")) }

@@ -1,7 +1,13 @@
 // The first screen.
+import ../rules/roster { VolunteerId }
+import ../state
 import ./map { CoverageMap }
+import ./suggested { Suggested }
 
 pub view Overview() {
+  var pointed_at: VolunteerId? = none
+  live lit = state.plan.suggestions.first_where(it => it.person.id == @pointed_at)?.fills else []
+
   <div class="overview">
     <section class="panel chart">
       <hgroup>
@@ -10,7 +16,8 @@ pub view Overview() {
           "Each square is a pair of traits. Choose one to see its people, or to mark it impossible."
         </p>
       </hgroup>
-      <CoverageMap/>
+      <CoverageMap planned={state.plan.suggestions.flat_map(it => it.fills)} lit={@lit}/>
     </section>
+    <Suggested on.point={@pointed_at = value}/>
   </div>
 }

@@ -1,0 +1,109 @@
+// The invitations that the page proposes.
+import avatar { Avatar }
+import icons { Icon }
+import ../rules/roster { Volunteer, VolunteerId }
+import ../rules/suggestions { Suggestion }
+import ../state
+import ./parts { setup_of }
+
+fn invite(people: [Volunteer]) {
+  (ids, now) = (people.map(it => it.id), Clock.now())
+  who = if people is [only] { only.profile.name } else { "{people.size} people" }
+  state.change("Moved {who} to Invited.", it => it.roster.invite(ids, now))
+}
+
+// `on.point` says whose row has the pointer or the focus, so that the map can show their gaps.
+pub view Suggested(on.point: VolunteerId?) {
+  live people = state.plan.suggestions.map(it => it.person)
+
+  <section class="panel" id="suggested" tabindex="-1">
+    <header>
+      <h2>"Invite next"</h2>
+      if @people.size > 1 {
+        <button class="primary" on.click={invite(@people)}>
+          <Icon name={icons.send}/>"Invite all {@people.size}"
+        </button>
+      }
+    </header>
+    if @people.is_empty() {
+      <p class="verdict">{why_nobody()}</p>
+    } else {
+      <Verdict/>
+      <ol class="people">
+        for suggestion in state.plan.suggestions key suggestion.person.id {
+          id = suggestion.person.id
+          <Row
+            suggestion={suggestion}
+            on.pointerenter={on.point(id)}
+            on.pointerleave={on.point(none)}
+            on.focusin={on.point(id)}
+            on.focusout={on.point(none)}
+          />
+        }
+      </ol>
+    }
+    if not state.skipped.is_empty() {
+      <p>
+        <button class="link" on.click={state.forget_skips()}>
+          "Bring back {state.skipped.size} skipped"
+        </button>
+      </p>
+    }
+  </section>
+}
+
+fn why_nobody() -> Text {
+  if state.tallies.is_empty() { return "There are no pairs to cover yet." }
+  if state.plan.left_open.is_empty() { return "Every pair has a tester or an invitation." }
+  if state.board.roster.free_places() == 0 {
+    return "No place is free. One opens up when someone goes quiet or declines."
+  }
+
+  who = if state.skipped.is_empty() { "Nobody" } else { "Nobody else" }
+  "{who} on the waiting list would fill an open gap."
+}
+
+view Verdict() {
+  live filled = state.plan.gaps_filled()
+  live open = @filled + state.plan.left_open.size
+
+  <p class="verdict">
+    "{state.plan.suggestions.size.with_noun("invitation", "invitations")} would fill "
+    <strong>"{@filled} of {@open.with_noun("open gap", "open gaps")}"</strong>
+    if state.plan.is_best {
+      ". No other choice fills more."
+    } else {
+      ". That's the best choice found."
+    }
+  </p>
+}
+
+view Row(suggestion: Suggestion, ...li) {
+  live person = suggestion.person
+  live name = @person.profile.name
+  live gaps = suggestion.fills.map(pair => state.board.catalog.describe(pair)).join(", ")
+
+  // The next row slides under the pointer, so a double click's second half is ignored.
+  <li ...>
+    <Avatar name={@name}/>
+    <div class="who">
+      <b class="name">{@name}</b>
+      <span class="badge is-open" data-tip={@gaps}>"fills {suggestion.fills.size}"</span>
+    </div>
+    <small>{setup_of(@person)}</small>
+    <button
+      class="small ghost"
+      aria-label="Skip {@name}"
+      on.click={if event.click_count < 2 { state.skip(@person.id) }}
+    >
+      "Skip"
+    </button>
+    <button
+      class="small"
+      aria-label="Invite {@name}"
+      on.click={if event.click_count < 2 { invite([@person]) }}
+    >
+      "Invite"
+    </button>
+  </li>
+}

@@ -1,0 +1,55 @@
+import test_tabs { css }
+import ../rules/helpers { board_of }
+import ../testing { figures, open_board, places, small_beta, squares, suggested }
+
+with test_tabs
+
+test "the suggestions say what they fill, and the map marks those gaps" {
+  tab = open_board(small_beta())
+  expect suggested(tab) == ["Flo", "Ed"]
+  expect tab.texts(css("#suggested .badge")) == ["fills 2", "fills 1"]
+  expect tab.texts(css("#suggested small")) == ["Mac · Xcode · Small", "Linux · Vim · Small"]
+  expect tab.texts(css(".verdict"))
+    == ["2 invitations would fill 3 of 4 open gaps. No other choice fills more."]
+  expect squares(tab, "planned") == ["Mac + Xcode", "Linux + Small", "Xcode + Small"]
+  tab.hover("Invite Flo")
+  expect squares(tab, "lit") == ["Mac + Xcode", "Xcode + Small"]
+}
+
+test "invitations take the free places, confirm nothing, and outlast a reload" {
+  tab = open_board(small_beta())
+  tab.click("Invite all 2")
+  tab.reload()
+  expect figures(tab) == "1 4 5 1"
+  expect places(tab) == "0 free 5 of 5 places held"
+  expect suggested(tab) == [] and tab.has_text(css(".verdict"), "No place is free.")
+}
+
+test "a double click invites one person" {
+  tab = open_board(small_beta())
+  tab.double_click("Invite Flo")
+  expect suggested(tab) == ["Ed"] and figures(tab) == "1 4 4 2"
+}
+
+test "skipping someone offers their place to the next best" {
+  var board = small_beta()
+  board.roster.places = 4
+  tab = open_board(board)
+  tab.click("Skip Flo")
+  expect suggested(tab) == ["Ed"]
+  tab.click("Skip Ed")
+  expect tab.is_visible("Nobody else on the waiting list would fill an open gap.")
+  tab.click("Bring back 2 skipped")
+  expect suggested(tab) == ["Flo"]
+}
+
+test "free places stay free when there's no open gap" {
+  tab = open_board(board_of([
+    ("Ann", :active, "Mac Vim Small"),
+    ("Bob", :active, "Mac Xcode Large"),
+    ("Cy", :active, "Linux Vim Large"),
+    ("Di", :invited, "Linux Xcode Small"),
+    ("Ed", :waiting, "Linux Xcode Small"),
+  ]))
+  expect tab.is_visible("Every pair has a tester or an invitation.")
+}
