@@ -8,6 +8,7 @@
 }
 
 body { background: var(--sidebar) }
+:is(.panel, .top) :is(h1, h2, h3, p) { margin: 0 }
 
 /* A status has the same colors in the meter, the map and every badge. */
 .is-covered { --fill: light-dark(#15806f, #3cc3a9); --ink: light-dark(#fff, #04241e); --edge: var(--fill) }

@@ -25,8 +25,6 @@
 .map tbody .category span {
   position: absolute;
   inset: 0.6rem 0 0;
-  border-block: 2px solid var(--border);
-  border-block-end: 0;
   writing-mode: vertical-rl;
   rotate: 180deg;
 }
@@ -56,7 +54,7 @@
 button.square:hover, .square.lit { scale: 1.12; box-shadow: 0 0 0 1.5px var(--foreground) }
 .spotlight .square:not(.lit) { opacity: 0.22 }
 
-.legend { display: flex; flex-wrap: wrap; justify-content: center; gap: 0.5rem 1.1rem; margin: 0; padding: 0 }
+.legend { display: flex; flex-wrap: wrap; gap: 0.5rem 1.1rem; margin: 0; padding: 0 }
 .legend li { display: flex; align-items: center; gap: 0.4rem; margin: 0; color: var(--muted-foreground); font-size: 0.8rem }
 .legend .square { width: 1.25rem; height: 1.25rem }
 

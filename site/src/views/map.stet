@@ -52,6 +52,7 @@ pub view CoverageMap(planned: [Pair] = [], lit: [Pair] = [], on.pick: Pair) {
     Window.focus("square-{next.low}-{next.high}")
   }
 
+  <Legend/>
   <div class="scroller">
     <table
       class="map"
@@ -91,7 +92,6 @@ pub view CoverageMap(planned: [Pair] = [], lit: [Pair] = [], on.pick: Pair) {
       }
     </table>
   </div>
-  <Legend/>
 }
 
 view Headings(groups: [Group], lit: [Pair]) {

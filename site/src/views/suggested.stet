@@ -83,7 +83,6 @@ view Row(suggestion: Suggestion, ...li) {
   live name = @person.profile.name
   live gaps = suggestion.fills.map(pair => state.board.catalog.describe(pair)).join(", ")
 
-  // The next row slides under the pointer, so a double click's second half is ignored.
   <li ...>
     <Avatar name={@name}/>
     <div class="who">
@@ -91,19 +90,9 @@ view Row(suggestion: Suggestion, ...li) {
       <span class="badge is-open" data-tip={@gaps}>"fills {suggestion.fills.size}"</span>
     </div>
     <small>{setup_of(@person)}</small>
-    <button
-      class="small ghost"
-      aria-label="Skip {@name}"
-      on.click={if event.click_count < 2 { state.skip(@person.id) }}
-    >
+    <button class="small ghost" aria-label="Skip {@name}" on.click={state.skip(@person.id)}>
       "Skip"
     </button>
-    <button
-      class="small"
-      aria-label="Invite {@name}"
-      on.click={if event.click_count < 2 { invite([@person]) }}
-    >
-      "Invite"
-    </button>
+    <button class="small" aria-label="Invite {@name}" on.click={invite([@person])}>"Invite"</button>
   </li>
 }
