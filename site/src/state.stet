@@ -6,10 +6,12 @@ import ./rules/sample { sample_board }
 import ./rules/suggestions { suggest }
 
 import storage
+import extra/undo { History }
 import widgets/toasts
 
 var sample = sample_board(Clock.now())
-live saved = storage.slot("board", @sample)
+live saved = storage.slot("board", @sample, on.outside_change: forget_history())
+var history = History<Board>.new(max_steps: 100)
 
 // The people to leave out of the suggestions until the page is next opened.
 pub var skipped: List<VolunteerId> = []
@@ -17,6 +19,8 @@ pub var skipped: List<VolunteerId> = []
 pub live board = @saved.value
 pub live tallies = coverage.tally(@board)
 pub live tally_of = Map.of(@tallies, it => (it.pair, it))
+pub live can_undo = @history.can_undo()
+pub live can_redo = @history.can_redo()
 pub live plan = suggest(@board, @skipped)
 
 pub fn skip(id: VolunteerId) { @skipped.push(id) }
@@ -25,11 +29,38 @@ pub fn forget_skips() { @skipped = [] }
 
 // Every change to the board comes through here. `news` says what was done.
 pub fn change<E>(news: Str, make_change: pure fn(edit Board) fails E) fails E {
-  is_changed = @saved.change(it => {
-    before = copy it
+  (before, after) = @saved.change(it => {
+    original = copy it
     make_change(edit it)
-    it != before
+    (original, copy it)
   })
 
-  if is_changed { toasts.show(news) }
+  if before == after { return }
+  @history.record(before)
+  offer_undo(news)
+}
+
+// Only the latest change has a toast, so that its button can't undo a different one.
+action offer_undo(news: Text) {
+  restart if running
+
+  if await toasts.show_with_button(news, "Undo", duration: 6s) { undo() }
+}
+
+pub fn undo() { travel(is_back: true) }
+
+pub fn redo() { travel(is_back: false) }
+
+fn travel(is_back: Bool) {
+  // If another tab has only just saved, this clears the history before it can erase that work.
+  @saved.read_again()
+  var version = copy @board
+  has_moved = if is_back { @history.undo(edit version) } else { @history.redo(edit version) }
+  if has_moved { @saved.set(version) }
+  offer_undo.stop()
+}
+
+fn forget_history() {
+  @history.clear()
+  offer_undo.stop()
 }

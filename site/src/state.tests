@@ -1,0 +1,55 @@
+import json
+import test_tabs { css, open_tab }
+import ./testing { open_board, places, small_beta, suggested }
+
+with test_tabs
+
+test "changes are undone and redone one at a time, and only the latest has a toast" {
+  tab = open_board(small_beta())
+  expect tab.is_disabled("Undo the last change")
+  tab.click("Invite Ed")
+  tab.click("Invite Flo")
+  expect tab.count(css(".toast")) == 1 and tab.has_text(css(".toast"), "Moved Flo to Invited.")
+  tab.click("Undo")
+  expect suggested(tab) == ["Flo"]
+  tab.click("Undo the last change")
+  expect suggested(tab) == ["Flo", "Ed"]
+  tab.click("Redo")
+  tab.reload()
+  expect suggested(tab) == ["Flo"]
+}
+
+test "a toast goes once its change has been undone in another way" {
+  tab = open_board(small_beta())
+  tab.click("Invite Ed")
+  tab.click("Undo the last change")
+  expect tab.count(css(".toast")) == 0
+}
+
+test "two tabs share the board, and neither can undo the other's work" {
+  first = open_board(small_beta())
+  second = open_tab("/")
+  first.click("Invite Ed")
+  second.click("Invite Flo")
+  expect places(first) == "0 free 5 of 5 places held"
+  expect first.is_disabled("Undo the last change") and first.count(css(".toast")) == 0
+}
+
+test "a suggestion isn't acted on if another tab has just recorded a refusal" {
+  var beta = small_beta()
+  tab = open_board(beta)
+  beta.roster.move(6, :declined, Clock.now())
+  tab.store(:local, "board", json.encode(beta), is_heard: false)
+  tab.click("Invite all 2")
+  expect places(tab) == "1 free 4 of 5 places held" and suggested(tab) == []
+}
+
+test "undo doesn't erase what another tab saved at the same moment" {
+  var beta = small_beta()
+  tab = open_board(beta)
+  tab.click("Invite Ed")
+  beta.roster.places = 9
+  tab.store(:local, "board", json.encode(beta), is_heard: false)
+  tab.click("Undo the last change")
+  expect places(tab) == "6 free 3 of 9 places held"
+}
