@@ -54,3 +54,8 @@ body { background: var(--sidebar) }
 .who { display: flex; flex-wrap: wrap; align-items: center; gap: 0.1rem 0.5rem }
 .name { font-weight: 600; text-align: start; overflow-wrap: anywhere }
 button.name:hover { text-decoration: underline }
+
+dialog.modal[open] { display: grid; grid-template-columns: minmax(0, 1fr); gap: 1rem; width: min(34rem, 100vw - 1.5rem) }
+.modal > *, .modal :is(h2, p) { margin: 0 }
+.modal > header { display: flex; align-items: center; justify-content: space-between; gap: 1rem; overflow-wrap: anywhere }
+.modal h3 { margin: 0 0 0.4rem; color: var(--muted-foreground); font-size: 0.85rem; font-weight: 600 }

@@ -1,6 +1,8 @@
 import widgets/toasts
 import widgets/tooltips
+import ./navigation
 import ./views/overview { Overview }
+import ./views/pair_details { PairDetails }
 import ./views/summary { Summary }
 import ./views/toolbar { Toolbar }
 
@@ -14,7 +16,16 @@ view Page() {
       <Summary/>
       <Overview/>
     </main>
+    <Overlay/>
     <toasts.ToastList/>
     <tooltips.Tooltips/>
   </div>
+}
+
+view Overlay() {
+  overlay = navigation.overlay else return
+
+  match overlay {
+    :pair(pair) => <PairDetails pair={pair}/>
+  }
 }

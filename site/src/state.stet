@@ -1,7 +1,8 @@
 // The board that's saved in this browser, and all that follows from it.
 import ./rules/board { Board }
+import ./rules/catalog { Pair }
 import ./rules/coverage
-import ./rules/roster { VolunteerId }
+import ./rules/roster { Stage, Volunteer, VolunteerId }
 import ./rules/sample { sample_board }
 import ./rules/suggestions { suggest }
 
@@ -22,6 +23,27 @@ pub live tally_of = Map.of(@tallies, it => (it.pair, it))
 pub live can_undo = @history.can_undo()
 pub live can_redo = @history.can_redo()
 pub live plan = suggest(@board, @skipped)
+live open_gaps = coverage.open_gaps(@board)
+
+// The open gaps that this person has both traits of.
+pub fn would_fill(person: Volunteer) -> List<Pair> {
+  @open_gaps.filter(pair => person.covers(pair))
+}
+
+pub fn move(person: Volunteer, to: Stage) {
+  (id, now) = (person.id, Clock.now())
+  overfills = to.holds_place and not person.stage.holds_place and @board.roster.free_places() == 0
+  warning = if overfills { ", though no place was free" } else { "" }
+  change("Moved {person.profile.name} to {to.label}{warning}.", it => it.roster.move(id, to, now))
+}
+
+pub fn set_impossible(pair: Pair, is_impossible: Bool) {
+  verdict = if is_impossible { "impossible" } else { "possible" }
+  change(
+    "Marked {@board.catalog.describe(pair)} {verdict}.",
+    it => it.catalog.set_impossible(pair, is_impossible),
+  )
+}
 
 pub fn skip(id: VolunteerId) { @skipped.push(id) }
 

@@ -1,4 +1,5 @@
 // The first screen.
+import ../navigation
 import ../rules/roster { VolunteerId }
 import ../state
 import ./map { CoverageMap }
@@ -16,7 +17,11 @@ pub view Overview() {
           "Each square is a pair of traits. Choose one to see its people, or to mark it impossible."
         </p>
       </hgroup>
-      <CoverageMap planned={state.plan.suggestions.flat_map(it => it.fills)} lit={@lit}/>
+      <CoverageMap
+        planned={state.plan.suggestions.flat_map(it => it.fills)}
+        lit={@lit}
+        on.pick={navigation.open(:pair(value))}
+      />
     </section>
     <Suggested on.point={@pointed_at = value}/>
   </div>

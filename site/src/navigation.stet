@@ -1,0 +1,11 @@
+// Where the person is in the page.
+import ./rules/catalog { Pair }
+
+// Opening one dialog from another replaces it, so there's never a pile of them to close.
+pub type Overlay = pair(Pair)
+
+pub var overlay: Overlay? = none
+
+pub fn open(next: Overlay) { @overlay = next }
+
+pub fn close() { @overlay = none }

@@ -1,0 +1,81 @@
+// Everyone who has one pair of traits.
+import avatar { Avatar }
+import ../rules/catalog { Pair }
+import ../rules/coverage { Status }
+import ../rules/roster { Stage, Volunteer }
+import ../state
+import ./parts { Modal, setup_of }
+
+const stages: List<Stage> = [:active, :invited, :waiting, :quiet, :declined]
+
+table explain(status: Status) -> Str {
+  :covered => "It would still be tested if one of them left."
+  :fragile => "It would go untested if that person left."
+  :invited => "It stays a gap until someone becomes active."
+  :open    => "Nobody is testing it, and nobody has been invited to."
+}
+
+pub view PairDetails(pair: Pair) {
+  live status = state.tally_of.get(pair)?.status()
+  live title = state.board.catalog.describe(pair)
+
+  <Modal title={@title}>
+    <p id="pair-status">
+      if @status is some(status) {
+        <span class="badge is-{status.name}">{status.label}</span> " {explain(status)}"
+      } else {
+        "This pair never counts as a gap, or as covered."
+      }
+    </p>
+    <label>
+      <input
+        type="checkbox"
+        role="switch"
+        checked={@status is none}
+        on.change={state.set_impossible(pair, checked)}
+      />
+      "This combination is impossible"
+    </label>
+    for stage in stages {
+      <Holders
+        stage={stage}
+        people={state.board.roster.at_stage(stage).filter(it => it.covers(pair))}
+      />
+    }
+    if not state.board.roster.volunteers.any(it => it.covers(pair)) {
+      <p class="muted">"No volunteer has both of these traits."</p>
+    }
+  </Modal>
+}
+
+view Holders(stage: Stage, people: [Volunteer]) {
+  if people.is_empty() { return }
+  <section>
+    <h3>"{stage.label} ({people.size})"</h3>
+    <ul class="people">
+      for person in people.sorted_by(it => -state.would_fill(it).size) {
+        name = person.profile.name
+        fills = state.would_fill(person).size
+        <li>
+          <Avatar name={name}/>
+          <div class="who">
+            <b class="name">{name}</b>
+            if stage == :waiting and fills > 0 {
+              <span class="badge is-open">"fills {fills}"</span>
+            }
+          </div>
+          <small>{setup_of(person)}</small>
+          if stage == :waiting {
+            <button
+              class="small"
+              aria-label="Invite {name}"
+              on.click={state.move(person, :invited)}
+            >
+              "Invite"
+            </button>
+          }
+        </li>
+      }
+    </ul>
+  </section>
+}
