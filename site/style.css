@@ -59,3 +59,6 @@ dialog.modal[open] { display: grid; grid-template-columns: minmax(0, 1fr); gap: 
 .modal > *, .modal :is(h2, p) { margin: 0 }
 .modal > header { display: flex; align-items: center; justify-content: space-between; gap: 1rem; overflow-wrap: anywhere }
 .modal h3 { margin: 0 0 0.4rem; color: var(--muted-foreground); font-size: 0.85rem; font-weight: 600 }
+
+.chips { display: flex; flex-wrap: wrap; gap: 0.35rem }
+.chips > button { max-width: 100%; white-space: normal }

@@ -1,8 +1,10 @@
 import widgets/toasts
 import widgets/tooltips
 import ./navigation
+import ./state
 import ./views/overview { Overview }
 import ./views/pair_details { PairDetails }
+import ./views/person_details { PersonDetails }
 import ./views/summary { Summary }
 import ./views/toolbar { Toolbar }
 
@@ -26,6 +28,9 @@ view Overlay() {
   overlay = navigation.overlay else return
 
   match overlay {
-    :pair(pair) => <PairDetails pair={pair}/>
+    :pair(pair) => <PairDetails key={pair} pair={pair}/>
+    :person(id) => if state.board.roster.get(id) is some(person) {
+      <PersonDetails key={id} person={person}/>
+    }
   }
 }

@@ -1,8 +1,9 @@
 // Where the person is in the page.
 import ./rules/catalog { Pair }
+import ./rules/roster { VolunteerId }
 
 // Opening one dialog from another replaces it, so there's never a pile of them to close.
-pub type Overlay = pair(Pair)
+pub type Overlay = pair(Pair) | person(VolunteerId)
 
 pub var overlay: Overlay? = none
 

@@ -2,6 +2,7 @@
 import ./rules/board { Board }
 import ./rules/catalog { Pair }
 import ./rules/coverage
+import ./rules/impact
 import ./rules/roster { Stage, Volunteer, VolunteerId }
 import ./rules/sample { sample_board }
 import ./rules/suggestions { suggest }
@@ -23,11 +24,14 @@ pub live tally_of = Map.of(@tallies, it => (it.pair, it))
 pub live can_undo = @history.can_undo()
 pub live can_redo = @history.can_redo()
 pub live plan = suggest(@board, @skipped)
-live open_gaps = coverage.open_gaps(@board)
+live impacts = impact.impacts(@board, @tallies)
 
-// The open gaps that this person has both traits of.
-pub fn would_fill(person: Volunteer) -> List<Pair> {
-  @open_gaps.filter(pair => person.covers(pair))
+pub fn impact_of(person: Volunteer) -> List<Pair> { @impacts.get(person.id) else [] }
+
+// The people at a stage, with the suggested ones first, and then those who matter most.
+pub fn ranked(stage: Stage) -> List<Volunteer> {
+  ids = @plan.ids()
+  @board.roster.at_stage(stage).sorted_by(it => (not ids.has(it.id), -impact_of(it).size))
 }
 
 pub fn move(person: Volunteer, to: Stage) {

@@ -1,13 +1,24 @@
 // The first screen.
 import ../navigation
+import ../rules/catalog { Pair }
 import ../rules/roster { VolunteerId }
 import ../state
+import ./hard_to_lose { HardToLose }
 import ./map { CoverageMap }
 import ./suggested { Suggested }
 
+// The pairs that a person's badge counts, in either of the two lists.
+fn pairs_behind(id: VolunteerId) -> List<Pair> {
+  if state.board.roster.get(id) is some(person) and person.stage == :active {
+    return state.impact_of(person)
+  }
+
+  state.plan.suggestions.first_where(it => it.person.id == id)?.fills else []
+}
+
 pub view Overview() {
   var pointed_at: VolunteerId? = none
-  live lit = state.plan.suggestions.first_where(it => it.person.id == @pointed_at)?.fills else []
+  live lit = if @pointed_at is some(id) { pairs_behind(id) } else { [] }
 
   <div class="overview">
     <section class="panel chart">
@@ -23,6 +34,9 @@ pub view Overview() {
         on.pick={navigation.open(:pair(value))}
       />
     </section>
-    <Suggested on.point={@pointed_at = value}/>
+    <div class="lists">
+      <Suggested on.point={@pointed_at = value}/>
+      <HardToLose on.point={@pointed_at = value}/>
+    </div>
   </div>
 }

@@ -4,7 +4,7 @@ import ../rules/catalog { Pair }
 import ../rules/coverage { Status }
 import ../rules/roster { Stage, Volunteer }
 import ../state
-import ./parts { Modal, setup_of }
+import ./parts { ImpactBadge, Modal, NameButton, setup_of }
 
 const stages: List<Stage> = [:active, :invited, :waiting, :quiet, :declined]
 
@@ -37,10 +37,7 @@ pub view PairDetails(pair: Pair) {
       "This combination is impossible"
     </label>
     for stage in stages {
-      <Holders
-        stage={stage}
-        people={state.board.roster.at_stage(stage).filter(it => it.covers(pair))}
-      />
+      <Holders stage={stage} people={state.ranked(stage).filter(it => it.covers(pair))}/>
     }
     if not state.board.roster.volunteers.any(it => it.covers(pair)) {
       <p class="muted">"No volunteer has both of these traits."</p>
@@ -53,17 +50,11 @@ view Holders(stage: Stage, people: [Volunteer]) {
   <section>
     <h3>"{stage.label} ({people.size})"</h3>
     <ul class="people">
-      for person in people.sorted_by(it => -state.would_fill(it).size) {
+      for person in people {
         name = person.profile.name
-        fills = state.would_fill(person).size
         <li>
           <Avatar name={name}/>
-          <div class="who">
-            <b class="name">{name}</b>
-            if stage == :waiting and fills > 0 {
-              <span class="badge is-open">"fills {fills}"</span>
-            }
-          </div>
+          <div class="who"><NameButton person={person}/><ImpactBadge person={person}/></div>
           <small>{setup_of(person)}</small>
           if stage == :waiting {
             <button

@@ -9,7 +9,7 @@ test "a square lists the people who have its pair, with the most useful first" {
   expect tab.texts(css("#pair-status")) == ["One tester It would go untested if that person left."]
   expect tab.texts(css("dialog h3")) == ["Active (1)", "Waiting (2)"]
   expect tab.texts(css("dialog .name")) == ["Ann", "Flo", "Di"]
-  expect tab.texts(css("dialog .people .badge")) == ["fills 2"]
+  expect tab.texts(css("dialog .people .badge")) == ["Only tester of 2 pairs", "Would fill 2 gaps"]
 }
 
 test "only those who are waiting can be invited from a square" {

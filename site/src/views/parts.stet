@@ -4,6 +4,7 @@ import widgets/dialog
 import ../rules/roster { Volunteer }
 import ../navigation
 import ../state
+import ../rules/catalog
 
 // Names a person's traits, as in "Linux · Neovim · Rust".
 pub fn setup_of(person: Volunteer) -> Text {
@@ -25,4 +26,40 @@ view ModalTitle(title: Str) {
       <Icon name={icons.x}/>
     </button>
   </header>
+}
+
+pub view NameButton(person: Volunteer) {
+  <button class="plain name" on.click={navigation.open(:person(person.id))}>
+    {person.profile.name}
+  </button>
+}
+
+// Says why a person matters to the coverage, if they do.
+pub view ImpactBadge(person: Volunteer) {
+  count = state.impact_of(person).size
+
+  if count == 0 { return }
+  if person.stage == :active {
+    <span class="badge warning">
+      <Icon name={icons.anchor}/>"Only tester of {count.with_noun("pair", "pairs")}"
+    </span>
+  } else {
+    <span
+      class="badge"
+      class.is-invited={person.stage == :invited}
+      class.is-open={person.stage != :invited}
+    >
+      "Would fill {count.with_noun("gap", "gaps")}"
+    </span>
+  }
+}
+
+pub view PairChips(pairs: [catalog.Pair]) {
+  <div class="chips">
+    for pair in pairs key pair {
+      <button class="small" on.click={navigation.open(:pair(pair))}>
+        {state.board.catalog.describe(pair)}
+      </button>
+    }
+  </div>
 }

@@ -4,7 +4,7 @@ import icons { Icon }
 import ../rules/roster { Volunteer, VolunteerId }
 import ../rules/suggestions { Suggestion }
 import ../state
-import ./parts { setup_of }
+import ./parts { NameButton, setup_of }
 
 fn invite(people: [Volunteer]) {
   (ids, now) = (people.map(it => it.id), Clock.now())
@@ -86,8 +86,10 @@ view Row(suggestion: Suggestion, ...li) {
   <li ...>
     <Avatar name={@name}/>
     <div class="who">
-      <b class="name">{@name}</b>
-      <span class="badge is-open" data-tip={@gaps}>"fills {suggestion.fills.size}"</span>
+      <NameButton person={@person}/>
+      <span class="badge is-open" data-tip="Adds {@gaps}">
+        "+{suggestion.fills.size.with_noun("pair", "pairs")}"
+      </span>
     </div>
     <small>{setup_of(@person)}</small>
     <button class="small ghost" aria-label="Skip {@name}" on.click={state.skip(@person.id)}>

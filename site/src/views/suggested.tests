@@ -7,7 +7,7 @@ with test_tabs
 test "the suggestions say what they fill, and the map marks those gaps" {
   tab = open_board(small_beta())
   expect suggested(tab) == ["Flo", "Ed"]
-  expect tab.texts(css("#suggested .badge")) == ["fills 2", "fills 1"]
+  expect tab.texts(css("#suggested .badge")) == ["+2 pairs", "+1 pair"]
   expect tab.texts(css("#suggested small")) == ["Mac · Xcode · Small", "Linux · Vim · Small"]
   expect tab.texts(css(".verdict"))
     == ["2 invitations would fill 3 of 4 open gaps. No other choice fills more."]

@@ -1,0 +1,88 @@
+// One volunteer's card in full, with the moves that are open to them.
+import widgets/relative_time { RelativeTime }
+import ../rules/impact { best_backup, conflicts }
+import ../rules/roster { Stage, Volunteer, can_move }
+import ../state
+import ./parts { ImpactBadge, Modal, NameButton, PairChips }
+
+pub view PersonDetails(person: Volunteer) {
+  live impossible = conflicts(state.board, person)
+
+  <Modal title={person.profile.name}>
+    <StagePicker person={person}/>
+    <Facts person={person}/>
+    <Impact person={person}/>
+    if not @impossible.is_empty() {
+      <section class="stack" id="conflicts">
+        <p class="danger">"This setup includes something that's marked impossible:"</p>
+        <PairChips pairs={@impossible}/>
+      </section>
+    }
+  </Modal>
+}
+
+view StagePicker(person: Volunteer) {
+  <div class="segmented" role="group" aria-label="Stage">
+    for stage in Stage.all {
+      is_current = stage == person.stage
+      <button
+        aria-pressed={is_current}
+        disabled={not is_current and not can_move(person.stage, stage)}
+        on.click={state.move(person, stage)}
+      >
+        {stage.label}
+      </button>
+    }
+  </div>
+}
+
+view Facts(person: Volunteer) {
+  live traits = state.board.catalog.look_up(person.profile.traits)
+
+  <dl class="facts">
+    for category in state.board.catalog.categories {
+      <div>
+        <dt>{category.name}</dt>
+        <dd>{@traits.first_where(it => it.category == category.id)?.name else "Not given"}</dd>
+      </div>
+    }
+    <div><dt>"Last moved"</dt><dd><RelativeTime at={person.since} is_past={true}/></dd></div>
+    if not person.profile.email.is_empty() {
+      <div class="whole"><dt>"Email"</dt><dd>{person.profile.email}</dd></div>
+    }
+    if not person.profile.note.is_empty() {
+      <div class="whole"><dt>"Note"</dt><dd>{person.profile.note}</dd></div>
+    }
+  </dl>
+}
+
+table without_impact(stage: Stage) -> Str {
+  :active            => "No pair would go untested if they left."
+  :invited           => "They wouldn't fill a gap."
+  :waiting or :quiet => "They wouldn't fill an open gap."
+  :declined          => "They won't be suggested. If they volunteer again, move them to Waiting."
+}
+
+view Impact(person: Volunteer) {
+  live pairs = state.impact_of(person)
+
+  <section class="stack" id="impact">
+    if @pairs.is_empty() {
+      <p class="muted">{without_impact(person.stage)}</p>
+    } else {
+      <p><ImpactBadge person={person}/></p>
+      <PairChips pairs={@pairs}/>
+      if person.stage == :active {
+        <p id="backup">
+          if best_backup(state.board, @pairs) is some((backup, count)) {
+            "The best backup is "
+            <NameButton person={backup}/>
+            " ({backup.stage.name}), who has {count} of these."
+          } else {
+            "Nobody who's waiting or invited could take over."
+          }
+        </p>
+      }
+    }
+  </section>
+}
