@@ -1,7 +1,9 @@
+import widgets/tabs
 import widgets/toasts
 import widgets/tooltips
-import ./navigation
+import ./navigation { Screen }
 import ./state
+import ./views/lanes { Lanes }
 import ./views/overview { Overview }
 import ./views/pair_details { PairDetails }
 import ./views/person_details { PersonDetails }
@@ -12,11 +14,25 @@ view Page() {
   <div class="app">
     <header class="top">
       <h1><img src="/icon.svg" alt="" width="26" height="26"/>"Beta Coverage Board"</h1>
+      <tabs.Tabs
+        id="screens"
+        aria-label="Screens"
+        items={Screen.all}
+        selected={navigation.screen}
+        on.select={navigation.show(value)}
+      >
+        view label(screen) { {screen.label} }
+      </tabs.Tabs>
       <Toolbar/>
     </header>
     <main>
       <Summary/>
-      <Overview/>
+      <tabs.Panel id="screens" class="screen">
+        match navigation.screen {
+          :coverage => <Overview/>
+          :board => <Lanes/>
+        }
+      </tabs.Panel>
     </main>
     <Overlay/>
     <toasts.ToastList/>

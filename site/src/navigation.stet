@@ -2,10 +2,18 @@
 import ./rules/catalog { Pair }
 import ./rules/roster { VolunteerId }
 
+pub table Screen | label: Str {
+  coverage       | "Coverage"
+  board          | "Board"
+}
+
 // Opening one dialog from another replaces it, so there's never a pile of them to close.
 pub type Overlay = pair(Pair) | person(VolunteerId)
 
+pub var screen = Screen.coverage
 pub var overlay: Overlay? = none
+
+pub fn show(next: Screen) { @screen = next }
 
 pub fn open(next: Overlay) { @overlay = next }
 

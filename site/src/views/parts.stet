@@ -4,7 +4,7 @@ import widgets/dialog
 import ../rules/roster { Volunteer }
 import ../navigation
 import ../state
-import ../rules/catalog
+import ../rules/catalog { Pair }
 
 // Names a person's traits, as in "Linux · Neovim · Rust".
 pub fn setup_of(person: Volunteer) -> Text {
@@ -54,7 +54,7 @@ pub view ImpactBadge(person: Volunteer) {
   }
 }
 
-pub view PairChips(pairs: [catalog.Pair]) {
+pub view PairChips(pairs: [Pair]) {
   <div class="chips">
     for pair in pairs key pair {
       <button class="small" on.click={navigation.open(:pair(pair))}>
