@@ -1,3 +1,4 @@
+import widgets/dialog
 import widgets/tabs
 import widgets/toasts
 import widgets/tooltips
@@ -7,6 +8,7 @@ import ./views/lanes { Lanes }
 import ./views/overview { Overview }
 import ./views/pair_details { PairDetails }
 import ./views/person_details { PersonDetails }
+import ./views/person_form { PersonForm }
 import ./views/summary { Summary }
 import ./views/toolbar { Toolbar }
 
@@ -35,6 +37,7 @@ view Page() {
       </tabs.Panel>
     </main>
     <Overlay/>
+    <dialog.ConfirmDialog/>
     <toasts.ToastList/>
     <tooltips.Tooltips/>
   </div>
@@ -44,6 +47,10 @@ view Overlay() {
   overlay = navigation.overlay else return
 
   match overlay {
+    :adding => <PersonForm key="new" person={none}/>
+    :editing(id) => if state.board.roster.get(id) is some(person) {
+      <PersonForm key={id} person={person}/>
+    }
     :pair(pair) => <PairDetails key={pair} pair={pair}/>
     :person(id) => if state.board.roster.get(id) is some(person) {
       <PersonDetails key={id} person={person}/>

@@ -64,6 +64,19 @@ pub fn Roster.add(edit self, profile: Profile, stage: Stage, now: Moment) {
   @next_id += 1
 }
 
+pub fn Roster.update(edit self, id: VolunteerId, profile: Profile) {
+  claim @volunteers.size == old @volunteers.size
+  claim every at, before in old @volunteers { @volunteers[at].stage == before.stage }
+
+  found = @volunteers.find_where(it => it.id == id) else return
+  @volunteers[found].profile = profile
+}
+
+pub fn Roster.remove(edit self, id: VolunteerId) {
+  found = @volunteers.find_where(it => it.id == id) else return
+  _ = @volunteers.remove(found)
+}
+
 // Someone who has declined has to volunteer again before anything else can happen to them.
 pub fn can_move(from: Stage, to: Stage) -> Bool {
   from != to and (from != :declined or to == :waiting)

@@ -19,6 +19,14 @@ pub view Modal(title: Str, children: view()) {
   </dialog.Dialog>
 }
 
+// A stray click outside this one doesn't throw away what's been typed.
+pub view FormModal(title: Str, children: view()) {
+  <dialog.AlertDialog class="modal" aria-label={title} on.close={navigation.close()}>
+    <ModalTitle title={title}/>
+    children()
+  </dialog.AlertDialog>
+}
+
 view ModalTitle(title: Str) {
   <header>
     <h2>{title}</h2>

@@ -1,7 +1,9 @@
 // One volunteer's card in full, with the moves that are open to them.
+import widgets/dialog
 import widgets/relative_time { RelativeTime }
+import ../navigation
 import ../rules/impact { best_backup, conflicts }
-import ../rules/roster { Stage, Volunteer, can_move }
+import ../rules/roster { Stage, Volunteer, VolunteerId, can_move }
 import ../state
 import ./parts { ImpactBadge, Modal, NameButton, PairChips }
 
@@ -18,7 +20,28 @@ pub view PersonDetails(person: Volunteer) {
         <PairChips pairs={@impossible}/>
       </section>
     }
+    <footer class="row">
+      <button on.click={navigation.open(:editing(person.id))}>"Edit"</button>
+      <button class="ghost end" on.click={remove(person.id, person.profile.name)}>"Remove"</button>
+    </footer>
   </Modal>
+}
+
+action remove(id: VolunteerId, name: Text) {
+  skip if running
+
+  detail = "The board will forget them, so they could be added and suggested again. If they said no, keep them under Declined instead."
+  if not await dialog.confirm(
+    "Remove {name}?",
+    detail: detail,
+    accept: "Remove the card",
+    is_destructive: true,
+  ) {
+    return
+  }
+
+  navigation.close()
+  state.change("Removed {name}.", it => it.roster.remove(id))
 }
 
 view StagePicker(person: Volunteer) {

@@ -1,5 +1,6 @@
 // The buttons at the top of the page.
 import icons { Icon }
+import ../navigation
 import ../state
 
 pub view Toolbar() {
@@ -21,6 +22,9 @@ pub view Toolbar() {
       on.click={state.redo()}
     >
       <Icon name={icons.redo_2}/>
+    </button>
+    <button aria-label="Add volunteer" on.click={navigation.open(:adding)}>
+      <Icon name={icons.user_plus}/><span class="wide-only">"Add volunteer"</span>
     </button>
   </div>
 }

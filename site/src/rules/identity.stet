@@ -1,0 +1,30 @@
+// Recognizes someone who's already on the board. A second card would count them twice, or put them
+// back on the waiting list after they had declined.
+import unicode
+import ./roster { Profile, Roster, Volunteer, VolunteerId }
+
+pub type Identity { name: Text, email: Text }
+
+pub fn Identity.new(profile: Profile) -> Identity {
+  Identity { name: unicode.name_key(profile.name), email: unicode.lower(profile.email) }
+}
+
+// Two people can share a name, so names only decide when an address is missing.
+pub fn Identity.matches(self, other: Identity) -> Bool {
+  if @email.is_empty() or other.email.is_empty() {
+    @name == other.name
+  } else {
+    @email == other.email
+  }
+}
+
+// Finds this person among others. An address is better evidence than a name, so it's tried first.
+pub fn Identity.find_in(self, others: [Identity]) -> Int? {
+  others.find_where(it => not @email.is_empty() and it.email == @email)
+    else others.find_where(it => @matches(it))
+}
+
+pub fn find_twin(roster: Roster, profile: Profile, except: VolunteerId?) -> Volunteer? {
+  others = roster.volunteers.filter(it => it.id != except)
+  others[try Identity(profile).find_in(others.map(it => Identity(it.profile)))]
+}

@@ -1,0 +1,86 @@
+// The form that adds a volunteer, or changes one.
+import email { Email }
+import unicode
+import ../navigation
+import ../rules/catalog { Category, TraitId }
+import ../rules/identity { find_twin }
+import ../rules/roster { Profile, Volunteer }
+import ../state
+import ./parts { FormModal }
+
+fn problem_with(profile: Profile, person: Volunteer?) -> Text? {
+  if profile.name.is_empty() { return "Type a name first." }
+  if not profile.email.is_empty() and Email.read(profile.email) is none {
+    return "That isn't an email address."
+  }
+
+  twin = try find_twin(state.board.roster, profile, person?.id)
+  "{twin.profile.name} is already on the board, under {twin.stage.label}. Two different people need different email addresses."
+}
+
+fn save(profile: Profile, person: Volunteer?) {
+  now = Clock.now()
+  if person?.id is some(id) {
+    state.change("Saved {profile.name}.", it => it.roster.update(id, profile))
+  } else {
+    state.change("Added {profile.name} to Waiting.", it => it.roster.add(profile, :waiting, now))
+  }
+}
+
+pub view PersonForm(person: Volunteer?) {
+  var draft = person?.profile else Profile { name: "" }
+  var has_tried = false
+  live profile = Profile {
+    ..@draft,
+    name: unicode.trim(@draft.name),
+    email: unicode.trim(@draft.email),
+  }
+
+  fn submit() {
+    @has_tried = true
+    if problem_with(@profile, person) is not none { return }
+    save(@profile, person)
+    navigation.close()
+  }
+
+  <FormModal title={if person is none { "Add a volunteer" } else { "Edit a volunteer" }}>
+    <form on.submit={submit()}>
+      <div class="fields">
+        <label>"Name" <input autofocus autocomplete="off" value={edit @draft.name}/></label>
+        <label>
+          "Email" <input inputmode="email" autocomplete="off" value={edit @draft.email}/>
+        </label>
+        for category in state.board.catalog.categories {
+          <TraitField category={category} chosen={edit @draft.traits}/>
+        }
+      </div>
+      <label>"Note" <textarea value={edit @draft.note}></textarea></label>
+      if @has_tried and problem_with(@profile, person) is some(problem) {
+        <p class="danger" role="alert">{problem}</p>
+      }
+      <footer>
+        <button class="primary">"Save"</button>
+        <button type="button" on.click={navigation.close()}>"Cancel"</button>
+      </footer>
+    </form>
+  </FormModal>
+}
+
+view TraitField(category: Category, edit chosen: List<TraitId>) {
+  live traits = state.board.catalog.traits_in(category.id)
+  live current: TraitId? = @traits.first_where(it => @chosen.has(it.id))?.id
+
+  fn choose(choice: TraitId?) {
+    ids = @traits.map(it => it.id)
+    @chosen.retain(id => not ids.has(id))
+    if choice is some(id) { @chosen.push(id) }
+  }
+
+  <label>
+    {category.name}
+    <select value={@current} on.change={choose(value)}>
+      <option value="">"Not given"</option>
+      for it in @traits { <option value={it.id}>{it.name}</option> }
+    </select>
+  </label>
+}

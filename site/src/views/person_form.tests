@@ -1,0 +1,73 @@
+import test_tabs { css, open_tab }
+import ../testing { figures, open_board, places, small_beta, squares, suggested }
+
+with test_tabs
+
+const alert = "form [role=alert]"
+
+test "a new volunteer who fills more gaps is suggested first" {
+  tab = open_board(small_beta())
+  tab.click("Add volunteer")
+  for (field, text) in [
+    ("Name", " Ivy "), ("System", "Mac"), ("Editor", "Xcode"), ("Size", "Large"),
+  ] {
+    tab.type(field, text)
+  }
+
+  tab.click("Save")
+  tab.click("Skip Flo")
+  expect suggested(tab) == ["Ivy", "Ed"] and figures(tab) == "1 4 2 4"
+}
+
+test "mistakes are explained, and a canceled form leaves nothing behind" {
+  tab = open_board(small_beta())
+  tab.click("Add volunteer")
+  tab.click("Save")
+  expect tab.texts(css(alert)) == ["Type a name first."]
+  tab.type("Name", "Ivy")
+  tab.type("Email", "ivy at home")
+  tab.click("Save")
+  expect tab.texts(css(alert)) == ["That isn't an email address."]
+  tab.click("Cancel")
+  expect tab.is_disabled("Undo the last change")
+  tab.click("Add volunteer")
+  expect tab.value("Name") == ""
+}
+
+test "someone who declined can't be added again, though a namesake can" {
+  (name, address) = each(("hal", ""), ("Harold", "HAL@example.com"))
+  tab = open_board(small_beta())
+  tab.click("Add volunteer")
+  tab.type("Name", name)
+  tab.type("Email", address)
+  tab.click("Save")
+  expect tab.has_text(css(alert), "Hal is already on the board, under Declined.")
+  tab.type("Email", "another@example.com")
+  tab.click("Save")
+  expect tab.has_text(css(".toast"), "Added {name} to Waiting.")
+}
+
+test "changing a tester's traits replaces the old ones" {
+  tab = open_board(small_beta())
+  tab.click("Ann")
+  tab.click("Edit")
+  expect tab.value("Name") == "Ann"
+  tab.type("Editor", "Xcode")
+  tab.type("Size", "Not given")
+  tab.click("Save")
+  expect squares(tab, "is-fragile") == ["Mac + Vim", "Mac + Xcode", "Mac + Large", "Vim + Large"]
+}
+
+test "removing a tester asks first, and closes their form in another tab" {
+  tab = open_board(small_beta())
+  other = open_tab("/")
+  other.click("Ann")
+  other.click("Edit")
+  tab.click("Ann")
+  tab.click("Remove")
+  tab.click("Cancel")
+  expect other.is_visible("Save")
+  tab.click("Remove")
+  tab.click("Remove the card")
+  expect places(tab) == "3 free 2 of 5 places held" and not other.is_visible("Save")
+}
