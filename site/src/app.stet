@@ -4,9 +4,11 @@ import widgets/toasts
 import widgets/tooltips
 import ./navigation { Screen }
 import ./state
+import ./views/gaps { Gaps }
 import ./views/lanes { Lanes }
 import ./views/overview { Overview }
 import ./views/pair_details { PairDetails }
+import ./views/people { People }
 import ./views/person_details { PersonDetails }
 import ./views/person_form { PersonForm }
 import ./views/summary { Summary }
@@ -33,6 +35,8 @@ view Page() {
         match navigation.screen {
           :coverage => <Overview/>
           :board => <Lanes/>
+          :gaps => <Gaps/>
+          :people => <People/>
         }
       </tabs.Panel>
     </main>

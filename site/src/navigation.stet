@@ -5,6 +5,8 @@ import ./rules/roster { VolunteerId }
 pub table Screen | label: Str {
   coverage       | "Coverage"
   board          | "Board"
+  gaps           | "Gaps"
+  people         | "People"
 }
 
 // Opening one dialog from another replaces it, so there's never a pile of them to close.

@@ -51,3 +51,8 @@ pub fn squares(tab: BrowserTab, class: Str) -> List<Text> {
 }
 
 pub fn suggested(tab: BrowserTab) -> List<Text> { tab.texts(css("#suggested .name")) }
+
+// The cells of a table's column, which is counted from 1.
+pub fn column(tab: BrowserTab, number: Int) -> Text {
+  tab.texts(css("tbody tr > :nth-child({number})")).join("|")
+}
