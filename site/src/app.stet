@@ -11,6 +11,7 @@ import ./views/pair_details { PairDetails }
 import ./views/people { People }
 import ./views/person_details { PersonDetails }
 import ./views/person_form { PersonForm }
+import ./views/setup { Setup }
 import ./views/summary { Summary }
 import ./views/toolbar { Toolbar }
 
@@ -37,6 +38,7 @@ view Page() {
           :board => <Lanes/>
           :gaps => <Gaps/>
           :people => <People/>
+          :setup => <Setup/>
         }
       </tabs.Panel>
     </main>

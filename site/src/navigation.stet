@@ -7,6 +7,7 @@ pub table Screen | label: Str {
   board          | "Board"
   gaps           | "Gaps"
   people         | "People"
+  setup          | "Setup"
 }
 
 // Opening one dialog from another replaces it, so there's never a pile of them to close.

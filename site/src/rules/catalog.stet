@@ -134,3 +134,29 @@ pub fn Catalog.add_trait(edit self, category: CategoryId, name: Str) -> TraitId 
   @next_id += 1
   @next_id - 1
 }
+
+pub fn Catalog.rename_category(edit self, id: CategoryId, name: Str) {
+  if @category_named(name) is some(other) and other != id { fail CatalogError.taken }
+  found = @categories.find_where(it => it.id == id) else return
+  @categories[found].name = tidy_name(name)
+}
+
+pub fn Catalog.rename_trait(edit self, id: TraitId, name: Str) {
+  found = @traits.find_where(it => it.id == id) else return
+  if @trait_named(@traits[found].category, name) is some(other) and other != id {
+    fail CatalogError.taken
+  }
+
+  @traits[found].name = tidy_name(name)
+}
+
+pub fn Catalog.remove_trait(edit self, id: TraitId) {
+  @traits.retain(it => it.id != id)
+  @impossible.retain(pair => not pair.has(id))
+}
+
+pub fn Catalog.remove_category(edit self, id: CategoryId) {
+  for it in @traits_in(id) { @remove_trait(it.id) }
+
+  @categories.retain(it => it.id != id)
+}

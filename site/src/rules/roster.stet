@@ -17,6 +17,12 @@ pub table Stage | label: Str   | holds_place: Bool {
 // What a person has told us. They have one trait from each category that they answered.
 pub data Profile { name: Text, email: Text = "", note: Text = "", traits: List<TraitId> = [] }
 
+fn Profile.replace_trait(edit self, id: TraitId, successor: TraitId?) {
+  if not @traits.has(id) { return }
+  @traits.retain(it => it != id)
+  if successor is some(other) { @traits.push(other) }
+}
+
 pub data Volunteer { key id: VolunteerId, profile: Profile, stage: Stage, since: Moment }
 
 pub fn Volunteer.covers(self, pair: Pair) -> Bool {
@@ -75,6 +81,10 @@ pub fn Roster.update(edit self, id: VolunteerId, profile: Profile) {
 pub fn Roster.remove(edit self, id: VolunteerId) {
   found = @volunteers.find_where(it => it.id == id) else return
   _ = @volunteers.remove(found)
+}
+
+pub fn Roster.replace_trait(edit self, id: TraitId, successor: TraitId?) {
+  for edit volunteer in @volunteers { volunteer.profile.replace_trait(id, successor) }
 }
 
 // Someone who has declined has to volunteer again before anything else can happen to them.

@@ -1,0 +1,10 @@
+.panel { gap: 0.15rem; padding: 0.75rem }
+.line { display: flex; flex-direction: row; align-items: center; gap: 0.5rem }
+.line > * { margin: 0 }
+.line input { flex: 1; min-width: 0 }
+.line small { color: var(--muted-foreground); white-space: nowrap }
+form.line { margin-top: 0.5rem }
+.title { font-weight: 600 }
+
+/* A name looks like plain text until someone goes to change it. */
+div.line input:not(:hover, :focus) { border-color: transparent; background: none; box-shadow: none }

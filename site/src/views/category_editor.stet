@@ -1,0 +1,117 @@
+// The fields that change one category and its traits.
+import icons { Icon }
+import widgets/dialog
+import widgets/toasts
+import ../rules/board { Board }
+import ../rules/catalog { CatalogError, Category, Trait }
+import ../state
+
+// Makes a change, or else says why it was refused and returns false.
+pub fn attempt(news: Str, make_change: pure fn(edit Board) fails CatalogError) -> ignorable Bool {
+  state.change(news, make_change) catch error {
+    toasts.show(error.message, kind: :error)
+    return false
+  }
+
+  true
+}
+
+pub view CategoryEditor(category: Category) {
+  var typed = ""
+
+  fn add() {
+    (id, name) = (category.id, Text(@typed.trim()))
+    if attempt("Added {name}.", it => { _ = it.catalog.add_trait(id, name) }) { @typed = "" }
+  }
+
+  fn rename(name: Str) {
+    id = category.id
+    attempt("Renamed {category.name}.", it => it.catalog.rename_category(id, name))
+  }
+
+  <section class="panel" aria-label={category.name}>
+    <div class="line">
+      <input
+        class="title"
+        aria-label="Rename the category {category.name}"
+        value={category.name}
+        on.change={rename(value)}
+      />
+      <button
+        class="ghost icon small"
+        aria-label="Remove the category {category.name}"
+        on.click={remove_category(category)}
+      >
+        <Icon name={icons.trash_2}/>
+      </button>
+    </div>
+    for it in state.board.catalog.traits_in(category.id) { <TraitLine item={it}/> }
+    <form class="line" on.submit={add()}>
+      <input
+        aria-label="New trait for {category.name}"
+        placeholder="New trait"
+        value={edit @typed}
+      />
+      <button aria-label="Add to {category.name}" disabled={@typed.is_blank()}>"Add"</button>
+    </form>
+  </section>
+}
+
+view TraitLine(item: Trait) {
+  <div class="line">
+    <input aria-label="Rename {item.name}" value={item.name} on.change={rename_trait(item, value)}/>
+    <small>{holders(item).with_noun("person", "people")}</small>
+    <button class="ghost icon small" aria-label="Remove {item.name}" on.click={remove_trait(item)}>
+      <Icon name={icons.x}/>
+    </button>
+  </div>
+}
+
+fn holders(item: Trait) -> Size {
+  state.board.roster.volunteers.count(it => it.profile.traits.has(item.id))
+}
+
+// Giving a trait its neighbor's name merges the two, which tidies "Mac" and "macOS" after an
+// import.
+action rename_trait(item: Trait, name: Text) {
+  skip if running
+
+  successor = state.board.catalog.trait_named(item.category, name)
+  if successor is none or successor == item.id {
+    attempt("Renamed {item.name}.", it => it.catalog.rename_trait(item.id, name))
+  } else if await dialog.confirm(
+    "Merge {item.name} into {name}?",
+    detail: "Everyone who has {item.name} will have {name} instead.",
+    accept: "Merge",
+  ) {
+    state.change(
+      "Merged {item.name} into {name}.",
+      it => it.remove_trait(item.id, successor: successor),
+    )
+  }
+}
+
+action remove_trait(item: Trait) {
+  skip if running
+
+  if holders(item) == 0 or await confirm_removal(item.name) {
+    state.change("Removed {item.name}.", it => it.remove_trait(item.id))
+  }
+}
+
+action remove_category(category: Category) {
+  skip if running
+
+  if await confirm_removal(category.name) {
+    state.change("Removed {category.name}.", it => it.remove_category(category.id))
+  }
+}
+
+fn confirm_removal(name: Str) -> Bool {
+  await dialog.confirm(
+    "Remove {name}?",
+    detail: "It will be taken off every card that has it.",
+    accept: "Remove",
+    is_destructive: true,
+  )
+}

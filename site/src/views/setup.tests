@@ -1,0 +1,64 @@
+import test_tabs { BrowserTab, css }
+import ../testing { figures, open_board, places, small_beta }
+
+with test_tabs
+
+fn open_setup() -> BrowserTab {
+  tab = open_board(small_beta())
+  tab.click("Setup")
+  tab
+}
+
+fn enter(tab: BrowserTab, field: Str, text: Str) {
+  tab.type(field, text)
+  tab.press("enter")
+}
+
+test "the number of places can be changed, but not to nonsense" {
+  tab = open_setup()
+  for text in ["8", "-1", ""] { enter(tab, "Number of places", text) }
+  expect places(tab) == "5 free 3 of 8 places held"
+}
+
+test "a new category's trait opens a gap with each of the others" {
+  tab = open_setup()
+  expect tab.texts(css(".line small"))
+    == ["6 people", "2 people", "5 people", "3 people", "4 people", "4 people"]
+  enter(tab, "New category", "Shell")
+  enter(tab, "New trait for Shell", "fish")
+  expect figures(tab) == "1 4 2 10" and tab.value("New trait for Shell") == ""
+  enter(tab, "New trait for Shell", "Fish")
+  expect tab.is_visible("That name is already in use.") and figures(tab) == "1 4 2 10"
+}
+
+test "a renamed trait keeps its people and its impossible pairs" {
+  tab = open_setup()
+  enter(tab, "Rename Linux", " ")
+  expect tab.value("Rename Linux") == "Linux"
+  enter(tab, "Rename Linux", "Ubuntu")
+  expect tab.texts(css("#impossible button")) == ["Ubuntu + Xcode"] and figures(tab) == "1 4 2 4"
+}
+
+test "a category can take any name but another's" {
+  tab = open_setup()
+  enter(tab, "Rename the category Size", "editor")
+  enter(tab, "Rename the category Size", "Scale")
+  expect tab.is_visible("New trait for Scale")
+}
+
+test "merging two traits pools their testers" {
+  tab = open_setup()
+  enter(tab, "Rename Small", "Large")
+  tab.click("Merge")
+  expect figures(tab) == "3 0 2 2"
+}
+
+test "removing a trait or a category takes its pairs with it" {
+  tab = open_setup()
+  tab.click("Remove Xcode")
+  tab.click("Remove")
+  expect figures(tab) == "1 4 2 1" and tab.is_visible("None is marked.")
+  tab.click("Remove the category Size")
+  tab.click("Remove")
+  expect figures(tab) == "1 0 1 0"
+}
