@@ -1,0 +1,82 @@
+import ./helpers { board_of }
+import ./sample { sample_board }
+import ./sheet { read_sheet, write_sheet }
+
+fn bring(edit board: Board, text: Str) -> Report {
+  read = read_sheet(text)
+  take_in(edit board, read, read.guess_purposes(board.catalog), Clock.now())
+}
+
+fn rows_of(board: Board) -> List<Text> {
+  read_sheet(write_sheet(board)).rows.map(it => it.cells.join(","))
+}
+
+fn refusal(text: Str) -> Text {
+  var board = board_of([])
+  _ = bring(edit board, text) catch error { return error.message }
+  "accepted"
+}
+
+test "a sign-up form's answers join the traits that are already there" {
+  var board = board_of([])
+  report = bring(
+    edit board,
+    "Timestamp\tFull name\tsystem\tShell\n9:00\t Ann \tLINUX\tfish\n9:01\tBob\tBSD\n",
+  )
+  expect report == Report { added: 2 }
+  expect rows_of(board) == ["Ann,,Waiting,,Linux,,,fish", "Bob,,Waiting,,BSD,,,"]
+}
+
+test "a file updates known people's traits and records refusals, but undoes none" {
+  var board =
+    board_of([("Ann", :declined, "Mac Vim"), ("Bob", :waiting, "Mac"), ("Cy", :active, "Mac")])
+  text =
+    "Name,Email,Status,System\nAnnie,ANN@example.com,waiting,Linux\nbob,,declined,\nCy,,declined,"
+  expect bring(edit board, text) == Report { known: 3 }
+  expect rows_of(board) == [
+    "Ann,ann@example.com,Declined,,Linux,Vim,",
+    "Bob,bob@example.com,Declined,,Mac,,",
+    "Cy,cy@example.com,Active,,Mac,,",
+  ]
+}
+
+test "someone who signed up twice gets one card, and a namesake gets their own" {
+  var board = Board()
+  expect bring(edit board, "Name,Email\nAnn,a@x.org\nAnn,b@x.org\nAnn B,b@x.org")
+    == Report { added: 2, known: 1 }
+}
+
+test "a doubtful row is left out and named" {
+  var board = Board()
+  expect bring(
+    edit board,
+    "Name,Email,Stage\n,a@x.org,\n\nBob,bob,\nCy,,opted out\n,,\nDi,,quiet",
+  ).problems
+    == [
+      "Line 2 has no name.",
+      "Line 4 has “bob”, which isn't an email address.",
+      "Line 5 has “opted out”, which isn't one of the board's stages.",
+    ]
+  expect rows_of(board) == ["Di,,Gone quiet,"]
+}
+
+test "a file that can't be used is refused with the reason" {
+  expect refusal(each("", "Name")) == "It needs a row of headings, and then a row for each person."
+  expect refusal("Who\nAnn") == "Choose the column that has the names."
+  expect refusal("Name,Size\nAnn,Small\nLee, Bob,Small")
+    == "Line 3 has more cells than there are headings."
+  expect refusal("Name\n\"Ann").starts_with("That couldn't be read as CSV")
+  expect refusal("Name\n" + "Ann\n".repeat(2001)) == "It can have up to 2,000 people."
+  many = List.filled_by(75, n => "Person {n},Editor {n}").join("\n")
+  expect refusal("Name,Editor\n{many}").starts_with("That makes more than 80 traits.")
+}
+
+test "an export reads back the same, and importing it where it came from changes nothing" {
+  var original = sample_board(Clock.now())
+  original.roster.add(Profile { name: "=Zoë, \"Z\"", note: "Two\nlines" }, :waiting, Clock.now())
+  var fresh = Board(), again = copy original
+  expect bring(edit fresh, write_sheet(original)) == Report { added: 241 }
+  expect write_sheet(fresh) == write_sheet(original)
+  expect bring(edit again, write_sheet(original)) == Report { known: 241 }
+  expect again == original
+}

@@ -1,0 +1,102 @@
+// Reads and writes a spreadsheet of volunteers, as CSV.
+import csv
+import unicode
+import ./board { Board }
+import ./catalog { Catalog }
+
+// The page works everything out again after each change, which has been timed up to this size.
+const max_rows = 2000
+
+// A column with more answers than this is likelier to be free text than a category.
+const most_answers_in_a_category = 12
+
+// Every row has a cell for each heading.
+pub data Sheet { headings: List<Text>, rows: List<Row> }
+pub data Row { line: Int, cells: List<Text> }
+pub data SheetError { message: Text }
+
+pub table Purpose | label: Str  | headings: List<Text> {
+  person          | "Name"      | ["name", "full name", "your name", "volunteer", "tester"]
+  email           | "Email"     | ["email", "e-mail", "email address", "your email"]
+  stage           | "Stage"     | ["stage", "status"]
+  note            | "Note"      | ["note", "notes", "comment", "comments"]
+  category        | "Traits"    | []
+  ignored         | "Leave out" | []
+}
+
+pub fn read_sheet(text: Str) -> Sheet {
+  var rows = read_rows(text) catch error {
+    fail SheetError { message: "That couldn't be read as CSV: {error}" }
+  }
+
+  if rows.size < 2 {
+    fail SheetError { message: "It needs a row of headings, and then a row for each person." }
+  }
+
+  headings = rows.remove(0).cells
+  if rows.size > max_rows {
+    fail SheetError { message: "It can have up to {max_rows.with_commas()} people." }
+  }
+
+  for edit row in rows {
+    if row.cells.size > headings.size {
+      fail SheetError { message: "Line {row.line} has more cells than there are headings." }
+    }
+
+    row.cells.grow_by(headings.size - row.cells.size, "")
+  }
+
+  Sheet { headings, rows }
+}
+
+fn read_rows(text: Str) -> List<Row> {
+  var reader = csv.reader(text, csv.guess_separator(text)), rows = List<Row>()
+  while reader.next() {
+    cells = reader.row.map(cell => Text(unicode.trim(csv.unescape_formula(cell))))
+    if cells.any(it => not it.is_empty()) { rows.push(Row { line: reader.line, cells }) }
+  }
+
+  rows
+}
+
+// The different answers in a column.
+pub fn Sheet.answers(self, column: Int) -> List<Text> {
+  Set.of(@rows.map(row => row.cells[column]).filter(it => not it.is_empty())).keys()
+}
+
+pub fn Sheet.guess_purposes(self, catalog: Catalog) -> List<Purpose> {
+  var purposes = List<Purpose>()
+  for column, heading in @headings {
+    named = Purpose.all.first_where(
+      it => it.headings.has(unicode.lower(heading)) and not purposes.has(it)
+    )
+    is_category = catalog.category_named(heading) is not none or @looks_like_category(column)
+    purposes.push(named else if is_category { :category } else { :ignored })
+  }
+
+  purposes
+}
+
+fn Sheet.looks_like_category(self, column: Int) -> Bool {
+  if unicode.lower(@headings[column]) is "" | "timestamp" | "date" | "id" { return false }
+  1 <= @answers(column).size <= most_answers_in_a_category
+}
+
+pub fn write_sheet(board: Board) -> Text {
+  var writer = csv.Writer.for_people(',')
+  headings: List<Text> = ["Name", "Email", "Stage", "Note"]
+  writer.write_row(headings + board.catalog.categories.map(it => it.name))
+  for person in board.roster.volunteers {
+    profile = person.profile
+    traits = board.catalog.look_up(profile.traits)
+    var cells: List<Text> = [profile.name, profile.email, person.stage.label, profile.note]
+    for category in board.catalog.categories {
+      cells.push(traits.first_where(it => it.category == category.id)?.name else "")
+    }
+
+    writer.write_row(cells)
+  }
+
+  // Excel needs this mark to read the file as UTF-8.
+  "\u{feff}{writer.take_text()}"
+}
