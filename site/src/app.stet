@@ -5,6 +5,7 @@ import widgets/tooltips
 import ./navigation { Screen }
 import ./state
 import ./views/gaps { Gaps }
+import ./views/importer { Importer }
 import ./views/lanes { Lanes }
 import ./views/overview { Overview }
 import ./views/pair_details { PairDetails }
@@ -57,6 +58,7 @@ view Overlay() {
     :editing(id) => if state.board.roster.get(id) is some(person) {
       <PersonForm key={id} person={person}/>
     }
+    :importing => <Importer/>
     :pair(pair) => <PairDetails key={pair} pair={pair}/>
     :person(id) => if state.board.roster.get(id) is some(person) {
       <PersonDetails key={id} person={person}/>

@@ -8,6 +8,13 @@ pub Board is Json
 
 pub fn Board.new() -> Board { Board { catalog: Catalog(), roster: Roster() } }
 
+// Leaves only the number of places.
+pub fn Board.clear(edit self) {
+  places = @roster.places
+  self = Board()
+  @roster.places = places
+}
+
 // Those who had the trait get `successor` in its place, if there is one.
 pub fn Board.remove_trait(edit self, id: TraitId, successor: TraitId? = none) {
   @roster.replace_trait(id, successor)

@@ -1,5 +1,6 @@
 // The buttons at the top of the page.
 import icons { Icon }
+import widgets/menus
 import ../navigation
 import ../state
 
@@ -26,5 +27,13 @@ pub view Toolbar() {
     <button aria-label="Add volunteer" on.click={navigation.open(:adding)}>
       <Icon name={icons.user_plus}/><span class="wide-only">"Add volunteer"</span>
     </button>
+    <MoreMenu/>
   </div>
+}
+
+view MoreMenu() {
+  <menus.Menu class="ghost icon" aria-label="More">
+    view label() { <Icon name={icons.ellipsis_vertical}/> }
+    <menus.MenuItem on.click={navigation.open(:importing)}>"Import volunteers"</menus.MenuItem>
+  </menus.Menu>
 }

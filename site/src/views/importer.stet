@@ -1,0 +1,138 @@
+// The dialog that imports a spreadsheet, and shows what that would do before it's done.
+import uploads
+import widgets/toasts
+import ../navigation
+import ../rules/board { Board }
+import ../rules/intake { Report, take_in }
+import ../rules/sheet { Purpose, Sheet, read_sheet }
+import ../state
+import ./parts { FormModal }
+
+const most_problems_shown = 6
+
+pub view Importer() {
+  var pasted = ""
+  var problem = ""
+  var loaded: Sheet? = none
+
+  fn load(text: Str) {
+    @loaded = read_sheet(text) catch error {
+      @problem = error.message
+      return
+    }
+
+    @problem = ""
+  }
+
+  action load_file(files: List<File>) {
+    restart if running
+
+    file = files.first() else return
+    if await Files.read_text(file) is some(text) {
+      load(text)
+    } else {
+      @problem = "Save the file as CSV in UTF-8 first."
+    }
+  }
+
+  <FormModal title="Import volunteers">
+    if @loaded is some(sheet) {
+      <Review key="review" sheet={sheet} on.back={@loaded = none}/>
+    } else {
+      <p>
+        "Use a row for each person, with columns such as Name, Email, Operating system and Editor. Nothing leaves this browser."
+      </p>
+      <uploads.DropZone class="empty" on.files={load_file(value)}>
+        <uploads.FileButton accept=".csv,.tsv,.txt" multiple={false} on.files={load_file(value)}>
+          "Choose a CSV file"
+        </uploads.FileButton>
+        "or drop it here"
+      </uploads.DropZone>
+      <form on.submit={load(@pasted)}>
+        <label>"Or paste from a spreadsheet" <textarea value={edit @pasted}></textarea></label>
+        if not @problem.is_empty() { <p class="danger" role="alert">{@problem}</p> }
+        <footer><button class="primary" disabled={@pasted.is_blank()}>"Continue"</button></footer>
+      </form>
+    }
+  </FormModal>
+}
+
+data Request { sheet: Sheet, purposes: List<Purpose>, replaces_sample: Bool, now: Moment }
+type Outcome = ready(Report) | refused(Text)
+
+fn Request.apply(self, edit board: Board) -> Report {
+  if @replaces_sample and board.is_sample { board.clear() }
+  take_in(edit board, @sheet, @purposes, @now)
+}
+
+fn Request.rehearse(self, take board: Board) -> Outcome {
+  :ready(@apply(edit board) catch error { return :refused(error.message) })
+}
+
+fn carry_out(request: Request) {
+  state.change("Imported the spreadsheet.", it => { _ = request.apply(edit it) }) catch error {
+    toasts.show(error.message, kind: :error)
+    return
+  }
+
+  if request.replaces_sample { state.forget_skips() }
+  navigation.close()
+}
+
+view Review(sheet: Sheet, on.back) {
+  var request = Request {
+    sheet,
+    purposes: sheet.guess_purposes(state.board.catalog),
+    replaces_sample: state.board.is_sample,
+    now: Clock.now(),
+  }
+
+  live outcome = @request.rehearse(state.board)
+  live has_people = @outcome is :ready(report) and report.added + report.known > 0
+
+  <p>"Say what each column holds."</p>
+  <ul class="list">
+    for column, heading in sheet.headings key column {
+      <li>
+        <div>{heading}<small>{sheet.answers(column).first_items(4).join(", ")}</small></div>
+        <select aria-label="Use of {heading}" value={edit @request.purposes[column]}>
+          for purpose in Purpose.all { <option value={purpose.name}>{purpose.label}</option> }
+        </select>
+      </li>
+    }
+  </ul>
+  if state.board.is_sample {
+    <label>
+      <input type="checkbox" checked={edit @request.replaces_sample}/>"Clear the sample board first"
+    </label>
+  }
+  <Preview outcome={@outcome}/>
+  <footer class="row">
+    <button class="primary" disabled={not @has_people} on.click={carry_out(@request)}>
+      "Import"
+    </button>
+    <button on.click={on.back()}>"Back"</button>
+  </footer>
+}
+
+view Preview(outcome: Outcome) {
+  <div id="preview" role="status">
+    match outcome {
+      :refused(reason) => <p class="danger">{reason}</p>
+      :ready(report) => {
+        <p><strong>"{report.added.with_noun("new volunteer", "new volunteers")}."</strong></p>
+        if report.known > 0 {
+          <p>
+            "{report.known} already listed. Their traits are updated, and they only move if they were waiting and have declined."
+          </p>
+        }
+        if not report.problems.is_empty() {
+          <p class="danger">"{report.problems.size.with_noun("row", "rows")} will be left out."</p>
+          for problem in report.problems.first_items(most_problems_shown) {
+            <p class="muted">{problem}</p>
+          }
+        }
+      }
+    }
+  </div>
+}

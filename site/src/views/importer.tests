@@ -1,0 +1,51 @@
+import test_tabs { BrowserTab, css, open_tab }
+import ../testing { figures, open_board, places, small_beta, suggested }
+
+with test_tabs
+
+fn open_importer(tab: BrowserTab) {
+  tab.click("More")
+  tab.click("Import volunteers")
+}
+
+fn paste_rows(tab: BrowserTab, text: Str) {
+  tab.type("Or paste from a spreadsheet", text)
+  tab.click("Continue")
+}
+
+test "a dropped file takes the sample's place, and that can be undone" {
+  tab = open_tab("/")
+  open_importer(tab)
+  tab.add_file("beta.csv", "text/csv", "Name,Stage,OS,Shell\nAnn,active,Mac,zsh\nBob,,BSD,sh".bytes)
+  tab.drop_files(css(".drop-zone"), ["beta.csv"])
+  tab.click("Import")
+  expect figures(tab) == "0 1 0 3" and suggested(tab) == ["Bob"]
+  tab.click("Undo")
+  expect places(tab) == "6 free 24 of 30 places held"
+}
+
+test "the preview counts the rows, and a refusal outlasts the import" {
+  tab = open_board(small_beta())
+  open_importer(tab)
+  paste_rows(tab, "Name,Editor,Size\nHal,Xcode,Large\nIvy,Vim,Small\nJo,Vim,Small\n,Vim,Small")
+  lines = tab.texts(css("#preview p"))
+  expect lines[0] == "2 new volunteers." and lines[1].starts_with("1 already listed.")
+  expect lines[2..] == ["1 row will be left out.", "Line 5 has no name."]
+  tab.click("Import")
+  expect suggested(tab) == ["Flo", "Ed"]
+  tab.click("People")
+  expect tab.is_visible("10 volunteers")
+}
+
+test "a wrong guess about a column can be put right, and giving up changes nothing" {
+  tab = open_board(small_beta())
+  open_importer(tab)
+  paste_rows(tab, "Ivy")
+  expect tab.is_visible("It needs a row of headings, and then a row for each person.")
+  paste_rows(tab, "Who\nIvy")
+  expect tab.is_disabled("Import")
+  tab.type("Use of Who", "Name")
+  expect tab.is_enabled("Import")
+  tab.press("escape")
+  expect tab.is_disabled("Undo the last change")
+}
