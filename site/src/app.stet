@@ -6,6 +6,7 @@ import ./navigation { Screen }
 import ./state
 import ./views/gaps { Gaps }
 import ./views/importer { Importer }
+import ./views/keeping { Keeping, SampleNotice }
 import ./views/lanes { Lanes }
 import ./views/overview { Overview }
 import ./views/pair_details { PairDetails }
@@ -31,6 +32,7 @@ view Page() {
       </tabs.Tabs>
       <Toolbar/>
     </header>
+    <SampleNotice/>
     <main>
       <Summary/>
       <tabs.Panel id="screens" class="screen">
@@ -59,6 +61,7 @@ view Overlay() {
       <PersonForm key={id} person={person}/>
     }
     :importing => <Importer/>
+    :keeping => <Keeping/>
     :pair(pair) => <PairDetails key={pair} pair={pair}/>
     :person(id) => if state.board.roster.get(id) is some(person) {
       <PersonDetails key={id} person={person}/>

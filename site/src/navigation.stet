@@ -11,7 +11,13 @@ pub table Screen | label: Str {
 }
 
 // Opening one dialog from another replaces it, so there's never a pile of them to close.
-pub type Overlay = pair(Pair) | person(VolunteerId) | editing(VolunteerId) | adding | importing
+pub type Overlay =
+  | pair(Pair)
+  | person(VolunteerId)
+  | editing(VolunteerId)
+  | adding
+  | importing
+  | keeping
 
 pub var screen = Screen.coverage
 pub var overlay: Overlay? = none

@@ -19,6 +19,7 @@ var history = History<Board>.new(max_steps: 100)
 pub var skipped: List<VolunteerId> = []
 
 pub live board = @saved.value
+pub live is_unreadable = @saved.is_unreadable
 pub live tallies = coverage.tally(@board)
 pub live tally_of = Map.of(@tallies, it => (it.pair, it))
 pub live can_undo = @history.can_undo()

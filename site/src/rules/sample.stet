@@ -45,11 +45,16 @@ const last_names =
   "Okafor Lindqvist Tanaka Moreau Patel Novak Silva Haddad Kim Brennan Rossi Mensah "
     + "Kowalski Nguyen Ortega Fischer Yilmaz Chen Dubois Rao Petrov Adeyemi Larsen Costa Ito Weiss Khan Vega Berg"
 
-pub fn sample_board(now: Moment) -> Board {
-  var board = Board()
-  board.is_sample = true
-  board.catalog = sample_catalog() catch _ { panic("the sample's names are all different") }
+// A board with the sample's traits, and nobody on it.
+pub fn blank_board() -> Board {
+  Board {
+    ..Board(),
+    catalog: sample_catalog() catch _ { panic("the sample's names are all different") },
+  }
+}
 
+pub fn sample_board(now: Moment) -> Board {
+  var board = Board { ..blank_board(), is_sample: true }
   var rng = random.new(7)
   for (stage, count) in crowd {
     for _ in 0..count {

@@ -59,6 +59,10 @@ fn why_nobody() -> Text {
     return "No place is free. One opens up when someone goes quiet or declines."
   }
 
+  if state.board.roster.at_stage(:waiting).is_empty() {
+    return "Nobody is on the waiting list. Add or import some volunteers."
+  }
+
   who = if state.skipped.is_empty() { "Nobody" } else { "Nobody else" }
   "{who} on the waiting list would fill an open gap."
 }

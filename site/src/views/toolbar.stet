@@ -35,5 +35,6 @@ view MoreMenu() {
   <menus.Menu class="ghost icon" aria-label="More">
     view label() { <Icon name={icons.ellipsis_vertical}/> }
     <menus.MenuItem on.click={navigation.open(:importing)}>"Import volunteers"</menus.MenuItem>
+    <menus.MenuItem on.click={navigation.open(:keeping)}>"Export and back up"</menus.MenuItem>
   </menus.Menu>
 }

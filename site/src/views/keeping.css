@@ -1,0 +1,9 @@
+aside {
+  display: flex;
+  flex-wrap: wrap;
+  align-items: center;
+  gap: 0.1rem 1rem;
+  padding: 0.4rem var(--margin);
+  background: var(--selected);
+  font-size: 0.85rem;
+}

@@ -1,0 +1,87 @@
+// Getting the board out of this browser and back in, and starting over.
+import browser
+import json
+import uploads
+import widgets/dialog
+import widgets/toasts
+import ../navigation
+import ../rules/board { Board }
+import ../rules/sample { blank_board, sample_board }
+import ../rules/sheet { write_sheet }
+import ../state
+import ./parts { Modal }
+
+pub view Keeping() {
+  <Modal title="Export and back up">
+    <p>
+      "The board is kept in this browser only. Download a backup to keep it safe, or to pass it to a teammate."
+    </p>
+    <section>
+      <h3>"Download"</h3>
+      <div class="row">
+        <button on.click={Files.download(File([json.encode(state.board)], "beta-board.json"))}>
+          "A full backup"
+        </button>
+        <button on.click={Files.download(File([write_sheet(state.board)], "volunteers.csv"))}>
+          "The volunteers as CSV"
+        </button>
+      </div>
+    </section>
+    <section>
+      <h3>"Replace this board"</h3>
+      <div class="row">
+        <uploads.FileButton accept=".json" multiple={false} on.files={restore(value)}>
+          "Restore a backup"
+        </uploads.FileButton>
+        <button on.click={start_empty()}>"Start an empty board"</button>
+        <button on.click={replace_with(sample_board(Clock.now()), "the sample")}>
+          "Load the sample"
+        </button>
+      </div>
+    </section>
+  </Modal>
+}
+
+// Says so when the board on the screen isn't the person's own.
+pub view SampleNotice() {
+  if not state.board.is_sample { return }
+  <aside>
+    if state.is_unreadable {
+      <strong class="danger" role="alert">"Your saved board couldn't be read."</strong>
+    }
+    <span>"This is a sample beta, with made-up people. Try anything."</span>
+    <button class="link" on.click={navigation.open(:importing)}>"Import your volunteers"</button>
+    <button class="link" on.click={start_empty()}>"Start from scratch"</button>
+  </aside>
+}
+
+fn start_empty() { replace_with(blank_board(), "an empty one") }
+
+action restore(files: List<File>) {
+  skip if running
+
+  file = files.first() else return
+  if await Files.read_text(file) is some(text) and json.try_decode<Board>(text) is some(backup) {
+    replace_with(backup, "the backup")
+  } else {
+    toasts.show("That file isn't a backup of a board.", kind: :error)
+  }
+}
+
+action replace_with(next: Board, name: Text) {
+  skip if running
+
+  detail = "You can undo this until you reload or close the page."
+  if not await dialog.confirm(
+    "Replace this board with {name}?",
+    detail: detail,
+    accept: "Replace",
+    is_destructive: true,
+  ) {
+    return
+  }
+
+  navigation.close()
+  state.forget_skips()
+  state.change("Replaced the board with {name}.", it => it = next)
+}

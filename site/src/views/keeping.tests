@@ -1,0 +1,56 @@
+import test_tabs { BrowserTab, css, open_tab }
+import ../testing { figures, open_board, places, small_beta, suggested }
+
+with test_tabs
+
+fn open_keeping(tab: BrowserTab) {
+  tab.click("More")
+  tab.click("Export and back up")
+}
+
+fn choose_backup(tab: BrowserTab, contents: [u8]) {
+  open_keeping(tab)
+  tab.add_file("backup.json", "application/json", contents)
+  tab.type(css("input[type=file]"), "backup.json")
+}
+
+test "a backup carries the whole board to another browser" {
+  tab = open_board(small_beta())
+  open_keeping(tab)
+  tab.click("A full backup")
+  tab.click("The volunteers as CSV")
+  files = tab.downloads()
+  expect files[1].text().contains(`"Hal","hal@example.com","Declined","","Mac","Xcode","Large"`)
+
+  other = open_tab("/", browser: "laptop")
+  choose_backup(other, files[0].body)
+  other.click("Replace")
+  expect figures(other) == "1 4 2 4" and suggested(other) == ["Flo", "Ed"]
+}
+
+test "a file that isn't a backup changes nothing" {
+  tab = open_board(small_beta())
+  choose_backup(tab, `{"name": "package"}`.bytes)
+  expect tab.is_visible("That file isn't a backup of a board.")
+  tab.click("Close")
+  expect figures(tab) == "1 4 2 4"
+}
+
+test "starting from scratch keeps the usual traits, and says what to do next" {
+  tab = open_tab("/")
+  tab.click("Start from scratch")
+  tab.click("Cancel")
+  expect places(tab) == "6 free 24 of 30 places held"
+  tab.click("Start from scratch")
+  tab.click("Replace")
+  expect figures(tab) == "0 0 0 199" and not tab.is_visible("Start from scratch")
+  expect tab.is_visible("Nobody is on the waiting list. Add or import some volunteers.")
+}
+
+test "a damaged save is reported, and isn't overwritten by opening the page" {
+  tab = open_tab("/")
+  tab.store(:local, "board", "damaged")
+  tab.reload()
+  expect tab.is_visible("Your saved board couldn't be read.")
+  expect tab.stored(:local, "board") == "damaged"
+}
