@@ -1,10 +1,15 @@
 import widgets/dialog
+import widgets/shortcuts
 import widgets/tabs
 import widgets/toasts
 import widgets/tooltips
+
+// The frame of the page, and which screen and dialog are in it.
+import ./commands
 import ./navigation { Screen }
 import ./state
 import ./views/gaps { Gaps }
+import ./views/help { Help }
 import ./views/importer { Importer }
 import ./views/keeping { Keeping, SampleNotice }
 import ./views/lanes { Lanes }
@@ -18,7 +23,12 @@ import ./views/summary { Summary }
 import ./views/toolbar { Toolbar }
 
 view Page() {
-  <div class="app">
+  var listener = shortcuts.Listener()
+
+  <div
+    class="app"
+    on.keydown={if @listener.press(event, commands.all) is some(intent) { commands.run(intent) }}
+  >
     <header class="top">
       <h1><img src="/icon.svg" alt="" width="26" height="26"/>"Beta Coverage Board"</h1>
       <tabs.Tabs
@@ -62,6 +72,7 @@ view Overlay() {
     }
     :importing => <Importer/>
     :keeping => <Keeping/>
+    :help => <Help/>
     :pair(pair) => <PairDetails key={pair} pair={pair}/>
     :person(id) => if state.board.roster.get(id) is some(person) {
       <PersonDetails key={id} person={person}/>

@@ -18,6 +18,7 @@ pub type Overlay =
   | adding
   | importing
   | keeping
+  | help
 
 pub var screen = Screen.coverage
 pub var overlay: Overlay? = none

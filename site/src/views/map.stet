@@ -52,6 +52,11 @@ pub view CoverageMap(planned: [Pair] = [], lit: [Pair] = [], on.pick: Pair) {
     Window.focus("square-{next.low}-{next.high}")
   }
 
+  if @rows.is_empty() {
+    <p class="empty">"The map needs two categories that have traits."</p>
+    return
+  }
+
   <Legend/>
   <div class="scroller">
     <table

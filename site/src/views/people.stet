@@ -45,7 +45,7 @@ pub view People() {
   live columns = [
     data_table.column("name", "Name"),
     data_table.column("stage", "Stage", options: @stages),
-    data_table.column("setup", "Setup", cell_class: "wrap"),
+    data_table.column("setup", "Traits", cell_class: "wrap"),
     data_table.column("email", "Email"),
     data_table.column("sole", "Only tester of"),
     data_table.column("fills", "Would fill"),

@@ -36,5 +36,6 @@ view MoreMenu() {
     view label() { <Icon name={icons.ellipsis_vertical}/> }
     <menus.MenuItem on.click={navigation.open(:importing)}>"Import volunteers"</menus.MenuItem>
     <menus.MenuItem on.click={navigation.open(:keeping)}>"Export and back up"</menus.MenuItem>
+    <menus.MenuItem on.click={navigation.open(:help)}>"How it works"</menus.MenuItem>
   </menus.Menu>
 }

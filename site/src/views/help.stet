@@ -1,0 +1,25 @@
+// The rules in a few sentences, and the shortcuts.
+import widgets/shortcuts
+import ../commands
+import ./parts { Modal }
+
+pub view Help() {
+  <Modal title="How it works">
+    <p>
+      "Many bugs need two things at once, such as Windows and a proxy. A few testers can't try every setup, "
+      "but if they're well chosen, they can try most " <b>"pairs"</b> " of traits."
+    </p>
+    <p>
+      "A pair with no active tester is a " <b>"gap"</b> ". It's " <b>"open"</b>
+      " until someone who has it is invited, and only confirmed once they're active."
+    </p>
+    <p>
+      "Inviting someone moves their card and holds a place. It sends no email, so copy the addresses "
+      "from the top of the Invited lane."
+    </p>
+    <section>
+      <h3>"Shortcuts"</h3>
+      <shortcuts.Sheet commands={commands.all}/>
+    </section>
+  </Modal>
+}
