@@ -7,7 +7,7 @@
   --gap-mark: light-dark(#c8431f, #ff9470);
 }
 
-body { background: var(--sidebar) }
+html, body { background: var(--sidebar) }
 :is(.panel, .top) :is(h1, h2, h3, p) { margin: 0 }
 
 /* A status has the same colors in the meter, the map and every badge. */

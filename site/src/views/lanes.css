@@ -1,4 +1,4 @@
-.filters { display: grid; grid-template-columns: repeat(auto-fit, minmax(min(14rem, 100%), 20.4rem)); align-items: start; gap: 0.75rem }
+.filters { display: grid; grid-template-columns: repeat(auto-fit, minmax(14rem, 1fr)); max-width: 41rem; align-items: start; gap: 0.75rem }
 
 .lanes { position: relative; display: grid; grid-template-columns: repeat(4, minmax(16.5rem, 1fr)); gap: 0.75rem; overflow-x: auto }
 .lane {

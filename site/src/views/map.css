@@ -8,7 +8,7 @@
 .map tbody tr:first-child > * { padding-top: 0.6rem }
 
 .map th[scope="col"] { padding-top: 0.4rem; vertical-align: bottom }
-.map th[scope="col"] span { margin-inline: 0; margin-left: auto; margin-right: auto; writing-mode: vertical-rl; rotate: 180deg }
+.map th[scope="col"] span { margin: 0 auto; writing-mode: vertical-rl; rotate: 180deg }
 .map th[scope="row"] { position: sticky; left: 0; z-index: 1; padding-inline: 0.5rem 0.2rem; background: var(--card); text-align: end }
 .map th.lit, .map tr:hover th[scope="row"] { color: var(--foreground); text-shadow: 0 0 0.6px currentColor }
 
@@ -33,7 +33,7 @@
   display: grid;
   place-items: center;
   width: clamp(1.5rem, 4.4vw - 1.85rem, 1.95rem);
-  height: 1.6rem;
+  height: 1.4rem;
   min-height: 0;
   padding: 0;
   border: 1px solid var(--edge);
@@ -57,6 +57,10 @@ button.square:hover, .square.lit { scale: 1.12; box-shadow: 0 0 0 1.5px var(--fo
 .legend { display: flex; flex-wrap: wrap; gap: 0.5rem 1.1rem; margin: 0; padding: 0 }
 .legend li { display: flex; align-items: center; gap: 0.4rem; margin: 0; color: var(--muted-foreground); font-size: 0.8rem }
 .legend .square { width: 1.25rem; height: 1.25rem }
+
+@media (pointer: coarse) {
+  .map .square { width: 1.9rem; height: 1.9rem }
+}
 
 @media (prefers-reduced-motion: reduce) {
   .square { transition: none }

@@ -21,7 +21,7 @@ pub view Overview() {
   live lit = if @pointed_at is some(id) { pairs_behind(id) } else { [] }
 
   <div class="overview">
-    <section class="panel chart">
+    <section class="panel chart" on.pointerenter={@pointed_at = none}>
       <hgroup>
         <h2>"Who's testing what"</h2>
         <p>

@@ -15,3 +15,7 @@
 .facts dt { color: var(--muted-foreground); font-size: 0.8rem; font-weight: 400 }
 .facts dd { margin: 0; font-weight: 500; overflow-wrap: anywhere; white-space: pre-line }
 .whole { grid-column: 1 / -1 }
+
+@media (max-width: 40rem) {
+  .segmented button { padding-inline: 0.25rem; font-size: 0.75rem }
+}

@@ -3,3 +3,4 @@
 .limits { display: grid; gap: 1rem }
 .limits input { width: 7rem }
 .new { border: 1px dashed var(--input); background: none }
+.hint { grid-column: 1 / -1; margin: 0 }

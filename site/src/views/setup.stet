@@ -9,6 +9,9 @@ pub view Setup() {
     <div class="categories">
       for category in state.board.catalog.categories { <CategoryEditor category={category}/> }
       <NewCategory/>
+      <p class="muted hint">
+        "Type over a name to change it. To merge two traits, give one the other's name."
+      </p>
     </div>
     <div class="limits">
       <PlacesField/>

@@ -31,5 +31,6 @@
 }
 
 @media (max-width: 40rem) {
+  .repeated { display: none }
   #confirmed strong { display: block }
 }

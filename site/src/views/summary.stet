@@ -1,4 +1,5 @@
 // The figures that stay above every screen.
+import ../navigation
 import ../rules/coverage { Status }
 import ../state
 
@@ -6,7 +7,8 @@ import ../state
 const most_seats_drawn = 90
 
 pub view Summary() {
-  <div class="summary">
+  // A phone has no room to repeat them.
+  <div class="summary" class.repeated={navigation.screen != :coverage}>
     <Confirmed/>
     <Places/>
   </div>
