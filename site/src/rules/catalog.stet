@@ -97,8 +97,17 @@ pub fn Catalog.look_up(self, ids: [TraitId]) -> List<Trait> {
 }
 
 // Names a pair, as in "Linux + Neovim".
-pub fn Catalog.describe(self, pair: Pair) -> Text {
-  @look_up([pair.low, pair.high]).map(it => it.name).join(" + ")
+pub fn Catalog.describe(self, pair: Pair) -> Text { @labels([pair.low, pair.high]).join(" + ") }
+
+pub fn Catalog.labels(self, ids: [TraitId]) -> List<Text> { @look_up(ids).map(it => @label(it)) }
+
+// A name that says too little by itself gets its category's too, as in "Uses Docker: Yes".
+pub fn Catalog.label(self, item: Trait) -> Text {
+  is_vague = item.name.lower_ascii() is "yes" | "no" | "other" | "none"
+  is_shared = @traits.any(it => it.name == item.name and it.id != item.id)
+  if not is_vague and not is_shared { return item.name }
+  category = @categories.first_where(it => it.id == item.category) else return item.name
+  "{category.name}: {item.name}"
 }
 
 pub fn is_same_name(one: Str, other: Str) -> Bool {

@@ -43,3 +43,12 @@ test "there's room for eighty traits" {
   for n in 4..80 { _ = catalog.add_trait(1, "System {n}") }
   expect catalog.add_trait(1, "One more") fails CatalogError.full
 }
+
+test "a trait whose name is vague or shared is shown with its category" {
+  var catalog = two_by_two()
+  docker = catalog.add_category("Docker")
+  (yes, linux) = (catalog.add_trait(docker, "Yes"), catalog.add_trait(docker, "Linux"))
+  vim = catalog.traits[1].id
+  expect catalog.describe(Pair(yes, vim)) == "Vim + Docker: Yes"
+  expect catalog.describe(Pair(linux, vim)) == "Vim + Docker: Linux"
+}

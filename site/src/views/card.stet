@@ -16,7 +16,9 @@ pub view Card(person: Volunteer) {
       <MoveMenu person={person}/>
     </header>
     <ul class="traits">
-      for it in state.board.catalog.look_up(person.profile.traits) { <li>{it.name}</li> }
+      for it in state.board.catalog.look_up(person.profile.traits) {
+        <li>{state.board.catalog.label(it)}</li>
+      }
     </ul>
     <footer>
       if @is_suggested { <span class="badge primary">"Suggested"</span> }

@@ -76,8 +76,8 @@ fn drop_card(move: sortable.Move<VolunteerId>) {
 view TraitFilter(edit chosen: List<Option>) {
   var typed = ""
   live options = state.board.catalog.traits
-    .filter(it => text_search.contains(it.name, @typed))
-    .map(it => Option { value: "{it.id}", label: it.name })
+    .map(it => Option { value: "{it.id}", label: state.board.catalog.label(it) })
+    .filter(it => text_search.contains(it.label, @typed))
 
   <MultiSelect
     aria-label="Filter by traits"

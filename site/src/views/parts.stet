@@ -8,7 +8,7 @@ import ../rules/catalog { Pair }
 
 // Names a person's traits, as in "Linux · Neovim · Rust".
 pub fn setup_of(person: Volunteer) -> Text {
-  names = state.board.catalog.look_up(person.profile.traits).map(it => it.name)
+  names = state.board.catalog.labels(person.profile.traits)
   if names.is_empty() { "No traits yet" } else { names.join(" · ") }
 }
 
