@@ -1,4 +1,6 @@
+import random
 import ./helpers { board_of, pair_of }
+import ./roster { Profile, Stage }
 
 fn summary(board: Board, skipped: [VolunteerId] = []) -> List<Text> {
   suggest(board, skipped).suggestions.map(it => "{it.person.profile.name} +{it.fills.size}")
@@ -44,4 +46,49 @@ test "nobody is invited for the sake of an impossible pair" {
 
 test "an empty board has no suggestions" {
   expect suggest(Board(), []) == Plan { suggestions: [], left_open: [], is_best: true }
+}
+
+fn random_board(seed: Int, categories: Int, traits: Int, stages: [Stage]) -> Board {
+  var rng = random.new(seed), board = Board()
+  for number in 0..categories {
+    category = board.catalog.add_category("Category {number}")
+    for answer in 0..traits { _ = board.catalog.add_trait(category, "Trait {answer}") }
+  }
+
+  for stage in stages {
+    setup = board.catalog.categories.map(it => board.catalog.traits_in(it.id)[rng.below(traits)].id)
+    board.roster.add(Profile { name: "Someone", traits: setup }, stage, Clock.now())
+  }
+
+  for pair in rng.sample(board.catalog.possible_pairs(), 3) {
+    board.catalog.set_impossible(pair, true)
+  }
+
+  board
+}
+
+fn open_after_inviting(take board: Board, ids: [VolunteerId]) -> List<Pair> {
+  board.roster.invite(ids, Clock.now())
+  open_gaps(board)
+}
+
+test "no three invitations leave fewer gaps than the suggested ones do" {
+  var board = random_board(each(0..30), 4, 3, Stage.all + List.filled(7, Stage.waiting))
+  board.roster.places = 5
+  plan = suggest(board, [])
+  expect plan.is_best and open_after_inviting(board, plan.ids()) == plan.left_open
+  for first in 1..=12 {
+    for second in 1..first {
+      for third in 1..second {
+        expect open_after_inviting(board, [first, second, third]).size >= plan.left_open.size
+      }
+    }
+  }
+}
+
+test "two thousand people with eighty traits get a full plan that does what it says" {
+  set_time_limit(120s)
+  board = random_board(1, 10, 8, List.filled(2000, Stage.waiting))
+  plan = suggest(board, [])
+  expect Set.of(plan.ids()).size == 30 and open_after_inviting(board, plan.ids()) == plan.left_open
 }

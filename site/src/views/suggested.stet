@@ -74,12 +74,14 @@ view Verdict() {
   <p class="verdict">
     "{state.plan.suggestions.size.with_noun("invitation", "invitations")} would fill "
     <strong>"{@filled} of {@open.with_noun("open gap", "open gaps")}"</strong>
-    if state.plan.is_best {
-      ". No other choice fills more."
-    } else {
-      ". That's the best choice found."
-    }
+    ". {assurance(state.plan.is_best, not state.skipped.is_empty())}"
   </p>
+}
+
+table assurance(is_best: Bool, has_skips: Bool) -> Str {
+  true  | false => "No other choice fills more."
+  true  | true  => "No choice fills more without those you skipped."
+  false | _     => "That's the best choice found."
 }
 
 view Row(suggestion: Suggestion, ...li) {

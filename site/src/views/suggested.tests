@@ -1,5 +1,6 @@
 import test_tabs { css }
 import ../rules/helpers { board_of }
+import ../rules/sample { sample_board }
 import ../testing { figures, open_board, places, small_beta, squares, suggested }
 
 with test_tabs
@@ -37,6 +38,7 @@ test "skipping someone offers their place to the next best" {
   tab = open_board(board)
   tab.click("Skip Flo")
   expect suggested(tab) == ["Ed"]
+  expect tab.has_text(css(".verdict"), "No choice fills more without those you skipped.")
   tab.click("Skip Ed")
   expect tab.is_visible("Nobody else on the waiting list would fill an open gap.")
   tab.click("Bring back 2 skipped")
@@ -52,4 +54,10 @@ test "free places stay free when there's no open gap" {
     ("Ed", :waiting, "Linux Xcode Small"),
   ]))
   expect tab.is_visible("Every pair has a tester or an invitation.")
+}
+
+test "a choice isn't called unbeatable when there were too many to try" {
+  var board = sample_board(Clock.now())
+  board.roster.places = 40
+  expect open_board(board).has_text(css(".verdict"), "That's the best choice found.")
 }
