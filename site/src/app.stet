@@ -1,10 +1,10 @@
+// The frame of the page, and which screen and dialog are in it.
 import widgets/dialog
 import widgets/shortcuts
 import widgets/tabs
 import widgets/toasts
 import widgets/tooltips
 
-// The frame of the page, and which screen and dialog are in it.
 import ./commands
 import ./navigation { Screen }
 import ./state

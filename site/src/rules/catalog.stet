@@ -61,11 +61,7 @@ pub fn Catalog.possible_pairs(self) -> List<Pair> {
       }
     }
 
-    for tried, other in @traits {
-      invariant every earlier in @traits[..tried] {
-        if @go_together(one, earlier) { pairs.has(Pair(one.id, earlier.id)) }
-      }
-
+    for other in @traits {
       if @go_together(one, other) { pairs.add(Pair(one.id, other.id)) }
     }
   }

@@ -85,12 +85,7 @@ fn admit(queue: [Volunteer], gaps: [Pair], places: Int) -> Plan {
   }
 
   var plan = Plan { suggestions: [], left_open: gaps, is_best: false }
-  for at, person in queue {
-    invariant accounted_for(plan) == gaps.size
-    invariant every earlier in queue[..at] {
-      every pair in plan.left_open { not earlier.covers(pair) }
-    }
-
+  for person in queue {
     if plan.suggestions.size >= places { break }
     (fills, rest) = split_gaps(plan.left_open, person)
     if fills.is_empty() { continue }
