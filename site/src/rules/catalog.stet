@@ -18,6 +18,8 @@ pub data Trait { key id: TraitId, category: CategoryId, name: Text }
 pub data Pair { low: TraitId, high: TraitId } where low <= high
 
 pub fn Pair.new(one: TraitId, other: TraitId) -> Pair {
+  claim (result.low, result.high) == (one, other) or (result.low, result.high) == (other, one)
+
   Pair { low: min(one, other), high: max(one, other) }
 }
 

@@ -28,6 +28,13 @@ pub fn suggest(board: Board, skipped: [VolunteerId]) -> Plan {
       and not skipped.has(it.person.id)
   }
 
+  // Nobody takes up two of the free places.
+  claim every later in 0..result.suggestions.size {
+    every earlier in 0..later {
+      result.suggestions[earlier].person != result.suggestions[later].person
+    }
+  }
+
   // Nobody who said no is asked again.
   claim every person in board.roster.volunteers {
     if person.stage == :declined { not result.ids().has(person.id) }
@@ -77,6 +84,12 @@ fn admit(queue: [Volunteer], gaps: [Pair], places: Int) -> Plan {
     every pair in it.fills { gaps.has(pair) and it.person.covers(pair) }
   }
 
+  claim every later in 0..result.suggestions.size {
+    every earlier in 0..later {
+      result.suggestions[earlier].person != result.suggestions[later].person
+    }
+  }
+
   claim accounted_for(result) == gaps.size
   claim if result.suggestions.size < places {
     every person in queue {
@@ -86,6 +99,11 @@ fn admit(queue: [Volunteer], gaps: [Pair], places: Int) -> Plan {
 
   var plan = Plan { suggestions: [], left_open: gaps, is_best: false }
   for person in queue {
+    // Someone who's been taken has nothing left to fill, so they can't be taken again.
+    invariant every it in plan.suggestions {
+      every pair in plan.left_open { not it.person.covers(pair) }
+    }
+
     if plan.suggestions.size >= places { break }
     (fills, rest) = split_gaps(plan.left_open, person)
     if fills.is_empty() { continue }
