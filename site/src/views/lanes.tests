@@ -73,3 +73,10 @@ test "a long lane is shown thirty cards at a time" {
   tab.click("Show more (172 left)")
   expect tab.count(css("#lane-waiting .name")) == 60
 }
+
+test "a suggested card comes before one that was skipped" {
+  tab = open_board(small_beta())
+  tab.click("Skip Flo")
+  tab.click("Board")
+  expect cards(tab) == "Ed Flo Di | Cy | Ann Bob | Gus"
+}
