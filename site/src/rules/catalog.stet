@@ -38,6 +38,23 @@ pub type Catalog {
   pub readonly impossible: List<Pair> = [],
   next_id: Int = 1,
 }
+  // A saved board or a backup that breaks one of these claims can't be read.
+  claim @traits.size <= max_traits
+  // allow(slow-guard): There are at most 80 traits.
+  claim every later in 0..@traits.size {
+    every earlier in 0..later { @traits[earlier].id != @traits[later].id }
+  }
+  // The map relies on this order to draw each pair once.
+  // allow(slow-guard): A board has a handful of categories.
+  claim every later in 0..@categories.size {
+    every earlier in 0..later { @categories[earlier].id < @categories[later].id }
+  }
+  // allow(slow-guard): There are at most 80 traits.
+  claim every item in @traits {
+    any category in @categories { category.id == item.category }
+  }
+  claim every item in @traits { item.id < @next_id }
+  claim every category in @categories { category.id < @next_id }
 
 pub Catalog is Json
 
@@ -51,6 +68,16 @@ pub fn Catalog.possible_pairs(self) -> List<Pair> {
     every other in @traits {
       if one.category != other.category and not @impossible.has(Pair(one.id, other.id)) {
         result.has(Pair(one.id, other.id))
+      }
+    }
+  }
+
+  // No pair counts twice, and none is of one category or has a trait that's been removed.
+  claim result.all_distinct(pair => pair)
+  claim every pair in result {
+    any low in @traits {
+      any high in @traits {
+        low.id == pair.low and high.id == pair.high and low.category != high.category
       }
     }
   }
@@ -163,7 +190,8 @@ pub fn Catalog.remove_trait(edit self, id: TraitId) {
 }
 
 pub fn Catalog.remove_category(edit self, id: CategoryId) {
-  for it in @traits_in(id) { @remove_trait(it.id) }
-
+  removed = @traits_in(id)
+  @impossible.retain(pair => not removed.any(it => pair.has(it.id)))
+  @traits.retain(it => it.category != id)
   @categories.retain(it => it.id != id)
 }

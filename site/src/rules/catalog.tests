@@ -1,3 +1,5 @@
+import json
+
 fn two_by_two() -> Catalog {
   var catalog = Catalog()
   (system, editor) = (catalog.add_category("System"), catalog.add_category("Editor"))
@@ -51,4 +53,16 @@ test "a trait whose name is vague or shared is shown with its category" {
   vim = catalog.traits[1].id
   expect catalog.describe(Pair(yes, vim)) == "Vim + Docker: Yes"
   expect catalog.describe(Pair(linux, vim)) == "Vim + Docker: Linux"
+}
+
+test "a backup can't be read if its traits would be miscounted, or missing from the map" {
+  (from, to) = each(
+    (`"id":4`, `"id":3`),
+    (`"id":2`, `"id":1`),
+    (`"category":2`, `"category":0`),
+    (`"next_id":7`, `"next_id":6`),
+  )
+  saved = json.encode(two_by_two())
+  expect json.try_decode<Catalog>(saved) == two_by_two()
+  expect json.try_decode<Catalog>(saved.replace(from, to)) is none
 }
