@@ -62,6 +62,8 @@ pub fn open_gaps(board: Board) -> List<Pair> {
         and testers(board, pair, :invited) == 0)
   }
 
+  claim result.all_distinct(pair => pair)
+
   holders = board.roster.volunteers.filter(it => it.stage.holds_place)
   board.catalog.possible_pairs().filter(pair => not holders.any(it => it.covers(pair)))
 }

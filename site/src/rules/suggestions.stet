@@ -19,6 +19,17 @@ spec fn accounted_for(plan: Plan) -> Int {
   plan.suggestions.sum(it => it.fills.size) + plan.left_open.size
 }
 
+spec fn is_credited_once(plan: Plan, gaps: [Pair]) -> Bool {
+  every at, it in plan.suggestions {
+    every pair: Pair {
+      it.fills.has(pair)
+        == (gaps.has(pair)
+          and it.person.covers(pair)
+          and every earlier in 0..at { not plan.suggestions[earlier].person.covers(pair) })
+    }
+  }
+}
+
 pub fn suggest(board: Board, skipped: [VolunteerId]) -> Plan {
   spec held = board.roster.volunteers.count(it => it.stage is :active | :invited)
   claim result.suggestions.size <= max(0, board.roster.places - held)
@@ -52,6 +63,17 @@ pub fn suggest(board: Board, skipped: [VolunteerId]) -> Plan {
 
   claim accounted_for(result) == open_gaps(board).size
 
+  // What's left open is exactly the open gaps that no suggested person has.
+  claim every pair: Pair {
+    result.left_open.has(pair)
+      == (open_gaps(board).has(pair) and not result.suggestions.any(it => it.person.covers(pair)))
+  }
+
+  // Each gap is credited once, to the first suggested person who has it.
+  claim is_credited_once(result, open_gaps(board))
+  claim result.left_open.all_distinct(pair => pair)
+  claim every it in result.suggestions { it.fills.all_distinct(pair => pair) }
+
   // A place is only left empty if nobody who could be asked would fill another gap.
   claim if result.suggestions.size < board.roster.places - held {
     every person in board.roster.volunteers {
@@ -78,6 +100,7 @@ fn propose(candidates: [Volunteer], gaps: [Pair], places: Int) -> (List<Voluntee
 
 // Takes each person in turn who fills a gap that's still open, until the places run out.
 fn admit(queue: [Volunteer], gaps: [Pair], places: Int) -> Plan {
+  proved require gaps.all_distinct(pair => pair)
   claim result.suggestions.size <= max(0, places)
   claim every it in result.suggestions { queue.has(it.person) and not it.fills.is_empty() }
   claim every it in result.suggestions {
@@ -91,6 +114,14 @@ fn admit(queue: [Volunteer], gaps: [Pair], places: Int) -> Plan {
   }
 
   claim accounted_for(result) == gaps.size
+  claim every pair: Pair {
+    result.left_open.has(pair)
+      == (gaps.has(pair) and not result.suggestions.any(it => it.person.covers(pair)))
+  }
+
+  claim is_credited_once(result, gaps)
+  claim result.left_open.all_distinct(pair => pair)
+  claim every it in result.suggestions { it.fills.all_distinct(pair => pair) }
   claim if result.suggestions.size < places {
     every person in queue {
       every pair in result.left_open { not person.covers(pair) }
@@ -118,14 +149,21 @@ fn admit(queue: [Volunteer], gaps: [Pair], places: Int) -> Plan {
 fn split_gaps(gaps: [Pair], person: Volunteer) -> (List<Pair>, List<Pair>) {
   claim result.0.size + result.1.size == gaps.size
   claim every pair in gaps {
-    if person.covers(pair) { result.0.has(pair) }
+    if person.covers(pair) { result.0.has(pair) } else { result.1.has(pair) }
+  }
+
+  claim if gaps.all_distinct(pair => pair) {
+    result.0.all_distinct(pair => pair) and result.1.all_distinct(pair => pair)
   }
 
   claim every pair in result.0 { gaps.has(pair) and person.covers(pair) }
   claim every pair in result.1 { gaps.has(pair) and not person.covers(pair) }
 
   var filled = List<Pair>(), rest = List<Pair>()
-  for pair in gaps {
+  for done, pair in gaps {
+    invariant filled == gaps[..done].filter(it => person.covers(it))
+    invariant rest == gaps[..done].filter(it => not person.covers(it))
+
     if person.covers(pair) { filled.push(pair) } else { rest.push(pair) }
   }
 
