@@ -44,6 +44,16 @@ pub type Roster {
     every earlier in 0..later { @volunteers[earlier].id != @volunteers[later].id }
   }
   claim every volunteer in @volunteers { volunteer.id < @next_id }
+  // A refusal is only forgotten by moving or removing that card.
+  claim every method except [move, remove] { keeps_refusals(old @volunteers, @volunteers) }
+
+pub spec fn keeps_refusals(before: [Volunteer], after: [Volunteer]) -> Bool {
+  every at, it in before {
+    if it.stage == :declined {
+      at < after.size and after[at].id == it.id and after[at].stage == :declined
+    }
+  }
+}
 
 pub Roster is Json
 
@@ -66,6 +76,10 @@ pub fn Roster.free_places(self) -> Int {
 }
 
 pub fn Roster.add(edit self, profile: Profile, stage: Stage, now: Moment) {
+  claim @volunteers.size == old @volunteers.size + 1
+  claim every at, before in old @volunteers { @volunteers[at] == before }
+  claim @volunteers.last() is some(added) and added.profile == profile and added.stage == stage
+
   @volunteers.push(Volunteer { id: @next_id, profile, stage, since: now })
   @next_id += 1
 }
@@ -73,12 +87,19 @@ pub fn Roster.add(edit self, profile: Profile, stage: Stage, now: Moment) {
 pub fn Roster.update(edit self, id: VolunteerId, profile: Profile) {
   claim @volunteers.size == old @volunteers.size
   claim every at, before in old @volunteers { @volunteers[at].stage == before.stage }
+  claim every at, before in old @volunteers {
+    @volunteers[at] == if before.id == id { Volunteer { ..before, profile } } else { before }
+  }
 
   found = @volunteers.find_where(it => it.id == id) else return
   @volunteers[found].profile = profile
 }
 
 pub fn Roster.remove(edit self, id: VolunteerId) {
+  claim every it: Volunteer {
+    @volunteers.has(it) == ((old @volunteers).has(it) and it.id != id)
+  }
+
   found = @volunteers.find_where(it => it.id == id) else return
   _ = @volunteers.remove(found)
 }
@@ -107,6 +128,17 @@ pub fn Roster.move(edit self, id: VolunteerId, to: Stage, now: Moment) {
     if before.id == id and before.stage != :declined { @volunteers[at].stage == to }
   }
 
+  // Only a move to Waiting takes back a refusal.
+  claim every at, before in old @volunteers {
+    if before.id == id and before.stage == :declined {
+      (@volunteers[at].stage == :waiting) == (to == :waiting)
+    }
+  }
+
+  claim every at, before in old @volunteers {
+    @volunteers[at].id == before.id and @volunteers[at].profile == before.profile
+  }
+
   found = @volunteers.find_where(it => it.id == id) else return
   if can_move(@volunteers[found].stage, to) { @volunteers[found].enter(to, now) }
 }
@@ -120,7 +152,27 @@ pub fn Roster.invite(edit self, ids: [VolunteerId], now: Moment) {
     if before.stage != :waiting or not ids.has(before.id) { @volunteers[at] == before }
   }
 
-  for id in ids {
+  // An invitation is all that can happen to anyone, so it never confirms a pair.
+  claim every at, before in old @volunteers {
+    @volunteers[at] == before
+      or @volunteers[at] == Volunteer { ..before, stage: :invited, since: now }
+  }
+
+  // Someone who's asked for is only left waiting if the places ran out before their turn.
+  claim every turn, id in ids {
+    if turn < old @free_places() or @free_places() > 0 {
+      every it in @volunteers { not (it.id == id and it.stage == :waiting) }
+    }
+  }
+
+  claim @places == old @places
+
+  for done, id in ids {
+    invariant @places_held() <= old @places_held() + done
+    invariant every earlier in ids[..done] {
+      every it in @volunteers { not (it.id == earlier and it.stage == :waiting) }
+    }
+
     found = @volunteers.find_where(it => it.id == id and it.stage == :waiting) else continue
     if @free_places() == 0 { return }
     @volunteers[found].enter(:invited, now)

@@ -35,3 +35,10 @@ test "stale suggestions neither overfill the board nor reach someone who has sin
   roster.invite([2, 99, 3, 3, 1, 5, 4], Clock.now())
   expect stages_in(roster) == [:active, :declined, :invited, :waiting, :invited]
 }
+
+test "an invitation is dated, and changes nothing else on the card" {
+  var roster = roster_of([:waiting, :waiting], 5)
+  (before, now) = (copy roster.volunteers, Clock.now() + 1h)
+  roster.invite([2], now)
+  expect roster.volunteers == [before[0], Volunteer { ..before[1], stage: :invited, since: now }]
+}

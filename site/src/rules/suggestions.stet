@@ -91,6 +91,58 @@ pub fn suggest(board: Board, skipped: [VolunteerId]) -> Plan {
   Plan { ..admit(queue, gaps, places), is_best }
 }
 
+// A plan keeps its word: if it's accepted at once, everyone in it is invited, and the gaps that are
+// still open are those that it said would be.
+pub fn plans_come_true(board: Board, skipped: [VolunteerId], now: Moment) -> ProofOnly<Bool> {
+  claim result
+
+  plan = suggest(board, skipped)
+  var after = copy board
+  ids = plan.ids()
+  after.roster.invite(ids, now)
+  prove ids.size <= board.roster.free_places()
+  prove every it in plan.suggestions { ids.has(it.person.id) }
+  prove every before in board.roster.volunteers {
+    ids.has(before.id) == plan.suggestions.any(it => it.person == before)
+  }
+
+  prove every at, before in board.roster.volunteers {
+    if ids.has(before.id) { after.roster.volunteers[at].stage == :invited }
+  }
+
+  prove every at, before in board.roster.volunteers {
+    after.roster.volunteers[at].profile == before.profile
+  }
+
+  was_open = open_gaps(board)
+  still_open = open_gaps(after)
+  prove identical(after.catalog, board.catalog)
+  prove every it in board.roster.volunteers {
+    if it.stage.holds_place { after.roster.volunteers.has(it) }
+  }
+
+  prove every pair in still_open {
+    every it in after.roster.volunteers { not (it.stage.holds_place and it.covers(pair)) }
+  }
+
+  prove every pair in still_open {
+    every it in board.roster.volunteers { not (it.stage.holds_place and it.covers(pair)) }
+  }
+
+  prove every pair in still_open { board.catalog.possible_pairs().has(pair) }
+  prove every pair in still_open { was_open.has(pair) }
+  prove every pair in still_open {
+    every it in plan.suggestions { not it.person.covers(pair) }
+  }
+
+  prove every pair in plan.left_open {
+    every it in after.roster.volunteers { not (it.stage.holds_place and it.covers(pair)) }
+  }
+
+  prove every pair in plan.left_open { still_open.has(pair) }
+  proof_only(every pair: Pair { still_open.has(pair) == plan.left_open.has(pair) })
+}
+
 fn propose(candidates: [Volunteer], gaps: [Pair], places: Int) -> (List<VolunteerId>, Bool) {
   numbers = List.filled_by(gaps.size, at => at)
   offers = candidates.map(person => numbers.filter(at => person.covers(gaps[at])))
