@@ -25,7 +25,7 @@ pub live tally_of = Map.of(@tallies, it => (it.pair, it))
 pub live can_undo = @history.can_undo()
 pub live can_redo = @history.can_redo()
 pub live plan = suggest(@board, @skipped)
-live impacts = impact.impacts(@board, @tallies)
+live impacts = impact.impacts(@board)
 
 pub fn impact_of(person: Volunteer) -> List<Pair> { @impacts.get(person.id) else [] }
 

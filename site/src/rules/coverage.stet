@@ -44,6 +44,7 @@ pub fn tally(board: Board) -> List<Tally> {
   claim every it in result { not board.catalog.impossible.has(it.pair) }
   claim every it in result { it.active == testers(board, it.pair, :active) }
   claim every it in result { it.invited == testers(board, it.pair, :invited) }
+  claim every it in result { it.waiting == testers(board, it.pair, :waiting) }
 
   board.catalog.possible_pairs().map(pair => Tally {
     pair,
@@ -51,6 +52,19 @@ pub fn tally(board: Board) -> List<Tally> {
     invited: count_at(board, pair, :invited),
     waiting: count_at(board, pair, :waiting),
   })
+}
+
+// The pairs that have no active tester.
+pub fn gaps(board: Board) -> List<Pair> {
+  claim every pair: Pair {
+    result.has(pair)
+      == (board.catalog.possible_pairs().has(pair) and testers(board, pair, :active) == 0)
+  }
+
+  claim result.all_distinct(pair => pair)
+
+  active = board.roster.at_stage(:active)
+  board.catalog.possible_pairs().filter(pair => not active.any(it => it.covers(pair)))
 }
 
 // The gaps that nobody has been invited to fill.
@@ -80,6 +94,8 @@ pub fn sole_pairs(board: Board, person: Volunteer) -> List<Pair> {
         })
   }
 
+  claim result.all_distinct(pair => pair)
+
   if person.stage != :active { return [] }
   others = board.roster.volunteers.filter(it => it.stage == :active and it.id != person.id)
   board.catalog.possible_pairs().filter(pair => {
@@ -98,6 +114,11 @@ pub proof fn departures_are_foreseen(
   require board.roster.volunteers.has(person) and board.catalog.possible_pairs().has(pair)
   claim if testers(board, pair, :active) > 0 and not sole_pairs(board, person).has(pair) {
     testers(after_move(board, person.id, to, now), pair, :active) > 0
+  }
+
+  // And no mark is a false alarm.
+  claim if sole_pairs(board, person).has(pair) and to != :active {
+    testers(after_move(board, person.id, to, now), pair, :active) == 0
   }
 }
 

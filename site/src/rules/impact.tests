@@ -1,4 +1,4 @@
-import ./helpers { board_of }
+import ./helpers { board_of, names_of }
 
 test "the best backup has the most of a tester's pairs, and hasn't declined or gone quiet" {
   board = board_of([
@@ -11,4 +11,23 @@ test "the best backup has the most of a tester's pairs, and hasn't declined or g
   people = board.roster.volunteers
   expect best_backup(board, sole_pairs(board, people[0])) == (people[4], 3)
   expect best_backup(board, []) is none
+}
+
+test "each person is listed with the pairs that only they test, or the gaps that they'd fill" {
+  board = board_of([
+    ("Ann", :active, "Mac Vim Small"),
+    ("Bob", :active, "Mac Vim"),
+    ("Cy", :invited, "Mac Vim Large"),
+    ("Di", :waiting, "Mac Xcode Large"),
+    ("Ed", :quiet, "Linux Vim Small"),
+    ("Flo", :declined, "Linux Xcode Large"),
+  ])
+  expect impacts(board).values().map(pairs => names_of(board, pairs).join(", ")) == [
+    "Mac + Small, Vim + Small",
+    "",
+    "Mac + Large, Vim + Large",
+    "Mac + Xcode, Xcode + Large",
+    "Linux + Vim, Linux + Small",
+    "",
+  ]
 }

@@ -26,6 +26,8 @@ fn Profile.replace_trait(edit self, id: TraitId, successor: TraitId?) {
 pub data Volunteer { key id: VolunteerId, profile: Profile, stage: Stage, since: Moment }
 
 pub fn Volunteer.covers(self, pair: Pair) -> Bool {
+  claim result == every id in [pair.low, pair.high] { @profile.traits.has(id) }
+
   @profile.traits.has(pair.low) and @profile.traits.has(pair.high)
 }
 
@@ -67,7 +69,11 @@ pub fn Roster.at_stage(self, stage: Stage) -> List<Volunteer> {
   @volunteers.filter(it => it.stage == stage)
 }
 
-pub fn Roster.places_held(self) -> Size { @volunteers.count(it => it.stage.holds_place) }
+pub fn Roster.places_held(self) -> Size {
+  claim result == @volunteers.count(it => it.stage is :active | :invited)
+
+  @volunteers.count(it => it.stage.holds_place)
+}
 
 pub fn Roster.free_places(self) -> Int {
   claim result == max(0, @places - @volunteers.count(it => it.stage is :active | :invited))
