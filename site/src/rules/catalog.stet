@@ -55,6 +55,21 @@ pub type Catalog {
   }
   claim every item in @traits { item.id < @next_id }
   claim every category in @categories { category.id < @next_id }
+  // Editing the traits never makes a gap of an impossible pair, or hides one that's possible.
+  claim every method except [set_impossible] { keeps_marks(old self, self) }
+
+pub spec fn has_trait(catalog: Catalog, id: TraitId) -> Bool {
+  catalog.traits.any(it => it.id == id)
+}
+
+// A mark only goes when one of its two traits does, and none is added.
+pub spec fn keeps_marks(before: Catalog, after: Catalog) -> Bool {
+  every pair: Pair {
+    after.impossible.has(pair)
+      == (before.impossible.has(pair)
+        and every id in [pair.low, pair.high] { has_trait(after, id) or not has_trait(before, id) })
+  }
+}
 
 pub Catalog is Json
 
@@ -103,6 +118,7 @@ fn Catalog.go_together(self, one: Trait, other: Trait) -> Bool {
 }
 
 pub fn Catalog.set_impossible(edit self, pair: Pair, is_impossible: Bool) {
+  claim @traits == old @traits
   claim @impossible.has(pair) == is_impossible
   claim every other: Pair {
     other == pair or @impossible.has(other) == (old @impossible).has(other)
@@ -154,6 +170,8 @@ fn tidy_name(typed: Str) -> Text {
 }
 
 pub fn Catalog.add_category(edit self, name: Str) -> CategoryId {
+  claim @traits == old @traits
+
   if @category_named(name) is not none { fail CatalogError.taken }
   @categories.push(Category { id: @next_id, name: tidy_name(name) })
   @next_id += 1
@@ -161,6 +179,15 @@ pub fn Catalog.add_category(edit self, name: Str) -> CategoryId {
 }
 
 pub fn Catalog.add_trait(edit self, category: CategoryId, name: Str) -> TraitId {
+  claim if fails {
+    @traits == old @traits
+  } else {
+    @traits.last() is some(added)
+      and added.id == result
+      and added.category == category
+      and @traits == old @traits + [added]
+  }
+
   if not @categories.any(it => it.id == category) { fail CatalogError.missing }
   if @trait_named(category, name) is not none { fail CatalogError.taken }
   if @traits.size >= max_traits { fail CatalogError.full }
@@ -170,12 +197,20 @@ pub fn Catalog.add_trait(edit self, category: CategoryId, name: Str) -> TraitId 
 }
 
 pub fn Catalog.rename_category(edit self, id: CategoryId, name: Str) {
+  claim @traits == old @traits
+
   if @category_named(name) is some(other) and other != id { fail CatalogError.taken }
   found = @categories.find_where(it => it.id == id) else return
   @categories[found].name = tidy_name(name)
 }
 
 pub fn Catalog.rename_trait(edit self, id: TraitId, name: Str) {
+  claim @traits.size == old @traits.size
+  claim every at, before in old @traits {
+    @traits[at] == before
+      or (before.id == id and @traits[at] == Trait { ..before, name: @traits[at].name })
+  }
+
   found = @traits.find_where(it => it.id == id) else return
   if @trait_named(@traits[found].category, name) is some(other) and other != id {
     fail CatalogError.taken
@@ -185,11 +220,17 @@ pub fn Catalog.rename_trait(edit self, id: TraitId, name: Str) {
 }
 
 pub fn Catalog.remove_trait(edit self, id: TraitId) {
+  claim @traits == (old @traits).filter(it => it.id != id)
+
+  if not @traits.any(it => it.id == id) { return }
   @traits.retain(it => it.id != id)
   @impossible.retain(pair => not pair.has(id))
 }
 
 pub fn Catalog.remove_category(edit self, id: CategoryId) {
+  claim @traits == (old @traits).filter(it => it.category != id)
+  claim @categories == (old @categories).filter(it => it.id != id)
+
   removed = @traits_in(id)
   @impossible.retain(pair => not removed.any(it => pair.has(it.id)))
   @traits.retain(it => it.category != id)

@@ -66,3 +66,13 @@ test "a backup can't be read if its traits would be miscounted, or missing from 
   expect json.try_decode<Catalog>(saved) == two_by_two()
   expect json.try_decode<Catalog>(saved.replace(from, to)) is none
 }
+
+test "removing a trait or a category keeps the marks of the others" {
+  var catalog = two_by_two()
+  shell = catalog.add_category("Shell")
+  _ = catalog.add_trait(shell, "fish")
+  for pair in catalog.possible_pairs() { catalog.set_impossible(pair, true) }
+  catalog.remove_trait(catalog.traits[0].id)
+  catalog.remove_category(shell)
+  expect catalog.impossible.map(it => catalog.describe(it)) == ["Linux + Vim", "Linux + Xcode"]
+}
