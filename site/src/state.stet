@@ -39,14 +39,14 @@ pub fn move(person: Volunteer, to: Stage) {
   (id, now) = (person.id, Clock.now())
   overfills = to.holds_place and not person.stage.holds_place and @board.roster.free_places() == 0
   warning = if overfills { ", though no place was free" } else { "" }
-  change("Moved {person.profile.name} to {to.label}{warning}.", it => it.roster.move(id, to, now))
+  change("Moved {person.profile.name} to {to.label}{warning}.", it => it.move(id, to, now))
 }
 
 pub fn set_impossible(pair: Pair, is_impossible: Bool) {
   verdict = if is_impossible { "impossible" } else { "possible" }
   change(
     "Marked {@board.catalog.describe(pair)} {verdict}.",
-    it => it.catalog.set_impossible(pair, is_impossible),
+    it => it.set_impossible(pair, is_impossible),
   )
 }
 

@@ -38,7 +38,7 @@ test "two tabs share the board, and neither can undo the other's work" {
 test "a suggestion isn't acted on if another tab has just recorded a refusal" {
   var beta = small_beta()
   tab = open_board(beta)
-  beta.roster.move(6, :declined, Clock.now())
+  beta.move(6, :declined, Clock.now())
   tab.store(:local, "board", json.encode(beta), is_heard: false)
   tab.click("Invite all 2")
   expect places(tab) == "1 free 4 of 5 places held" and suggested(tab) == []
@@ -48,7 +48,7 @@ test "undo doesn't erase what another tab saved at the same moment" {
   var beta = small_beta()
   tab = open_board(beta)
   tab.click("Invite Ed")
-  beta.roster.places = 9
+  beta.set_places(9)
   tab.store(:local, "board", json.encode(beta), is_heard: false)
   tab.click("Undo the last change")
   expect places(tab) == "6 free 3 of 9 places held"

@@ -25,7 +25,7 @@ pub fn small_beta() -> Board {
     ],
     places: 5,
   )
-  board.catalog.set_impossible(pair_of(board, "Linux Xcode"), true)
+  board.set_impossible(pair_of(board, "Linux Xcode"), true)
   board
 }
 

@@ -67,6 +67,10 @@ pub fn gaps(board: Board) -> List<Pair> {
   board.catalog.possible_pairs().filter(pair => not active.any(it => it.covers(pair)))
 }
 
+pub spec fn is_taken(board: Board, pair: Pair) -> Bool {
+  any it in board.roster.volunteers { it.stage is :active | :invited and it.covers(pair) }
+}
+
 // The gaps that nobody has been invited to fill.
 pub fn open_gaps(board: Board) -> List<Pair> {
   claim every pair: Pair {
@@ -74,6 +78,10 @@ pub fn open_gaps(board: Board) -> List<Pair> {
       == (board.catalog.possible_pairs().has(pair)
         and testers(board, pair, :active) == 0
         and testers(board, pair, :invited) == 0)
+  }
+
+  claim every pair: Pair {
+    result.has(pair) == (board.catalog.possible_pairs().has(pair) and not is_taken(board, pair))
   }
 
   claim result.all_distinct(pair => pair)
@@ -123,6 +131,6 @@ pub proof fn departures_are_foreseen(
 }
 
 fn after_move(take board: Board, id: VolunteerId, to: Stage, now: Moment) -> Board {
-  board.roster.move(id, to, now)
+  board.move(id, to, now)
   board
 }

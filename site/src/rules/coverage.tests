@@ -35,7 +35,7 @@ test "an invited backup doesn't stop someone from being the only tester" {
 
 test "an impossible pair counts for nothing, even if someone says that they have it" {
   var board = board_of([("Ann", :active, "Linux Xcode")])
-  board.catalog.set_impossible(pair_of(board, "Linux Xcode"), true)
+  board.set_impossible(pair_of(board, "Linux Xcode"), true)
   expect tally(board).size == 11 and open_gaps(board).size == 11
   expect sole_pairs(board, board.roster.volunteers[0]) == []
 }

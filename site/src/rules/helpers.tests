@@ -6,17 +6,17 @@ import ./roster { Places, Profile, Stage, Volunteer }
 // Small").
 pub fn board_of(people: [(Str, Stage, Str)], places: Places = 30) -> Board {
   var board = Board()
-  board.roster.places = places
+  board.set_places(places)
   for (name, traits) in [
     ("System", "Mac Linux"), ("Editor", "Vim Xcode"), ("Size", "Small Large"),
   ] {
-    category = board.catalog.add_category(name)
-    for word in traits.split(' ') { _ = board.catalog.add_trait(category, word) }
+    category = board.add_category(name)
+    for word in traits.split(' ') { _ = board.add_trait(category, word) }
   }
 
   for (name, stage, setup) in people {
     email = "{name.lower_ascii()}@example.com"
-    board.roster.add(Profile { name, email, traits: ids_of(board, setup) }, stage, Clock.now())
+    board.add_volunteer(Profile { name, email, traits: ids_of(board, setup) }, stage, Clock.now())
   }
 
   board

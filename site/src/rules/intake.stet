@@ -1,9 +1,9 @@
 // Brings a spreadsheet's people onto the board.
 import email { Email }
 import ./board { Board }
-import ./catalog { Catalog, CatalogError, TraitId, is_same_name, max_traits }
+import ./catalog { CatalogError, TraitId, is_same_name, max_traits }
 import ./identity { Identity }
-import ./roster { Profile, Roster, Stage }
+import ./roster { Profile, Stage }
 import ./sheet { Purpose, Row, Sheet, SheetError }
 
 // `problems` has a sentence for each row that was left out.
@@ -31,21 +31,16 @@ pub fn take_in(edit board: Board, sheet: Sheet, purposes: [Purpose], now: Moment
 
     for column, purpose in purposes {
       if purpose == :category {
-        set_trait(
-          edit board.catalog,
-          edit profile.traits,
-          sheet.headings[column],
-          row.cells[column],
-        )
+        set_trait(edit board, edit profile.traits, sheet.headings[column], row.cells[column])
       }
     }
 
     if found is some(at) {
-      revise(edit board.roster, at, profile, stage, now)
+      revise(edit board, at, profile, stage, now)
       identities[at] = Identity(profile)
       report.known += 1
     } else {
-      board.roster.add(profile, stage, now)
+      board.add_volunteer(profile, stage, now)
       identities.push(Identity(profile))
       report.added += 1
     }
@@ -55,15 +50,15 @@ pub fn take_in(edit board: Board, sheet: Sheet, purposes: [Purpose], now: Moment
 }
 
 // A file may be older than the board, so the only move that it can make is to record a refusal.
-fn revise(edit roster: Roster, at: Int, profile: Profile, stage: Stage, now: Moment) {
-  claim roster.volunteers.size == old roster.volunteers.size
-  claim every place, before in old roster.volunteers {
-    if before.stage != :waiting { roster.volunteers[place].stage == before.stage }
+fn revise(edit board: Board, at: Int, profile: Profile, stage: Stage, now: Moment) {
+  claim board.roster.volunteers.size == old board.roster.volunteers.size
+  claim every place, before in old board.roster.volunteers {
+    if before.stage != :waiting { board.roster.volunteers[place].stage == before.stage }
   }
 
-  roster.update(roster.volunteers[at].id, profile)
-  if stage == :declined and roster.volunteers[at].stage == :waiting {
-    roster.move(roster.volunteers[at].id, :declined, now)
+  board.update_volunteer(board.roster.volunteers[at].id, profile)
+  if stage == :declined and board.roster.volunteers[at].stage == :waiting {
+    board.move(board.roster.volunteers[at].id, :declined, now)
   }
 }
 
@@ -110,19 +105,22 @@ fn fill_blanks(take known: Profile, given: Profile) -> Profile {
 }
 
 // Puts an answer among a person's traits, and in the catalog too if it's new.
-fn set_trait(edit catalog: Catalog, edit traits: List<TraitId>, heading: Str, answer: Str) {
+fn set_trait(edit board: Board, edit traits: List<TraitId>, heading: Str, answer: Str) {
   if answer.is_empty() { return }
-  category = (catalog.category_named(heading) else catalog.add_category(heading)) catch _ {
+  category = (board.catalog.category_named(heading) else board.add_category(heading)) catch _ {
     fail SheetError { message: "A column of traits needs a heading." }
   }
 
-  id = (catalog.trait_named(category, answer) else catalog.add_trait(category, answer)) catch _ {
+  id = (board.catalog.trait_named(category, answer)
+      else board.add_trait(category, answer)) catch _ {
     fail SheetError {
       message: "That makes more than {max_traits} traits. Leave out a column that has many answers.",
     }
   }
 
   if traits.has(id) { return }
-  traits.retain(other => not catalog.traits.any(it => it.id == other and it.category == category))
+  traits.retain(
+    other => not board.catalog.traits.any(it => it.id == other and it.category == category)
+  )
   traits.push(id)
 }

@@ -73,7 +73,7 @@ test "a file that can't be used is refused with the reason" {
 
 test "an export reads back the same, and importing it where it came from changes nothing" {
   var original = sample_board(Clock.now())
-  original.roster.add(Profile { name: "=Zoë, \"Z\"", note: "Two\nlines" }, :waiting, Clock.now())
+  original.add_volunteer(Profile { name: "=Zoë, \"Z\"", note: "Two\nlines" }, :waiting, Clock.now())
   var fresh = Board(), again = copy original
   expect bring(edit fresh, write_sheet(original)) == Report { added: 241 }
   expect write_sheet(fresh) == write_sheet(original)

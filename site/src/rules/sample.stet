@@ -47,14 +47,12 @@ const last_names =
 
 // A board with the sample's traits, and nobody on it.
 pub fn blank_board() -> Board {
-  Board {
-    ..Board(),
-    catalog: sample_catalog() catch _ { panic("the sample's names are all different") },
-  }
+  with_sample_traits() catch _ { panic("the sample's names are all different") }
 }
 
 pub fn sample_board(now: Moment) -> Board {
-  var board = Board { ..blank_board(), is_sample: true }
+  var board = blank_board()
+  board.is_sample = true
   var rng = random.new(7)
   for (stage, count) in crowd {
     for _ in 0..count {
@@ -62,23 +60,23 @@ pub fn sample_board(now: Moment) -> Board {
       email = "{text_search.fold(name).replace(" ", ".")}@example.com"
       traits = draw_setup(board.catalog, edit rng)
       days_ago = 1 + rng.below(if stage == :invited { 6 } else { 45 })
-      board.roster.add(Profile { name, email, traits }, stage, now - 24h * days_ago)
+      board.add_volunteer(Profile { name, email, traits }, stage, now - 24h * days_ago)
     }
   }
 
   board
 }
 
-fn sample_catalog() -> Catalog {
-  var catalog = Catalog(), ids = Map<Text, TraitId>()
+fn with_sample_traits() -> Board {
+  var board = Board(), ids = Map<Text, TraitId>()
   for (title, traits) in categories {
-    category = catalog.add_category(title)
-    for (name, _) in traits { ids[name] = catalog.add_trait(category, name) }
+    category = board.add_category(title)
+    for (name, _) in traits { ids[name] = board.add_trait(category, name) }
   }
 
-  for (one, other) in impossible { catalog.set_impossible(Pair(ids[one], ids[other]), true) }
+  for (one, other) in impossible { board.set_impossible(Pair(ids[one], ids[other]), true) }
 
-  catalog
+  board
 }
 
 fn name_of(number: Int) -> Text {

@@ -1,7 +1,7 @@
 // Whom to invite next. The search proposes people, and `admit`, which is proved, decides.
 import ./board { Board }
 import ./catalog { Pair }
-import ./coverage { open_gaps }
+import ./coverage { is_taken, open_gaps }
 import ./roster { Volunteer, VolunteerId }
 import ./search
 
@@ -99,47 +99,26 @@ pub fn plans_come_true(board: Board, skipped: [VolunteerId], now: Moment) -> Pro
   plan = suggest(board, skipped)
   var after = copy board
   ids = plan.ids()
-  after.roster.invite(ids, now)
+  after.invite(ids, now)
   prove ids.size <= board.roster.free_places()
-  prove every it in plan.suggestions { ids.has(it.person.id) }
   prove every before in board.roster.volunteers {
     ids.has(before.id) == plan.suggestions.any(it => it.person == before)
   }
 
   prove every at, before in board.roster.volunteers {
-    if ids.has(before.id) { after.roster.volunteers[at].stage == :invited }
-  }
-
-  prove every at, before in board.roster.volunteers {
     after.roster.volunteers[at].profile == before.profile
+      and after.roster.volunteers[at].stage
+        == if ids.has(before.id) { :invited } else { before.stage }
   }
 
-  was_open = open_gaps(board)
-  still_open = open_gaps(after)
+  prove every pair: Pair {
+    is_taken(after, pair)
+      == (is_taken(board, pair) or plan.suggestions.any(it => it.person.covers(pair)))
+  }
+
   prove identical(after.catalog, board.catalog)
-  prove every it in board.roster.volunteers {
-    if it.stage.holds_place { after.roster.volunteers.has(it) }
-  }
+  still_open = open_gaps(after)
 
-  prove every pair in still_open {
-    every it in after.roster.volunteers { not (it.stage.holds_place and it.covers(pair)) }
-  }
-
-  prove every pair in still_open {
-    every it in board.roster.volunteers { not (it.stage.holds_place and it.covers(pair)) }
-  }
-
-  prove every pair in still_open { board.catalog.possible_pairs().has(pair) }
-  prove every pair in still_open { was_open.has(pair) }
-  prove every pair in still_open {
-    every it in plan.suggestions { not it.person.covers(pair) }
-  }
-
-  prove every pair in plan.left_open {
-    every it in after.roster.volunteers { not (it.stage.holds_place and it.covers(pair)) }
-  }
-
-  prove every pair in plan.left_open { still_open.has(pair) }
   proof_only(every pair: Pair { still_open.has(pair) == plan.left_open.has(pair) })
 }
 

@@ -32,15 +32,15 @@ test "a skipped person's place goes to the next best" {
 
 test "an invitation holds a place, and its gaps aren't offered again" {
   var board = with_places(3)
-  board.roster.invite([6], Clock.now())
+  board.invite([6], Clock.now())
   expect summary(board) == ["Ed +1"]
-  board.roster.places = 2
+  board.set_places(2)
   expect summary(board) == []
 }
 
 test "nobody is invited for the sake of an impossible pair" {
   var board = with_places(9)
-  board.catalog.set_impossible(pair_of(board, "Mac Large"), true)
+  board.set_impossible(pair_of(board, "Mac Large"), true)
   expect summary(board) == ["Flo +3"]
 }
 
@@ -51,30 +51,28 @@ test "an empty board has no suggestions" {
 fn random_board(seed: Int, categories: Int, traits: Int, stages: [Stage]) -> Board {
   var rng = random.new(seed), board = Board()
   for number in 0..categories {
-    category = board.catalog.add_category("Category {number}")
-    for answer in 0..traits { _ = board.catalog.add_trait(category, "Trait {answer}") }
+    category = board.add_category("Category {number}")
+    for answer in 0..traits { _ = board.add_trait(category, "Trait {answer}") }
   }
 
   for stage in stages {
     setup = board.catalog.categories.map(it => board.catalog.traits_in(it.id)[rng.below(traits)].id)
-    board.roster.add(Profile { name: "Someone", traits: setup }, stage, Clock.now())
+    board.add_volunteer(Profile { name: "Someone", traits: setup }, stage, Clock.now())
   }
 
-  for pair in rng.sample(board.catalog.possible_pairs(), 3) {
-    board.catalog.set_impossible(pair, true)
-  }
+  for pair in rng.sample(board.catalog.possible_pairs(), 3) { board.set_impossible(pair, true) }
 
   board
 }
 
 fn open_after_inviting(take board: Board, ids: [VolunteerId]) -> List<Pair> {
-  board.roster.invite(ids, Clock.now())
+  board.invite(ids, Clock.now())
   open_gaps(board)
 }
 
 test "no three invitations leave fewer gaps than the suggested ones do" {
   var board = random_board(each(0..30), 4, 3, Stage.all + List.filled(7, Stage.waiting))
-  board.roster.places = 5
+  board.set_places(5)
   plan = suggest(board, [])
   expect plan.is_best and open_after_inviting(board, plan.ids()) == plan.left_open
   for first in 1..=12 {

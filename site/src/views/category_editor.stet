@@ -21,12 +21,12 @@ pub view CategoryEditor(category: Category) {
 
   fn add() {
     (id, name) = (category.id, Text(@typed.trim()))
-    if attempt("Added {name}.", it => { _ = it.catalog.add_trait(id, name) }) { @typed = "" }
+    if attempt("Added {name}.", it => { _ = it.add_trait(id, name) }) { @typed = "" }
   }
 
   fn rename(name: Str) {
     id = category.id
-    attempt("Renamed {category.name}.", it => it.catalog.rename_category(id, name))
+    attempt("Renamed {category.name}.", it => it.rename_category(id, name))
   }
 
   <section class="panel" aria-label={category.name}>
@@ -78,7 +78,7 @@ action rename_trait(item: Trait, name: Text) {
 
   successor = state.board.catalog.trait_named(item.category, name)
   if successor is none or successor == item.id {
-    attempt("Renamed {item.name}.", it => it.catalog.rename_trait(item.id, name))
+    attempt("Renamed {item.name}.", it => it.rename_trait(item.id, name))
   } else if await dialog.confirm(
     "Merge {item.name} into {name}?",
     detail: "Everyone who has {item.name} will have {name} instead.",

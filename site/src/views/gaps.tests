@@ -5,7 +5,7 @@ with test_tabs
 
 test "every gap is listed with its outlook, until it's marked impossible" {
   var board = small_beta()
-  board.roster.places = 4
+  board.set_places(4)
   tab = open_board(board)
   tab.click("Gaps")
   expect tab.is_visible("6 pairs have no active tester")

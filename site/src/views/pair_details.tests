@@ -22,7 +22,7 @@ test "only those who are waiting can be invited from a square" {
 
 test "an invitation by hand can overfill the board, with a warning" {
   var board = small_beta()
-  board.roster.places = 3
+  board.set_places(3)
   tab = open_board(board)
   tab.click(square("Mac + Xcode"))
   tab.click("Invite Flo")

@@ -41,7 +41,7 @@ action remove(id: VolunteerId, name: Text) {
   }
 
   navigation.close()
-  state.change("Removed {name}.", it => it.roster.remove(id))
+  state.change("Removed {name}.", it => it.remove_volunteer(id))
 }
 
 view StagePicker(person: Volunteer) {

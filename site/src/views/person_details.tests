@@ -52,7 +52,7 @@ test "testers who back each other up aren't marked" {
 
 test "a setup that's marked impossible is pointed out" {
   var board = small_beta()
-  board.catalog.set_impossible(pair_of(board, "Mac Small"), true)
+  board.set_impossible(pair_of(board, "Mac Small"), true)
   tab = open_board(board)
   tab.click("Ann")
   expect tab.texts(css("#conflicts button")) == ["Mac + Small"]

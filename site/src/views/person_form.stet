@@ -21,9 +21,9 @@ fn problem_with(profile: Profile, person: Volunteer?) -> Text? {
 fn save(profile: Profile, person: Volunteer?) {
   now = Clock.now()
   if person?.id is some(id) {
-    state.change("Saved {profile.name}.", it => it.roster.update(id, profile))
+    state.change("Saved {profile.name}.", it => it.update_volunteer(id, profile))
   } else {
-    state.change("Added {profile.name} to Waiting.", it => it.roster.add(profile, :waiting, now))
+    state.change("Added {profile.name} to Waiting.", it => it.add_volunteer(profile, :waiting, now))
   }
 }
 

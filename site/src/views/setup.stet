@@ -25,7 +25,7 @@ view NewCategory() {
 
   fn add() {
     name = Text(@typed.trim())
-    if attempt("Added {name}.", it => { _ = it.catalog.add_category(name) }) { @typed = "" }
+    if attempt("Added {name}.", it => { _ = it.add_category(name) }) { @typed = "" }
   }
 
   <form class="panel new" on.submit={add()}>
@@ -44,7 +44,7 @@ view NewCategory() {
 
 view PlacesField() {
   fn set_places(places: Places) {
-    state.change("Set the places to {places}.", it => it.roster.places = places)
+    state.change("Set the places to {places}.", it => it.set_places(places))
   }
 
   <section class="panel">

@@ -9,7 +9,7 @@ import ./parts { NameButton, setup_of }
 fn invite(people: [Volunteer]) {
   (ids, now) = (people.map(it => it.id), Clock.now())
   who = if people is [only] { only.profile.name } else { "{people.size} people" }
-  state.change("Moved {who} to Invited.", it => it.roster.invite(ids, now))
+  state.change("Moved {who} to Invited.", it => it.invite(ids, now))
 }
 
 // `on.point` says whose row has the pointer or the focus, so that the map can show their gaps.

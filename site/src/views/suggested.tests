@@ -34,7 +34,7 @@ test "a double click invites one person" {
 
 test "skipping someone offers their place to the next best" {
   var board = small_beta()
-  board.roster.places = 4
+  board.set_places(4)
   tab = open_board(board)
   tab.click("Skip Flo")
   expect suggested(tab) == ["Ed"]
@@ -58,6 +58,6 @@ test "free places stay free when there's no open gap" {
 
 test "a choice isn't called unbeatable when there were too many to try" {
   var board = sample_board(Clock.now())
-  board.roster.places = 40
+  board.set_places(40)
   expect open_board(board).has_text(css(".verdict"), "That's the best choice found.")
 }

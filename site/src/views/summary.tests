@@ -19,7 +19,7 @@ test "only active testers are confirmed, and invited ones have a figure of their
 
 test "an overfull board says so" {
   var board = small_beta()
-  board.roster.places = 1
+  board.set_places(1)
   tab = open_board(board)
   expect places(tab) == "2 too many 3 of 1 place held"
   expect tab.count(css(".seats .over")) == 2
