@@ -1,6 +1,6 @@
 // Everything that the page saves. Only its methods can change it, so its claims cover every change.
 import json { Json }
-import ./catalog { Catalog, CategoryId, Pair, TraitId, keeps_marks }
+import ./catalog { Catalog, CatalogError, CategoryId, Pair, TraitId, is_setup, keeps_marks }
 import ./roster { Places, Profile, Roster, Stage, Volunteer, VolunteerId, keeps_refusals }
 
 pub type Board {
@@ -8,12 +8,45 @@ pub type Board {
   pub readonly roster: Roster,
   pub is_sample: Bool = false,
 }
+  // Nobody has two traits of one category, or one that's been removed.
+  claim every it in @roster.volunteers { is_setup(@catalog, it.profile.traits) }
   claim every method except [move, remove_volunteer, clear] {
     keeps_refusals(old @roster.volunteers, @roster.volunteers)
   }
   claim every method except [set_impossible, clear] { keeps_marks(old @catalog, @catalog) }
 
+// A board as it's written in the browser or in a backup. Its cards may not fit its catalog, since
+// an earlier version of the page could save such a card, and a file can be edited.
+pub data SavedBoard { catalog: Catalog, roster: Roster, is_sample: Bool = false }
+pub SavedBoard is Json
+
 pub Board is Json
+
+pub Board is StandIn {
+  fn stand_in(self) -> SavedBoard {
+    SavedBoard { catalog: @catalog, roster: @roster, is_sample: @is_sample }
+  }
+
+  fn from_stand_in(take saved: SavedBoard) -> Board? { saved.mend() }
+}
+
+// How many cards would lose a trait if this were mended.
+pub fn SavedBoard.misfits(self) -> Size {
+  @roster.volunteers.count(it => @catalog.settle(it.profile.traits) != it.profile.traits)
+}
+
+// One bad card shouldn't lose the whole board, so only that card's extra traits are dropped.
+pub fn SavedBoard.mend(take self) -> Board {
+  claim result.catalog == old @catalog
+  claim result.roster.volunteers.size == old @roster.volunteers.size
+  claim every at, before in old @roster.volunteers {
+    result.roster.volunteers[at].stage == before.stage
+      and is_card_for(result.catalog, before.profile, result.roster.volunteers[at].profile)
+  }
+
+  @roster.revise_traits(ids => @catalog.settle(ids))
+  Board { catalog: @catalog, roster: @roster, is_sample: @is_sample }
+}
 
 pub fn Board.new() -> Board { Board { catalog: Catalog(), roster: Roster() } }
 
@@ -26,12 +59,27 @@ pub fn Board.clear(edit self) {
 
 pub fn Board.set_places(edit self, places: Places) { @roster.places = places }
 
+// A card says what it was given, and only leaves out a trait if they don't make a setup.
+spec fn is_card_for(catalog: Catalog, given: Profile, card: Profile) -> Bool {
+  card == Profile { ..given, traits: card.traits }
+    and card.traits.all(id => given.traits.has(id))
+    and if is_setup(catalog, given.traits) { given.traits.all(id => card.traits.has(id)) }
+}
+
 pub fn Board.add_volunteer(edit self, profile: Profile, stage: Stage, now: Moment) {
-  @roster.add(profile, stage, now)
+  claim @roster.volunteers.last() is some(added)
+    and added.stage == stage
+    and is_card_for(@catalog, profile, added.profile)
+
+  @roster.add(Profile { ..profile, traits: @catalog.settle(profile.traits) }, stage, now)
 }
 
 pub fn Board.update_volunteer(edit self, id: VolunteerId, profile: Profile) {
-  @roster.update(id, profile)
+  claim every it in @roster.volunteers {
+    if it.id == id { is_card_for(@catalog, profile, it.profile) }
+  }
+
+  @roster.update(id, Profile { ..profile, traits: @catalog.settle(profile.traits) })
 }
 
 pub fn Board.remove_volunteer(edit self, id: VolunteerId) { @roster.remove(id) }
@@ -75,14 +123,54 @@ pub fn Board.rename_category(edit self, id: CategoryId, name: Str) {
 
 pub fn Board.rename_trait(edit self, id: TraitId, name: Str) { @catalog.rename_trait(id, name) }
 
-// Those who had the trait get `successor` in its place, if there is one.
-pub fn Board.remove_trait(edit self, id: TraitId, successor: TraitId? = none) {
-  @roster.replace_trait(id, successor)
+pub fn Board.remove_trait(edit self, id: TraitId) {
+  claim @catalog.traits == (old @catalog.traits).filter(it => it.id != id)
+  claim keeps_answers(old self, self)
+
+  @roster.revise_traits(ids => ids.filter(it => it != id))
+  @catalog.remove_trait(id)
+}
+
+// Those who had the trait get `into` in its place.
+pub fn Board.merge_trait(edit self, id: TraitId, into: TraitId) {
+  claim if fails {
+    identical(self, old self)
+  } else {
+    @catalog.traits == (old @catalog.traits).filter(it => it.id != id)
+  }
+
+  claim if succeeds {
+    every at, before in old @roster.volunteers {
+      @roster.volunteers[at].profile.traits
+        == before.profile.traits.map(it => if it == id { into } else { it })
+    }
+  }
+
+  // Another tab may have removed either one while the page was asking.
+  item = @catalog.traits.first_where(it => it.id == id) else fail CatalogError.gone
+  if id == into or not @catalog.traits.any(it => it.id == into and it.category == item.category) {
+    fail CatalogError.gone
+  }
+
+  @roster.revise_traits(ids => ids.map(it => if it == id { into } else { it }))
   @catalog.remove_trait(id)
 }
 
 pub fn Board.remove_category(edit self, id: CategoryId) {
-  for it in @catalog.traits_in(id) { @roster.replace_trait(it.id, none) }
+  claim @catalog.traits == (old @catalog.traits).filter(it => it.category != id)
+  claim keeps_answers(old self, self)
 
   @catalog.remove_category(id)
+  @roster.revise_traits(ids => ids.filter(held => @catalog.traits.any(it => it.id == held)))
+}
+
+// Everyone has the same traits as before, among those that still exist.
+spec fn keeps_answers(before: Board, after: Board) -> Bool {
+  after.roster.volunteers.size == before.roster.volunteers.size
+    and every at, person in before.roster.volunteers {
+      every item in after.catalog.traits {
+        after.roster.volunteers[at].profile.traits.has(item.id)
+          == person.profile.traits.has(item.id)
+      }
+    }
 }

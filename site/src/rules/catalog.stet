@@ -30,6 +30,7 @@ pub table CatalogError | message: Str {
   taken                | "That name is already in use."
   full                 | "The board has no room for more traits."
   missing              | "That category has been removed."
+  gone                 | "That trait has been removed."
 }
 
 pub type Catalog {
@@ -130,6 +131,57 @@ pub fn Catalog.set_impossible(edit self, pair: Pair, is_impossible: Bool) {
 
 pub fn Catalog.traits_in(self, category: CategoryId) -> List<Trait> {
   @traits.filter(it => it.category == category)
+}
+
+// Whether one person could have these traits: they all exist, and no two share a category.
+pub spec fn is_setup(catalog: Catalog, ids: [TraitId]) -> Bool {
+  ids.all(id => has_trait(catalog, id)) and every one in catalog.traits {
+    every other in catalog.traits {
+      if ids.has(one.id) and ids.has(other.id) and one.category == other.category {
+        one.id == other.id
+      }
+    }
+  }
+}
+
+// Makes a setup of any ids. It drops those that have been removed, and keeps the last one that's
+// given for each category.
+pub fn Catalog.settle(self, ids: [TraitId]) -> List<TraitId> {
+  claim is_setup(self, result)
+  claim every id in result { ids.has(id) }
+  claim every item in @traits {
+    if ids.has(item.id) {
+      any kept in @traits { kept.category == item.category and result.has(kept.id) }
+    }
+  }
+
+  claim if ids.last() is some(last) and has_trait(self, last) { result.has(last) }
+
+  var kept = List<Trait>()
+  for done, id in ids {
+    invariant every it in kept { @traits.has(it) and ids.has(it.id) }
+    invariant every one in kept {
+      every other in kept {
+        if one.category == other.category { one == other }
+      }
+    }
+
+    invariant every it in @traits {
+      if ids[..done].has(it.id) { kept.any(other => other.category == it.category) }
+    }
+
+    invariant if done > 0 and has_trait(self, ids[done - 1]) {
+      kept.any(it => it.id == ids[done - 1])
+    }
+
+    item = @traits.first_where(it => it.id == id) else continue
+    kept.retain(it => it.category != item.category)
+    kept.push(item)
+  }
+
+  setup = kept.map(it => it.id)
+  prove every it in @traits { setup.has(it.id) == kept.has(it) }
+  setup
 }
 
 // The traits that have these ids, in the order of their categories.

@@ -118,9 +118,5 @@ fn set_trait(edit board: Board, edit traits: List<TraitId>, heading: Str, answer
     }
   }
 
-  if traits.has(id) { return }
-  traits.retain(
-    other => not board.catalog.traits.any(it => it.id == other and it.category == category)
-  )
-  traits.push(id)
+  if not traits.has(id) { traits = board.catalog.settle(traits + [id]) }
 }

@@ -17,12 +17,6 @@ pub table Stage | label: Str   | holds_place: Bool {
 // What a person has told us. They have one trait from each category that they answered.
 pub data Profile { name: Text, email: Text = "", note: Text = "", traits: List<TraitId> = [] }
 
-fn Profile.replace_trait(edit self, id: TraitId, successor: TraitId?) {
-  if not @traits.has(id) { return }
-  @traits.retain(it => it != id)
-  if successor is some(other) { @traits.push(other) }
-}
-
 pub data Volunteer { key id: VolunteerId, profile: Profile, stage: Stage, since: Moment }
 
 pub fn Volunteer.covers(self, pair: Pair) -> Bool {
@@ -110,8 +104,17 @@ pub fn Roster.remove(edit self, id: VolunteerId) {
   _ = @volunteers.remove(found)
 }
 
-pub fn Roster.replace_trait(edit self, id: TraitId, successor: TraitId?) {
-  for edit volunteer in @volunteers { volunteer.profile.replace_trait(id, successor) }
+// Passes each person's traits through `revise`.
+pub fn Roster.revise_traits(edit self, revise: pure fn([TraitId]) -> List<TraitId>) {
+  claim @volunteers.size == old @volunteers.size
+  claim every at, before in old @volunteers {
+    @volunteers[at] == Volunteer {
+      ..before,
+      profile: Profile { ..before.profile, traits: revise(before.profile.traits) },
+    }
+  }
+
+  for edit it in @volunteers { it.profile.traits = revise(it.profile.traits) }
 }
 
 // Someone who has declined has to volunteer again before anything else can happen to them.

@@ -76,18 +76,15 @@ fn holders(item: Trait) -> Size {
 action rename_trait(item: Trait, name: Text) {
   skip if running
 
-  successor = state.board.catalog.trait_named(item.category, name)
-  if successor is none or successor == item.id {
+  twin = state.board.catalog.trait_named(item.category, name) else item.id
+  if twin == item.id {
     attempt("Renamed {item.name}.", it => it.rename_trait(item.id, name))
   } else if await dialog.confirm(
     "Merge {item.name} into {name}?",
     detail: "Everyone who has {item.name} will have {name} instead.",
     accept: "Merge",
   ) {
-    state.change(
-      "Merged {item.name} into {name}.",
-      it => it.remove_trait(item.id, successor: successor),
-    )
+    attempt("Merged {item.name} into {name}.", it => it.merge_trait(item.id, twin))
   }
 }
 

@@ -5,7 +5,7 @@ import uploads
 import widgets/dialog
 import widgets/toasts
 import ../navigation
-import ../rules/board { Board }
+import ../rules/board { Board, SavedBoard }
 import ../rules/sample { blank_board, sample_board }
 import ../rules/sheet { write_sheet }
 import ../state
@@ -61,17 +61,24 @@ action restore(files: List<File>) {
   skip if running
 
   file = files.first() else return
-  if await Files.read_text(file) is some(text) and json.try_decode<Board>(text) is some(backup) {
-    replace_with(backup, "the backup")
+  if await Files.read_text(file) is some(text)
+      and json.try_decode<SavedBoard>(text) is some(backup) {
+    warning = about_misfits(backup.misfits())
+    replace_with(backup.mend(), "the backup", warning: warning)
   } else {
     toasts.show("That file isn't a backup of a board.", kind: :error)
   }
 }
 
-action replace_with(next: Board, name: Text) {
+fn about_misfits(count: Size) -> Text {
+  if count == 0 { return "" }
+  "{count.with_noun("card has", "cards have")} two traits in one category, or one that's been removed, and will lose the extra. "
+}
+
+action replace_with(next: Board, name: Text, warning: Text = "") {
   skip if running
 
-  detail = "You can undo this until you reload or close the page."
+  detail = "{warning}You can undo this until you reload or close the page."
   if not await dialog.confirm(
     "Replace this board with {name}?",
     detail: detail,

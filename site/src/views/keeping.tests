@@ -1,3 +1,4 @@
+import json
 import test_tabs { BrowserTab, css, open_tab }
 import ../testing { figures, open_board, places, small_beta, suggested }
 
@@ -53,4 +54,27 @@ test "a damaged save is reported, and isn't overwritten by opening the page" {
   tab.reload()
   expect tab.is_visible("Your saved board couldn't be read.")
   expect tab.stored(:local, "board") == "damaged"
+}
+
+// In this, Ann has both editors, which would make her the tester of Mac + Xcode too.
+fn with_two_editors() -> Text {
+  json.encode(small_beta()).replace(
+    `"note":"","traits":[2,5,8]},"stage":"active"`,
+    `"note":"","traits":[2,6,5,8]},"stage":"active"`,
+  )
+}
+
+test "a backup's card with two traits in one category is pointed out, and keeps one" {
+  tab = open_tab("/")
+  choose_backup(tab, with_two_editors().bytes)
+  expect tab.screen().contains("1 card has two traits in one category")
+  tab.click("Replace")
+  expect figures(tab) == "1 4 2 4"
+}
+
+test "such a card in the browser's own save doesn't lose the board" {
+  tab = open_tab("/")
+  tab.store(:local, "board", with_two_editors())
+  tab.reload()
+  expect figures(tab) == "1 4 2 4"
 }

@@ -68,7 +68,8 @@ pub view PersonForm(person: Volunteer?) {
 
 view TraitField(category: Category, edit chosen: List<TraitId>) {
   live traits = state.board.catalog.traits_in(category.id)
-  live current: TraitId? = @traits.first_where(it => @chosen.has(it.id))?.id
+  live setup = state.board.catalog.settle(@chosen)
+  live current: TraitId? = @traits.first_where(it => @setup.has(it.id))?.id
 
   fn choose(choice: TraitId?) {
     ids = @traits.map(it => it.id)

@@ -71,3 +71,17 @@ test "removing a tester asks first, and closes their form in another tab" {
   tab.click("Remove the card")
   expect places(tab) == "3 free 2 of 5 places held" and not other.is_visible("Save")
 }
+
+test "a form can't save two editors, though another tab removes one and brings it back" {
+  tab = open_board(small_beta())
+  other = open_tab("/")
+  tab.click("Flo")
+  tab.click("Edit")
+  other.click("Setup")
+  other.click("Remove Xcode")
+  other.click("Remove")
+  tab.type("Editor", "Vim")
+  other.click("Undo")
+  tab.click("Save")
+  expect tab.texts(css("#suggested small")) == ["Linux · Vim · Small"]
+}

@@ -1,4 +1,4 @@
-import test_tabs { BrowserTab, css }
+import test_tabs { BrowserTab, css, open_tab }
 import ../testing { figures, open_board, places, small_beta }
 
 with test_tabs
@@ -61,4 +61,16 @@ test "removing a trait or a category takes its pairs with it" {
   tab.click("Remove the category Size")
   tab.click("Remove")
   expect figures(tab) == "1 0 1 0"
+}
+
+test "a merge is refused if another tab has removed the trait that it was to keep" {
+  tab = open_setup()
+  other = open_tab("/")
+  enter(tab, "Rename Small", "Large")
+  other.click("Setup")
+  other.click("Remove Large")
+  other.click("Remove")
+  tab.click("Merge")
+  expect tab.texts(css(".line small")).last() == "4 people" and figures(tab) == "1 2 1 3"
+  expect tab.is_visible("That trait has been removed.")
 }
