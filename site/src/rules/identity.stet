@@ -5,7 +5,22 @@ import ./roster { Profile, Roster, Volunteer, VolunteerId }
 
 pub type Identity { name: Text, email: Text }
 
+// Two entries are one person if their addresses match, or if either has none and their names do.
+pub spec fn is_same_person(one: Profile, other: Profile) -> Bool {
+  if unicode.lower(one.email).is_empty() or unicode.lower(other.email).is_empty() {
+    unicode.name_key(one.name) == unicode.name_key(other.name)
+  } else {
+    unicode.lower(one.email) == unicode.lower(other.email)
+  }
+}
+
+pub spec fn Identity.is_of(self, profile: Profile) -> Bool {
+  @name == unicode.name_key(profile.name) and @email == unicode.lower(profile.email)
+}
+
 pub fn Identity.new(profile: Profile) -> Identity {
+  claim result.is_of(profile)
+
   Identity { name: unicode.name_key(profile.name), email: unicode.lower(profile.email) }
 }
 
@@ -25,6 +40,12 @@ pub fn Identity.find_in(self, others: [Identity]) -> Int? {
 }
 
 pub fn find_twin(roster: Roster, profile: Profile, except: VolunteerId?) -> Volunteer? {
+  claim if result is some(twin) {
+    roster.volunteers.has(twin) and twin.id != except and is_same_person(profile, twin.profile)
+  } else {
+    every it in roster.volunteers { it.id == except or not is_same_person(profile, it.profile) }
+  }
+
   others = roster.volunteers.filter(it => it.id != except)
   others[try Identity(profile).find_in(others.map(it => Identity(it.profile)))]
 }

@@ -1,9 +1,10 @@
 // Brings a spreadsheet's people onto the board.
 import email { Email }
+import unicode
 import ./board { Board }
 import ./catalog { CatalogError, TraitId, is_same_name, max_traits }
-import ./identity { Identity }
-import ./roster { Profile, Stage }
+import ./identity { Identity, is_same_person }
+import ./roster { Profile, Stage, Volunteer, keeps_refusals }
 import ./sheet { Purpose, Row, Sheet, SheetError }
 
 // `problems` has a sentence for each row that was left out.
@@ -11,47 +12,161 @@ pub data Report { added: Int = 0, known: Int = 0, problems: List<Text> = [] }
 
 data BadRow { reason: Text }
 
+// A file may be older than the board, so the only move that it can make is to record a refusal.
+spec fn keeps_stages(before: [Volunteer], after: [Volunteer]) -> Bool {
+  before.size <= after.size and every at, it in before {
+    after[at].id == it.id
+      and (after[at].stage == it.stage or (it.stage == :waiting and after[at].stage == :declined))
+  }
+}
+
+// None of the cards from position `first` on is for someone who has an earlier one.
+spec fn are_newcomers(cards: [Volunteer], first: Int) -> Bool {
+  every later, card in cards {
+    every earlier in 0..later {
+      later < first or not is_same_person(card.profile, cards[earlier].profile)
+    }
+  }
+}
+
+// This person has a card, under their address if they gave one, and it isn't waiting if they said
+// no.
+spec fn is_recorded(cards: [Volunteer], given: Profile, stage: Stage) -> Bool {
+  any it in cards {
+    not (stage == :declined and it.stage == :waiting)
+      and if unicode.lower(given.email).is_empty() {
+        unicode.name_key(it.profile.name) == unicode.name_key(given.name)
+      } else {
+        unicode.lower(it.profile.email) == unicode.lower(given.email)
+      }
+  }
+}
+
+spec fn is_taken_in(cards: [Volunteer], row: Row, purposes: [Purpose]) -> Bool {
+  if read_person(row, purposes) returns person { is_recorded(cards, person.0, person.1) }
+}
+
 // If this fails, the board is left part changed, so give it a copy.
 pub fn take_in(edit board: Board, sheet: Sheet, purposes: [Purpose], now: Moment) -> Report {
+  claim keeps_stages(old board.roster.volunteers, board.roster.volunteers)
+
+  // Someone who declined stays declined, and doesn't come back on a second card.
+  claim keeps_refusals(old board.roster.volunteers, board.roster.volunteers)
+  claim are_newcomers(board.roster.volunteers, old board.roster.volunteers.size)
+
+  claim board.catalog.impossible == old board.catalog.impossible
+  claim board.roster.places == old board.roster.places
+
+  // Each row is either taken in or reported.
+  claim if succeeds {
+    result.added + result.known + result.problems.size == sheet.rows.size
+      and board.roster.volunteers.size == old board.roster.volunteers.size + result.added
+  }
+
+  claim if succeeds {
+    every row in sheet.rows { is_taken_in(board.roster.volunteers, row, purposes) }
+  }
+
   check_purposes(purposes)
   var report = Report {}
   var identities = board.roster.volunteers.map(it => Identity(it.profile))
-  for row in sheet.rows {
+  for done, row in sheet.rows {
+    invariant keeps_stages(old board.roster.volunteers, board.roster.volunteers)
+    invariant are_newcomers(board.roster.volunteers, old board.roster.volunteers.size)
+    invariant every it in sheet.rows[..done] { is_taken_in(board.roster.volunteers, it, purposes) }
+    invariant is_index_of(identities, board.roster.volunteers)
+    invariant report.added + report.known + report.problems.size == done
+    invariant board.roster.volunteers.size == old board.roster.volunteers.size + report.added
+
     (given, stage) = read_person(row, purposes) catch error {
       report.problems.push("Line {row.line} {error.reason}.")
       continue
     }
 
-    found = Identity(given).find_in(identities)
-    var profile = if found is some(at) {
-      fill_blanks(board.roster.volunteers[at].profile, given)
-    } else {
-      given
-    }
+    traits = read_traits(edit board, sheet.headings, row, purposes)
+    is_new = enter(edit board, edit identities, Profile { ..given, traits }, stage, now)
 
-    for column, purpose in purposes {
-      if purpose == :category {
-        set_trait(edit board, edit profile.traits, sheet.headings[column], row.cells[column])
-      }
-    }
-
-    if found is some(at) {
-      revise(edit board, at, profile, stage, now)
-      identities[at] = Identity(profile)
-      report.known += 1
-    } else {
-      board.add_volunteer(profile, stage, now)
-      identities.push(Identity(profile))
-      report.added += 1
-    }
+    // These two steps keep the proof quick.
+    prove is_taken_in(board.roster.volunteers, row, purposes)
+    prove every it in sheet.rows[..done] { is_taken_in(board.roster.volunteers, it, purposes) }
+    if is_new { report.added += 1 } else { report.known += 1 }
   }
 
   report
 }
 
-// A file may be older than the board, so the only move that it can make is to record a refusal.
+spec fn is_index_of(identities: [Identity], cards: [Volunteer]) -> Bool {
+  identities.size == cards.size and every at, it in cards { identities[at].is_of(it.profile) }
+}
+
+// Puts a row's person on the board, and returns true if they're new to it.
+fn enter(
+  edit board: Board,
+  edit identities: List<Identity>,
+  given: Profile,
+  stage: Stage,
+  now: Moment,
+) -> Bool {
+  proved require is_index_of(identities, board.roster.volunteers)
+  claim is_index_of(identities, board.roster.volunteers)
+  claim keeps_stages(old board.roster.volunteers, board.roster.volunteers)
+  claim board.roster.volunteers.size
+    == old board.roster.volunteers.size + if result { 1 } else { 0 }
+  claim every first: Int {
+    if are_newcomers(old board.roster.volunteers, first) {
+      are_newcomers(board.roster.volunteers, first)
+    }
+  }
+
+  claim board.catalog == old board.catalog and board.roster.places == old board.roster.places
+
+  claim is_recorded(board.roster.volunteers, given, stage)
+  claim every other: Profile {
+    every said: Stage {
+      if is_recorded(old board.roster.volunteers, other, said) {
+        is_recorded(board.roster.volunteers, other, said)
+      }
+    }
+  }
+
+  spec cards = board.roster.volunteers
+  at = Identity(given).find_in(identities) else {
+    prove every it in cards { not is_same_person(given, it.profile) }
+    board.add_volunteer(given, stage, now)
+    prove every place, it in cards { board.roster.volunteers[place] == it }
+    prove board.roster.volunteers[cards.size].profile.name == given.name
+      and board.roster.volunteers[cards.size].profile.email == given.email
+    identities.push(Identity(given))
+    return true
+  }
+
+  profile = revised(board.roster.volunteers[at].profile, given)
+  prove unicode.lower("").is_empty()
+  prove is_same_person(given, profile)
+  prove every place, it in cards {
+    if place != at and is_same_person(profile, it.profile) {
+      is_same_person(cards[at].profile, it.profile)
+    }
+  }
+
+  revise(edit board, at, profile, stage, now)
+  prove is_same_person(given, board.roster.volunteers[at].profile)
+  identities[at] = Identity(profile)
+  false
+}
+
 fn revise(edit board: Board, at: Int, profile: Profile, stage: Stage, now: Moment) {
+  proved require 0 <= at < board.roster.volunteers.size
   claim board.roster.volunteers.size == old board.roster.volunteers.size
+  claim keeps_stages(old board.roster.volunteers, board.roster.volunteers)
+  claim every place, before in old board.roster.volunteers {
+    if place != at { board.roster.volunteers[place] == before }
+  }
+
+  claim board.roster.volunteers[at].profile.name == profile.name
+    and board.roster.volunteers[at].profile.email == profile.email
+  claim not (stage == :declined and board.roster.volunteers[at].stage == :waiting)
+  claim board.catalog == old board.catalog and board.roster.places == old board.roster.places
   claim every place, before in old board.roster.volunteers {
     if before.stage != :waiting { board.roster.volunteers[place].stage == before.stage }
   }
@@ -98,25 +213,42 @@ fn read_stage(word: Str) -> Stage {
     else fail BadRow { reason: "has “{word}”, which isn't one of the board's stages" }
 }
 
-fn fill_blanks(take known: Profile, given: Profile) -> Profile {
+// The board keeps the last trait in each category, so a new answer replaces an old one.
+fn revised(take known: Profile, given: Profile) -> Profile {
   if known.email.is_empty() { known.email = given.email }
   if known.note.is_empty() { known.note = given.note }
+  known.traits += given.traits.filter(id => not known.traits.has(id))
   known
 }
 
-// Puts an answer among a person's traits, and in the catalog too if it's new.
-fn set_trait(edit board: Board, edit traits: List<TraitId>, heading: Str, answer: Str) {
-  if answer.is_empty() { return }
+// The traits that a row gives. Any that are new are added to the catalog.
+fn read_traits(
+  edit board: Board,
+  headings: [Text],
+  row: Row,
+  purposes: [Purpose],
+) -> List<TraitId> {
+  claim identical(board.roster, old board.roster)
+  claim board.catalog.impossible == old board.catalog.impossible
+
+  var traits = List<TraitId>()
+  for column, purpose in purposes {
+    if purpose == :category and not row.cells[column].is_empty() {
+      traits.push(find_or_add_trait(edit board, headings[column], row.cells[column]))
+    }
+  }
+
+  board.catalog.settle(traits)
+}
+
+fn find_or_add_trait(edit board: Board, heading: Str, answer: Str) -> TraitId {
   category = (board.catalog.category_named(heading) else board.add_category(heading)) catch _ {
     fail SheetError { message: "A column of traits needs a heading." }
   }
 
-  id = (board.catalog.trait_named(category, answer)
-      else board.add_trait(category, answer)) catch _ {
+  (board.catalog.trait_named(category, answer) else board.add_trait(category, answer)) catch _ {
     fail SheetError {
       message: "That makes more than {max_traits} traits. Leave out a column that has many answers.",
     }
   }
-
-  if not traits.has(id) { traits = board.catalog.settle(traits + [id]) }
 }

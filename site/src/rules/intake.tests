@@ -80,3 +80,43 @@ test "an export reads back the same, and importing it where it came from changes
   expect bring(edit again, write_sheet(original)) == Report { known: 241 }
   expect again == original
 }
+
+// With so few values, generated rows are often about the same person.
+type Pick = blank | first | second
+data Entry { is_ann: Bool, address: Pick, stage: Stage, system: Pick, editor: Pick }
+
+fn Entry.line(self) -> Text {
+  name = if @is_ann { "Ann" } else { "Bob" }
+  address = ["", "a@x.org", "b@x.org"][Int(@address)]
+  (system, editor) = (["", "Mac", "Linux"][Int(@system)], ["", "Vim", "Xcode"][Int(@editor)])
+  "{name},{address},{@stage.label},,{system},{editor},"
+}
+
+// The rules for an import, as README.md gives them.
+fn plainly_enter(edit cards: List<Entry>, row: Entry) {
+  by_address = cards.find_where(it => row.address != :blank and it.address == row.address)
+  by_name = cards.find_where(
+    it => it.is_ann == row.is_ann and (it.address == :blank or row.address == :blank)
+  )
+  at = (by_address else by_name) else {
+    cards.push(row)
+    return
+  }
+
+  edit card = cards[at]
+  if card.address == :blank { card.address = row.address }
+  if row.system != :blank { card.system = row.system }
+  if row.editor != :blank { card.editor = row.editor }
+  if row.stage == :declined and card.stage == :waiting { card.stage = :declined }
+}
+
+test "a run of imports leaves the cards that a plain list would" (files: List<List<Entry>>) {
+  var board = board_of([]), cards = List<Entry>()
+  for rows in files {
+    if rows.is_empty() { continue }
+    lines = rows.map(it => it.line()).join("\n")
+    _ = bring(edit board, "Name,Email,Stage,Note,System,Editor,Size\n{lines}")
+    for row in rows { plainly_enter(edit cards, row) }
+    expect rows_of(board) == cards.map(it => it.line())
+  }
+}
