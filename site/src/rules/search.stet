@@ -3,10 +3,15 @@
 //
 // Taking the largest offer each time can miss the best answer, so that's only where this starts. It
 // goes on to the alternatives, and skips any that couldn't win. There can be too many to try, so it
-// has a budget, and says whether it finished. No rule depends on it: see suggestions.stet.
+// has a budget, and says whether it finished. If it didn't, it has only reconsidered its last few
+// choices, so swaps.stet takes over. No rule depends on either: see suggestions.stet.
+import ./swaps
 
 // How many offers may be weighed. The search runs after each change, so it has to feel instant.
 const usual_budget = 60_000
+
+// Looking at an offer for a swap costs far less than weighing one.
+const looks_per_weighing = 10
 
 // `chosen` has positions in the list of offers.
 pub data Answer { chosen: List<Int>, is_best: Bool }
@@ -33,7 +38,27 @@ pub fn best_offers(
   reachable = Set.of(offers.flat_map(gaps => gaps)).size
   var search = Search { offers, reachable, budget, is_filled: List.filled(gap_count, false) }
   search.explore(List.filled_by(offers.size, offer => Option { offer, gain: 0 }), places, 0)
-  Answer { chosen: without_spares(offers, search.best), is_best: not search.gave_up }
+  if not search.gave_up {
+    return Answer { chosen: without_spares(offers, search.best), is_best: true }
+  }
+
+  improved = swaps.improve(offers, gap_count, search.best, budget * looks_per_weighing)
+  Answer {
+    chosen: largest_first(offers, gap_count, without_spares(offers, improved)),
+    is_best: Set.of(improved.flat_map(it => offers[it])).size == reachable,
+  }
+}
+
+// Puts first the offer that adds the most each time, since the people may be invited one by one.
+fn largest_first(offers: [List<Int>], gap_count: Size, chosen: [Int]) -> List<Int> {
+  var left = chosen.sorted(), ordered = List<Int>(), is_filled = List.filled(gap_count, false)
+  while left.find_min_by(it => -offers[it].count(gap => not is_filled[gap])) is some(at) {
+    offer = left.remove(at)
+    for gap in offers[offer] { is_filled[gap] = true }
+    ordered.push(offer)
+  }
+
+  ordered
 }
 
 fn Search.explore(edit self, options: [Option], places: Int, total: Int) {

@@ -43,3 +43,22 @@ test "it fills as many gaps as trying every choice does" {
   expect answer.is_best and answer.chosen.size <= places
   expect filled_by(offers, answer.chosen) == most_by_trying_everything(offers, places)
 }
+
+test "however soon the budget runs out, only a best answer is called the best" (
+  seed: Int,
+  budget: u8,
+) {
+  var rng = random.new(seed)
+  gaps = List.filled_by(16, it => it)
+  offers = List.filled_by(9, _ => rng.sample(gaps, 2 + rng.below(5)))
+  places = 1 + rng.below(5)
+  answer = best_offers(offers, 16, places, budget: budget)
+  filled = filled_by(offers, answer.chosen)
+  expect Set.of(answer.chosen).size == answer.chosen.size <= places
+  expect filled >= filled_by(offers, best_offers(offers, 16, places, budget: 0).chosen)
+  expect not answer.is_best or filled == most_by_trying_everything(offers, places)
+}
+
+test "once the budget has run out, swaps still find the two that fit together" {
+  expect best_offers(trap, 6, 2, budget: 3) == Answer { chosen: [1, 2], is_best: true }
+}

@@ -1,6 +1,7 @@
 import random
 import ./helpers { board_of, pair_of }
-import ./roster { Profile, Stage }
+import ./roster { Places, Profile, Stage }
+import ./sample { blank_board }
 
 fn summary(board: Board, skipped: [VolunteerId] = []) -> List<Text> {
   suggest(board, skipped).suggestions.map(it => "{it.person.profile.name} +{it.fills.size}")
@@ -89,4 +90,87 @@ test "two thousand people with eighty traits get a full plan that does what it s
   board = random_board(1, 10, 8, List.filled(2000, Stage.waiting))
   plan = suggest(board, [])
   expect Set.of(plan.ids()).size == 30 and open_after_inviting(board, plan.ids()) == plan.left_open
+}
+
+// Everyone is waiting, and has the sample's kinds of traits, of which some are much the commonest.
+fn first_import(seed: Int, people: Int, places: Places) -> Board {
+  var rng = random.new(seed), board = blank_board()
+  board.set_places(places)
+  for _ in 0..people {
+    var traits = List<Int>()
+    for category in board.catalog.categories {
+      choices = board.catalog.traits_in(category.id)
+      traits.push(choices[min(rng.below(choices.size), rng.below(choices.size))].id)
+    }
+
+    board.add_volunteer(Profile { name: "Someone", traits }, :waiting, Clock.now())
+  }
+
+  board
+}
+
+// Puts a person's gaps in or takes them out, and returns the change in how many are filled.
+fn shift(edit holders: List<Int>, gaps: [Int], by: Int) -> Int {
+  var change = 0
+  for gap in gaps {
+    if holders[gap] == 0 { change += 1 }
+    holders[gap] += by
+    if holders[gap] == 0 { change -= 1 }
+  }
+
+  change
+}
+
+// A rival for boards that are too large to try every choice. It's simulated annealing, which shares
+// no code with the page's search, and it gets several times the work.
+fn most_by_annealing(board: Board) -> Int {
+  gaps = open_gaps(board)
+  offers = board.roster.at_stage(:waiting).map(person => {
+    List.filled_by(gaps.size, at => at).filter(at => person.covers(gaps[at]))
+  })
+
+  var rng = random.new(1), holders = List.filled(gaps.size, 0), filled = 0, most = 0
+  var team = List.filled_by(board.roster.free_places(), at => at)
+  for member in team { filled += shift(edit holders, offers[member], 1) }
+
+  tries = 400_000
+  for tried in 0..tries {
+    (seat, next) = (rng.below(team.size), rng.below(offers.size))
+    change = shift(edit holders, offers[team[seat]], -1) + shift(edit holders, offers[next], 1)
+    heat = 0.45 - 0.35 * F64(tried) / F64(tries)
+    if change >= 0 or rng.float() < (F64(change) / heat).exp() {
+      team[seat] = next
+      filled += change
+      most = max(most, filled)
+    } else {
+      _ = shift(edit holders, offers[next], -1) + shift(edit holders, offers[team[seat]], 1)
+    }
+  }
+
+  most
+}
+
+// Taking the largest offer each time falls short by about six gaps on these boards.
+test "on a first import, the suggestions fill about as many gaps as a much longer search does" {
+  set_time_limit(120s)
+  places = each(8, 15, 30)
+  shortfalls = List.filled_by(10, seed => {
+    board = first_import(seed, 300, places)
+    most_by_annealing(board) - suggest(board, []).gaps_filled()
+  })
+
+  expect shortfalls.all(it => it <= 2) and shortfalls.sum() <= 3
+}
+
+test "inviting the first suggestion each time does about as well as inviting them all" {
+  set_time_limit(120s)
+  var board = first_import(each(0..3), 300, 30)
+  promised = suggest(board, []).left_open.size
+  while suggest(board, []).ids().first() is some(id) { board.invite([id], Clock.now()) }
+  expect open_gaps(board).size <= promised + 2
+}
+
+test "a plan that wasn't searched to the end still lists the largest additions first" {
+  plan = suggest(first_import(each(0..3), 300, 30), [])
+  expect not plan.is_best and plan.suggestions.is_sorted_by(it => -it.fills.size)
 }
