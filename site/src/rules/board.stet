@@ -82,9 +82,26 @@ pub fn Board.update_volunteer(edit self, id: VolunteerId, profile: Profile) {
   @roster.update(id, Profile { ..profile, traits: @catalog.settle(profile.traits) })
 }
 
-pub fn Board.remove_volunteer(edit self, id: VolunteerId) { @roster.remove(id) }
+pub fn Board.remove_volunteer(edit self, id: VolunteerId) {
+  claim every it: Volunteer {
+    @roster.volunteers.has(it) == ((old @roster.volunteers).has(it) and it.id != id)
+  }
 
-pub fn Board.move(edit self, id: VolunteerId, to: Stage, now: Moment) { @roster.move(id, to, now) }
+  @roster.remove(id)
+}
+
+pub fn Board.move(edit self, id: VolunteerId, to: Stage, now: Moment) {
+  claim @roster.volunteers.size == old @roster.volunteers.size
+  claim every at, before in old @roster.volunteers {
+    if before.id != id or (before.stage == :declined and to != :waiting) {
+      @roster.volunteers[at] == before
+    } else {
+      @roster.volunteers[at].stage == to
+    }
+  }
+
+  @roster.move(id, to, now)
+}
 
 pub fn Board.invite(edit self, ids: [VolunteerId], now: Moment) {
   claim @roster.places_held() <= max(old @roster.places, old @roster.places_held())
@@ -108,6 +125,11 @@ pub fn Board.invite(edit self, ids: [VolunteerId], now: Moment) {
 }
 
 pub fn Board.set_impossible(edit self, pair: Pair, is_impossible: Bool) {
+  claim every other: Pair {
+    @catalog.impossible.has(other)
+      == if other == pair { is_impossible } else { (old @catalog.impossible).has(other) }
+  }
+
   @catalog.set_impossible(pair, is_impossible)
 }
 
