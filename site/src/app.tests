@@ -1,6 +1,8 @@
 import test_tabs { css, open_tab }
 import ./rules/board { Board }
-import ./testing { open_board, places, small_beta }
+import ./rules/helpers { board_of, ids_of, pair_of }
+import ./rules/roster { Profile, Stage }
+import ./testing { open_board, places, small_beta, squares, suggested }
 
 with test_tabs
 
@@ -50,4 +52,70 @@ test "random use never breaks the page" {
   tab = open_board(small_beta())
   tab.click(each("Coverage", "Board", "Gaps", "People", "Setup"))
   tab.run_random_steps(40)
+}
+
+data Tester { stage: Stage, on_mac: Bool?, uses_vim: Bool?, is_small: Bool? }
+type Testers = List<Tester> where it.size <= 12
+
+fn Tester.words(self) -> List<Text> {
+  var words = List<Text>()
+  if @on_mac is some(yes) {
+    words.push(if yes { "Mac" } else { "Linux" })
+  }
+
+  if @uses_vim is some(yes) {
+    words.push(if yes { "Vim" } else { "Xcode" })
+  }
+
+  if @is_small is some(yes) {
+    words.push(if yes { "Small" } else { "Large" })
+  }
+
+  words
+}
+
+// Every pair but Linux + Xcode, which the test marks impossible.
+const possible: List<(Text, Text)> = [
+  ("Mac", "Vim"), ("Mac", "Xcode"), ("Mac", "Small"), ("Mac", "Large"),
+  ("Linux", "Vim"), ("Linux", "Small"), ("Linux", "Large"),
+  ("Vim", "Small"), ("Vim", "Large"), ("Xcode", "Small"), ("Xcode", "Large"),
+]
+
+fn pairs_of(tester: Tester) -> List<Text> {
+  words = tester.words()
+  possible.filter(((a, b)) => words.has(a) and words.has(b)).map(((a, b)) => "{a} + {b}")
+}
+
+// No claim reaches what's drawn, so this works the first screen out from the brief alone.
+test "the first screen keeps the brief's rules on any small board" (testers: Testers, limit: u8) {
+  set_time_limit(120s)
+  var board = board_of([], places: limit % 8)
+  board.set_impossible(pair_of(board, "Linux Xcode"), true)
+  for at, it in testers {
+    traits = ids_of(board, it.words().join(" "))
+    board.add_volunteer(Profile { name: "{at}", traits }, it.stage, Clock.now())
+  }
+
+  tab = open_board(board)
+  (active, invited) =
+    (testers.filter(it => it.stage == :active), testers.filter(it => it.stage == :invited))
+  (tested, promised) = (active.flat_map(pairs_of), invited.flat_map(pairs_of))
+  all = possible.map(((a, b)) => "{a} + {b}")
+  sole = all.filter(pair => tested.count(it => it == pair) == 1)
+  open = all.filter(pair => not tested.has(pair) and not promised.has(pair))
+  expect squares(tab, "is-covered") == all.filter(pair => tested.count(it => it == pair) > 1)
+  expect squares(tab, "is-fragile") == sole and squares(tab, "is-open") == open
+  expect squares(tab, "is-invited")
+    == all.filter(pair => promised.has(pair) and not tested.has(pair))
+
+  at_stake = active.map(it => pairs_of(it).count(pair => sole.has(pair))).filter(it => it > 0)
+  expect tab.texts(css("#hard-to-lose .badge")) == at_stake.sorted()
+    .reversed()
+    .first_items(3)
+    .map(it => "Only tester of {it.with_noun("pair", "pairs")}")
+
+  chosen = suggested(tab).map(name => testers[name.to_int() else panic("a name is a position")])
+  expect chosen.all(it => it.stage == :waiting)
+  expect chosen.size <= max(0, Int(limit % 8) - active.size - invited.size)
+  expect squares(tab, "planned") == open.filter(pair => chosen.flat_map(pairs_of).has(pair))
 }
