@@ -179,9 +179,7 @@ pub fn Catalog.settle(self, ids: [TraitId]) -> List<TraitId> {
     kept.push(item)
   }
 
-  setup = kept.map(it => it.id)
-  prove every it in @traits { setup.has(it.id) == kept.has(it) }
-  setup
+  kept.map(it => it.id)
 }
 
 // The traits that have these ids, in the order of their categories.

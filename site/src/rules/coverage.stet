@@ -28,6 +28,8 @@ pub fn Tally.status(self) -> Status {
 }
 
 spec fn testers(board: Board, pair: Pair, stage: Stage) -> Int {
+  claim (result > 0) == any it in board.roster.volunteers { it.stage == stage and it.covers(pair) }
+
   board.roster.volunteers.count(it => {
     it.stage == stage and it.profile.traits.has(pair.low) and it.profile.traits.has(pair.high)
   })
@@ -64,9 +66,16 @@ pub fn gaps(board: Board) -> List<Pair> {
   claim result.all_distinct(pair => pair)
 
   active = board.roster.at_stage(:active)
+
+  // This step keeps the proof quick.
+  prove every pair: Pair {
+    active.any(it => it.covers(pair)) == (testers(board, pair, :active) > 0)
+  }
+
   board.catalog.possible_pairs().filter(pair => not active.any(it => it.covers(pair)))
 }
 
+// Whether someone who holds a place has this pair.
 pub spec fn is_taken(board: Board, pair: Pair) -> Bool {
   any it in board.roster.volunteers { it.stage is :active | :invited and it.covers(pair) }
 }
@@ -87,6 +96,9 @@ pub fn open_gaps(board: Board) -> List<Pair> {
   claim result.all_distinct(pair => pair)
 
   holders = board.roster.volunteers.filter(it => it.stage.holds_place)
+
+  // This step keeps the proof quick.
+  prove every pair: Pair { holders.any(it => it.covers(pair)) == is_taken(board, pair) }
   board.catalog.possible_pairs().filter(pair => not holders.any(it => it.covers(pair)))
 }
 

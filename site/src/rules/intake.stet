@@ -71,12 +71,9 @@ pub fn take_in(edit board: Board, sheet: Sheet, purposes: [Purpose], now: Moment
   var report = Report {}
   var identities = board.roster.volunteers.map(it => Identity(it.profile))
   for done, row in sheet.rows {
-    invariant keeps_stages(old board.roster.volunteers, board.roster.volunteers)
     invariant are_newcomers(board.roster.volunteers, old board.roster.volunteers.size)
     invariant every it in sheet.rows[..done] { is_taken_in(board.roster.volunteers, it, purposes) }
     invariant is_index_of(identities, board.roster.volunteers)
-    invariant report.added + report.known + report.problems.size == done
-    invariant board.roster.volunteers.size == old board.roster.volunteers.size + report.added
 
     (given, stage) = read_person(row, purposes) catch error {
       report.problems.push("Line {row.line} {error.reason}.")
@@ -129,26 +126,13 @@ fn enter(
     }
   }
 
-  spec cards = board.roster.volunteers
   at = Identity(given).find_in(identities) else {
-    prove every it in cards { not is_same_person(given, it.profile) }
     board.add_volunteer(given, stage, now)
-    prove every place, it in cards { board.roster.volunteers[place] == it }
-    prove board.roster.volunteers[cards.size].profile.name == given.name
-      and board.roster.volunteers[cards.size].profile.email == given.email
     identities.push(Identity(given))
     return true
   }
 
   profile = revised(board.roster.volunteers[at].profile, given)
-  prove unicode.lower("").is_empty()
-  prove is_same_person(given, profile)
-  prove every place, it in cards {
-    if place != at and is_same_person(profile, it.profile) {
-      is_same_person(cards[at].profile, it.profile)
-    }
-  }
-
   revise(edit board, at, profile, stage, now)
   prove is_same_person(given, board.roster.volunteers[at].profile)
   identities[at] = Identity(profile)

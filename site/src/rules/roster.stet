@@ -178,9 +178,6 @@ pub fn Roster.invite(edit self, ids: [VolunteerId], now: Moment) {
 
   for done, id in ids {
     invariant @places_held() <= old @places_held() + done
-    invariant every earlier in ids[..done] {
-      every it in @volunteers { not (it.id == earlier and it.stage == :waiting) }
-    }
 
     found = @volunteers.find_where(it => it.id == id and it.stage == :waiting) else continue
     if @free_places() == 0 { return }

@@ -100,15 +100,8 @@ pub fn plans_come_true(board: Board, skipped: [VolunteerId], now: Moment) -> Pro
   var after = copy board
   ids = plan.ids()
   after.invite(ids, now)
-  prove ids.size <= board.roster.free_places()
   prove every before in board.roster.volunteers {
     ids.has(before.id) == plan.suggestions.any(it => it.person == before)
-  }
-
-  prove every at, before in board.roster.volunteers {
-    after.roster.volunteers[at].profile == before.profile
-      and after.roster.volunteers[at].stage
-        == if ids.has(before.id) { :invited } else { before.stage }
   }
 
   prove every pair: Pair {
@@ -116,10 +109,12 @@ pub fn plans_come_true(board: Board, skipped: [VolunteerId], now: Moment) -> Pro
       == (is_taken(board, pair) or plan.suggestions.any(it => it.person.covers(pair)))
   }
 
-  prove identical(after.catalog, board.catalog)
   still_open = open_gaps(after)
 
-  proof_only(every pair: Pair { still_open.has(pair) == plan.left_open.has(pair) })
+  proof_only(
+    after.roster.volunteers.all(it => it.stage == :invited or not ids.has(it.id))
+      and every pair: Pair { still_open.has(pair) == plan.left_open.has(pair) }
+  )
 }
 
 fn propose(candidates: [Volunteer], gaps: [Pair], places: Int) -> (List<VolunteerId>, Bool) {
