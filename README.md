@@ -28,32 +28,73 @@ The last 100 changes can be undone, until the page is reloaded or another tab ch
 
 ## The rules, and what's proved
 
-These are proved for every board, by claims in site/src/rules:
+These are proved for every board, by claims in site/src/rules.
 
+Coverage:
+
+- **The pairs are exactly those of two current traits from different categories,** less the
+  impossible ones, and each counts once. So an impossible pair is never a gap, or the reason for a
+  suggestion.
 - **Only active testers confirm a pair.** A pair is a gap exactly when no active tester has both of
-  its traits. Invited people have a count of their own.
-- **An impossible pair is never a gap,** or the reason for a suggestion. No other pair of traits from
-  two categories is missed.
-- **Suggestions never exceed the free places,** which are the places less those who are active or
-  invited. Nobody is suggested twice.
+  its traits. Invited and waiting people have counts of their own.
+- **A tester is marked for exactly the pairs that no other active tester has.** If they move to
+  another stage, those pairs go untested, and every other pair that was tested still is.
+- **The other pairs beside a person are exact too:** the gaps that they'd fill, and the impossible
+  pairs that they say they have. Nobody who's waiting or invited has more of a tester's sole pairs
+  than their best backup.
+
+Suggestions:
+
+- **They never exceed the free places,** which are the places less those who are active or invited.
+  Nobody is suggested twice.
 - **Nobody who has declined is suggested.** Everyone who's suggested is waiting.
-- **Each suggestion fills an open gap,** which is one that nobody has been invited for. A place is
-  only left empty if nobody who's waiting, and hasn't been skipped, would fill another.
-- **Accepting suggestions can't overfill the board or invite someone who has declined,** even if
+- **Each fills an open gap,** which is one that nobody has been invited for. A gap is credited to the
+  first suggested person who has it, and exactly the rest are left open. A place is only left empty
+  if nobody who's waiting, and hasn't been skipped, has one of those.
+- **Accepting them all at once invites them all,** and leaves open just the gaps that the plan said.
+- **Accepting them only moves waiting people to Invited, and can't overfill the board,** even if
   they're out of date.
-- **A tester's sole pairs are exactly those that no other active tester has.** If they move to another
-  stage, every other pair that was tested still is.
+
+Changes:
+
+- **Nobody has two traits in one category,** or one that's been removed. That includes a board that's
+  read from the browser or from a backup.
+- **A refusal stays** until that card is moved to Waiting or removed, or the board is cleared.
+- **An impossible mark stays** until it's taken off, one of its two traits goes, or the board is
+  cleared. Only marking a pair adds one.
+- **Removing a trait or a category leaves everyone's other traits alone,** and a merge changes only
+  the trait that's merged.
+- **An import leaves a declined person declined, and makes no second card for anyone,** going by the
+  rule for names and addresses below. The only move that it can make is from Waiting to Declined.
+  Each row that it can read ends up with a card, which isn't waiting if the row says declined. It
+  changes neither the places nor the impossible marks.
+
+Where the proofs stop:
+
+- They're about the rules, and not about what's drawn, or which values a control passes to a rule.
+- Undo, Redo, a backup and starting over replace the whole board, so they can take back a refusal or
+  a mark. So can an import that's told to clear the sample first.
+- They take Stet's Unicode lower case and name keys as given, and say nothing about a call that
+  panics or runs out of memory.
+
+These are checked each time that a saved board or a backup is read, and it's refused if one fails: no
+id is used twice or is ahead of its counter, the categories are in order, each trait's category
+exists, and there are at most 80 traits. The page's own changes are proved to keep to them.
 
 These are only tested:
 
-- **That the suggestions fill the most gaps.** The search is compared with trying every choice, on
-  small boards. On a large one it may run out of its budget, and the page then says "That's the best
-  choice found" in place of "No other choice fills more".
-- Recognizing someone who's already on the board, so that an import or a second card doesn't bring
-  back a person who declined.
-- Everything that the page draws, and that its controls call the rules with the right values.
-- The "would fill" counts, the best backup, CSV, backups, saving, undo, two tabs at once and fitting
-  a phone.
+- **That the suggestions fill the most gaps.** On small boards the search is compared with trying
+  every choice, and with any budget it only says "No other choice fills more" if that's so. On a large
+  one, such as a first import, it runs out of budget, improves its choice by swapping people, and
+  says "That's the best choice found". That may not be the best there is. On 30 boards of 300 people
+  it has to come within 2 gaps of a much longer search, and within 0.3 on average.
+- Reading a CSV file and each row's name, address and stage. Which traits an import leaves on a card,
+  and that it only records the refusals that the file has, are compared with a plain model.
+- That the form refuses a second card for one person. The search for their first card is proved.
+- Everything that the page draws, and that its controls call the rules with the right values. The
+  first screen is compared with a plain model on generated boards.
+- Adding and renaming categories and traits, when a merge is refused, exports, saving, undo, two tabs
+  at once and fitting a phone.
 
 ## Where the brief was silent
 
@@ -64,9 +105,15 @@ These are only tested:
   card forgets that they declined. Skip only lasts until the page is reloaded.
 - A person has at most one trait in each category. If their setup includes an impossible pair, their
   card is flagged, and their other pairs still count.
+- A card that's given two traits in a category keeps the last, and one that's been removed is dropped.
+  A saved board or a backup with such a card still opens, and restoring a backup warns of it first.
 - Two entries are one person if their email addresses match, or if either has none and their names do.
+  So a card with no address takes the first that an import gives for its name. If that was a
+  namesake's, and the card was a refusal, the person who declined could later be added again.
 - An import updates a known person's traits. It only moves them if they're waiting and the file says
   that they declined. A row with an unknown stage or a bad address is left out and reported.
+- The suggestions are worked out afresh after each change. On a large board, inviting one person may
+  replace others in the list with a choice that's about as good.
 - Cards are in order of how much they matter to the coverage, and can't be arranged by hand.
 - A trait that's merged into another loses its own impossible marks.
 - A board has up to 80 traits, and an import up to 2,000 rows. At both limits a change took about
@@ -74,8 +121,11 @@ These are only tested:
 
 ## The code
 
-site/src/rules has the rules, with no vars or views. state.stet saves the board and keeps its
+site/src/rules has the rules, with no vars or views. A board only changes through the methods in
+board.stet, whose claims cover any that are added later. state.stet saves the board and keeps its
 history, and views/ has the screens and dialogs. Tests are beside what they test.
+
+Reading a saved board runs `Catalog.settle`, so an edit to that needs `stet accept`.
 
 The page uses Stet's look, data_table, sortable, undo, uploads, icons, avatar, dialog, toasts, tabs,
 menus, tooltips, shortcuts, relative_time and MultiSelect. The map is a plain table and not a
