@@ -78,8 +78,9 @@ Where the proofs stop:
   panics or runs out of memory.
 
 These are checked each time that a saved board or a backup is read, and it's refused if one fails: no
-id is used twice or is ahead of its counter, the categories are in order, each trait's category
-exists, and there are at most 80 traits. The page's own changes are proved to keep to them.
+two people, traits or categories share an id with their own kind, no id is ahead of its counter, the
+categories are in order, each trait's category exists, and there are at most 80 traits. The page's
+own changes are proved to keep to them.
 
 These are only tested:
 
