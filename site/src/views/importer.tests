@@ -49,3 +49,16 @@ test "a wrong guess about a column can be put right, and giving up changes nothi
   tab.press("escape")
   expect tab.is_disabled("Undo the last change")
 }
+
+test "clearing the sample keeps the real people who were imported into it" {
+  tab = open_tab("/")
+  open_importer(tab)
+  paste_rows(tab, "Name,Stage,Editor,Network\nAnn,active,Zed,Proxy\nHal,declined,Zed,Offline")
+  tab.click("Clear the sample board first")
+  tab.click("Import")
+  open_importer(tab)
+  paste_rows(tab, "Name,Editor,Network\nHal,Zed,Offline\nIvy,Zed,Direct")
+  tab.click("Import")
+  expect suggested(tab) == ["Ivy"]
+  expect places(tab) == "29 free 1 of 30 places held" and not tab.is_visible("Start from scratch")
+}
