@@ -3,7 +3,7 @@ import random
 import text_search
 import ./board { Board }
 import ./catalog { Catalog, Pair, TraitId }
-import ./roster { Profile, Stage }
+import ./roster { Profile, Stage, Volunteer }
 
 // Each trait has the percentage of volunteers who have it.
 const categories: List<(Text, List<(Text, F64)>)> = [
@@ -57,7 +57,7 @@ pub fn sample_board(now: Moment) -> Board {
   for (stage, count) in crowd {
     for _ in 0..count {
       name = name_of(board.roster.volunteers.size)
-      email = "{text_search.fold(name).replace(" ", ".")}@example.com"
+      email = address_of(name)
       traits = draw_setup(board.catalog, edit rng)
       days_ago = 1 + rng.below(if stage == :invited { 6 } else { 45 })
       board.add_volunteer(Profile { name, email, traits }, stage, now - 24h * days_ago)
@@ -65,6 +65,27 @@ pub fn sample_board(now: Moment) -> Board {
   }
 
   board
+}
+
+// Whether this card is one of the sample's, and hasn't been typed over with someone else's name.
+pub fn is_made_up(person: Volunteer) -> Bool {
+  if not (1 <= person.id <= crowd.sum(it => it.1)) { return false }
+  name = name_of(person.id - 1)
+  person.profile.name == name and person.profile.email == address_of(name)
+}
+
+// Makes way for an import.
+pub fn clear_sample(edit board: Board) {
+  claim not board.is_sample
+  claim every it: Volunteer {
+    board.roster.volunteers.has(it)
+      == ((old board.roster.volunteers).has(it) and not is_made_up(it))
+  }
+
+  // A real person's card would mean nothing without its traits.
+  claim if not board.roster.volunteers.is_empty() { board.catalog == old board.catalog }
+
+  board.clear()
 }
 
 fn with_sample_traits() -> Board {
@@ -84,6 +105,8 @@ fn name_of(number: Int) -> Text {
   "{firsts[number % firsts.size]} {lasts[number % lasts.size]}"
 }
 
+fn address_of(name: Str) -> Text { "{text_search.fold(name).replace(" ", ".")}@example.com" }
+
 fn draw_setup(catalog: Catalog, edit rng: random.Rng) -> List<TraitId> {
   loop {
     var setup = List<TraitId>()
@@ -100,4 +123,17 @@ test "the sample has 240 different people, and six free places" {
   roster = sample_board(Clock.now()).roster
   expect Set.of(roster.volunteers.map(it => it.profile.email)).size == 240
   expect roster.free_places() == 6
+}
+
+test "only the sample's own cards are made up" {
+  var board = sample_board(Clock.now())
+  first = board.roster.volunteers[0].profile
+  board.add_volunteer(
+    Profile { name: name_of(240), email: address_of(name_of(240)) },
+    :waiting,
+    Clock.now(),
+  )
+  board.update_volunteer(1, Profile { ..first, email: "amara@work.example" })
+  board.update_volunteer(2, Profile { ..board.roster.volunteers[1].profile, name: "Bo" })
+  expect board.roster.volunteers.filter(it => not is_made_up(it)).map(it => it.id) == [1, 2, 241]
 }

@@ -4,6 +4,7 @@ import widgets/toasts
 import ../navigation
 import ../rules/board { Board }
 import ../rules/intake { Report, take_in }
+import ../rules/sample { clear_sample }
 import ../rules/sheet { Purpose, Sheet, read_sheet }
 import ../state
 import ./parts { FormModal }
@@ -61,7 +62,7 @@ data Request { sheet: Sheet, purposes: List<Purpose>, replaces_sample: Bool, now
 type Outcome = ready(Report) | refused(Text)
 
 fn Request.apply(self, edit board: Board) -> Report {
-  if @replaces_sample and board.is_sample { board.clear() }
+  if @replaces_sample and board.is_sample { clear_sample(edit board) }
   take_in(edit board, @sheet, @purposes, @now)
 }
 
