@@ -68,12 +68,14 @@ Changes:
   rule for names and addresses below. The only move that it can make is from Waiting to Declined.
   Each row that it can read ends up with a card, which isn't waiting if the row says declined. It
   changes neither the places nor the impossible marks.
+- **Clearing the sample for an import takes only its made-up people,** and leaves the traits alone if
+  anyone else is there. Telling which cards are made up is only tested.
 
 Where the proofs stop:
 
 - They're about the rules, and not about what's drawn, or which values a control passes to a rule.
 - Undo, Redo, a backup and starting over replace the whole board, so they can take back a refusal or
-  a mark. So can an import that's told to clear the sample first.
+  a mark. Clearing a sample that has no real people on it takes its traits and marks too.
 - They take Stet's Unicode lower case and name keys as given, and say nothing about a call that
   panics or runs out of memory.
 

@@ -74,7 +74,7 @@ pub fn is_made_up(person: Volunteer) -> Bool {
   person.profile.name == name and person.profile.email == address_of(name)
 }
 
-// Makes way for an import.
+// Makes way for an import. The sample's traits go too, unless real people have joined it.
 pub fn clear_sample(edit board: Board) {
   claim not board.is_sample
   claim every it: Volunteer {
@@ -85,7 +85,17 @@ pub fn clear_sample(edit board: Board) {
   // A real person's card would mean nothing without its traits.
   claim if not board.roster.volunteers.is_empty() { board.catalog == old board.catalog }
 
-  board.clear()
+  made_up = board.roster.volunteers.filter(is_made_up)
+  for done, person in made_up {
+    invariant every it: Volunteer {
+      board.roster.volunteers.has(it) == ((old board.roster.volunteers).has(it) and not made_up[..done].has(it))
+    }
+
+    board.remove_volunteer(person.id)
+  }
+
+  board.is_sample = false
+  if board.roster.volunteers.is_empty() { board.clear() }
 }
 
 fn with_sample_traits() -> Board {

@@ -4,7 +4,7 @@ import widgets/toasts
 import ../navigation
 import ../rules/board { Board }
 import ../rules/intake { Report, take_in }
-import ../rules/sample { clear_sample }
+import ../rules/sample { clear_sample, is_made_up }
 import ../rules/sheet { Purpose, Sheet, read_sheet }
 import ../state
 import ./parts { FormModal }
@@ -104,7 +104,12 @@ view Review(sheet: Sheet, on.back) {
   </ul>
   if state.board.is_sample {
     <label>
-      <input type="checkbox" checked={edit @request.replaces_sample}/>"Clear the sample board first"
+      <input type="checkbox" checked={edit @request.replaces_sample}/>
+      if state.board.roster.volunteers.all(is_made_up) {
+        "Clear the sample board first"
+      } else {
+        "Remove the made-up people first"
+      }
     </label>
   }
   <Preview outcome={@outcome}/>

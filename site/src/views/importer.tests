@@ -58,6 +58,7 @@ test "clearing the sample keeps the real people who were imported into it" {
   tab.click("Import")
   open_importer(tab)
   paste_rows(tab, "Name,Editor,Network\nHal,Zed,Offline\nIvy,Zed,Direct")
+  expect tab.is_checked("Remove the made-up people first")
   tab.click("Import")
   expect suggested(tab) == ["Ivy"]
   expect places(tab) == "29 free 1 of 30 places held" and not tab.is_visible("Start from scratch")
