@@ -46,6 +46,25 @@ test "someone who signed up twice gets one card, and a namesake gets their own" 
     == Report { added: 2, known: 1 }
 }
 
+test "a row that could be either of two namesakes changes neither, and is reported" {
+  var board = board_of([])
+  _ = bring(edit board, "Name,Email,Stage,System\nAnn,a@x.org,active,Mac\nAnn,b@x.org,,Linux")
+  before = copy board
+  expect bring(edit board, "Name,Stage,System\nAnn,declined,Linux").problems
+    == ["Line 2 could be any of the 2 people named Ann, so it needs an email address."]
+  expect board == before
+}
+
+test "a namesake's address can't bring back someone who declined without giving one" {
+  var board = board_of([])
+  _ = bring(edit board, "Name,Stage\nAnn,declined")
+  report = bring(edit board, "Name,Email\nAnn,namesake@x.org\nAnn,ann@x.org")
+  expect rows_of(board) == ["Ann,,Declined,,,,"]
+  expect report.problems == [2, 3].map(line => {
+    "Line {line} may be the Ann who declined, so give that card an email address first."
+  })
+}
+
 test "a doubtful row is left out and named" {
   var board = Board()
   expect bring(
