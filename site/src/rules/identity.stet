@@ -14,6 +14,10 @@ pub spec fn is_same_person(one: Profile, other: Profile) -> Bool {
   }
 }
 
+pub spec fn shares_address(one: Profile, other: Profile) -> Bool {
+  not unicode.lower(one.email).is_empty() and unicode.lower(one.email) == unicode.lower(other.email)
+}
+
 pub spec fn Identity.is_of(self, profile: Profile) -> Bool {
   @name == unicode.name_key(profile.name) and @email == unicode.lower(profile.email)
 }

@@ -3,7 +3,7 @@ import email { Email }
 import unicode
 import ./board { Board }
 import ./catalog { CatalogError, TraitId, is_same_name, max_traits }
-import ./identity { Identity, is_same_person }
+import ./identity { Identity, is_same_person, shares_address }
 import ./roster { Profile, Stage, Volunteer, keeps_refusals }
 import ./sheet { Purpose, Row, Sheet, SheetError }
 
@@ -25,6 +25,22 @@ spec fn are_newcomers(cards: [Volunteer], first: Int) -> Bool {
   every later, card in cards {
     every earlier in 0..later {
       later < first or not is_same_person(card.profile, cards[earlier].profile)
+    }
+  }
+}
+
+// Whether the board would know this person for one who declined, if they were offered again.
+spec fn has_refused(cards: [Volunteer], person: Profile) -> Bool {
+  any it in cards { it.stage == :declined and is_same_person(person, it.profile) }
+}
+
+// The card at this position has the person's address, or else no other card could be theirs.
+spec fn is_surely_theirs(cards: [Volunteer], at: Int, person: Profile) -> Bool {
+  every other, it in cards {
+    if other == at {
+      is_same_person(person, it.profile)
+    } else {
+      shares_address(person, cards[at].profile) or not is_same_person(person, it.profile)
     }
   }
 }
@@ -53,6 +69,13 @@ pub fn take_in(edit board: Board, sheet: Sheet, purposes: [Purpose], now: Moment
   // Someone who declined stays declined, and doesn't come back on a second card.
   claim keeps_refusals(old board.roster.volunteers, board.roster.volunteers)
   claim are_newcomers(board.roster.volunteers, old board.roster.volunteers.size)
+
+  // Nor can a later import or the form let them in.
+  claim every person: Profile {
+    if has_refused(old board.roster.volunteers, person) {
+      has_refused(board.roster.volunteers, person)
+    }
+  }
 
   claim board.catalog.impossible == old board.catalog.impossible
   claim board.roster.places == old board.roster.places
@@ -116,6 +139,12 @@ fn enter(
   }
 
   claim board.catalog == old board.catalog and board.roster.places == old board.roster.places
+
+  // It never guesses between namesakes, which could give one of them the other's traits or refusal.
+  claim every at, before in old board.roster.volunteers {
+    board.roster.volunteers[at] == before
+      or is_surely_theirs(old board.roster.volunteers, at, given)
+  }
 
   claim is_recorded(board.roster.volunteers, given, stage)
   claim every other: Profile {

@@ -88,7 +88,8 @@ pub fn clear_sample(edit board: Board) {
   made_up = board.roster.volunteers.filter(is_made_up)
   for done, person in made_up {
     invariant every it: Volunteer {
-      board.roster.volunteers.has(it) == ((old board.roster.volunteers).has(it) and not made_up[..done].has(it))
+      board.roster.volunteers.has(it)
+        == ((old board.roster.volunteers).has(it) and not made_up[..done].has(it))
     }
 
     board.remove_volunteer(person.id)
