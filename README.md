@@ -66,8 +66,11 @@ Changes:
   the trait that's merged.
 - **An import leaves a declined person declined, and makes no second card for anyone,** going by the
   rule for names and addresses below. The only move that it can make is from Waiting to Declined.
-  Each row that it can read ends up with a card, which isn't waiting if the row says declined. It
-  changes neither the places nor the impossible marks.
+  Each row that it can read ends up with a card, which isn't waiting if the row says declined, unless
+  two cards have that name, or a declined one with no address does. It changes neither the places
+  nor the impossible marks.
+- **An import never guesses between cards.** A row only changes a card that has its address, or that's
+  the only one it fits. Anyone whom the board would have known for a person who declined still is.
 - **Clearing the sample for an import takes only its made-up people,** and leaves the traits alone if
   anyone else is there. Telling which cards are made up is only tested.
 
@@ -111,8 +114,8 @@ These are only tested:
 - A card that's given two traits in a category keeps the last, and one that's been removed is dropped.
   A saved board or a backup with such a card still opens, and restoring a backup warns of it first.
 - Two entries are one person if their email addresses match, or if either has none and their names do.
-  So a card with no address takes the first that an import gives for its name. If that was a
-  namesake's, and the card was a refusal, the person who declined could later be added again.
+  So a card with no address takes the first that an import gives for its name, unless it's declined.
+  Then the row is left out and reported, and so is one that fits several cards by name alone.
 - An import updates a known person's traits. It only moves them if they're waiting and the file says
   that they declined. A row with an unknown stage or a bad address is left out and reported.
 - The suggestions are worked out afresh after each change. On a large board, inviting one person may

@@ -43,6 +43,34 @@ pub fn Identity.find_in(self, others: [Identity]) -> Int? {
     else others.find_where(it => @matches(it))
 }
 
+pub spec fn is_index_of(identities: [Identity], cards: [Volunteer]) -> Bool {
+  identities.size == cards.size and every at, it in cards { identities[at].is_of(it.profile) }
+}
+
+// A name isn't enough to go on if it fits several cards. Nor is it enough to put an address on a
+// refusal: if that were a namesake's, the board would no longer know the person who declined.
+pub type Doubt = several | refusal
+
+pub spec fn is_in_doubt(cards: [Volunteer], person: Profile) -> Bool {
+  not cards.any(it => shares_address(person, it.profile)) and any at, it in cards {
+    is_same_person(person, it.profile)
+      and ((it.stage == :declined and not unicode.lower(person.email).is_empty())
+        or any earlier in 0..at { is_same_person(person, cards[earlier].profile) })
+  }
+}
+
+pub fn doubt_about(person: Profile, identities: [Identity], cards: [Volunteer]) -> Doubt? {
+  proved require is_index_of(identities, cards)
+  claim (result is not none) == is_in_doubt(cards, person)
+
+  identity = Identity(person)
+  has_address = not identity.email.is_empty()
+  if has_address and identities.any(it => it.email == identity.email) { return none }
+  first = try identities.find_where(it => identity.matches(it))
+  if identities.find_last_where(it => identity.matches(it)) != first { return :several }
+  if has_address and cards[first].stage == :declined { :refusal } else { none }
+}
+
 pub fn find_twin(roster: Roster, profile: Profile, except: VolunteerId?) -> Volunteer? {
   claim if result is some(twin) {
     roster.volunteers.has(twin) and twin.id != except and is_same_person(profile, twin.profile)

@@ -3,7 +3,9 @@ import email { Email }
 import unicode
 import ./board { Board }
 import ./catalog { CatalogError, TraitId, is_same_name, max_traits }
-import ./identity { Identity, is_same_person, shares_address }
+import ./identity {
+  Doubt, Identity, doubt_about, is_in_doubt, is_index_of, is_same_person, shares_address,
+}
 import ./roster { Profile, Stage, Volunteer, keeps_refusals }
 import ./sheet { Purpose, Row, Sheet, SheetError }
 
@@ -17,6 +19,17 @@ spec fn keeps_stages(before: [Volunteer], after: [Volunteer]) -> Bool {
   before.size <= after.size and every at, it in before {
     after[at].id == it.id
       and (after[at].stage == it.stage or (it.stage == :waiting and after[at].stage == :declined))
+  }
+}
+
+// No card is renamed, and a refusal's address stays as it was, even if it has none.
+spec fn keeps_identities(before: [Volunteer], after: [Volunteer]) -> Bool {
+  before.size <= after.size and every at, it in before {
+    after[at].profile.name == it.profile.name
+      and if it.stage == :declined {
+        after[at].stage == :declined
+          and unicode.lower(after[at].profile.email) == unicode.lower(it.profile.email)
+      }
   }
 }
 
@@ -48,6 +61,8 @@ spec fn is_surely_theirs(cards: [Volunteer], at: Int, person: Profile) -> Bool {
 // This person has a card, under their address if they gave one, and it isn't waiting if they said
 // no.
 spec fn is_recorded(cards: [Volunteer], given: Profile, stage: Stage) -> Bool {
+  opaque
+
   any it in cards {
     not (stage == :declined and it.stage == :waiting)
       and if unicode.lower(given.email).is_empty() {
@@ -58,8 +73,21 @@ spec fn is_recorded(cards: [Volunteer], given: Profile, stage: Stage) -> Bool {
   }
 }
 
+// Two cards have this name, or a refusal that has no address does.
+spec fn is_unclear(cards: [Volunteer], name: Str) -> Bool {
+  opaque
+
+  any at, it in cards {
+    is_same_name(it.profile.name, name)
+      and ((it.stage == :declined and unicode.lower(it.profile.email).is_empty())
+        or any earlier in 0..at { is_same_name(cards[earlier].profile.name, name) })
+  }
+}
+
 spec fn is_taken_in(cards: [Volunteer], row: Row, purposes: [Purpose]) -> Bool {
-  if read_person(row, purposes) returns person { is_recorded(cards, person.0, person.1) }
+  if read_person(row, purposes) returns person {
+    is_recorded(cards, person.0, person.1) or is_unclear(cards, person.0.name)
+  }
 }
 
 // If this fails, the board is left part changed, so give it a copy.
@@ -97,9 +125,17 @@ pub fn take_in(edit board: Board, sheet: Sheet, purposes: [Purpose], now: Moment
     invariant are_newcomers(board.roster.volunteers, old board.roster.volunteers.size)
     invariant every it in sheet.rows[..done] { is_taken_in(board.roster.volunteers, it, purposes) }
     invariant is_index_of(identities, board.roster.volunteers)
+    invariant keeps_identities(old board.roster.volunteers, board.roster.volunteers)
 
     (given, stage) = read_person(row, purposes) catch error {
       report.problems.push("Line {row.line} {error.reason}.")
+      continue
+    }
+
+    if doubt_about(given, identities, board.roster.volunteers) is some(doubt) {
+      prove is_unclear(board.roster.volunteers, given.name)
+      prove is_taken_in(board.roster.volunteers, row, purposes)
+      report.problems.push("Line {row.line} {explain(doubt, given.name)}.")
       continue
     }
 
@@ -115,8 +151,9 @@ pub fn take_in(edit board: Board, sheet: Sheet, purposes: [Purpose], now: Moment
   report
 }
 
-spec fn is_index_of(identities: [Identity], cards: [Volunteer]) -> Bool {
-  identities.size == cards.size and every at, it in cards { identities[at].is_of(it.profile) }
+table explain(doubt: Doubt, name: Str) -> Text {
+  :several | _ => "could be more than one {name}, so it needs an email address"
+  :refusal | _ => "may be the {name} who declined, so give that card an email address first"
 }
 
 // Puts a row's person on the board, and returns true if they're new to it.
@@ -128,6 +165,8 @@ fn enter(
   now: Moment,
 ) -> Bool {
   proved require is_index_of(identities, board.roster.volunteers)
+  proved require not is_in_doubt(board.roster.volunteers, given)
+  claim keeps_identities(old board.roster.volunteers, board.roster.volunteers)
   claim is_index_of(identities, board.roster.volunteers)
   claim keeps_stages(old board.roster.volunteers, board.roster.volunteers)
   claim board.roster.volunteers.size
@@ -152,6 +191,12 @@ fn enter(
       if is_recorded(old board.roster.volunteers, other, said) {
         is_recorded(board.roster.volunteers, other, said)
       }
+    }
+  }
+
+  claim every other: Profile {
+    if is_unclear(old board.roster.volunteers, other.name) {
+      is_unclear(board.roster.volunteers, other.name)
     }
   }
 

@@ -51,7 +51,7 @@ test "a row that could be either of two namesakes changes neither, and is report
   _ = bring(edit board, "Name,Email,Stage,System\nAnn,a@x.org,active,Mac\nAnn,b@x.org,,Linux")
   before = copy board
   expect bring(edit board, "Name,Stage,System\nAnn,declined,Linux").problems
-    == ["Line 2 could be any of the 2 people named Ann, so it needs an email address."]
+    == ["Line 2 could be more than one Ann, so it needs an email address."]
   expect board == before
 }
 
@@ -114,10 +114,13 @@ fn Entry.line(self) -> Text {
 // The rules for an import, as README.md gives them.
 fn plainly_enter(edit cards: List<Entry>, row: Entry) {
   by_address = cards.find_where(it => row.address != :blank and it.address == row.address)
-  by_name = cards.find_where(
-    it => it.is_ann == row.is_ann and (it.address == :blank or row.address == :blank)
-  )
-  at = (by_address else by_name) else {
+  by_name = List.filled_by(cards.size, at => at).filter(at => {
+    cards[at].is_ann == row.is_ann and (cards[at].address == :blank or row.address == :blank)
+  })
+
+  may_be_refusal = row.address != :blank and by_name.any(at => cards[at].stage == :declined)
+  if by_address is none and (by_name.size > 1 or may_be_refusal) { return }
+  at = (by_address else by_name.first()) else {
     cards.push(row)
     return
   }
