@@ -63,3 +63,19 @@ test "clearing the sample keeps the real people who were imported into it" {
   expect suggested(tab) == ["Ivy"]
   expect places(tab) == "29 free 1 of 30 places held" and not tab.is_visible("Start from scratch")
 }
+
+test "the preview names every row that's left out, however many there are" {
+  tab = open_board(small_beta())
+  open_importer(tab)
+  paste_rows(tab, "Name,Stage\nIvy,\n" + "Jo,maybe\n".repeat(6) + "Flo,opted out")
+  expect tab.texts(css("#preview p")).last()
+    == "Line 9 has “opted out”, which isn't one of the board's stages."
+}
+
+test "the preview names a refusal that the import won't record" {
+  tab = open_board(small_beta())
+  open_importer(tab)
+  paste_rows(tab, "Name,Stage\nCy,declined\nFlo,declined\nHal,declined")
+  expect tab.texts(css("#preview p"))[2..]
+    == ["Line 2 says that Cy declined, but their card stays under Invited until you move it."]
+}
