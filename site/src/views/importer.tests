@@ -1,4 +1,6 @@
+import json
 import test_tabs { BrowserTab, css, open_tab }
+import ../rules/board { Board }
 import ../testing { figures, open_board, places, small_beta, suggested }
 
 with test_tabs
@@ -78,4 +80,27 @@ test "the preview names a refusal that the import won't record" {
   paste_rows(tab, "Name,Stage\nCy,declined\nFlo,declined\nHal,declined")
   expect tab.texts(css("#preview p"))[2..]
     == ["Line 2 says that Cy declined, but their card stays under Invited until you move it."]
+}
+
+// The first five are at each of the small beta's stages, and Ivy is new.
+type Who = ann | cy | flo | gus | hal | ivy
+type Answer = blank | active | declined | unsubscribed
+type Answers = List<(Who, Answer)> where it.size <= 24
+
+test "no refusal in a file goes unnoticed: it's recorded, or its line is named" (rows: Answers) {
+  set_time_limit(120s)
+  tab = open_board(small_beta())
+  open_importer(tab)
+  lines =
+    rows.map(((who, answer)) => "{who.name},{if answer == :blank { "" } else { answer.name }}")
+  paste_rows(tab, "Name,Stage\nZed,\n{lines.join("\n")}")
+  preview = tab.texts(css("#preview p"))
+  tab.click("Import")
+
+  saved = json.decode<Board>(tab.stored(:local, "board") else "").roster.at_stage(:declined)
+  for at, (who, answer) in rows {
+    is_recorded = saved.any(it => it.profile.name.lower_ascii() == who.name)
+    is_named = preview.any(it => it.starts_with("Line {at + 3} "))
+    expect is_named == (answer == :unsubscribed or (answer == :declined and not is_recorded))
+  }
 }
