@@ -96,6 +96,7 @@ These are only tested:
   it has to come within 2 gaps of a much longer search, and within 0.3 on average.
 - Reading a CSV file and each row's name, address and stage. Which traits an import leaves on a card,
   and that it only records the refusals that the file has, are compared with a plain model.
+- That the preview names each refusal that an import won't record, on generated files.
 - That the form refuses a second card for one person. The search for their first card is proved.
 - Everything that the page draws, and that its controls call the rules with the right values. The
   first screen is compared with a plain model on generated boards.
@@ -117,7 +118,8 @@ These are only tested:
   So a card with no address takes the first that an import gives for its name, unless it's declined.
   Then the row is left out and reported, and so is one that fits several cards by name alone.
 - An import updates a known person's traits. It only moves them if they're waiting and the file says
-  that they declined. A row with an unknown stage or a bad address is left out and reported.
+  that they declined. The preview names any other refusal, to be recorded by hand, and each row that's
+  left out, as one with an unknown stage or a bad address is.
 - The suggestions are worked out afresh after each change. On a large board, inviting one person may
   replace others in the list with a choice that's about as good.
 - Cards are in order of how much they matter to the coverage, and can't be arranged by hand.

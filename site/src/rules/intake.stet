@@ -9,8 +9,14 @@ import ./identity {
 import ./roster { Profile, Stage, Volunteer, keeps_refusals }
 import ./sheet { Purpose, Row, Sheet, SheetError }
 
-// `problems` has a sentence for each row that was left out.
-pub data Report { added: Int = 0, known: Int = 0, problems: List<Text> = [] }
+// `problems` has a sentence for each row that was left out, and `unheeded` for each refusal that
+// has to be recorded by hand.
+pub data Report {
+  added: Int = 0,
+  known: Int = 0,
+  problems: List<Text> = [],
+  unheeded: List<Text> = [],
+}
 
 data BadRow { reason: Text }
 
@@ -139,6 +145,12 @@ pub fn take_in(edit board: Board, sheet: Sheet, purposes: [Purpose], now: Moment
       continue
     }
 
+    if stage == :declined and stage_kept(given, identities, board.roster.volunteers) is some(kept) {
+      report.unheeded.push(
+        "Line {row.line} says that {given.name} declined, but their card stays under {kept.label} until you move it."
+      )
+    }
+
     traits = read_traits(edit board, sheet.headings, row, purposes)
     is_new = enter(edit board, edit identities, Profile { ..given, traits }, stage, now)
 
@@ -154,6 +166,12 @@ pub fn take_in(edit board: Board, sheet: Sheet, purposes: [Purpose], now: Moment
 table explain(doubt: Doubt, name: Str) -> Text {
   :several | _ => "could be more than one {name}, so it needs an email address"
   :refusal | _ => "may be the {name} who declined, so give that card an email address first"
+}
+
+// The stage of this person's card, if it has gone too far for a file's refusal to move it.
+fn stage_kept(person: Profile, identities: [Identity], cards: [Volunteer]) -> Stage? {
+  stage = cards[try Identity(person).find_in(identities)].stage
+  if stage is :waiting | :declined { none } else { stage }
 }
 
 // Puts a row's person on the board, and returns true if they're new to it.

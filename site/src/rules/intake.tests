@@ -32,7 +32,13 @@ test "a file updates known people's traits and records refusals, but undoes none
     board_of([("Ann", :declined, "Mac Vim"), ("Bob", :waiting, "Mac"), ("Cy", :active, "Mac")])
   text =
     "Name,Email,Status,System\nAnnie,ANN@example.com,waiting,Linux\nbob,,declined,\nCy,,declined,"
-  expect bring(edit board, text) == Report { known: 3 }
+  expect bring(edit board, text) == Report {
+    known: 3,
+    unheeded: [
+      "Line 4 says that Cy declined, but their card stays under Active until you move it.",
+    ],
+  }
+
   expect rows_of(board) == [
     "Ann,ann@example.com,Declined,,Linux,Vim,",
     "Bob,bob@example.com,Declined,,Mac,,",

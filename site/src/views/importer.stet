@@ -9,8 +9,6 @@ import ../rules/sheet { Purpose, Sheet, read_sheet }
 import ../state
 import ./parts { FormModal }
 
-const most_problems_shown = 6
-
 pub view Importer() {
   var pasted = ""
   var problem = ""
@@ -122,7 +120,7 @@ view Review(sheet: Sheet, on.back) {
 }
 
 view Preview(outcome: Outcome) {
-  <div id="preview" role="status">
+  <div id="preview" role="status" aria-label="Preview" tabindex="0">
     match outcome {
       :refused(reason) => <p class="danger">{reason}</p>
       :ready(report) => {
@@ -132,11 +130,10 @@ view Preview(outcome: Outcome) {
             "{report.known} already listed. Their traits are updated, and they only move if they were waiting and have declined."
           </p>
         }
+        for refusal in report.unheeded { <p class="danger">{refusal}</p> }
         if not report.problems.is_empty() {
           <p class="danger">"{report.problems.size.with_noun("row", "rows")} will be left out."</p>
-          for problem in report.problems.first_items(most_problems_shown) {
-            <p class="muted">{problem}</p>
-          }
+          for problem in report.problems { <p class="muted">{problem}</p> }
         }
       }
     }

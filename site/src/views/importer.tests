@@ -77,9 +77,11 @@ test "the preview names every row that's left out, however many there are" {
 test "the preview names a refusal that the import won't record" {
   tab = open_board(small_beta())
   open_importer(tab)
-  paste_rows(tab, "Name,Stage\nCy,declined\nFlo,declined\nHal,declined")
-  expect tab.texts(css("#preview p"))[2..]
-    == ["Line 2 says that Cy declined, but their card stays under Invited until you move it."]
+  paste_rows(tab, "Name,Stage\nCy,declined\nFlo,declined\nHal,declined\nIvy,active\nIvy,declined")
+  expect tab.texts(css("#preview p"))[2..] == [
+    "Line 2 says that Cy declined, but their card stays under Invited until you move it.",
+    "Line 6 says that Ivy declined, but their card stays under Active until you move it.",
+  ]
 }
 
 // The first five are at each of the small beta's stages, and Ivy is new.
