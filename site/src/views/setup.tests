@@ -53,6 +53,14 @@ test "merging two traits pools their testers" {
   expect figures(tab) == "3 0 2 2"
 }
 
+test "an impossible pair doesn't become a gap when its trait is merged into another name" {
+  tab = open_setup()
+  enter(tab, "New trait for System", "GNU/Linux")
+  enter(tab, "Rename Linux", "GNU/Linux")
+  tab.click("Merge")
+  expect tab.texts(css("#impossible button")) == ["GNU/Linux + Xcode"] and figures(tab) == "1 4 2 4"
+}
+
 test "removing a trait or a category takes its pairs with it" {
   tab = open_setup()
   tab.click("Remove Xcode")
