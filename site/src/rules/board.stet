@@ -168,6 +168,17 @@ pub fn Board.merge_trait(edit self, id: TraitId, into: TraitId) {
     }
   }
 
+  // What was impossible under either name still is, and nothing else has become so.
+  claim if succeeds {
+    every other in @catalog.traits {
+      if other.id != into {
+        @catalog.impossible.has(Pair(into, other.id))
+          == ((old @catalog.impossible).has(Pair(into, other.id))
+            or (old @catalog.impossible).has(Pair(id, other.id)))
+      }
+    }
+  }
+
   // Another tab may have removed either one while the page was asking.
   item = @catalog.traits.first_where(it => it.id == id) else fail CatalogError.gone
   if id == into or not @catalog.traits.any(it => it.id == into and it.category == item.category) {
