@@ -60,8 +60,8 @@ Changes:
 - **Nobody has two traits in one category,** or one that's been removed. That includes a board that's
   read from the browser or from a backup.
 - **A refusal stays** until that card is moved to Waiting or removed, or the board is cleared.
-- **An impossible mark stays** until it's taken off, one of its two traits goes, or the board is
-  cleared. Only marking a pair adds one.
+- **An impossible mark stays** until it's taken off, one of its two traits is removed, or the board
+  is cleared. A merged trait has the marks of both. Otherwise, only marking a pair adds one.
 - **Removing a trait or a category leaves everyone's other traits alone,** and a merge changes only
   the trait that's merged.
 - **An import leaves a declined person declined, and makes no second card for anyone,** going by the
@@ -123,7 +123,7 @@ These are only tested:
 - The suggestions are worked out afresh after each change. On a large board, inviting one person may
   replace others in the list with a choice that's about as good.
 - Cards are in order of how much they matter to the coverage, and can't be arranged by hand.
-- A trait that's merged into another loses its own impossible marks.
+- Merging says that two traits are the same thing, so what was impossible for either stays so.
 - A board has up to 80 traits, and an import up to 2,000 rows. At both limits a change took about
   0.7 s in Chromium, and with 300 people and 25 traits, about 0.05 s.
 

@@ -13,7 +13,9 @@ pub type Board {
   claim every method except [move, remove_volunteer, clear] {
     keeps_refusals(old @roster.volunteers, @roster.volunteers)
   }
-  claim every method except [set_impossible, clear] { keeps_marks(old @catalog, @catalog) }
+  claim every method except [set_impossible, merge_trait, clear] {
+    keeps_marks(old @catalog, @catalog)
+  }
 
 // A board as it's written in the browser or in a backup. Its cards may not fit its catalog, since
 // an earlier version of the page could save such a card, and a file can be edited.
@@ -153,7 +155,7 @@ pub fn Board.remove_trait(edit self, id: TraitId) {
   @catalog.remove_trait(id)
 }
 
-// Those who had the trait get `into` in its place.
+// Those who had the trait get `into` in its place, and so do its impossible pairs.
 pub fn Board.merge_trait(edit self, id: TraitId, into: TraitId) {
   claim if fails {
     identical(self, old self)
@@ -179,6 +181,14 @@ pub fn Board.merge_trait(edit self, id: TraitId, into: TraitId) {
     }
   }
 
+  claim if succeeds {
+    every pair: Pair {
+      if not pair.has(into) {
+        @catalog.impossible.has(pair) == ((old @catalog.impossible).has(pair) and not pair.has(id))
+      }
+    }
+  }
+
   // Another tab may have removed either one while the page was asking.
   item = @catalog.traits.first_where(it => it.id == id) else fail CatalogError.gone
   if id == into or not @catalog.traits.any(it => it.id == into and it.category == item.category) {
@@ -186,6 +196,7 @@ pub fn Board.merge_trait(edit self, id: TraitId, into: TraitId) {
   }
 
   @roster.revise_traits(ids => ids.map(it => if it == id { into } else { it }))
+  @catalog.copy_marks(id, into)
   @catalog.remove_trait(id)
 }
 

@@ -57,7 +57,7 @@ pub type Catalog {
   claim every item in @traits { item.id < @next_id }
   claim every category in @categories { category.id < @next_id }
   // Editing the traits never makes a gap of an impossible pair, or hides one that's possible.
-  claim every method except [set_impossible] { keeps_marks(old self, self) }
+  claim every method except [set_impossible, copy_marks] { keeps_marks(old self, self) }
 
 pub spec fn has_trait(catalog: Catalog, id: TraitId) -> Bool {
   catalog.traits.any(it => it.id == id)
@@ -127,6 +127,22 @@ pub fn Catalog.set_impossible(edit self, pair: Pair, is_impossible: Bool) {
 
   @impossible.retain(other => other != pair)
   if is_impossible { @impossible.push(pair) }
+}
+
+// Whatever can't go with one trait then can't go with the other either.
+pub fn Catalog.copy_marks(edit self, from: TraitId, to: TraitId) {
+  claim @traits == old @traits
+  claim every pair: Pair {
+    @impossible.has(pair)
+      == ((old @impossible).has(pair) or any it in @traits {
+        pair == Pair(to, it.id) and (old @impossible).has(Pair(from, it.id))
+      })
+  }
+
+  copies = @traits
+    .filter(it => @impossible.has(Pair(from, it.id)) and not @impossible.has(Pair(to, it.id)))
+    .map(it => Pair(to, it.id))
+  @impossible += copies
 }
 
 pub fn Catalog.traits_in(self, category: CategoryId) -> List<Trait> {

@@ -81,7 +81,7 @@ action rename_trait(item: Trait, name: Text) {
     attempt("Renamed {item.name}.", it => it.rename_trait(item.id, name))
   } else if await dialog.confirm(
     "Merge {item.name} into {name}?",
-    detail: "Everyone who has {item.name} will have {name} instead.",
+    detail: "Everyone who has {item.name} will have {name} instead. What's impossible for either stays impossible.",
     accept: "Merge",
   ) {
     attempt("Merged {item.name} into {name}.", it => it.merge_trait(item.id, twin))
