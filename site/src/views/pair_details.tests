@@ -1,4 +1,4 @@
-import test_tabs { css }
+import test_tabs { css, open_tab }
 import ../testing { figures, open_board, places, small_beta, square, squares, suggested }
 
 with test_tabs
@@ -42,4 +42,14 @@ test "a gap that's marked impossible leaves the figures and the suggestions, and
   tab.click("This combination is impossible")
   tab.click("Close")
   expect figures(tab) == "1 4 2 4" and suggested(tab) == ["Flo", "Ed"]
+}
+
+test "a pair whose trait another tab removes isn't shown as impossible" {
+  tab = open_board(small_beta())
+  other = open_tab("/")
+  tab.click(square("Mac + Small"))
+  other.click("Setup")
+  other.click("Remove Small")
+  other.click("Remove")
+  expect tab.count(css("dialog")) == 0
 }

@@ -1,4 +1,6 @@
+import json
 import test_tabs { css, open_tab }
+import ../rules/helpers { board_of }
 import ../testing { figures, open_board, places, small_beta, squares, suggested }
 
 with test_tabs
@@ -84,4 +86,30 @@ test "a form can't save two editors, though another tab removes one and brings i
   other.click("Undo")
   tab.click("Save")
   expect tab.texts(css("#suggested small")) == ["Linux · Vim · Small"]
+}
+
+test "a form that was left open doesn't erase a note from another tab, or what's typed in it" {
+  tab = open_board(small_beta())
+  other = open_tab("/")
+  for it in [tab, other] {
+    it.click("Ann")
+    it.click("Edit")
+  }
+
+  other.type("Note", "Away until March")
+  other.click("Save")
+  tab.type("Name", "Ann Lee")
+  tab.click("Save")
+  expect (tab.stored(:local, "board") else "").contains("Away until March")
+  expect tab.has_text(css(alert), "This card has changed") and tab.value("Name") == "Ann Lee"
+}
+
+test "saying yes to removing Ann doesn't remove whoever has her id on a restored board" {
+  tab = open_board(small_beta())
+  tab.click("Ann")
+  tab.click("Remove")
+  restored = json.encode(board_of([("Zed", :declined, "Mac Vim")]))
+  tab.store(:local, "board", restored, is_heard: false)
+  tab.click("Remove the card")
+  expect tab.stored(:local, "board") == restored
 }

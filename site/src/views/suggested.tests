@@ -1,3 +1,4 @@
+import json
 import test_tabs { css }
 import ../rules/helpers { board_of }
 import ../rules/sample { sample_board }
@@ -43,6 +44,13 @@ test "skipping someone offers their place to the next best" {
   expect tab.is_visible("Nobody else on the waiting list would fill an open gap.")
   tab.click("Bring back 2 skipped")
   expect suggested(tab) == ["Flo"]
+}
+
+test "a skip doesn't pass to whoever has that id on a restored board" {
+  tab = open_board(board_of([("Ann", :waiting, "Mac Vim")]))
+  tab.click("Skip Ann")
+  tab.store(:local, "board", json.encode(board_of([("Zed", :waiting, "Mac Vim")])))
+  expect suggested(tab) == ["Zed"] and not tab.is_visible("Bring back 1 skipped")
 }
 
 test "free places stay free when there's no open gap" {
