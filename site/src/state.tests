@@ -1,5 +1,7 @@
 import json
-import test_tabs { css, open_tab }
+import test_tabs { BrowserTab, css, open_tab }
+import ./rules/helpers { board_of }
+import ./rules/roster { Profile }
 import ./testing { open_board, places, small_beta, suggested }
 
 with test_tabs
@@ -52,4 +54,51 @@ test "undo doesn't erase what another tab saved at the same moment" {
   tab.store(:local, "board", json.encode(beta), is_heard: false)
   tab.click("Undo the last change")
   expect places(tab) == "6 free 3 of 9 places held"
+}
+
+// Each change that waits for the person, and the button that finishes it.
+table Pending     | last_step: Str {
+  edit_card       | "Save"
+  remove_card     | "Remove the card"
+  remove_trait    | "Remove"
+  remove_category | "Remove"
+  merge           | "Merge"
+  replace         | "Replace"
+}
+
+fn begin(tab: BrowserTab, pending: Pending) {
+  clicks: List<Text> = match pending {
+    :edit_card => ["Ann", "Edit"]
+    :remove_card => ["Ann", "Remove"]
+    :remove_trait => ["Setup", "Remove Small"]
+    :remove_category => ["Setup", "Remove the category Size"]
+    :merge => ["Setup"]
+    :replace => ["More", "Export and back up", "Start an empty board"]
+  }
+
+  for label in clicks { tab.click(label) }
+  if pending == :edit_card { tab.type("Name", "Ann Lee") }
+  if pending == :merge {
+    tab.type("Rename Small", "Large")
+    tab.press("enter")
+  }
+}
+
+// Ann's card as another tab might leave it, and a restored board whose ids mean other things.
+fn changed_boards() -> List<Board> {
+  var noted = small_beta(), restored = board_of([("Zed", :declined, "Mac Vim Small")])
+  noted.update_volunteer(1, Profile { ..noted.roster.volunteers[0].profile, note: "Away" })
+  restored.rename_category(7, "Shell")
+  restored.rename_trait(8, "fish")
+  [noted, restored]
+}
+
+test "a change that waits for an answer never overwrites what the person hasn't seen" {
+  pending = each(Pending.all)
+  theirs = json.encode(changed_boards()[each(0, 1)])
+  tab = open_board(small_beta())
+  begin(tab, pending)
+  tab.store(:local, "board", theirs, is_heard: each(true, false))
+  tab.click(pending.last_step)
+  expect tab.stored(:local, "board") == theirs
 }
