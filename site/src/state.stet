@@ -9,14 +9,16 @@ import ./rules/suggestions { suggest }
 
 import storage
 import extra/undo { History }
+import widgets/dialog
 import widgets/toasts
 
 var sample = sample_board(Clock.now())
 live saved = storage.slot("board", @sample, on.outside_change: forget_history())
 var history = History<Board>.new(max_steps: 100)
 
-// The people to leave out of the suggestions until the page is next opened.
-pub var skipped: List<VolunteerId> = []
+// The people to leave out of the suggestions until the page is next opened. Each has their name,
+// since an id can pass to someone else after an undo, or when the board is replaced.
+var skips: List<(VolunteerId, Text)> = []
 
 pub live board = @saved.value
 pub live is_unreadable = @saved.is_unreadable
@@ -24,6 +26,11 @@ pub live tallies = coverage.tally(@board)
 pub live tally_of = Map.of(@tallies, it => (it.pair, it))
 pub live can_undo = @history.can_undo()
 pub live can_redo = @history.can_redo()
+
+pub live skipped = @board.roster.at_stage(:waiting)
+  .filter(it => @skips.has((it.id, it.profile.name)))
+  .map(it => it.id)
+
 pub live plan = suggest(@board, @skipped)
 live impacts = impact.impacts(@board)
 
@@ -50,9 +57,30 @@ pub fn set_impossible(pair: Pair, is_impossible: Bool) {
   )
 }
 
-pub fn skip(id: VolunteerId) { @skipped.push(id) }
+pub fn skip(person: Volunteer) { @skips.push((person.id, person.profile.name)) }
 
-pub fn forget_skips() { @skipped = [] }
+pub fn forget_skips() { @skips = [] }
+
+// Takes in what another tab has only just saved, which this one may not have heard of yet.
+pub fn catch_up() { @saved.read_again() }
+
+// Asks before a change. A yes only counts for the board that the person was asked about.
+pub fn confirm(title: Str, detail: Str, accept: Str, is_destructive: Bool = true) -> Bool {
+  asked_about = copy @board
+  if not await dialog.confirm(
+    title,
+    detail: detail,
+    accept: accept,
+    is_destructive: is_destructive,
+  ) {
+    return false
+  }
+
+  catch_up()
+  if @board == asked_about { return true }
+  toasts.show("The board changed while you were deciding, so nothing was done.", kind: :error)
+  false
+}
 
 // Every change to the board comes through here. `news` says what was done.
 pub fn change<E>(news: Str, make_change: pure fn(edit Board) fails E) fails E {
@@ -80,7 +108,7 @@ pub fn redo() { travel(is_back: false) }
 
 fn travel(is_back: Bool) {
   // If another tab has only just saved, this clears the history before it can erase that work.
-  @saved.read_again()
+  catch_up()
   var version = copy @board
   has_moved = if is_back { @history.undo(edit version) } else { @history.redo(edit version) }
   if has_moved { @saved.set(version) }

@@ -102,3 +102,14 @@ test "a change that waits for an answer never overwrites what the person hasn't 
   tab.click(pending.last_step)
   expect tab.stored(:local, "board") == theirs
 }
+
+test "when the browser can't save, a form or a question doesn't lose the changes before it" {
+  tab = open_board(small_beta())
+  tab.set_storage_full(true)
+  tab.click("Invite Ed")
+  pending = each(Pending.edit_card, :remove_card)
+  begin(tab, pending)
+  tab.click(pending.last_step)
+  expect tab.texts(css("#places .is-invited b")) == ["2"] and tab.count(css("dialog")) == 0
+  expect not tab.texts(css("#hard-to-lose .name")).has("Ann")
+}

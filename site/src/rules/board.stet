@@ -189,7 +189,7 @@ pub fn Board.merge_trait(edit self, id: TraitId, into: TraitId) {
     }
   }
 
-  // Another tab may have removed either one while the page was asking.
+  // Another tab may have just removed either one.
   item = @catalog.traits.first_where(it => it.id == id) else fail CatalogError.gone
   if id == into or not @catalog.traits.any(it => it.id == into and it.category == item.category) {
     fail CatalogError.gone

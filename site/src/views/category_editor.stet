@@ -1,6 +1,5 @@
 // The fields that change one category and its traits.
 import icons { Icon }
-import widgets/dialog
 import widgets/toasts
 import ../rules/board { Board }
 import ../rules/catalog { CatalogError, Category, Trait }
@@ -79,10 +78,11 @@ action rename_trait(item: Trait, name: Text) {
   twin = state.board.catalog.trait_named(item.category, name) else item.id
   if twin == item.id {
     attempt("Renamed {item.name}.", it => it.rename_trait(item.id, name))
-  } else if await dialog.confirm(
+  } else if await state.confirm(
     "Merge {item.name} into {name}?",
     detail: "Everyone who has {item.name} will have {name} instead. What's impossible for either stays impossible.",
     accept: "Merge",
+    is_destructive: false,
   ) {
     attempt("Merged {item.name} into {name}.", it => it.merge_trait(item.id, twin))
   }
@@ -105,10 +105,9 @@ action remove_category(category: Category) {
 }
 
 fn confirm_removal(name: Str) -> Bool {
-  await dialog.confirm(
+  await state.confirm(
     "Remove {name}?",
     detail: "It will be taken off every card that has it.",
     accept: "Remove",
-    is_destructive: true,
   )
 }

@@ -2,7 +2,6 @@
 import browser
 import json
 import uploads
-import widgets/dialog
 import widgets/toasts
 import ../navigation
 import ../rules/board { Board, SavedBoard }
@@ -79,12 +78,7 @@ action replace_with(next: Board, name: Text, warning: Text = "") {
   skip if running
 
   detail = "{warning}You can undo this until you reload or close the page."
-  if not await dialog.confirm(
-    "Replace this board with {name}?",
-    detail: detail,
-    accept: "Replace",
-    is_destructive: true,
-  ) {
+  if not await state.confirm("Replace this board with {name}?", detail: detail, accept: "Replace") {
     return
   }
 

@@ -1,5 +1,4 @@
 // One volunteer's card in full, with the moves that are open to them.
-import widgets/dialog
 import widgets/relative_time { RelativeTime }
 import ../navigation
 import ../rules/impact { best_backup, conflicts }
@@ -31,14 +30,7 @@ action remove(id: VolunteerId, name: Text) {
   skip if running
 
   detail = "The board will forget them, so they could be added and suggested again. If they said no, keep them under Declined instead."
-  if not await dialog.confirm(
-    "Remove {name}?",
-    detail: detail,
-    accept: "Remove the card",
-    is_destructive: true,
-  ) {
-    return
-  }
+  if not await state.confirm("Remove {name}?", detail: detail, accept: "Remove the card") { return }
 
   navigation.close()
   state.change("Removed {name}.", it => it.remove_volunteer(id))

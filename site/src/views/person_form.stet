@@ -8,7 +8,12 @@ import ../rules/roster { Profile, Volunteer }
 import ../state
 import ./parts { FormModal }
 
+// `person` is the card as it was when the form opened.
 fn problem_with(profile: Profile, person: Volunteer?) -> Text? {
+  if person is some(opened) and state.board.roster.get(opened.id)?.profile != opened.profile {
+    return "This card has changed since you opened it, and saving would undo that. Cancel, and edit it again."
+  }
+
   if profile.name.is_empty() { return "Type a name first." }
   if not profile.email.is_empty() and Email.read(profile.email) is none {
     return "That isn't an email address."
@@ -28,6 +33,7 @@ fn save(profile: Profile, person: Volunteer?) {
 }
 
 pub view PersonForm(person: Volunteer?) {
+  var opened = person
   var draft = person?.profile else Profile { name: "" }
   var has_tried = false
   live profile = Profile {
@@ -38,8 +44,9 @@ pub view PersonForm(person: Volunteer?) {
 
   fn submit() {
     @has_tried = true
-    if problem_with(@profile, person) is not none { return }
-    save(@profile, person)
+    state.catch_up()
+    if problem_with(@profile, @opened) is not none { return }
+    save(@profile, @opened)
     navigation.close()
   }
 
@@ -55,7 +62,7 @@ pub view PersonForm(person: Volunteer?) {
         }
       </div>
       <label>"Note" <textarea value={edit @draft.note}></textarea></label>
-      if @has_tried and problem_with(@profile, person) is some(problem) {
+      if @has_tried and problem_with(@profile, @opened) is some(problem) {
         <p class="danger" role="alert">{problem}</p>
       }
       <footer>

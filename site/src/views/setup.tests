@@ -80,5 +80,5 @@ test "a merge is refused if another tab has removed the trait that it was to kee
   other.click("Remove")
   tab.click("Merge")
   expect tab.texts(css(".line small")).last() == "4 people" and figures(tab) == "1 2 1 3"
-  expect tab.is_visible("That trait has been removed.")
+  expect tab.is_visible("The board changed while you were deciding, so nothing was done.")
 }

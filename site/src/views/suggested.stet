@@ -98,7 +98,7 @@ view Row(suggestion: Suggestion, ...li) {
       </span>
     </div>
     <small>{setup_of(@person)}</small>
-    <button class="small ghost" aria-label="Skip {@name}" on.click={state.skip(@person.id)}>
+    <button class="small ghost" aria-label="Skip {@name}" on.click={state.skip(@person)}>
       "Skip"
     </button>
     <button class="small" aria-label="Invite {@name}" on.click={invite([@person])}>"Invite"</button>
