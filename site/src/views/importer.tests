@@ -66,6 +66,14 @@ test "clearing the sample keeps the real people who were imported into it" {
   expect places(tab) == "29 free 1 of 30 places held" and not tab.is_visible("Start from scratch")
 }
 
+test "refusals under an unfamiliar heading aren't taken for a trait" {
+  tab = open_board(Board())
+  open_importer(tab)
+  paste_rows(tab, "Name,Beta status,OS,Editor\nAnn,declined,Mac,Vim\nBob,waiting,Linux,Zed")
+  tab.click("Import")
+  expect suggested(tab) == ["Bob"]
+}
+
 test "the preview names every row that's left out, however many there are" {
   tab = open_board(small_beta())
   open_importer(tab)
