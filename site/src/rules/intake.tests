@@ -1,3 +1,4 @@
+import csv
 import ./helpers { board_of }
 import ./sample { sample_board }
 import ./sheet { read_sheet, write_sheet }
@@ -104,6 +105,27 @@ test "an export reads back the same, and importing it where it came from changes
   expect write_sheet(fresh) == write_sheet(original)
   expect bring(edit again, write_sheet(original)) == Report { known: 241 }
   expect again == original
+}
+
+test "whatever its heading and place, a column of stages is found by its refusals" (
+  heading: Text,
+  stages: List<Stage>,
+) {
+  var board = board_of([]), rows: List<List<Text>> = [["Name", "Editor"]]
+  all = stages + [Stage.declined]
+  place = each(0..=2)
+  rows[0].insert(place, "Beta {heading}")
+  for at, stage in all {
+    var cells: List<Text> = ["Person {at}", "Vim"]
+    cells.insert(place, if at % 2 == 0 { stage.label } else { stage.name })
+    rows.push(cells)
+  }
+
+  var writer = csv.Writer.for_people(',')
+  for row in rows { writer.write_row(row) }
+  _ = bring(edit board, writer.take_text())
+  expect board.roster.volunteers.map(it => it.stage) == all
+  expect board.catalog == board_of([]).catalog
 }
 
 // With so few values, generated rows are often about the same person.
