@@ -120,6 +120,8 @@ These are only tested:
 - An import updates a known person's traits. It only moves them if they're waiting and the file says
   that they declined. The preview names any other refusal, to be recorded by hand, and each row that's
   left out, as one with an unknown stage or a bad address is.
+- An import guesses what each column holds, and shows its guesses first. If no heading is Stage or
+  Status, it takes the stages from the first column that has the answer "declined".
 - If the board changes while the page is asking a question, as it can in another tab, a yes does
   nothing and says so. A form won't save over a card that has changed since it opened.
 - The suggestions are worked out afresh after each change. On a large board, inviting one person may

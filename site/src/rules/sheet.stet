@@ -2,7 +2,8 @@
 import csv
 import unicode
 import ./board { Board }
-import ./catalog { Catalog }
+import ./catalog { Catalog, is_same_name }
+import ./roster { Stage }
 
 // The page works everything out again after each change, which has been timed up to this size.
 const max_rows = 2000
@@ -74,7 +75,20 @@ pub fn Sheet.guess_purposes(self, catalog: Catalog) -> List<Purpose> {
     purposes.push(named else if is_category { :category } else { :ignored })
   }
 
+  // A refusal that's taken for a trait would put that person on the waiting list.
+  for column in 0..purposes.size {
+    if not purposes.has(:stage)
+        and purposes[column] is :category | :ignored
+        and @has_refusals(column) {
+      purposes[column] = :stage
+    }
+  }
+
   purposes
+}
+
+fn Sheet.has_refusals(self, column: Int) -> Bool {
+  @answers(column).any(it => is_same_name(it, Stage.declined.label))
 }
 
 fn Sheet.looks_like_category(self, column: Int) -> Bool {
