@@ -64,19 +64,21 @@ spec fn is_surely_theirs(cards: [Volunteer], at: Int, person: Profile) -> Bool {
   }
 }
 
-// This person has a card, under their address if they gave one, and it isn't waiting if they said
+// The card is this person's, under their address if they gave one, and isn't waiting if they said
 // no.
+spec fn records(card: Volunteer, given: Profile, stage: Stage) -> Bool {
+  not (stage == :declined and card.stage == :waiting)
+    and if unicode.lower(given.email).is_empty() {
+      unicode.name_key(card.profile.name) == unicode.name_key(given.name)
+    } else {
+      unicode.lower(card.profile.email) == unicode.lower(given.email)
+    }
+}
+
 spec fn is_recorded(cards: [Volunteer], given: Profile, stage: Stage) -> Bool {
   opaque
 
-  any it in cards {
-    not (stage == :declined and it.stage == :waiting)
-      and if unicode.lower(given.email).is_empty() {
-        unicode.name_key(it.profile.name) == unicode.name_key(given.name)
-      } else {
-        unicode.lower(it.profile.email) == unicode.lower(given.email)
-      }
-  }
+  any it in cards { records(it, given, stage) }
 }
 
 // Two cards have this name, or a refusal that has no address does.
@@ -291,6 +293,9 @@ fn read_stage(word: Str) -> Stage {
 
 // The board keeps the last trait in each category, so a new answer replaces an old one.
 fn revised(take known: Profile, given: Profile) -> Profile {
+  claim result.email
+    == if unicode.lower(old known.email).is_empty() { given.email } else { old known.email }
+
   if known.email.is_empty() { known.email = given.email }
   if known.note.is_empty() { known.note = given.note }
   known.traits += given.traits.filter(id => not known.traits.has(id))
