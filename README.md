@@ -26,6 +26,23 @@ It opens on a sample of 240 made-up people. Import your own from a CSV file, or 
 The last 100 changes can be undone, until the page is reloaded or another tab changes the board. The
 ⋮ menu imports, exports and backs up, and `?` lists the shortcuts.
 
+## Questions for the owner
+
+- **Should a file's "declined" move someone who's invited, active or quiet?** Today the preview names
+  them, and they stay put, since the file may be older than the board.
+- **Should a name alone be enough to recognize someone?** Today it is, if it fits just one card and
+  the row or the card has no address. So a namesake's row can change that card's traits, give it an
+  address or mark it declined. Requiring addresses would end that, and rule out lists that have none.
+- **Should restoring a backup keep the refusals made since?** Today it replaces everything, so those
+  people can be suggested again. So can someone whose declined card is removed, after a warning.
+- **Should an import keep what was set up on the sample?** Unless a real person has been added, its
+  ticked box clears the categories, traits and impossible marks too.
+- **Should a merge be remembered?** Today, importing the old spelling brings that trait back, with no
+  impossible marks.
+- **Should the page offer back a saved board that it can't read?** Today it says so and shows the
+  sample. The next change moves the text to the browser's storage key `board.unread`, and the notice
+  goes.
+
 ## The rules, and what's proved
 
 These are proved for every board, by claims in site/src/rules.
@@ -94,9 +111,12 @@ These are only tested:
   one, such as a first import, it runs out of budget, improves its choice by swapping people, and
   says "That's the best choice found". That may not be the best there is. On 30 boards of 300 people
   it has to come within 2 gaps of a much longer search, and within 0.3 on average.
-- Reading a CSV file and each row's name, address and stage. Which traits an import leaves on a card,
-  and that it only records the refusals that the file has, are compared with a plain model.
+- Reading a CSV file, guessing its columns, and each row's name, address and stage. Which traits an
+  import leaves on a card, and that it only records the refusals that the file has, are compared with
+  a plain model.
 - That the preview names each refusal that an import won't record, on generated files.
+- That a form or a question that was left open doesn't overwrite another tab's work. package.stet
+  makes every question go through the one function that checks.
 - That the form refuses a second card for one person. The search for their first card is proved.
 - Everything that the page draws, and that its controls call the rules with the right values. The
   first screen is compared with a plain model on generated boards.
