@@ -107,6 +107,15 @@ test "an export reads back the same, and importing it where it came from changes
   expect again == original
 }
 
+test "semicolons on several lines of a note or a heading aren't taken for the separator" {
+  var original = Board(), fresh = Board()
+  note = "Crashes on:\nint a;\nint b;\nint c;\nint d;"
+  original.add_volunteer(Profile { name: "Ann", note }, :declined, Clock.now())
+  expect bring(edit fresh, write_sheet(original)) == Report { added: 1 }
+  expect write_sheet(fresh) == write_sheet(original)
+  expect read_sheet("\"Name\",\"Beta ;;\r;\r\"\r\n\"Ann\",\"Declined\"").headings.size == 2
+}
+
 test "whatever its heading and place, a column of stages is found by its refusals" (
   heading: Text,
   stages: List<Stage>,
