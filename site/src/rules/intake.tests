@@ -116,6 +116,30 @@ test "semicolons on several lines of a note or a heading aren't taken for the se
   expect read_sheet("\"Name\",\"Beta ;;\r;\r\"\r\n\"Ann\",\"Declined\"").headings.size == 2
 }
 
+// Each of these means something in CSV.
+table Mark  | text: Str {
+  comma     | ","
+  semicolon | ";"
+  tab       | "\t"
+  bar       | "|"
+  quote     | "\""
+}
+
+test "a sheet reads back the same with any separator, whatever is in its cells" (
+  notes: List<List<Mark>>,
+) {
+  separator = ",;\t"[each(0..3)]
+  var writer = csv.Writer.for_people(separator)
+  var rows: List<List<Text>> = [["Name", "Note"], ["Ann", ""]]
+  for marks in notes {
+    rows.push(["Bob", marks.map(it => "a{it.text}b").join("\n")])
+  }
+
+  for row in rows { writer.write_row(row) }
+  read = read_sheet(writer.take_text())
+  expect [read.headings] + read.rows.map(it => it.cells) == rows
+}
+
 test "whatever its heading and place, a column of stages is found by its refusals" (
   heading: Text,
   stages: List<Stage>,
