@@ -51,13 +51,26 @@ pub fn read_sheet(text: Str) -> Sheet {
 }
 
 fn read_rows(text: Str) -> List<Row> {
-  var reader = csv.reader(text, csv.guess_separator(text)), rows = List<Row>()
+  var reader = csv.reader(text, separator_of(text)), rows = List<Row>()
   while reader.next() {
     cells = reader.row.map(cell => Text(unicode.trim(csv.unescape_formula(cell))))
     if cells.any(it => not it.is_empty()) { rows.push(Row { line: reader.line, cells }) }
   }
 
   rows
+}
+
+// The usual guess allows for a title above the headings, and so can take the lines of a long cell
+// for rows. Here the headings come first, so it only stands if it splits them.
+fn separator_of(text: Str) -> csv.Separator {
+  guess = csv.guess_separator(text)
+  choices: List<csv.Separator> = [guess, ',', ';', '\t', '|']
+  choices.first_where(it => splits_first_row(text, it)) else guess
+}
+
+fn splits_first_row(text: Str, separator: csv.Separator) -> Bool {
+  var reader = csv.reader(text, separator)
+  (reader.next() catch _ { false }) and reader.row.size > 1
 }
 
 // The different answers in a column.
