@@ -26,23 +26,6 @@ It opens on a sample of 240 made-up people. Import your own from a CSV file, or 
 The last 100 changes can be undone, until the page is reloaded or another tab changes the board. The
 ⋮ menu imports, exports and backs up, and `?` lists the shortcuts.
 
-## Questions for the owner
-
-- **Should a file's "declined" move someone who's invited, active or quiet?** Today the preview names
-  them, and they stay put, since the file may be older than the board.
-- **Should a name alone be enough to recognize someone?** Today it is, if it fits just one card and
-  the row or the card has no address. So a namesake's row can change that card's traits, give it an
-  address or mark it declined. Requiring addresses would end that, and rule out lists that have none.
-- **Should restoring a backup keep the refusals made since?** Today it replaces everything, so those
-  people can be suggested again. So can someone whose declined card is removed, after a warning.
-- **Should an import keep what was set up on the sample?** Unless a real person has been added, its
-  ticked box clears the categories, traits and impossible marks too.
-- **Should a merge be remembered?** Today, importing the old spelling brings that trait back, with no
-  impossible marks.
-- **Should the page offer back a saved board that it can't read?** Today it says so and shows the
-  sample. The next change moves the text to the browser's storage key `board.unread`, and the notice
-  goes.
-
 ## The rules, and what's proved
 
 These are proved for every board, by claims in site/src/rules.
@@ -129,7 +112,7 @@ These are only tested:
 - A move by hand records what has happened, so it may exceed the places. The page warns of that, and
   suggests nobody until there's room.
 - Someone who declined can only be moved to Waiting, for when they volunteer again. Removing their
-  card forgets that they declined. Skip only lasts until the page is reloaded.
+  card forgets that they declined, after a warning. Skip only lasts until the page is reloaded.
 - A person has at most one trait in each category. If their setup includes an impossible pair, their
   card is flagged, and their other pairs still count.
 - A card that's given two traits in a category keeps the last, and one that's been removed is dropped.
@@ -137,9 +120,22 @@ These are only tested:
 - Two entries are one person if their email addresses match, or if either has none and their names do.
   So a card with no address takes the first that an import gives for its name, unless it's declined.
   Then the row is left out and reported, and so is one that fits several cards by name alone.
-- An import updates a known person's traits. It only moves them if they're waiting and the file says
-  that they declined. The preview names any other refusal, to be recorded by hand, and each row that's
-  left out, as one with an unknown stage or a bad address is.
+- That has a limit: if a name fits just one card, and the row or the card has no address, a namesake's
+  row can change that card's traits, give it an address or mark it declined.
+- An email address with non-ASCII letters is refused, by the form and by an import.
+- An import updates a known person's traits. If the file says that they declined, and they're waiting,
+  invited or quiet, it moves them to Declined. It makes no other move. The preview names each card
+  that will move, each active tester who stays put despite a refusal, and each row that's left out,
+  as one with an unknown stage or a bad address is.
+- Clearing a sample that has no real people for an import also takes its categories, traits and
+  impossible marks. The page says so beside that box.
+- Restoring a backup replaces the whole board. Its question first names everyone who's declined now
+  and isn't in the backup, or isn't declined there, and says that their refusals will be forgotten.
+  That includes someone whose name alone fits several of the backup's cards, unless they're all
+  declined. It leaves out the sample's made-up people.
+- If a saved board can't be read, a notice offers its exact text for download. The notice stays
+  through changes and reloads, on any board, until that text is discarded and that's confirmed. Each
+  such text has a notice of its own.
 - An import guesses what each column holds, and shows its guesses first. If no heading is Stage or
   Status, it takes the stages from the first column that has the answer "declined".
 - If the board changes while the page is asking a question, as it can in another tab, a yes does
