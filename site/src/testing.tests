@@ -36,6 +36,23 @@ pub fn open_board(board: Board) -> BrowserTab {
   tab
 }
 
+pub fn open_importer(tab: BrowserTab) {
+  tab.click("More")
+  tab.click("Import volunteers")
+}
+
+pub fn paste_rows(tab: BrowserTab, text: Str) {
+  tab.type("Or paste from a spreadsheet", text)
+  tab.click("Continue")
+}
+
+pub fn import_rows(tab: BrowserTab, text: Str) {
+  open_importer(tab)
+  tab.paste("Or paste from a spreadsheet", text)
+  tab.click("Continue")
+  tab.click("Import")
+}
+
 // The numbers of pairs with several testers, with one, with only an invitation, and with nobody.
 pub fn figures(tab: BrowserTab) -> Text { tab.texts(css("#confirmed b")).join(" ") }
 

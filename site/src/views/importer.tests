@@ -1,19 +1,9 @@
 import json
-import test_tabs { BrowserTab, css, open_tab }
+import test_tabs { css, open_tab }
 import ../rules/board { Board }
-import ../testing { figures, open_board, places, small_beta, suggested }
+import ../testing { figures, open_board, open_importer, paste_rows, places, small_beta, suggested }
 
 with test_tabs
-
-fn open_importer(tab: BrowserTab) {
-  tab.click("More")
-  tab.click("Import volunteers")
-}
-
-fn paste_rows(tab: BrowserTab, text: Str) {
-  tab.type("Or paste from a spreadsheet", text)
-  tab.click("Continue")
-}
 
 test "a dropped file takes the sample's place, and that can be undone" {
   tab = open_tab("/")

@@ -1,8 +1,8 @@
 import json
-import test_tabs { css }
+import test_tabs { BrowserTab, css, open_tab }
 import ../rules/helpers { board_of }
 import ../rules/sample { sample_board }
-import ../testing { figures, open_board, places, small_beta, squares, suggested }
+import ../testing { figures, import_rows, open_board, places, small_beta, squares, suggested }
 
 with test_tabs
 
@@ -68,4 +68,47 @@ test "a choice isn't called unbeatable when there were too many to try" {
   var board = sample_board(Clock.now())
   board.set_places(40)
   expect open_board(board).has_text(css(".verdict"), "That's the best choice found.")
+}
+
+// Imports 300 waiting people, who have too many combinations for the search to try them all.
+fn open_crowd() -> BrowserTab {
+  columns = [("A", 101), ("B", 103), ("C", 107), ("D", 109), ("E", 113), ("F", 127)]
+  var text = "Name,A,B,C,D,E,F"
+  for i in 1..=300 {
+    text.add("\nP{i},{columns.map(((letter, n)) => "{letter}{i * i % n % 6}").join(",")}")
+  }
+
+  tab = open_tab("/")
+  import_rows(tab, text)
+  tab
+}
+
+fn gaps_added(tab: BrowserTab) -> Int {
+  tab.texts(css("#suggested .badge")).sum(it => it.cut(' ').0.to_int() else panic("it's a number"))
+}
+
+test "inviting the top person leaves the rest of the list, down to the gaps that it promised" {
+  set_time_limit(120s)
+  tab = open_crowd()
+  (first, filled) = (suggested(tab), gaps_added(tab))
+  expect first.size == 30 and figures(tab) == "0 0 0 540"
+  for at, name in first {
+    tab.click("Invite {name}")
+    expect suggested(tab) == first[at + 1..]
+  }
+
+  expect figures(tab) == "0 0 {filled} {540 - filled}"
+}
+
+test "inviting people out of turn leaves the others in order, and their numbers add up" {
+  set_time_limit(120s)
+  tab = open_crowd()
+  first = suggested(tab)
+  tab.click("Invite {first[29]}")
+  tab.click("Board")
+  tab.click("Change the stage of {first[9]}")
+  tab.click("Move to Invited")
+  tab.click("Coverage")
+  expect suggested(tab) == first[..9] + first[10..29]
+  expect tab.has_text(css(".verdict"), "28 invitations would fill {gaps_added(tab)} of")
 }
