@@ -117,6 +117,51 @@ pub fn plans_come_true(board: Board, skipped: [VolunteerId], now: Moment) -> Pro
   )
 }
 
+// What someone who has written to everyone in a plan needs of the next one, once they've recorded
+// that this person is invited.
+spec fn carries_on(before: Plan, invited: Volunteer, after: Plan) -> Bool {
+  // The others stay for just as long as they add a gap.
+  before.suggestions.all(it => {
+    after.suggestions.any(other => other.person == it.person)
+      == it.fills.any(pair => not invited.covers(pair))
+  })
+    // They're in the same order, ahead of anyone new.
+    and (every later, it in after.suggestions {
+      every was in 0..before.suggestions.size {
+        if before.suggestions[was].person == it.person {
+          every earlier in 0..later {
+            any at in 0..was {
+              before.suggestions[at].person == after.suggestions[earlier].person
+            }
+          }
+        }
+      }
+    })
+    // Someone new can only have the place of someone who dropped out.
+    and (after.suggestions.size < before.suggestions.size
+      or after.suggestions.all(it => before.suggestions.any(other => other.person == it.person)))
+    // So accepting them one at a time leaves no gap open that accepting them all would fill.
+    and after.left_open.all(pair => before.left_open.has(pair))
+}
+
+pub fn invitations_keep_the_list(
+  board: Board,
+  skipped: [VolunteerId],
+  person: Volunteer,
+  is_by_hand: Bool,
+  now: Moment,
+) -> ProofOnly<Bool> {
+  claim result
+
+  before = suggest(board, skipped)
+  var next = copy board
+  if is_by_hand { next.move(person.id, :invited, now) } else { next.invite([person.id], now) }
+  after = suggest(next, skipped)
+  proof_only(
+    if before.suggestions.any(it => it.person == person) { carries_on(before, person, after) }
+  )
+}
+
 fn propose(candidates: [Volunteer], gaps: [Pair], places: Int) -> (List<VolunteerId>, Bool) {
   numbers = List.filled_by(gaps.size, at => at)
   offers = candidates.map(person => numbers.filter(at => person.covers(gaps[at])))
