@@ -52,6 +52,10 @@ Suggestions:
   first suggested person who has it, and exactly the rest are left open. A place is only left empty
   if nobody who's waiting, and hasn't been skipped, has one of those.
 - **Accepting them all at once invites them all,** and leaves open just the gaps that the plan said.
+- **Inviting one of them leaves the others suggested, in the same order.** Only someone who then adds
+  no gap drops out, and only their place can go to someone new, at the end. The new list leaves no gap
+  open that the old one would have filled, so accepting them one at a time, in any order, does as well
+  as accepting them all.
 - **Accepting them only moves waiting people to Invited, and can't overfill the board,** even if
   they're out of date.
 
@@ -94,6 +98,7 @@ These are only tested:
   one, such as a first import, it runs out of budget, improves its choice by swapping people, and
   says "That's the best choice found". That may not be the best there is. On 30 boards of 300 people
   it has to come within 2 gaps of a much longer search, and within 0.3 on average.
+- That the page carries its list on from one change to the next, whichever control or tab invites.
 - Reading a CSV file, guessing its columns, and each row's name, address and stage. Which traits an
   import leaves on a card, and that it only records the refusals that the file has, are compared with
   a plain model.
@@ -140,8 +145,9 @@ These are only tested:
   Status, it takes the stages from the first column that has the answer "declined".
 - If the board changes while the page is asking a question, as it can in another tab, a yes does
   nothing and says so. A form won't save over a card that has changed since it opened.
-- The suggestions are worked out afresh after each change. On a large board, inviting one person may
-  replace others in the list with a choice that's about as good.
+- The list of suggestions stays steady while its people are moved to Invited, by any control or in
+  another tab. Any other change, a skip, Undo or a reload works it out afresh, and on a large board
+  that may give other people.
 - Cards are in order of how much they matter to the coverage, and can't be arranged by hand.
 - Merging says that two traits are the same thing, so what was impossible for either stays so.
 - A board has up to 80 traits, and an import up to 2,000 rows. At both limits a change took about

@@ -5,7 +5,7 @@ import ./rules/coverage
 import ./rules/impact
 import ./rules/roster { Stage, Volunteer, VolunteerId }
 import ./rules/sample { sample_board }
-import ./rules/suggestions { suggest }
+import ./rules/shortlist { Shortlist }
 
 import storage
 import extra/undo { History }
@@ -31,8 +31,17 @@ pub live skipped = @board.roster.at_stage(:waiting)
   .filter(it => @skips.has((it.id, it.profile.name)))
   .map(it => it.id)
 
-pub live plan = suggest(@board, @skipped)
+// Each list of suggestions follows from the one before, so that an invitation doesn't upset it.
+var last_shortlist = Shortlist(@board, @skipped)
+live shortlist = @last_shortlist.follow(@board, @skipped)
+pub live plan = @shortlist.plan()
 live impacts = impact.impacts(@board)
+
+task remember_shortlist {
+  restart on @shortlist
+
+  @last_shortlist = @shortlist
+}
 
 pub fn impact_of(person: Volunteer) -> List<Pair> { @impacts.get(person.id) else [] }
 

@@ -19,7 +19,7 @@ spec fn accounted_for(plan: Plan) -> Int {
   plan.suggestions.sum(it => it.fills.size) + plan.left_open.size
 }
 
-spec fn is_credited_once(plan: Plan, gaps: [Pair]) -> Bool {
+pub spec fn is_credited_once(plan: Plan, gaps: [Pair]) -> Bool {
   every at, it in plan.suggestions {
     every pair: Pair {
       it.fills.has(pair)
@@ -30,7 +30,28 @@ spec fn is_credited_once(plan: Plan, gaps: [Pair]) -> Bool {
   }
 }
 
-pub fn suggest(board: Board, skipped: [VolunteerId]) -> Plan {
+// Anyone who isn't listed comes after all who are.
+pub spec fn turn_of(id: VolunteerId, turns: [VolunteerId]) -> Int { turns.find(id) else turns.size }
+
+// The plan has its people in this order, and no gap goes to one of them ahead of their turn.
+pub spec fn keeps_turns(plan: Plan, turns: [VolunteerId], people: [Volunteer]) -> Bool {
+  every later, it in plan.suggestions {
+    turn = turn_of(it.person.id, turns)
+    (every earlier in 0..later { turn_of(plan.suggestions[earlier].person.id, turns) <= turn })
+      and every pair in it.fills {
+        every person in people {
+          if person.covers(pair) { turn <= turn_of(person.id, turns) }
+        }
+      }
+  }
+}
+
+pub spec fn count_among(ids: [VolunteerId], people: [Volunteer]) -> Int {
+  ids.count(id => people.any(it => it.id == id))
+}
+
+// If `previous` is given, its people go first, and the search only gets the places that they leave.
+pub fn suggest(board: Board, skipped: [VolunteerId], previous: Plan? = none) -> Plan {
   spec held = board.roster.volunteers.count(it => it.stage is :active | :invited)
   claim result.suggestions.size <= max(0, board.roster.places - held)
   claim every it in result.suggestions {
@@ -83,20 +104,47 @@ pub fn suggest(board: Board, skipped: [VolunteerId]) -> Plan {
     }
   }
 
+  // Those from the previous plan who can still be asked keep their turns, and their gaps are
+  // filled.
+  spec listed = previous?.ids() else []
+  spec askable =
+    board.roster.volunteers.filter(it => it.stage == :waiting and not skipped.has(it.id))
+  claim keeps_turns(result, listed, askable)
+  claim if count_among(listed, askable) <= board.roster.places - held {
+    every person in askable {
+      if listed.has(person.id) {
+        every pair in result.left_open { not person.covers(pair) }
+      }
+    }
+  }
+
   gaps = open_gaps(board)
   places = board.roster.free_places()
   candidates = board.roster.volunteers.filter(it => it.stage == :waiting and not skipped.has(it.id))
-  (favorites, is_best) = propose(candidates, gaps, places)
-  queue = candidates.sorted_by(it => favorites.find(it.id) else favorites.size)
-  Plan { ..admit(queue, gaps, places), is_best }
+  kept = previous?.ids() else []
+  start = admit(candidates, kept, gaps, places)
+  (favorites, is_best) = propose(candidates, start.left_open, places - start.suggestions.size)
+  turns = kept + favorites + candidates.map(it => it.id)
+
+  prove turns[..listed.size] == listed
+  prove count_among(turns[..listed.size], candidates) == count_among(listed, askable)
+  prove every id: VolunteerId { turn_of(id, listed) == min(turn_of(id, turns), listed.size) }
+
+  // The rest of a best choice is still the best once some of its people are invited.
+  Plan { ..admit(candidates, turns, gaps, places), is_best: previous?.is_best else is_best }
 }
 
 // A plan keeps its word: if it's accepted at once, everyone in it is invited, and the gaps that are
 // still open are those that it said would be.
-pub fn plans_come_true(board: Board, skipped: [VolunteerId], now: Moment) -> ProofOnly<Bool> {
+pub fn plans_come_true(
+  board: Board,
+  skipped: [VolunteerId],
+  previous: Plan?,
+  now: Moment,
+) -> ProofOnly<Bool> {
   claim result
 
-  plan = suggest(board, skipped)
+  plan = suggest(board, skipped, previous: previous)
   var after = copy board
   ids = plan.ids()
   after.invite(ids, now)
@@ -117,51 +165,6 @@ pub fn plans_come_true(board: Board, skipped: [VolunteerId], now: Moment) -> Pro
   )
 }
 
-// What someone who has written to everyone in a plan needs of the next one, once they've recorded
-// that this person is invited.
-spec fn carries_on(before: Plan, invited: Volunteer, after: Plan) -> Bool {
-  // The others stay for just as long as they add a gap.
-  before.suggestions.all(it => {
-    after.suggestions.any(other => other.person == it.person)
-      == it.fills.any(pair => not invited.covers(pair))
-  })
-    // They're in the same order, ahead of anyone new.
-    and (every later, it in after.suggestions {
-      every was in 0..before.suggestions.size {
-        if before.suggestions[was].person == it.person {
-          every earlier in 0..later {
-            any at in 0..was {
-              before.suggestions[at].person == after.suggestions[earlier].person
-            }
-          }
-        }
-      }
-    })
-    // Someone new can only have the place of someone who dropped out.
-    and (after.suggestions.size < before.suggestions.size
-      or after.suggestions.all(it => before.suggestions.any(other => other.person == it.person)))
-    // So accepting them one at a time leaves no gap open that accepting them all would fill.
-    and after.left_open.all(pair => before.left_open.has(pair))
-}
-
-pub fn invitations_keep_the_list(
-  board: Board,
-  skipped: [VolunteerId],
-  person: Volunteer,
-  is_by_hand: Bool,
-  now: Moment,
-) -> ProofOnly<Bool> {
-  claim result
-
-  before = suggest(board, skipped)
-  var next = copy board
-  if is_by_hand { next.move(person.id, :invited, now) } else { next.invite([person.id], now) }
-  after = suggest(next, skipped)
-  proof_only(
-    if before.suggestions.any(it => it.person == person) { carries_on(before, person, after) }
-  )
-}
-
 fn propose(candidates: [Volunteer], gaps: [Pair], places: Int) -> (List<VolunteerId>, Bool) {
   numbers = List.filled_by(gaps.size, at => at)
   offers = candidates.map(person => numbers.filter(at => person.covers(gaps[at])))
@@ -170,10 +173,14 @@ fn propose(candidates: [Volunteer], gaps: [Pair], places: Int) -> (List<Voluntee
 }
 
 // Takes each person in turn who fills a gap that's still open, until the places run out.
-fn admit(queue: [Volunteer], gaps: [Pair], places: Int) -> Plan {
+fn admit(people: [Volunteer], turns: [VolunteerId], gaps: [Pair], places: Int) -> Plan {
+  proved require every one in people {
+    every other in people { one.id != other.id or one == other }
+  }
+
   proved require gaps.all_distinct(pair => pair)
   claim result.suggestions.size <= max(0, places)
-  claim every it in result.suggestions { queue.has(it.person) and not it.fills.is_empty() }
+  claim every it in result.suggestions { people.has(it.person) and not it.fills.is_empty() }
   claim every it in result.suggestions {
     every pair in it.fills { gaps.has(pair) and it.person.covers(pair) }
   }
@@ -194,19 +201,48 @@ fn admit(queue: [Volunteer], gaps: [Pair], places: Int) -> Plan {
   claim result.left_open.all_distinct(pair => pair)
   claim every it in result.suggestions { it.fills.all_distinct(pair => pair) }
   claim if result.suggestions.size < places {
-    every person in queue {
-      every pair in result.left_open { not person.covers(pair) }
+    every person in people {
+      if turns.has(person.id) {
+        every pair in result.left_open { not person.covers(pair) }
+      }
+    }
+  }
+
+  claim keeps_turns(result, turns, people)
+  claim every first in 0..=turns.size {
+    if count_among(turns[..first], people) <= places {
+      every person in people {
+        if turn_of(person.id, turns) < first {
+          every pair in result.left_open { not person.covers(pair) }
+        }
+      }
     }
   }
 
   var plan = Plan { suggestions: [], left_open: gaps, is_best: false }
-  for person in queue {
+  for done, id in turns {
+    invariant plan.suggestions.size <= count_among(turns[..done], people)
+    invariant every it in plan.suggestions { turn_of(it.person.id, turns) < done }
+    invariant keeps_turns(plan, turns, people)
+    invariant every later in 0..plan.suggestions.size {
+      every earlier in 0..later {
+        plan.suggestions[earlier].person != plan.suggestions[later].person
+      }
+    }
+
+    invariant every it in people {
+      if turn_of(it.id, turns) < done {
+        every pair in plan.left_open { not it.covers(pair) }
+      }
+    }
+
     // Someone who's been taken has nothing left to fill, so they can't be taken again.
     invariant every it in plan.suggestions {
       every pair in plan.left_open { not it.person.covers(pair) }
     }
 
     if plan.suggestions.size >= places { break }
+    person = people.first_where(it => it.id == id) else continue
     (fills, rest) = split_gaps(plan.left_open, person)
     if fills.is_empty() { continue }
     plan.left_open = rest

@@ -2,6 +2,7 @@ import random
 import ./helpers { board_of, pair_of }
 import ./roster { Places, Profile, Stage }
 import ./sample { blank_board }
+import ./shortlist { Shortlist }
 
 fn summary(board: Board, skipped: [VolunteerId] = []) -> List<Text> {
   suggest(board, skipped).suggestions.map(it => "{it.person.profile.name} +{it.fills.size}")
@@ -162,12 +163,45 @@ test "on a first import, the suggestions fill about as many gaps as a much longe
   expect shortfalls.all(it => it <= 2) and shortfalls.sum() <= 3
 }
 
-test "inviting the first suggestion each time does about as well as inviting them all" {
+test "inviting the suggestions one at a time, in any order, does as well as inviting them all" {
   set_time_limit(120s)
-  var board = first_import(each(0..3), 300, 30)
-  promised = suggest(board, []).left_open.size
-  while suggest(board, []).ids().first() is some(id) { board.invite([id], Clock.now()) }
-  expect open_gaps(board).size <= promised + 2
+  seed = each(0..3)
+  var board = first_import(seed, 300, 30), list = Shortlist(board, []), rng = random.new(seed)
+  promised = list.plan().left_open
+  while rng.sample(list.plan().ids(), 1) is [id] {
+    board.invite([id], Clock.now())
+    list = list.follow(board, [])
+  }
+
+  expect open_gaps(board).all(pair => promised.has(pair))
+}
+
+test "a list that has been carried on is only called the best if it is" {
+  var board = random_board(each(0..30), 4, 3, Stage.all + List.filled(7, Stage.waiting))
+  board.set_places(6)
+  var list = Shortlist(board, [])
+  while list.plan().ids().last() is some(id) {
+    board.move(id, :invited, Clock.now())
+    list = list.follow(board, [])
+    expect list.plan().is_best and list.plan().gaps_filled() == suggest(board, []).gaps_filled()
+  }
+}
+
+test "someone who no longer adds a gap drops out, and only their place goes to someone new" {
+  var board = board_of(
+    [
+      ("Ann", :waiting, "Mac Vim"),
+      ("Bob", :waiting, "Linux Vim"),
+      ("Cy", :waiting, "Mac Vim Small"),
+      ("Di", :waiting, "Linux Xcode Large"),
+      ("Ed", :waiting, "Mac Xcode Large"),
+    ],
+    places: 3,
+  )
+  previous = admit(board.roster.volunteers, [1, 2, 3], open_gaps(board), 3)
+  board.invite([3], Clock.now())
+  plan = suggest(board, [], previous: previous)
+  expect previous.ids() == [1, 2, 3] and plan.ids() == [2, 4] and not plan.is_best
 }
 
 test "a plan that wasn't searched to the end still lists the largest additions first" {

@@ -1,8 +1,10 @@
 import json
-import test_tabs { BrowserTab, css, open_tab }
+import test_tabs { BrowserTab, css, open_tab, role }
 import ../rules/helpers { board_of }
 import ../rules/sample { sample_board }
-import ../testing { figures, import_rows, open_board, places, small_beta, squares, suggested }
+import ../testing {
+  figures, import_rows, open_board, places, small_beta, square, squares, suggested,
+}
 
 with test_tabs
 
@@ -111,4 +113,46 @@ test "inviting people out of turn leaves the others in order, and their numbers 
   tab.click("Coverage")
   expect suggested(tab) == first[..9] + first[10..29]
   expect tab.has_text(css(".verdict"), "28 invitations would fill {gaps_added(tab)} of")
+}
+
+type Control = own_card | square | drag | other_tab
+
+test "the list stays as it is, whichever control records the invitation" {
+  set_time_limit(120s)
+  tab = open_crowd()
+  first = suggested(tab)
+  name = first[0]
+  match each(Control.all) {
+    :own_card => for target in [
+      css("#suggested li:first-child .name"),
+      role(:button, "Invited"),
+      "Close",
+    ] {
+      tab.click(target)
+    }
+    :square => {
+      traits = tab.texts(css("#suggested small"))[0].split_text(" · ").list()
+      tab.click(square("{traits[0]} + {traits[1]}"))
+      tab.click(css("dialog [aria-label=\"Invite {name}\"]"))
+      tab.click("Close")
+    }
+    :drag => {
+      tab.click("Board")
+      tab.type("Search the cards", name)
+      tab.drag(css("#lane-waiting .cards > :first-child .traits"), css("#lane-invited .cards"))
+      tab.click("Coverage")
+    }
+    :other_tab => open_tab("/").click("Invite {name}")
+  }
+
+  expect suggested(tab) == first[1..]
+}
+
+test "any other change looks for the best choice again" {
+  board = board_of([("Ann", :waiting, "Mac Vim Small"), ("Bob", :waiting, "Linux Vim")], places: 2)
+  tab = open_board(board)
+  tab.click("Invite Ann")
+  expect suggested(tab) == ["Bob"]
+  import_rows(tab, "Name,System,Editor,Size\nCy,Linux,Xcode,Large")
+  expect suggested(tab) == ["Cy"]
 }
