@@ -100,6 +100,11 @@ pub fn invitations_keep_the_list(
 
   before = list.plan()
   if not before.suggestions.any(it => it.person == person) { return proof_only(true) }
+  prove every later, it in before.suggestions {
+    every earlier in 0..later { before.ids()[earlier] != it.person.id }
+  }
+
+  prove every at, it in before.suggestions { turn_of(it.person.id, before.ids()) == at }
   var board = copy list.board
   if is_by_hand { board.move(person.id, :invited, now) } else { board.invite([person.id], now) }
   prove is_invitation(list.board, person, board)
