@@ -29,11 +29,40 @@ pub fn small_beta() -> Board {
   board
 }
 
+// Has three places and nobody on it. Its pairs are Mac + Vim, Mac + Xcode and Linux + Vim.
+pub fn two_by_two() -> Board {
+  var board = Board()
+  board.set_places(3)
+  for (name, traits) in [("OS", "Mac Linux"), ("Editor", "Vim Xcode")] {
+    category = board.add_category(name)
+    for word in traits.split(' ') { _ = board.add_trait(category, word) }
+  }
+
+  board.set_impossible(pair_of(board, "Linux Xcode"), true)
+  board
+}
+
 pub fn open_board(board: Board) -> BrowserTab {
   tab = open_blank_tab()
   tab.store(:local, "board", json.encode(board))
   tab.visit("/")
   tab
+}
+
+pub fn enter(tab: BrowserTab, field: Str, text: Str) {
+  tab.type(field, text)
+  tab.press("enter")
+}
+
+pub fn open_keeping(tab: BrowserTab) {
+  tab.click("More")
+  tab.click("Export and back up")
+}
+
+pub fn choose_backup(tab: BrowserTab, contents: [u8]) {
+  open_keeping(tab)
+  tab.add_file("backup.json", "application/json", contents)
+  tab.type(css("input[type=file]"), "backup.json")
 }
 
 pub fn open_importer(tab: BrowserTab) {

@@ -1,19 +1,10 @@
 import json
-import test_tabs { BrowserTab, css, open_tab }
-import ../testing { figures, open_board, places, small_beta, suggested }
+import test_tabs { open_tab }
+import ../testing {
+  choose_backup, figures, open_board, open_keeping, places, small_beta, suggested,
+}
 
 with test_tabs
-
-fn open_keeping(tab: BrowserTab) {
-  tab.click("More")
-  tab.click("Export and back up")
-}
-
-fn choose_backup(tab: BrowserTab, contents: [u8]) {
-  open_keeping(tab)
-  tab.add_file("backup.json", "application/json", contents)
-  tab.type(css("input[type=file]"), "backup.json")
-}
 
 test "a backup carries the whole board to another browser" {
   tab = open_board(small_beta())

@@ -1,5 +1,5 @@
 import test_tabs { BrowserTab, css, open_tab }
-import ../testing { figures, open_board, places, small_beta }
+import ../testing { enter, figures, open_board, places, small_beta }
 
 with test_tabs
 
@@ -7,11 +7,6 @@ fn open_setup() -> BrowserTab {
   tab = open_board(small_beta())
   tab.click("Setup")
   tab
-}
-
-fn enter(tab: BrowserTab, field: Str, text: Str) {
-  tab.type(field, text)
-  tab.press("enter")
 }
 
 test "the number of places can be changed, but not to nonsense" {
