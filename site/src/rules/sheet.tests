@@ -1,0 +1,98 @@
+import json
+import ./catalog { CategoryId, TraitId }
+import ./intake { take_in }
+
+// With so few words, a generated step often reuses a name.
+type Word = ash | elm | fir | oak
+
+type Step =
+  | add_category(Word)
+  | rename_category(u8, Word)
+  | remove_category(u8)
+  | add_trait(u8, Word)
+  | rename_trait(u8, Word)
+  | merge_trait(u8, u8)
+  | remove_trait(u8)
+
+type Steps = List<Step> where it.size <= 16
+
+// What each word stands for. It's whatever was last given that name, or that was merged into.
+data Meanings {
+  categories: Map<Word, CategoryId> = Map(),
+  traits: Map<(CategoryId, Word), TraitId> = Map(),
+}
+
+fn pick<T: Copy>(items: [T], number: u8) -> T? {
+  if items.is_empty() { none } else { items[number % items.size] }
+}
+
+fn take_step(edit board: Board, edit meanings: Meanings, step: Step) {
+  (categories, traits) = (copy board.catalog.categories, copy board.catalog.traits)
+  match step {
+    :add_category(word) => meanings.categories[word] = board.add_category(word.name)
+    :rename_category(at, word) => if pick(categories, at) is some(category) {
+      board.rename_category(category.id, word.name)
+      meanings.categories[word] = category.id
+    }
+    :remove_category(at) => if pick(categories, at) is some(category) {
+      board.remove_category(category.id)
+      meanings.categories.retain((_, id) => id != category.id)
+    }
+    :add_trait(at, word) => if pick(categories, at) is some(category) {
+      meanings.traits[(category.id, word)] = board.add_trait(category.id, word.name)
+    }
+    :rename_trait(at, word) => if pick(traits, at) is some(item) {
+      board.rename_trait(item.id, word.name)
+      meanings.traits[(item.category, word)] = item.id
+    }
+    :merge_trait(at, other) => if pick(traits, at) is some(item)
+        and pick(board.catalog.traits_in(item.category), other) is some(into) {
+      board.merge_trait(item.id, into.id)
+      for key in meanings.traits.keys() {
+        if meanings.traits[key] == item.id { meanings.traits[key] = into.id }
+      }
+    }
+    :remove_trait(at) => if pick(traits, at) is some(item) {
+      board.remove_trait(item.id)
+      meanings.traits.retain((_, id) => id != item.id)
+    }
+  }
+}
+
+// Imports one person with this answer, and checks it against the meanings.
+fn try_import(board: Board, meanings: Meanings, heading: Word, answer: Word) {
+  var after = json.decode<Board>(json.encode(board))
+  category = meanings.categories.get(heading)
+
+  // Nothing but its heading can make an empty column a category.
+  guesses = read_sheet("Name,{heading.name.upper_ascii()}\nAnn,").guess_purposes(after.catalog)
+  expect (guesses[1] == :category) == (category is not none)
+
+  sheet = read_sheet("Name,{heading.name.upper_ascii()}\nAnn,{answer.name.upper_ascii()}")
+  _ = take_in(edit after, sheet, [:person, :category], Clock.now())
+  given = after.roster.volunteers[0].profile.traits
+  if category is some(id) and meanings.traits.get((id, answer)) is some(known) {
+    expect given == [known] and after.catalog == board.catalog
+  } else {
+    added = after.catalog.traits[board.catalog.traits.size]
+    expect given == [added.id]
+    expect added.category
+      == (category else after.catalog.categories[board.catalog.categories.size].id)
+  }
+}
+
+test "after any edits in Setup, an import reads each name as whatever last had it" (steps: Steps) {
+  var board = Board(), meanings = Meanings {}
+  start: List<Step> = [
+    :add_category(:ash), :add_category(:elm), :add_trait(0, :ash), :add_trait(0, :elm),
+    :add_trait(0, :fir), :add_trait(1, :ash),
+  ]
+  for step in start + steps {
+    before = copy board
+    take_step(edit board, edit meanings, step) catch _ { expect board == before }
+  }
+
+  for heading in Word.all {
+    for answer in Word.all { try_import(board, meanings, heading, answer) }
+  }
+}
