@@ -102,6 +102,8 @@ These are only tested:
 - Reading a CSV file, guessing its columns, and each row's name, address and stage. Which traits an
   import leaves on a card, and that it only records the refusals that the file has, are compared with
   a plain model.
+- Which trait or category an earlier name stands for. That's compared with a plain model, after
+  generated edits in Setup.
 - That the preview names each refusal that an import won't record, on generated files.
 - That a form or a question that was left open doesn't overwrite another tab's work. package.stet
   makes every question go through the one function that checks.
@@ -150,6 +152,12 @@ These are only tested:
   that may give other people.
 - Cards are in order of how much they matter to the coverage, and can't be arranged by hand.
 - Merging says that two traits are the same thing, so what was impossible for either stays so.
+- An import reads a trait's earlier names, and all those of traits merged into it, as that trait,
+  within its category. It reads a category's earlier names as that category, also when guessing
+  columns. Names that differ only in case, or in the spaces around them, are the same.
+- A current name wins. Adding or renaming something to an earlier name hands that name over, with no
+  merge. Removing a trait or a category forgets its names.
+- Only Setup shows earlier names. They're saved, backed up and undone with the board.
 - A board has up to 80 traits, and an import up to 2,000 rows. At both limits a change took about
   0.7 s in Chromium, and with 300 people and 25 traits, about 0.05 s.
 

@@ -1,6 +1,6 @@
 // Everything that the page saves. Only its methods can change it, so its claims cover every change.
 import json { Json }
-import ./catalog { Catalog, CatalogError, CategoryId, Pair, TraitId, is_setup, keeps_marks }
+import ./catalog { Catalog, CatalogError, CategoryId, Pair, Trait, TraitId, is_setup, keeps_marks }
 import ./roster { Places, Profile, Roster, Stage, Volunteer, VolunteerId, keeps_refusals }
 
 pub type Board {
@@ -155,12 +155,23 @@ pub fn Board.remove_trait(edit self, id: TraitId) {
   @catalog.remove_trait(id)
 }
 
-// Those who had the trait get `into` in its place, and so do its impossible pairs.
+// Those who had the trait get `into` in its place, and so do its impossible pairs. `into` also
+// gets its names.
 pub fn Board.merge_trait(edit self, id: TraitId, into: TraitId) {
   claim if fails {
     identical(self, old self)
   } else {
-    @catalog.traits == (old @catalog.traits).filter(it => it.id != id)
+    any merged in old @catalog.traits {
+      merged.id == id
+        and @catalog.traits
+          == (old @catalog.traits)
+            .map(it => if it.id == into {
+              Trait { ..it, earlier_names: it.earlier_names + merged.earlier_names + [merged.name] }
+            } else {
+              it
+            })
+            .filter(it => it.id != id)
+    }
   }
 
   claim if succeeds {
@@ -196,6 +207,7 @@ pub fn Board.merge_trait(edit self, id: TraitId, into: TraitId) {
   }
 
   @roster.revise_traits(ids => ids.map(it => if it == id { into } else { it }))
+  @catalog.add_earlier_names(into, item.earlier_names + [item.name])
   @catalog.copy_marks(id, into)
   @catalog.remove_trait(id)
 }

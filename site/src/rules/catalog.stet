@@ -8,11 +8,12 @@ pub const max_traits = 80
 pub type CategoryId = Int
 pub type TraitId = Int
 
-// A question that each volunteer answers, such as "Editor".
-pub data Category { key id: CategoryId, name: Text }
+// A question that each volunteer answers, such as "Editor". An import still reads its earlier
+// names.
+pub data Category { key id: CategoryId, name: Text, earlier_names: List<Text> = [] }
 
-// One answer to it, such as "Neovim".
-pub data Trait { key id: TraitId, category: CategoryId, name: Text }
+// One answer to it, such as "Neovim". Its earlier names include those of traits merged into it.
+pub data Trait { key id: TraitId, category: CategoryId, name: Text, earlier_names: List<Text> = [] }
 
 // The ids are in order, so that there's only one way to write each pair.
 pub data Pair { low: TraitId, high: TraitId } where low <= high
@@ -229,6 +230,34 @@ pub fn Catalog.trait_named(self, category: CategoryId, name: Str) -> TraitId? {
   @traits.first_where(it => it.category == category and is_same_name(it.name, name))?.id
 }
 
+// The category that has this name, or else the one that used to.
+pub fn Catalog.category_known_as(self, name: Str) -> CategoryId? {
+  @category_named(name) else @categories.first_where(it => has_name(it.earlier_names, name))?.id
+}
+
+// The trait that has this name, or else the one that used to.
+pub fn Catalog.trait_known_as(self, category: CategoryId, name: Str) -> TraitId? {
+  @trait_named(category, name)
+    else @traits.first_where(it => it.category == category and has_name(it.earlier_names, name))?.id
+}
+
+fn has_name(names: [Text], name: Str) -> Bool { names.any(it => is_same_name(it, name)) }
+
+// A name has one owner, so whatever takes it now takes it from the one that used to have it.
+fn Catalog.release_category_name(edit self, name: Str) {
+  for edit it in @categories {
+    it.earlier_names.retain(earlier => not is_same_name(earlier, name))
+  }
+}
+
+fn Catalog.release_trait_name(edit self, category: CategoryId, name: Str) {
+  for edit it in @traits {
+    if it.category == category {
+      it.earlier_names.retain(earlier => not is_same_name(earlier, name))
+    }
+  }
+}
+
 fn tidy_name(typed: Str) -> Text {
   name = unicode.trim(typed)
   if name.is_empty() { fail CatalogError.blank }
@@ -239,7 +268,9 @@ pub fn Catalog.add_category(edit self, name: Str) -> CategoryId {
   claim @traits == old @traits
 
   if @category_named(name) is not none { fail CatalogError.taken }
-  @categories.push(Category { id: @next_id, name: tidy_name(name) })
+  tidied = tidy_name(name)
+  @release_category_name(tidied)
+  @categories.push(Category { id: @next_id, name: tidied })
   @next_id += 1
   @next_id - 1
 }
@@ -251,13 +282,18 @@ pub fn Catalog.add_trait(edit self, category: CategoryId, name: Str) -> TraitId 
     @traits.last() is some(added)
       and added.id == result
       and added.category == category
-      and @traits == old @traits + [added]
+      and @traits.size == old @traits.size + 1
+      and every at, before in old @traits {
+        @traits[at] == Trait { ..before, earlier_names: @traits[at].earlier_names }
+      }
   }
 
   if not @categories.any(it => it.id == category) { fail CatalogError.missing }
   if @trait_named(category, name) is not none { fail CatalogError.taken }
   if @traits.size >= max_traits { fail CatalogError.full }
-  @traits.push(Trait { id: @next_id, category, name: tidy_name(name) })
+  tidied = tidy_name(name)
+  @release_trait_name(category, tidied)
+  @traits.push(Trait { id: @next_id, category, name: tidied })
   @next_id += 1
   @next_id - 1
 }
@@ -267,14 +303,20 @@ pub fn Catalog.rename_category(edit self, id: CategoryId, name: Str) {
 
   if @category_named(name) is some(other) and other != id { fail CatalogError.taken }
   found = @categories.find_where(it => it.id == id) else return
-  @categories[found].name = tidy_name(name)
+  tidied = tidy_name(name)
+  edit category = @categories[found]
+  category.earlier_names.push(replace(edit category.name, tidied))
+  @release_category_name(tidied)
 }
 
 pub fn Catalog.rename_trait(edit self, id: TraitId, name: Str) {
   claim @traits.size == old @traits.size
   claim every at, before in old @traits {
-    @traits[at] == before
-      or (before.id == id and @traits[at] == Trait { ..before, name: @traits[at].name })
+    @traits[at] == Trait {
+      ..before,
+      name: if before.id == id { @traits[at].name } else { before.name },
+      earlier_names: @traits[at].earlier_names,
+    }
   }
 
   found = @traits.find_where(it => it.id == id) else return
@@ -282,7 +324,16 @@ pub fn Catalog.rename_trait(edit self, id: TraitId, name: Str) {
     fail CatalogError.taken
   }
 
-  @traits[found].name = tidy_name(name)
+  tidied = tidy_name(name)
+  edit item = @traits[found]
+  item.earlier_names.push(replace(edit item.name, tidied))
+  @release_trait_name(copy @traits[found].category, tidied)
+}
+
+pub fn Catalog.add_earlier_names(edit self, id: TraitId, names: [Text]) {
+  for edit it in @traits {
+    if it.id == id { it.earlier_names += names }
+  }
 }
 
 pub fn Catalog.remove_trait(edit self, id: TraitId) {

@@ -323,11 +323,11 @@ fn read_traits(
 }
 
 fn find_or_add_trait(edit board: Board, heading: Str, answer: Str) -> TraitId {
-  category = (board.catalog.category_named(heading) else board.add_category(heading)) catch _ {
+  category = (board.catalog.category_known_as(heading) else board.add_category(heading)) catch _ {
     fail SheetError { message: "A column of traits needs a heading." }
   }
 
-  (board.catalog.trait_named(category, answer) else board.add_trait(category, answer)) catch _ {
+  (board.catalog.trait_known_as(category, answer) else board.add_trait(category, answer)) catch _ {
     fail SheetError {
       message: "That makes more than {max_traits} traits. Leave out a column that has many answers.",
     }

@@ -84,7 +84,7 @@ pub fn Sheet.guess_purposes(self, catalog: Catalog) -> List<Purpose> {
     named = Purpose.all.first_where(
       it => it.headings.has(unicode.lower(heading)) and not purposes.has(it)
     )
-    is_category = catalog.category_named(heading) is not none or @looks_like_category(column)
+    is_category = catalog.category_known_as(heading) is not none or @looks_like_category(column)
     purposes.push(named else if is_category { :category } else { :ignored })
   }
 

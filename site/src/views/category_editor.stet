@@ -44,6 +44,7 @@ pub view CategoryEditor(category: Category) {
         <Icon name={icons.trash_2}/>
       </button>
     </div>
+    <EarlierNames names={category.earlier_names}/>
     for it in state.board.catalog.traits_in(category.id) { <TraitLine item={it}/> }
     <form class="line" on.submit={add()}>
       <input
@@ -64,6 +65,12 @@ view TraitLine(item: Trait) {
       <Icon name={icons.x}/>
     </button>
   </div>
+  <EarlierNames names={item.earlier_names}/>
+}
+
+view EarlierNames(names: [Text]) {
+  if names.is_empty() { return }
+  <p class="earlier">"Formerly {names.join(", ")}"</p>
 }
 
 fn holders(item: Trait) -> Size {

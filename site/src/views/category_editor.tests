@@ -37,6 +37,10 @@ fn head_counts(tab: BrowserTab) -> List<Text> {
   tab.texts(css(".line small"))
 }
 
+fn earlier_names(tab: BrowserTab, owner: Str) -> List<Text> {
+  tab.texts(css(".line:has([aria-label=\"Rename {owner}\"]) + .earlier"))
+}
+
 test "importing the same sheet again doesn't undo a merge" {
   tab = after_merging_ubuntu()
   expect head_counts(tab) == ["1 person", "1 person", "1 person", "1 person"]
@@ -68,12 +72,34 @@ test "earlier names are read as the current ones, after a reload or in another b
     "Di,,Waiting,,GNU/Linux,Vim",
   ]
   expect head_counts(tab) == ["1 person", "3 people", "3 people", "1 person"]
+  expect tab.texts(css(".earlier")) == ["Formerly OS", "Formerly Ubuntu, Linux"]
+  expect earlier_names(tab, "the category System") == ["Formerly OS"]
+  expect earlier_names(tab, "GNU/Linux") == ["Formerly Ubuntu, Linux"]
 }
 
 test "a trait that's added under an earlier name takes that name over" {
   tab = after_merging_ubuntu()
   enter(tab, "New trait for OS", "Ubuntu")
+  expect tab.count(css(".earlier")) == 0
   import_rows(tab, sign_ups)
   expect exported(tab)[1] == "Ann,,Active,,Ubuntu,Vim"
   expect gap_names(tab) == ["Linux + Vim", "Mac + Vim", "Ubuntu + Xcode"]
+}
+
+test "renaming to an earlier name takes it over with no merge, and Undo gives it back" {
+  tab = after_merging_ubuntu()
+  enter(tab, "Rename Mac", "ubuntu")
+  expect tab.count(css("dialog")) == 0 and head_counts(tab).size == 4
+  expect earlier_names(tab, "ubuntu") == ["Formerly Mac"] and earlier_names(tab, "Linux") == []
+  tab.click("Undo the last change")
+  expect earlier_names(tab, "Mac") == [] and earlier_names(tab, "Linux") == ["Formerly Ubuntu"]
+}
+
+test "a name that only changes its case, or changes back, isn't listed as an earlier one" {
+  tab = open_board(two_by_two())
+  tab.click("Setup")
+  enter(tab, "Rename Mac", "MAC")
+  enter(tab, "Rename the category OS", "System")
+  enter(tab, "Rename the category System", "os")
+  expect tab.texts(css(".earlier")) == ["Formerly System"]
 }

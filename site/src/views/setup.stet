@@ -10,7 +10,7 @@ pub view Setup() {
       for category in state.board.catalog.categories { <CategoryEditor category={category}/> }
       <NewCategory/>
       <p class="muted hint">
-        "Type over a name to change it. To merge two traits, give one the other's name."
+        "Type over a name to change it. To merge two traits, give one the other's name. An import still recognizes the earlier names."
       </p>
     </div>
     <div class="limits">
