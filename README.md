@@ -67,7 +67,7 @@ Changes:
 - **An impossible mark stays** until it's taken off, one of its two traits is removed, or the board
   is cleared. A merged trait has the marks of both. Otherwise, only marking a pair adds one.
 - **Removing a trait or a category leaves everyone's other traits alone,** and a merge changes only
-  the trait that's merged.
+  the trait that's merged. The one that's kept gets all of its names.
 - **An import leaves a declined person declined, and makes no second card for anyone,** going by the
   rule for names and addresses below. The only move that it can make is from Waiting to Declined.
   Each row that it can read ends up with a card, which isn't waiting if the row says declined, unless
@@ -75,6 +75,8 @@ Changes:
   nor the impossible marks.
 - **An import never guesses between cards.** A row only changes a card that has its address, or that's
   the only one it fits. Anyone whom the board would have known for a person who declined still is.
+- **An import never makes a trait or a category for a name that the board remembers,** and leaves the
+  existing ones, and their earlier names, as they were.
 - **Clearing the sample for an import takes only its made-up people,** and leaves the traits alone if
   anyone else is there. Telling which cards are made up is only tested.
 

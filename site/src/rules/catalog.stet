@@ -230,31 +230,78 @@ pub fn Catalog.trait_named(self, category: CategoryId, name: Str) -> TraitId? {
   @traits.first_where(it => it.category == category and is_same_name(it.name, name))?.id
 }
 
+spec fn is_among(name: Str, names: [Text]) -> Bool {
+  any it in names { unicode.name_key(it) == unicode.name_key(name) }
+}
+
+pub spec fn remembers_category(catalog: Catalog, name: Str) -> Bool {
+  any it in catalog.categories {
+    unicode.name_key(it.name) == unicode.name_key(name) or is_among(name, it.earlier_names)
+  }
+}
+
+pub spec fn remembers_trait(catalog: Catalog, category: CategoryId, name: Str) -> Bool {
+  any it in catalog.traits {
+    it.category == category
+      and (unicode.name_key(it.name) == unicode.name_key(name) or is_among(name, it.earlier_names))
+  }
+}
+
+// The categories and traits that were there are untouched, and no new one has a name of theirs.
+pub spec fn only_adds_new_names(before: Catalog, after: Catalog) -> Bool {
+  before.categories.size <= after.categories.size
+    and before.traits.size <= after.traits.size
+    and (every at, it in after.categories {
+      if at < before.categories.size {
+        it == before.categories[at]
+      } else {
+        not remembers_category(before, it.name)
+      }
+    })
+    and every at, it in after.traits {
+      if at < before.traits.size {
+        it == before.traits[at]
+      } else {
+        not remembers_trait(before, it.category, it.name)
+      }
+    }
+}
+
 // The category that has this name, or else the one that used to.
 pub fn Catalog.category_known_as(self, name: Str) -> CategoryId? {
+  claim (result is not none) == remembers_category(self, name)
+
   @category_named(name) else @categories.first_where(it => has_name(it.earlier_names, name))?.id
 }
 
 // The trait that has this name, or else the one that used to.
 pub fn Catalog.trait_known_as(self, category: CategoryId, name: Str) -> TraitId? {
+  claim (result is not none) == remembers_trait(self, category, name)
+
   @trait_named(category, name)
     else @traits.first_where(it => it.category == category and has_name(it.earlier_names, name))?.id
 }
 
 fn has_name(names: [Text], name: Str) -> Bool { names.any(it => is_same_name(it, name)) }
 
+fn without_name(names: [Text], name: Str) -> List<Text> {
+  claim is_among(name, names) or result == names
+
+  names.filter(it => not is_same_name(it, name))
+}
+
 // A name has one owner, so whatever takes it now takes it from the one that used to have it.
 fn Catalog.release_category_name(edit self, name: Str) {
-  for edit it in @categories {
-    it.earlier_names.retain(earlier => not is_same_name(earlier, name))
-  }
+  claim remembers_category(old self, name) or @categories == old @categories
+
+  for edit it in @categories { it.earlier_names = without_name(it.earlier_names, name) }
 }
 
 fn Catalog.release_trait_name(edit self, category: CategoryId, name: Str) {
+  claim remembers_trait(old self, category, name) or @traits == old @traits
+
   for edit it in @traits {
-    if it.category == category {
-      it.earlier_names.retain(earlier => not is_same_name(earlier, name))
-    }
+    if it.category == category { it.earlier_names = without_name(it.earlier_names, name) }
   }
 }
 
@@ -266,6 +313,7 @@ fn tidy_name(typed: Str) -> Text {
 
 pub fn Catalog.add_category(edit self, name: Str) -> CategoryId {
   claim @traits == old @traits
+  claim remembers_category(old self, name) or only_adds_new_names(old self, self)
 
   if @category_named(name) is not none { fail CatalogError.taken }
   tidied = tidy_name(name)
@@ -287,6 +335,8 @@ pub fn Catalog.add_trait(edit self, category: CategoryId, name: Str) -> TraitId 
         @traits[at] == Trait { ..before, earlier_names: @traits[at].earlier_names }
       }
   }
+
+  claim remembers_trait(old self, category, name) or only_adds_new_names(old self, self)
 
   if not @categories.any(it => it.id == category) { fail CatalogError.missing }
   if @trait_named(category, name) is not none { fail CatalogError.taken }

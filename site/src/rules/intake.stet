@@ -2,7 +2,7 @@
 import email { Email }
 import unicode
 import ./board { Board }
-import ./catalog { CatalogError, TraitId, is_same_name, max_traits }
+import ./catalog { CatalogError, TraitId, is_same_name, max_traits, only_adds_new_names }
 import ./identity {
   Doubt, Identity, doubt_about, is_in_doubt, is_index_of, is_same_person, shares_address,
 }
@@ -113,6 +113,7 @@ pub fn take_in(edit board: Board, sheet: Sheet, purposes: [Purpose], now: Moment
     }
   }
 
+  claim only_adds_new_names(old board.catalog, board.catalog)
   claim board.catalog.impossible == old board.catalog.impossible
   claim board.roster.places == old board.roster.places
 
@@ -310,6 +311,7 @@ fn read_traits(
   purposes: [Purpose],
 ) -> List<TraitId> {
   claim identical(board.roster, old board.roster)
+  claim only_adds_new_names(old board.catalog, board.catalog)
   claim board.catalog.impossible == old board.catalog.impossible
 
   var traits = List<TraitId>()
@@ -323,6 +325,8 @@ fn read_traits(
 }
 
 fn find_or_add_trait(edit board: Board, heading: Str, answer: Str) -> TraitId {
+  claim only_adds_new_names(old board.catalog, board.catalog)
+
   category = (board.catalog.category_known_as(heading) else board.add_category(heading)) catch _ {
     fail SheetError { message: "A column of traits needs a heading." }
   }
