@@ -69,10 +69,10 @@ Changes:
 - **Removing a trait or a category leaves everyone's other traits alone,** and a merge changes only
   the trait that's merged. The one that's kept gets all of its names.
 - **An import leaves a declined person declined, and makes no second card for anyone,** going by the
-  rule for names and addresses below. The only move that it can make is from Waiting to Declined.
-  Each row that it can read ends up with a card, which isn't waiting if the row says declined, unless
-  two cards have that name, or a declined one with no address does. It changes neither the places
-  nor the impossible marks.
+  rule for names and addresses below. It never moves an active tester, and only moves others to
+  Declined. Each row that it can read ends up with a card, which is declined or active if the row says
+  declined, unless two cards have that name, or a declined one with no address does. It changes
+  neither the places nor the impossible marks.
 - **An import never guesses between cards.** A row only changes a card that has its address, or that's
   the only one it fits. Anyone whom the board would have known for a person who declined still is.
 - **An import never makes a trait or a category for a name that the board remembers,** and leaves the
@@ -106,7 +106,8 @@ These are only tested:
   a plain model.
 - Which trait or category an earlier name stands for. That's compared with a plain model, after
   generated edits in Setup.
-- That the preview names each refusal that an import won't record, on generated files.
+- That the preview names each card that will move, and each refusal that an import won't record, on
+  generated files.
 - That a form or a question that was left open doesn't overwrite another tab's work. package.stet
   makes every question go through the one function that checks.
 - That the form refuses a second card for one person. The search for their first card is proved.

@@ -9,22 +9,24 @@ import ./identity {
 import ./roster { Profile, Stage, Volunteer, keeps_refusals }
 import ./sheet { Purpose, Row, Sheet, SheetError }
 
-// `problems` has a sentence for each row that was left out, and `unheeded` for each refusal that
-// has to be recorded by hand.
+// `problems` has a sentence for each row that was left out, `moves` for each card that a refusal
+// moved, and `unheeded` for each refusal that has to be recorded by hand.
 pub data Report {
   added: Int = 0,
   known: Int = 0,
   problems: List<Text> = [],
+  moves: List<Text> = [],
   unheeded: List<Text> = [],
 }
 
 data BadRow { reason: Text }
 
-// A file may be older than the board, so the only move that it can make is to record a refusal.
+// A file may be older than the board, so the only move that it can make is to record a refusal, and
+// it never moves an active tester.
 spec fn keeps_stages(before: [Volunteer], after: [Volunteer]) -> Bool {
   before.size <= after.size and every at, it in before {
     after[at].id == it.id
-      and (after[at].stage == it.stage or (it.stage == :waiting and after[at].stage == :declined))
+      and (after[at].stage == it.stage or (it.stage != :active and after[at].stage == :declined))
   }
 }
 
@@ -64,10 +66,10 @@ spec fn is_surely_theirs(cards: [Volunteer], at: Int, person: Profile) -> Bool {
   }
 }
 
-// The card is this person's, under their address if they gave one, and isn't waiting if they said
-// no.
+// The card is this person's, under their address if they gave one, and is declined if they said
+// no, unless they're an active tester.
 spec fn records(card: Volunteer, given: Profile, stage: Stage) -> Bool {
-  not (stage == :declined and card.stage == :waiting)
+  (stage != :declined or card.stage is :declined | :active)
     and if unicode.lower(given.email).is_empty() {
       unicode.name_key(card.profile.name) == unicode.name_key(given.name)
     } else {
@@ -148,10 +150,8 @@ pub fn take_in(edit board: Board, sheet: Sheet, purposes: [Purpose], now: Moment
       continue
     }
 
-    if stage == :declined and stage_kept(given, identities, board.roster.volunteers) is some(kept) {
-      report.unheeded.push(
-        "Line {row.line} says that {given.name} declined, but their card stays under {kept.label} until you move it."
-      )
+    if stage == :declined and Identity(given).find_in(identities) is some(at) {
+      report.note_refusal(row, given, board.roster.volunteers[at])
     }
 
     traits = read_traits(edit board, sheet.headings, row, purposes)
@@ -171,10 +171,19 @@ table explain(doubt: Doubt, name: Str) -> Text {
   :refusal | _ => "may be the {name} who declined, so give that card an email address first"
 }
 
-// The stage of this person's card, if it has gone too far for a file's refusal to move it.
-fn stage_kept(person: Profile, identities: [Identity], cards: [Volunteer]) -> Stage? {
-  stage = cards[try Identity(person).find_in(identities)].stage
-  if stage is :waiting | :declined { none } else { stage }
+fn yields_to_refusal(stage: Stage) -> Bool { stage is :waiting | :invited | :quiet }
+
+// Says what this row's refusal is about to do to the person's card.
+fn Report.note_refusal(edit self, row: Row, given: Profile, card: Volunteer) {
+  if yields_to_refusal(card.stage) {
+    @moves.push(
+      "{card.profile.name} will move from {card.stage.label} to Declined (line {row.line})."
+    )
+  } else if card.stage != :declined {
+    @unheeded.push(
+      "Line {row.line} says that {given.name} declined, but their card stays under {card.stage.label} until you move it."
+    )
+  }
 }
 
 // Puts a row's person on the board, and returns true if they're new to it.
@@ -244,14 +253,14 @@ fn revise(edit board: Board, at: Int, profile: Profile, stage: Stage, now: Momen
 
   claim board.roster.volunteers[at].profile.name == profile.name
     and board.roster.volunteers[at].profile.email == profile.email
-  claim not (stage == :declined and board.roster.volunteers[at].stage == :waiting)
+  claim stage != :declined or board.roster.volunteers[at].stage is :declined | :active
   claim board.catalog == old board.catalog and board.roster.places == old board.roster.places
-  claim every place, before in old board.roster.volunteers {
-    if before.stage != :waiting { board.roster.volunteers[place].stage == before.stage }
+  claim if stage != :declined {
+    board.roster.volunteers[at].stage == old board.roster.volunteers[at].stage
   }
 
   board.update_volunteer(board.roster.volunteers[at].id, profile)
-  if stage == :declined and board.roster.volunteers[at].stage == :waiting {
+  if stage == :declined and yields_to_refusal(board.roster.volunteers[at].stage) {
     board.move(board.roster.volunteers[at].id, :declined, now)
   }
 }

@@ -35,6 +35,7 @@ test "a file updates known people's traits and records refusals, but undoes none
     "Name,Email,Status,System\nAnnie,ANN@example.com,waiting,Linux\nbob,,declined,\nCy,,declined,"
   expect bring(edit board, text) == Report {
     known: 3,
+    moves: ["Bob will move from Waiting to Declined (line 3)."],
     unheeded: [
       "Line 4 says that Cy declined, but their card stays under Active until you move it.",
     ],
@@ -45,6 +46,12 @@ test "a file updates known people's traits and records refusals, but undoes none
     "Bob,bob@example.com,Declined,,Mac,,",
     "Cy,cy@example.com,Active,,Mac,,",
   ]
+}
+
+test "the report names the card that moves, whatever the row calls its owner" {
+  var board = board_of([("Robert", :invited, "Mac")])
+  expect bring(edit board, "Name,Email,Stage\nBob,robert@example.com,declined").moves
+    == ["Robert will move from Invited to Declined (line 2)."]
 }
 
 test "someone who signed up twice gets one card, and a namesake gets their own" {
@@ -190,7 +197,7 @@ fn plainly_enter(edit cards: List<Entry>, row: Entry) {
   if card.address == :blank { card.address = row.address }
   if row.system != :blank { card.system = row.system }
   if row.editor != :blank { card.editor = row.editor }
-  if row.stage == :declined and card.stage == :waiting { card.stage = :declined }
+  if row.stage == :declined and card.stage != :active { card.stage = :declined }
 }
 
 test "a run of imports leaves the cards that a plain list would" (files: List<List<Entry>>) {

@@ -127,9 +127,10 @@ view Preview(outcome: Outcome) {
         <p><strong>"{report.added.with_noun("new volunteer", "new volunteers")}."</strong></p>
         if report.known > 0 {
           <p>
-            "{report.known} already listed. Their traits are updated, and they only move if they were waiting and have declined."
+            "{report.known} already listed. Their traits are updated, and they only move if they have declined and aren't active."
           </p>
         }
+        for move in report.moves { <p>{move}</p> }
         for refusal in report.unheeded { <p class="danger">{refusal}</p> }
         if not report.problems.is_empty() {
           <p class="danger">"{report.problems.size.with_noun("row", "rows")} will be left out."</p>

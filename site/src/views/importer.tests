@@ -1,7 +1,11 @@
 import json
 import test_tabs { css, open_tab }
 import ../rules/board { Board }
-import ../testing { figures, open_board, open_importer, paste_rows, places, small_beta, suggested }
+import ../rules/helpers { ids_of }
+import ../rules/roster { Profile, Stage }
+import ../testing {
+  column, figures, open_board, open_importer, paste_rows, places, small_beta, suggested, two_by_two,
+}
 
 with test_tabs
 
@@ -75,11 +79,38 @@ test "the preview names every row that's left out, however many there are" {
 test "the preview names a refusal that the import won't record" {
   tab = open_board(small_beta())
   open_importer(tab)
-  paste_rows(tab, "Name,Stage\nCy,declined\nFlo,declined\nHal,declined\nIvy,active\nIvy,declined")
+  paste_rows(tab, "Name,Stage\nAnn,declined\nFlo,declined\nHal,declined\nIvy,active\nIvy,declined")
   expect tab.texts(css("#preview p"))[2..] == [
-    "Line 2 says that Cy declined, but their card stays under Invited until you move it.",
+    "Flo will move from Waiting to Declined (line 3).",
+    "Line 2 says that Ann declined, but their card stays under Active until you move it.",
     "Line 6 says that Ivy declined, but their card stays under Active until you move it.",
   ]
+}
+
+test "a file's refusal moves someone who's invited or quiet, but not an active tester" {
+  var board = two_by_two()
+  people: List<(Text, Stage, Text)> = [
+    ("Ann", :active, "Mac Vim"),
+    ("Bob", :invited, "Linux Vim"),
+    ("Cy", :quiet, "Mac Xcode"),
+    ("Di", :waiting, "Linux Vim"),
+  ]
+  for (name, stage, setup) in people {
+    board.add_volunteer(Profile { name, traits: ids_of(board, setup) }, stage, Clock.now())
+  }
+
+  tab = open_board(board)
+  open_importer(tab)
+  paste_rows(tab, "Name,Stage\nAnn,Declined\nBob,Declined\nCy,Declined")
+  expect tab.texts(css("#preview p"))[2..] == [
+    "Bob will move from Invited to Declined (line 3).",
+    "Cy will move from Gone quiet to Declined (line 4).",
+    "Line 2 says that Ann declined, but their card stays under Active until you move it.",
+  ]
+  tab.click("Import")
+  expect places(tab) == "2 free 1 of 3 places held" and suggested(tab) == ["Di"]
+  tab.click("People")
+  expect column(tab, 2) == "Active|Declined|Declined|Waiting"
 }
 
 // The first five are at each of the small beta's stages, and Ivy is new.
@@ -93,7 +124,8 @@ test "no refusal in a file goes unnoticed: it's recorded, or its line is named" 
   open_importer(tab)
   lines =
     rows.map(((who, answer)) => "{who.name},{if answer == :blank { "" } else { answer.name }}")
-  paste_rows(tab, "Name,Stage\nZed,\n{lines.join("\n")}")
+  tab.paste("Or paste from a spreadsheet", "Name,Stage\nZed,\n{lines.join("\n")}")
+  tab.click("Continue")
   preview = tab.texts(css("#preview p"))
   tab.click("Import")
 
@@ -102,5 +134,12 @@ test "no refusal in a file goes unnoticed: it's recorded, or its line is named" 
     is_recorded = saved.any(it => it.profile.name.lower_ascii() == who.name)
     is_named = preview.any(it => it.starts_with("Line {at + 3} "))
     expect is_named == (answer == :unsubscribed or (answer == :declined and not is_recorded))
+  }
+
+  // The preview also names each card that then moves, once, and no other.
+  for card in small_beta().roster.volunteers {
+    has_moved = card.stage != :declined and saved.any(it => it.id == card.id)
+    expect preview.count(it => it.starts_with("{card.profile.name} will move"))
+      == if has_moved { 1 } else { 0 }
   }
 }
