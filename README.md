@@ -79,6 +79,8 @@ Changes:
   existing ones, and their earlier names, as they were.
 - **Clearing the sample for an import takes only its made-up people,** and leaves the traits alone if
   anyone else is there. Telling which cards are made up is only tested.
+- **The refusals that a restore warns of are exactly those that the backup lacks,** going by the rule
+  for names and addresses, less the made-up people's.
 
 Where the proofs stop:
 

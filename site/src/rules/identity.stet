@@ -43,6 +43,13 @@ pub fn Identity.find_in(self, others: [Identity]) -> Int? {
     else others.find_where(it => @matches(it))
 }
 
+// The same, but with each position that could be theirs.
+pub fn Identity.find_all_in(self, others: [Identity]) -> List<Int> {
+  positions = List.filled_by(others.size, at => at)
+  by_address = positions.filter(at => not @email.is_empty() and others[at].email == @email)
+  if by_address.is_empty() { positions.filter(at => @matches(others[at])) } else { by_address }
+}
+
 pub spec fn is_index_of(identities: [Identity], cards: [Volunteer]) -> Bool {
   identities.size == cards.size and every at, it in cards { identities[at].is_of(it.profile) }
 }

@@ -4,7 +4,9 @@ import json
 import uploads
 import widgets/toasts
 import ../navigation
+import ../rules/backup { forgotten_refusals }
 import ../rules/board { Board, SavedBoard }
+import ../rules/roster { Volunteer }
 import ../rules/sample { blank_board, sample_board }
 import ../rules/sheet { write_sheet }
 import ../state
@@ -61,12 +63,20 @@ action restore(files: List<File>) {
 
   file = files.first() else return
   if await Files.read_text(file) is some(text)
-      and json.try_decode<SavedBoard>(text) is some(backup) {
-    warning = about_misfits(backup.misfits())
-    replace_with(backup.mend(), "the backup", warning: warning)
+      and json.try_decode<SavedBoard>(text) is some(saved) {
+    (misfits, next) = (saved.misfits(), saved.mend())
+    warning = about_refusals(forgotten_refusals(state.board, next)) + about_misfits(misfits)
+    replace_with(next, "the backup", warning: warning)
   } else {
     toasts.show("That file isn't a backup of a board.", kind: :error)
   }
+}
+
+fn about_refusals(people: [Volunteer]) -> Text {
+  if people.is_empty() { return "" }
+  names = people.map(it => it.profile.name).join(", ")
+  refusals = if people.size == 1 { "refusal" } else { "refusals" }
+  "{names} declined, but not in this backup. Their {refusals} will be forgotten, so they could be suggested again. "
 }
 
 fn about_misfits(count: Size) -> Text {

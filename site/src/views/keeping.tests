@@ -1,7 +1,8 @@
 import json
-import test_tabs { open_tab }
+import test_tabs { BrowserTab, css, open_tab }
+import ../rules/roster { Profile }
 import ../testing {
-  choose_backup, figures, open_board, open_keeping, places, small_beta, suggested,
+  choose_backup, figures, open_board, open_keeping, places, small_beta, suggested, two_by_two,
 }
 
 with test_tabs
@@ -18,6 +19,43 @@ test "a backup carries the whole board to another browser" {
   choose_backup(other, files[0].body)
   other.click("Replace")
   expect figures(other) == "1 4 2 4" and suggested(other) == ["Flo", "Ed"]
+}
+
+fn question(tab: BrowserTab) -> Text { tab.texts(css("[role=alertdialog] p")).join(" ") }
+
+test "restoring a backup first names the refusals that it would forget" {
+  var board = two_by_two()
+  board.add_volunteer(Profile { name: "Hal" }, :waiting, Clock.now())
+  board.add_volunteer(Profile { name: "Jo" }, :declined, Clock.now())
+  tab = open_board(board)
+  open_keeping(tab)
+  tab.click("A full backup")
+  tab.click("Close")
+  backup = copy tab.downloads()[0]
+
+  tab.click("Add volunteer")
+  tab.type("Name", "Ivy")
+  tab.click("Save")
+  tab.click("Board")
+  for name in ["Hal", "Ivy"] {
+    tab.click("Change the stage of {name}")
+    tab.click("Move to Declined")
+  }
+
+  latest = tab.stored(:local, "board")
+  choose_backup(tab, backup.body)
+  expect question(tab)
+    == "Hal, Ivy declined, but not in this backup. Their refusals will be forgotten, so they could be suggested again. You can undo this until you reload or close the page."
+  tab.click("Cancel")
+  tab.click("Close")
+  expect tab.stored(:local, "board") == latest
+  choose_backup(tab, backup.body)
+  tab.click("Replace")
+  expect tab.stored(:local, "board") == backup.text()
+
+  other = open_tab("/", browser: "laptop")
+  choose_backup(other, backup.body)
+  expect question(other) == "You can undo this until you reload or close the page."
 }
 
 test "a file that isn't a backup changes nothing" {
