@@ -112,6 +112,7 @@ These are only tested:
   generated files.
 - That a form or a question that was left open doesn't overwrite another tab's work. package.stet
   makes every question go through the one function that checks.
+- That an unreadable save is offered until it's discarded, including with two tabs or full storage.
 - That the form refuses a second card for one person. The search for their first card is proved.
 - Everything that the page draws, and that its controls call the rules with the right values. The
   first screen is compared with a plain model on generated boards.

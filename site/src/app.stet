@@ -11,7 +11,7 @@ import ./state
 import ./views/gaps { Gaps }
 import ./views/help { Help }
 import ./views/importer { Importer }
-import ./views/keeping { Keeping, SampleNotice }
+import ./views/keeping { Keeping, SampleNotice, UnreadNotices }
 import ./views/lanes { Lanes }
 import ./views/overview { Overview }
 import ./views/pair_details { PairDetails }
@@ -42,6 +42,7 @@ view Page() {
       </tabs.Tabs>
       <Toolbar/>
     </header>
+    <UnreadNotices/>
     <SampleNotice/>
     <main>
       <Summary/>

@@ -7,3 +7,5 @@ aside {
   background: var(--selected);
   font-size: 0.85rem;
 }
+
+.unread { background: light-dark(#fff0ea, #3b221b) }

@@ -43,13 +43,23 @@ pub view Keeping() {
   </Modal>
 }
 
+pub view UnreadNotices() {
+  for at, text in state.unread key text {
+    <aside class="unread">
+      <strong class="danger" role="alert">"Your saved board couldn't be read."</strong>
+      if state.unread.size > 1 { <span>"Text {at + 1} of {state.unread.size}"</span> }
+      <button class="link" on.click={Files.download(File([text], "unreadable-board.txt"))}>
+        "Download its text"
+      </button>
+      <button class="link" on.click={state.discard_unread(text)}>"Discard its text"</button>
+    </aside>
+  }
+}
+
 // Says so when the board on the screen isn't the person's own.
 pub view SampleNotice() {
   if not state.board.is_sample { return }
   <aside>
-    if state.is_unreadable {
-      <strong class="danger" role="alert">"Your saved board couldn't be read."</strong>
-    }
     <span>"This is a sample beta, with made-up people. Try anything."</span>
     <button class="link" on.click={navigation.open(:importing)}>"Import your volunteers"</button>
     <button class="link" on.click={start_empty()}>"Start from scratch"</button>
