@@ -93,6 +93,13 @@ test "a doubtful row is left out and named" {
   expect rows_of(board) == ["Di,,Gone quiet,"]
 }
 
+test "an address with a letter that isn't ASCII is refused" {
+  var board = Board()
+  address = each("zoë@x.org", "zoe@bücher.org")
+  expect bring(edit board, "Name,Email\nZoë,{address}")
+    == Report { problems: ["Line 2 has “{address}”, which isn't an email address."] }
+}
+
 test "a file that can't be used is refused with the reason" {
   expect refusal(each("", "Name")) == "It needs a row of headings, and then a row for each person."
   expect refusal("Who\nAnn") == "Choose the column that has the names."

@@ -101,14 +101,26 @@ view Review(sheet: Sheet, on.back) {
     }
   </ul>
   if state.board.is_sample {
-    <label>
-      <input type="checkbox" checked={edit @request.replaces_sample}/>
-      if state.board.roster.volunteers.all(is_made_up) {
-        "Clear the sample board first"
-      } else {
-        "Remove the made-up people first"
+    is_all_made_up = state.board.roster.volunteers.all(is_made_up)
+    <div>
+      <label>
+        <input
+          type="checkbox"
+          aria-describedby={if is_all_made_up { "clearing" } else { none }}
+          checked={edit @request.replaces_sample}
+        />
+        if is_all_made_up {
+          "Clear the sample board first"
+        } else {
+          "Remove the made-up people first"
+        }
+      </label>
+      if is_all_made_up {
+        <small id="clearing" class="muted">
+          "That also removes its categories, traits and impossible marks."
+        </small>
       }
-    </label>
+    </div>
   }
   <Preview outcome={@outcome}/>
   <footer class="row">

@@ -50,11 +50,13 @@ test "clearing the sample keeps the real people who were imported into it" {
   tab = open_tab("/")
   open_importer(tab)
   paste_rows(tab, "Name,Stage,Editor,Network\nAnn,active,Zed,Proxy\nHal,declined,Zed,Offline")
+  expect tab.texts(css("#clearing"))
+    == ["That also removes its categories, traits and impossible marks."]
   tab.click("Clear the sample board first")
   tab.click("Import")
   open_importer(tab)
   paste_rows(tab, "Name,Editor,Network\nHal,Zed,Offline\nIvy,Zed,Direct")
-  expect tab.is_checked("Remove the made-up people first")
+  expect tab.is_checked("Remove the made-up people first") and tab.count(css("#clearing")) == 0
   tab.click("Import")
   expect suggested(tab) == ["Ivy"]
   expect places(tab) == "29 free 1 of 30 places held" and not tab.is_visible("Start from scratch")
