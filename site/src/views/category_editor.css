@@ -4,7 +4,7 @@
 .line input { flex: 1; min-width: 0 }
 .line small { color: var(--muted-foreground); white-space: nowrap }
 form.line { margin-top: 0.5rem }
-.earlier { padding: 0 0.7rem 0.2rem; color: var(--muted-foreground); font-size: 0.8rem; overflow-wrap: anywhere }
+.earlier { padding: 0 0.7rem 0.6rem; line-height: 1.1; color: var(--muted-foreground); font-size: 0.8rem; overflow-wrap: anywhere }
 .title { font-weight: 600 }
 
 /* A name looks like plain text until someone goes to change it. */

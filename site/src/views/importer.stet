@@ -142,8 +142,8 @@ view Preview(outcome: Outcome) {
             "{report.known} already listed. Their traits are updated, and they only move if they have declined and aren't active."
           </p>
         }
-        for move in report.moves { <p>{move}</p> }
         for refusal in report.unheeded { <p class="danger">{refusal}</p> }
+        for move in report.moves { <p>{move}</p> }
         if not report.problems.is_empty() {
           <p class="danger">"{report.problems.size.with_noun("row", "rows")} will be left out."</p>
           for problem in report.problems { <p class="muted">{problem}</p> }

@@ -83,9 +83,9 @@ test "the preview names a refusal that the import won't record" {
   open_importer(tab)
   paste_rows(tab, "Name,Stage\nAnn,declined\nFlo,declined\nHal,declined\nIvy,active\nIvy,declined")
   expect tab.texts(css("#preview p"))[2..] == [
-    "Flo will move from Waiting to Declined (line 3).",
     "Line 2 says that Ann declined, but their card stays under Active until you move it.",
     "Line 6 says that Ivy declined, but their card stays under Active until you move it.",
+    "Flo will move from Waiting to Declined (line 3).",
   ]
 }
 
@@ -105,9 +105,9 @@ test "a file's refusal moves someone who's invited or quiet, but not an active t
   open_importer(tab)
   paste_rows(tab, "Name,Stage\nAnn,Declined\nBob,Declined\nCy,Declined")
   expect tab.texts(css("#preview p"))[2..] == [
+    "Line 2 says that Ann declined, but their card stays under Active until you move it.",
     "Bob will move from Invited to Declined (line 3).",
     "Cy will move from Gone quiet to Declined (line 4).",
-    "Line 2 says that Ann declined, but their card stays under Active until you move it.",
   ]
   tab.click("Import")
   expect places(tab) == "2 free 1 of 3 places held" and suggested(tab) == ["Di"]
