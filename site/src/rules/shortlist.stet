@@ -90,6 +90,7 @@ spec fn carries_on(before: Plan, invited: Volunteer, after: Plan) -> Bool {
     and after.left_open.all(pair => before.left_open.has(pair))
 }
 
+// That holds whether they're invited from the list, or their card is moved by hand.
 pub fn invitations_keep_the_list(
   list: Shortlist,
   person: Volunteer,
@@ -115,6 +116,7 @@ pub fn invitations_keep_the_list(
   spec askable =
     board.roster.volunteers.filter(it => it.stage == :waiting and not list.skipped.has(it.id))
   prove every it in before.suggestions { askable.has(it.person) == (it.person != person) }
+  prove every it in after.suggestions { askable.has(it.person) }
   prove before.ids().has(person.id) and not askable.any(it => it.id == person.id)
   prove count_among(before.ids(), askable) < before.suggestions.size
   prove count_among(before.ids(), askable) <= board.roster.places - board.roster.places_held()
