@@ -66,8 +66,8 @@ Changes:
 - **A refusal stays** until that card is moved to Waiting or removed, or the board is cleared.
 - **An impossible mark stays** until it's taken off, one of its two traits is removed, or the board
   is cleared. A merged trait has the marks of both. Otherwise, only marking a pair adds one.
-- **Removing a trait or a category leaves everyone's other traits alone,** and a merge changes only
-  the trait that's merged. The one that's kept gets all of its names.
+- **Removing a trait or a category leaves everyone's other traits alone,** and on a card, a merge
+  changes only the trait that's merged. The one that's kept gets all of its names.
 - **An import leaves a declined person declined, and makes no second card for anyone,** going by the
   rule for names and addresses below. It never moves an active tester, and only moves others to
   Declined. Each row that it can read ends up with a card, which is declined or active if the row says
@@ -79,8 +79,8 @@ Changes:
   existing ones, and their earlier names, as they were.
 - **Clearing the sample for an import takes only its made-up people,** and leaves the traits alone if
   anyone else is there. Telling which cards are made up is only tested.
-- **The refusals that a restore warns of are exactly those that the backup lacks,** going by the rule
-  for names and addresses, less the made-up people's.
+- **Before a restore, the page finds exactly the refusals that the backup lacks,** going by the rule
+  for names and addresses, less the made-up people's. That the question names them is only tested.
 
 Where the proofs stop:
 
@@ -106,8 +106,8 @@ These are only tested:
 - Reading a CSV file, guessing its columns, and each row's name, address and stage. Which traits an
   import leaves on a card, and that it only records the refusals that the file has, are compared with
   a plain model.
-- Which trait or category an earlier name stands for. That's compared with a plain model, after
-  generated edits in Setup.
+- That a rename remembers the old name, and which trait or category an earlier name stands for. Those
+  are compared with a plain model, after generated edits in Setup.
 - That the preview names each card that will move, and each refusal that an import won't record, on
   generated files.
 - That a form or a question that was left open doesn't overwrite another tab's work. package.stet
