@@ -26,6 +26,48 @@ It opens on a sample of 240 made-up people. Import your own from a CSV file, or 
 The last 100 changes can be undone, until the page is reloaded or another tab changes the board. The
 ⋮ menu imports, exports and backs up, and `?` lists the shortcuts.
 
+## Several answers in a category
+
+In Setup, each category has a switch for several answers. It starts off, also on the sample and on
+older boards and backups. With it on, a card may have any number of that category's traits.
+
+- Answers are separated by any semicolon, or a comma outside round brackets. Blanks and repeats are
+  dropped. A bracket that's left open runs to the next semicolon, which closes it.
+- Switching on splits each trait whose name has a separator, after a question that names them. Its
+  people get the parts, which are found or made as an import would, and it's removed with its marks
+  and strikes. The category's other traits forget any earlier names that have a separator. If the
+  board would end up with more than 80 traits, nothing changes.
+- While it's on, adding or renaming a trait to such a name is refused. Switching off is refused while
+  any card has several, even a declined one, and says how many do.
+- A person has every pair of their traits from different categories, and still holds one place.
+- A card is flagged for an impossible pair only if one of its two traits is impossible with all of
+  that person's traits in the other's category. That goes by their traits, whatever is struck out.
+
+Striking out:
+
+- A person's details list their possible pairs, and any can be struck out or brought back. A struck
+  pair doesn't count for them in the figures, squares, sole testers, best backups or suggestions.
+- A strike lasts through moves, edits and imports, until the card loses one of its two traits. If a
+  file has several rows for one person, what counts is the traits that the whole file leaves them.
+- After a merge, someone who had both traits has the kept one once. Its pair is struck only if it was
+  struck under each of those two that they had.
+- Strikes and switches are saved, backed up and undone with the board.
+
+Import and export:
+
+- Choosing "Several answers" as a column's use switches its category on. The preview says so, and
+  names any traits that will be split. An import never switches one off, and always splits the cells
+  for a category that's on, even if the column's use is "Traits".
+- That use is guessed for a category that's on. It's also guessed when a cell that isn't a known trait
+  holds two answers that each stand alone elsewhere in the column. A new category is only guessed for
+  a column of up to 12 answers, and that limit then counts the split ones. **You may have to choose it
+  by hand,** as when everyone who ticked Linux also ticked something else.
+- Each answer is read by current and earlier names. A row's answers replace that person's traits in
+  the category, and a row with none leaves them. Two columns for such a category add up.
+- The CSV export joins traits with "; ", in Setup's order, and has no strikes. Importing it into the
+  board that it came from changes nobody's traits or strikes. Clearing the sample first does take the
+  made-up people's strikes, along with their cards.
+
 ## The rules, and what's proved
 
 These are proved for every board, by claims in site/src/rules.
@@ -126,10 +168,11 @@ These are only tested:
   suggests nobody until there's room.
 - Someone who declined can only be moved to Waiting, for when they volunteer again. Removing their
   card forgets that they declined, after a warning. Skip only lasts until the page is reloaded.
-- A person has at most one trait in each category. If their setup includes an impossible pair, their
-  card is flagged, and their other pairs still count.
-- A card that's given two traits in a category keeps the last, and one that's been removed is dropped.
-  A saved board or a backup with such a card still opens, and restoring a backup warns of it first.
+- A person has at most one trait in each one-answer category. If their card is flagged for an
+  impossible pair, their other pairs still count.
+- A card that's given two traits in a one-answer category keeps the last, and one that's been removed
+  is dropped. A saved board or a backup with such a card still opens, and restoring a backup warns of
+  it first.
 - Two entries are one person if their email addresses match, or if either has none and their names do.
   So a card with no address takes the first that an import gives for its name, unless it's declined.
   Then the row is left out and reported, and so is one that fits several cards by name alone.
@@ -140,6 +183,8 @@ These are only tested:
   invited or quiet, it moves them to Declined. It makes no other move. The preview names each card
   that will move, each active tester who stays put despite a refusal, and each row that's left out,
   as one with an unknown stage or a bad address is.
+- So a sheet that still says "declined" moves back someone who has volunteered again, unless they're
+  active by then.
 - Clearing a sample that has no real people for an import also takes its categories, traits and
   impossible marks. The page says so beside that box.
 - Restoring a backup replaces the whole board. Its question first names everyone who's declined now
@@ -151,6 +196,7 @@ These are only tested:
   such text has a notice of its own.
 - An import guesses what each column holds, and shows its guesses first. If no heading is Stage or
   Status, it takes the stages from the first column that has the answer "declined".
+- A heading such as Status or Notes is guessed as that column before any category of the same name.
 - If the board changes while the page is asking a question, as it can in another tab, a yes does
   nothing and says so. A form won't save over a card that has changed since it opened.
 - The list of suggestions stays steady while its people are moved to Invited, by any control or in
