@@ -8,8 +8,9 @@ pub type Board {
   pub readonly roster: Roster,
   pub is_sample: Bool = false,
 }
-  // Nobody has two traits of one category, or one that's been removed.
+  // Nobody has two traits of a one-answer category, one that's been removed, or one twice.
   claim every it in @roster.volunteers { is_setup(@catalog, it.profile.traits) }
+  claim every it in @roster.volunteers { it.profile.traits.all_distinct(id => id) }
   claim every method except [move, remove_volunteer, clear] {
     keeps_refusals(old @roster.volunteers, @roster.volunteers)
   }
@@ -177,7 +178,11 @@ pub fn Board.merge_trait(edit self, id: TraitId, into: TraitId) {
   claim if succeeds {
     every at, before in old @roster.volunteers {
       @roster.volunteers[at].profile.traits
-        == before.profile.traits.map(it => if it == id { into } else { it })
+        == if before.profile.traits.has(into) {
+          before.profile.traits.filter(it => it != id)
+        } else {
+          before.profile.traits.map(it => if it == id { into } else { it })
+        }
     }
   }
 
@@ -206,7 +211,12 @@ pub fn Board.merge_trait(edit self, id: TraitId, into: TraitId) {
     fail CatalogError.gone
   }
 
-  @roster.revise_traits(ids => ids.map(it => if it == id { into } else { it }))
+  @roster.revise_traits(ids => if ids.has(into) {
+    ids.filter(it => it != id)
+  } else {
+    ids.map(it => if it == id { into } else { it })
+  })
+
   @catalog.add_earlier_names(into, item.earlier_names + [item.name])
   @catalog.copy_marks(id, into)
   @catalog.remove_trait(id)
@@ -218,6 +228,34 @@ pub fn Board.remove_category(edit self, id: CategoryId) {
 
   @catalog.remove_category(id)
   @roster.revise_traits(ids => ids.filter(held => @catalog.traits.any(it => it.id == held)))
+}
+
+// Splits each trait whose name has a separator, and gives its people the parts.
+pub fn Board.allow_several(edit self, id: CategoryId) {
+  claim if fails { identical(self, old self) } else { @catalog.allows_several(id) }
+
+  var catalog = copy @catalog
+  parts = catalog.allow_several(id)
+  @roster.revise_traits(ids => catalog.settle(ids.flat_map(it => parts.get(it) else [it])))
+  @catalog = catalog
+}
+
+pub data SeveralInUse { cards: Size }
+
+// This is refused while any card has several, since only its owner knows which one to keep.
+pub fn Board.allow_one(edit self, id: CategoryId) {
+  claim fails == any it in old @roster.volunteers { has_several(old @catalog, id, it) }
+  claim if fails { identical(self, old self) } else { not @catalog.allows_several(id) }
+  claim identical(@roster, old @roster) and @catalog.traits == old @catalog.traits
+
+  cards = @roster.volunteers.count(it => has_several(@catalog, id, it))
+  if cards > 0 { fail SeveralInUse { cards } }
+  @catalog.allow_one(id)
+}
+
+fn has_several(catalog: Catalog, category: CategoryId, person: Volunteer) -> Bool {
+  held = catalog.traits_in(category).filter(it => person.profile.traits.has(it.id))
+  held.any(one => held.any(other => one.id != other.id))
 }
 
 // Everyone has the same traits as before, among those that still exist.

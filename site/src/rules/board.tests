@@ -58,3 +58,88 @@ test "a trait can only be merged into another of its category" {
   board.merge_trait(mac, linux)
   expect setups(board) == ["Linux Vim", "Linux"]
 }
+
+// System is category 1, and has Mac and Linux. Each of these is added to it, for a person of its
+// own.
+fn with_systems(names: [Str]) -> Board {
+  var board = board_of([])
+  for name in names {
+    traits = [board.add_trait(1, name)] + ids_of(board, "Vim")
+    board.add_volunteer(Profile { name, traits }, :active, Clock.now())
+  }
+
+  board
+}
+
+fn systems(board: Board) -> List<Text> { board.catalog.traits_in(1).map(it => it.name) }
+
+test "a card keeps all that it's given in a category with several answers, each once" {
+  var board = board_of([])
+  board.allow_several(1)
+  traits = ids_of(board, "Mac Linux Vim Xcode") + ids_of(board, "Mac")
+  board.add_volunteer(Profile { name: "Ann", traits }, :waiting, Clock.now())
+  expect setups(board) == ["Mac Linux Xcode"]
+  expect board.roster.volunteers[0].profile.traits.size == 3
+  expect json.decode<Board>(json.encode(board)) == board
+}
+
+test "switching on gives people the parts of their trait, which goes with its marks" {
+  var board = with_systems(["mac, BSD", "Ubuntu;bsd;Linux", ";", "Linux (a, b)"])
+  [linux, vim, xcode] = ids_of(board, "Linux Vim Xcode") else panic("the board has these")
+  for name in ["Ubuntu", "Arch, Void"] { board.merge_trait(board.add_trait(1, name), linux) }
+  for id in [linux, board.catalog.traits_in(1)[2].id] {
+    board.set_impossible(Pair(id, xcode), true)
+  }
+
+  board.rename_trait(vim, "Vi, Vim")
+  board.rename_trait(vim, "Vim")
+
+  board.allow_several(1)
+  expect systems(board) == ["Mac", "Linux", "Linux (a, b)", "BSD"]
+  expect setups(board) == ["Mac BSD Vim", "Linux BSD Vim", "Vim", "Linux (a, b) Vim"]
+  expect board.catalog.impossible == [Pair(linux, xcode)]
+  expect board.catalog.traits.flat_map(it => it.earlier_names) == ["Ubuntu", "Vi, Vim"]
+}
+
+test "a part isn't read as the earlier name of a trait that's being split" {
+  var board = board_of([("Ann", :active, "Mac")])
+  board.rename_trait(2, "Mac, Intel")
+  board.allow_several(1)
+  expect systems(board) == ["Linux", "Mac", "Intel"] and setups(board) == ["Mac Intel"]
+}
+
+test "a split may end at eighty traits, and changes nothing if it would pass that" {
+  var board = with_systems(["BSD, Haiku, Plan 9", "Mac, Linux"])
+  for n in 8..79 { _ = board.add_trait(4, "Editor {n}") }
+  var fuller = copy board
+  board.allow_several(1)
+  expect board.catalog.traits.size == 80
+
+  _ = fuller.add_trait(4, "One more")
+  before = copy fuller
+  expect fuller.allow_several(1) fails CatalogError.full
+  expect fuller == before
+}
+
+test "a name with a separator is refused only where several answers are on" {
+  var board = board_of([])
+  board.allow_several(1)
+  name = each("Mac, Intel", "Mac (Intel; Arm)", "Mac,")
+  expect board.add_trait(1, name) fails CatalogError.compound
+  expect board.rename_trait(2, name) fails CatalogError.compound
+  expect json.try_decode<Board>(json.encode(board).replace("Mac", name)) is none
+  board.rename_trait(2, "Mac (Intel, Arm)")
+  _ = board.add_trait(4, name)
+  expect board.allow_several(99) fails CatalogError.missing
+}
+
+test "switching off is refused until no card has several, and a merge leaves each trait once" {
+  var board = with_systems(["Mac, Linux", "Linux; Mac", "Mac; mac"])
+  board.move(2, :declined, Clock.now())
+  board.allow_several(1)
+  expect board.allow_one(1) fails SeveralInUse { cards: 2 }
+  board.merge_trait(2, 3)
+  expect board.roster.volunteers.all(it => it.profile.traits == [3, 5])
+  board.allow_one(1)
+  expect not board.catalog.allows_several(1)
+}

@@ -1,6 +1,7 @@
 // The traits that a volunteer can have, and which pairs of them need a tester.
 import json { Json }
 import unicode
+import ./answers { has_separator, split_answers }
 
 // The number of pairs grows with the square of this, and the map has a square for each.
 pub const max_traits = 80
@@ -10,7 +11,12 @@ pub type TraitId = Int
 
 // A question that each volunteer answers, such as "Editor". An import still reads its earlier
 // names.
-pub data Category { key id: CategoryId, name: Text, earlier_names: List<Text> = [] }
+pub data Category {
+  key id: CategoryId,
+  name: Text,
+  earlier_names: List<Text> = [],
+  allows_several: Bool = false,
+}
 
 // One answer to it, such as "Neovim". Its earlier names include those of traits merged into it.
 pub data Trait { key id: TraitId, category: CategoryId, name: Text, earlier_names: List<Text> = [] }
@@ -29,6 +35,7 @@ pub fn Pair.has(self, id: TraitId) -> Bool { @low == id or @high == id }
 pub table CatalogError | message: Str {
   blank                | "Type a name first."
   taken                | "That name is already in use."
+  compound             | "With several answers on, a name can't have a semicolon, or a comma outside round brackets."
   full                 | "The board has no room for more traits."
   missing              | "That category has been removed."
   gone                 | "That trait has been removed."
@@ -54,6 +61,13 @@ pub type Catalog {
   // allow(slow-guard): There are at most 80 traits.
   claim every item in @traits {
     any category in @categories { category.id == item.category }
+  }
+  // An import would read such a name as several, even from the board's own export.
+  // allow(slow-guard): There are at most 80 traits.
+  claim every category in @categories {
+    every item in @traits {
+      if category.allows_several and item.category == category.id { not has_separator(item.name) }
+    }
   }
   claim every item in @traits { item.id < @next_id }
   claim every category in @categories { category.id < @next_id }
@@ -150,25 +164,32 @@ pub fn Catalog.traits_in(self, category: CategoryId) -> List<Trait> {
   @traits.filter(it => it.category == category)
 }
 
-// Whether one person could have these traits: they all exist, and no two share a category.
+pub fn Catalog.allows_several(self, category: CategoryId) -> Bool {
+  claim result == any it in @categories { it.id == category and it.allows_several }
+
+  @categories.any(it => it.id == category and it.allows_several)
+}
+
+// Whether one person could have these traits: they all exist, and no two share a one-answer
+// category.
 pub spec fn is_setup(catalog: Catalog, ids: [TraitId]) -> Bool {
   ids.all(id => has_trait(catalog, id)) and every one in catalog.traits {
     every other in catalog.traits {
       if ids.has(one.id) and ids.has(other.id) and one.category == other.category {
-        one.id == other.id
+        one.id == other.id or catalog.allows_several(one.category)
       }
     }
   }
 }
 
-// Makes a setup of any ids. It drops those that have been removed, and keeps the last one that's
-// given for each category.
+// Makes a setup of any ids. It drops repeats and those that have been removed, and keeps the last
+// one that's given for each one-answer category.
 pub fn Catalog.settle(self, ids: [TraitId]) -> List<TraitId> {
-  claim is_setup(self, result)
+  claim is_setup(self, result) and result.all_distinct(id => id)
   claim every id in result { ids.has(id) }
   claim every item in @traits {
     if ids.has(item.id) {
-      any kept in @traits { kept.category == item.category and result.has(kept.id) }
+      any kept in @traits { @compete(kept, item) and result.has(kept.id) }
     }
   }
 
@@ -177,14 +198,12 @@ pub fn Catalog.settle(self, ids: [TraitId]) -> List<TraitId> {
   var kept = List<Trait>()
   for done, id in ids {
     invariant every it in kept { @traits.has(it) and ids.has(it.id) }
-    invariant every one in kept {
-      every other in kept {
-        if one.category == other.category { one == other }
-      }
+    invariant every later in 0..kept.size {
+      every earlier in 0..later { not @compete(kept[earlier], kept[later]) }
     }
 
     invariant every it in @traits {
-      if ids[..done].has(it.id) { kept.any(other => other.category == it.category) }
+      if ids[..done].has(it.id) { kept.any(other => @compete(other, it)) }
     }
 
     invariant if done > 0 and has_trait(self, ids[done - 1]) {
@@ -192,11 +211,16 @@ pub fn Catalog.settle(self, ids: [TraitId]) -> List<TraitId> {
     }
 
     item = @traits.first_where(it => it.id == id) else continue
-    kept.retain(it => it.category != item.category)
+    kept.retain(it => not @compete(it, item))
     kept.push(item)
   }
 
   kept.map(it => it.id)
+}
+
+// Whether a card only has room for one of these.
+fn Catalog.compete(self, one: Trait, other: Trait) -> Bool {
+  one.id == other.id or (one.category == other.category and not @allows_several(one.category))
 }
 
 // The traits that have these ids, in the order of their categories.
@@ -311,6 +335,12 @@ fn tidy_name(typed: Str) -> Text {
   name
 }
 
+fn Catalog.tidy_trait_name(self, category: CategoryId, typed: Str) -> Text {
+  name = tidy_name(typed)
+  if @allows_several(category) and has_separator(name) { fail CatalogError.compound }
+  name
+}
+
 pub fn Catalog.add_category(edit self, name: Str) -> CategoryId {
   claim @traits == old @traits
   claim remembers_category(old self, name) or only_adds_new_names(old self, self)
@@ -341,7 +371,7 @@ pub fn Catalog.add_trait(edit self, category: CategoryId, name: Str) -> TraitId 
   if not @categories.any(it => it.id == category) { fail CatalogError.missing }
   if @trait_named(category, name) is not none { fail CatalogError.taken }
   if @traits.size >= max_traits { fail CatalogError.full }
-  tidied = tidy_name(name)
+  tidied = @tidy_trait_name(category, name)
   @release_trait_name(category, tidied)
   @traits.push(Trait { id: @next_id, category, name: tidied })
   @next_id += 1
@@ -374,7 +404,7 @@ pub fn Catalog.rename_trait(edit self, id: TraitId, name: Str) {
     fail CatalogError.taken
   }
 
-  tidied = tidy_name(name)
+  tidied = @tidy_trait_name(@traits[found].category, name)
   edit item = @traits[found]
   item.earlier_names.push(replace(edit item.name, tidied))
   @release_trait_name(copy @traits[found].category, tidied)
@@ -402,4 +432,52 @@ pub fn Catalog.remove_category(edit self, id: CategoryId) {
   @impossible.retain(pair => not removed.any(it => pair.has(it.id)))
   @traits.retain(it => it.category != id)
   @categories.retain(it => it.id != id)
+}
+
+// The traits that switching this category to several answers would split.
+pub fn Catalog.compounds_in(self, category: CategoryId) -> List<Trait> {
+  @traits.filter(it => it.category == category and has_separator(it.name))
+}
+
+// Returns the parts of each trait that's split. If this fails, the catalog is left part changed.
+pub fn Catalog.allow_several(edit self, id: CategoryId) -> Map<TraitId, List<TraitId>> {
+  found = @categories.find_where(it => it.id == id) else fail CatalogError.missing
+
+  // They all go first, which makes room for their parts, and frees their earlier names.
+  compounds = @compounds_in(id)
+  @impossible.retain(pair => not compounds.any(it => pair.has(it.id)))
+  @traits.retain(it => not compounds.has(it))
+  for edit it in @traits {
+    if it.category == id { it.earlier_names.retain(name => not has_separator(name)) }
+  }
+
+  @categories[found].allows_several = true
+  var parts = Map<TraitId, List<TraitId>>()
+  for it in compounds {
+    parts[it.id] = @find_or_add_traits(id, split_answers(it.name))
+  }
+
+  parts
+}
+
+pub fn Catalog.allow_one(edit self, id: CategoryId) {
+  for edit it in @categories {
+    if it.id == id { it.allows_several = false }
+  }
+}
+
+// Reads each answer by the current and earlier names, and adds a trait for any that's new.
+pub fn Catalog.find_or_add_traits(
+  edit self,
+  category: CategoryId,
+  answers: [Text],
+) -> List<TraitId> {
+  claim only_adds_new_names(old self, self)
+
+  var ids = List<TraitId>()
+  for answer in answers {
+    ids.push(@trait_known_as(category, answer) else @add_trait(category, answer))
+  }
+
+  ids
 }

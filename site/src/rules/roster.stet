@@ -14,7 +14,7 @@ pub table Stage | label: Str   | holds_place: Bool {
   declined      | "Declined"   | false
 }
 
-// What a person has told us. They have one trait from each category that they answered.
+// What a person has told us. They have a trait for each answer that they gave.
 pub data Profile { name: Text, email: Text = "", note: Text = "", traits: List<TraitId> = [] }
 
 pub data Volunteer { key id: VolunteerId, profile: Profile, stage: Stage, since: Moment }
