@@ -1,6 +1,6 @@
 // What the page tests share.
 import json
-import test_tabs { BrowserTab, css, open_blank_tab }
+import test_tabs { BrowserTab, css, open_blank_tab, role }
 import ./rules/board { Board }
 import ./rules/helpers { board_of, names_of, pair_of }
 
@@ -42,6 +42,37 @@ pub fn two_by_two() -> Board {
   board
 }
 
+// Has two places and nobody on it, and both categories allow several answers. Its pairs are Mac +
+// Xcode, and Vim with each of Mac, Linux and Windows.
+pub fn three_by_two() -> Board {
+  var board = two_by_two()
+  board.set_places(2)
+  _ = board.add_trait(1, "Windows")
+  board.set_impossible(pair_of(board, "Windows Xcode"), true)
+  for category in copy board.catalog.categories { board.allow_several(category.id) }
+
+  board
+}
+
+pub fn add_by_ticks(tab: BrowserTab, name: Str, ticks: Str) {
+  tab.click("Add volunteer")
+  tab.type("Name", name)
+  for word in ticks.split(' ') { tab.click(role(:checkbox, word)) }
+  tab.click("Save")
+}
+
+// Ann is active on that board, and the others are waiting. This ends on the Board screen.
+pub fn open_with_several() -> BrowserTab {
+  tab = open_board(three_by_two())
+  add_by_ticks(tab, "Ann", "Mac Linux Vim Xcode")
+  add_by_ticks(tab, "Bob", "Linux Windows Vim")
+  add_by_ticks(tab, "Cy", "Mac Linux Xcode")
+  tab.click("Board")
+  tab.click("Change the stage of Ann")
+  tab.click("Move to Active")
+  tab
+}
+
 pub fn open_board(board: Board) -> BrowserTab {
   tab = open_blank_tab()
   tab.store(:local, "board", json.encode(board))
@@ -65,6 +96,15 @@ pub fn choose_backup(tab: BrowserTab, contents: [u8]) {
   tab.type(css("input[type=file]"), "backup.json")
 }
 
+// The CSV export, without its quotes.
+pub fn exported(tab: BrowserTab) -> List<Text> {
+  open_keeping(tab)
+  tab.click("The volunteers as CSV")
+  tab.click("Close")
+  file = tab.downloads().last() else panic("it was just downloaded")
+  file.text().replace("\u{feff}", "").replace("\"", "").lines().map(it => Text(it))
+}
+
 pub fn open_importer(tab: BrowserTab) {
   tab.click("More")
   tab.click("Import volunteers")
@@ -86,6 +126,8 @@ pub fn import_rows(tab: BrowserTab, text: Str) {
 pub fn figures(tab: BrowserTab) -> Text { tab.texts(css("#confirmed b")).join(" ") }
 
 pub fn places(tab: BrowserTab) -> Text { tab.texts(css("#places .headline")).join("") }
+
+pub fn question(tab: BrowserTab) -> Text { tab.texts(css("[role=alertdialog] p")).join(" ") }
 
 pub fn square(pair: Str) -> Text { css(".map [aria-label^=\"{pair}:\"]") }
 

@@ -439,6 +439,10 @@ pub fn Catalog.compounds_in(self, category: CategoryId) -> List<Trait> {
   @traits.filter(it => it.category == category and has_separator(it.name))
 }
 
+pub fn describe_split(compounds: [Trait]) -> Text {
+  "{compounds.map(it => "“{it.name}”").join(", ")} will be split."
+}
+
 // Returns the parts of each trait that's split. If this fails, the catalog is left part changed.
 pub fn Catalog.allow_several(edit self, id: CategoryId) -> Map<TraitId, List<TraitId>> {
   found = @categories.find_where(it => it.id == id) else fail CatalogError.missing

@@ -1,6 +1,6 @@
 // What difference each person makes to the coverage.
 import ./board { Board }
-import ./catalog { Pair }
+import ./catalog { Catalog, Pair, TraitId }
 import ./coverage { gaps, open_gaps, sole_pairs }
 import ./roster { Stage, Volunteer, VolunteerId }
 
@@ -74,11 +74,43 @@ pub fn best_backup(board: Board, pairs: [Pair]) -> (Volunteer, Size)? {
     .min_by(((person, count)) => (-count, person.stage != :invited))
 }
 
-// The impossible pairs that someone says they have. Either their card or the mark is a mistake.
+// The first trait is impossible with all of this person's traits in the second one's category.
+spec fn is_stranded(catalog: Catalog, person: Volunteer, id: TraitId, other: TraitId) -> Bool {
+  every partner in catalog.traits {
+    every it in catalog.traits {
+      if partner.id == other and it.category == partner.category {
+        catalog.impossible.has(Pair(id, it.id)) or not person.profile.traits.has(it.id)
+      }
+    }
+  }
+}
+
+// The impossible pairs that someone's other answers don't explain, as a Mac would explain Linux +
+// Xcode. Either their card or the mark is a mistake.
 pub fn conflicts(board: Board, person: Volunteer) -> List<Pair> {
   claim every pair: Pair {
-    result.has(pair) == (board.catalog.impossible.has(pair) and person.covers(pair))
+    result.has(pair)
+      == (board.catalog.impossible.has(pair)
+        and person.covers(pair)
+        and (is_stranded(board.catalog, person, pair.low, pair.high)
+          or is_stranded(board.catalog, person, pair.high, pair.low)))
   }
 
-  board.catalog.impossible.filter(pair => person.covers(pair))
+  board.catalog.impossible.filter(pair => {
+    person.covers(pair)
+      and not (is_explained(board.catalog, person, pair.low, pair.high)
+        and is_explained(board.catalog, person, pair.high, pair.low))
+  })
+}
+
+// Whether this person has something in the second trait's category that the first can go with.
+fn is_explained(catalog: Catalog, person: Volunteer, id: TraitId, other: TraitId) -> Bool {
+  claim result == not is_stranded(catalog, person, id, other)
+
+  partner = catalog.traits.first_where(it => it.id == other) else return false
+  catalog.traits.any(it => {
+    it.category == partner.category
+      and person.profile.traits.has(it.id)
+      and not catalog.impossible.has(Pair(id, it.id))
+  })
 }

@@ -1,4 +1,5 @@
-import ./helpers { board_of, names_of }
+import ./helpers { board_of, ids_of, names_of, pair_of }
+import ./roster { Profile }
 
 test "the best backup has the most of a tester's pairs, and hasn't declined or gone quiet" {
   board = board_of([
@@ -30,4 +31,22 @@ test "each person is listed with the pairs that only they test, or the gaps that
     "Linux + Vim, Linux + Small",
     "",
   ]
+}
+
+fn flagged(setup: Str, marks: [Str]) -> List<Text> {
+  var board = board_of([])
+  for category in copy board.catalog.categories { board.allow_several(category.id) }
+  for mark in marks { board.set_impossible(pair_of(board, mark), true) }
+  board.add_volunteer(Profile { name: "Ann", traits: ids_of(board, setup) }, :active, Clock.now())
+  names_of(board, conflicts(board, board.roster.volunteers[0]))
+}
+
+test flagged {
+  "Linux Xcode", ["Linux Xcode"]                      => ["Linux + Xcode"]
+  "Mac Linux Xcode", ["Linux Xcode"]                  => ["Linux + Xcode"]
+  "Linux Vim Xcode", ["Linux Xcode"]                  => ["Linux + Xcode"]
+  "Mac Linux Xcode Small", ["Linux Xcode"]            => ["Linux + Xcode"]
+  "Mac Linux Vim Xcode", ["Linux Xcode"]              => []
+  "Mac Linux Vim Xcode", ["Linux Xcode", "Mac Vim"]   => []
+  "Mac Linux Vim Xcode", ["Linux Xcode", "Mac Xcode"] => ["Linux + Xcode", "Mac + Xcode"]
 }

@@ -1,6 +1,7 @@
 // Reads and writes a spreadsheet of volunteers, as CSV.
 import csv
 import unicode
+import ./answers { join_answers }
 import ./board { Board }
 import ./catalog { Catalog, is_same_name }
 import ./roster { Stage }
@@ -118,7 +119,7 @@ pub fn write_sheet(board: Board) -> Text {
     traits = board.catalog.look_up(profile.traits)
     var cells: List<Text> = [profile.name, profile.email, person.stage.label, profile.note]
     for category in board.catalog.categories {
-      cells.push(traits.first_where(it => it.category == category.id)?.name else "")
+      cells.push(join_answers(traits.filter(it => it.category == category.id).map(it => it.name)))
     }
 
     writer.write_row(cells)

@@ -2,7 +2,7 @@
 import icons { Icon }
 import widgets/toasts
 import ../rules/board { Board }
-import ../rules/catalog { CatalogError, Category, Trait }
+import ../rules/catalog { CatalogError, Category, Trait, describe_split }
 import ../state
 
 // Makes a change, or else says why it was refused and returns false.
@@ -45,6 +45,16 @@ pub view CategoryEditor(category: Category) {
       </button>
     </div>
     <EarlierNames names={category.earlier_names}/>
+    <label class="several">
+      <input
+        type="checkbox"
+        role="switch"
+        aria-label="Several answers for {category.name}"
+        checked={category.allows_several}
+        on.change={if checked { allow_several(category) } else { allow_one(category) }}
+      />
+      "Several answers"
+    </label>
     for it in state.board.catalog.traits_in(category.id) { <TraitLine item={it}/> }
     <form class="line" on.submit={add()}>
       <input
@@ -75,6 +85,32 @@ view EarlierNames(names: [Text]) {
 
 fn holders(item: Trait) -> Size {
   state.board.roster.volunteers.count(it => it.profile.traits.has(item.id))
+}
+
+action allow_several(category: Category) {
+  skip if running
+
+  // Another tab may have only just added a trait that would be split.
+  state.catch_up()
+  compounds = state.board.catalog.compounds_in(category.id)
+  if compounds.is_empty()
+      or await state.confirm(
+        "Split {compounds.size.with_noun("trait", "traits")} in {category.name}?",
+        detail: "{describe_split(compounds)} Each is then removed, with its impossible marks, and its people get the parts.",
+        accept: "Split",
+      ) {
+    attempt("{category.name} now allows several answers.", it => it.allow_several(category.id))
+  }
+}
+
+fn allow_one(category: Category) {
+  id = category.id
+  state.change("{category.name} now allows one answer.", it => it.allow_one(id)) catch error {
+    toasts.show(
+      "{error.cards.with_noun("card has", "cards have")} several answers for {category.name}, so it can't be switched off.",
+      kind: :error,
+    )
+  }
 }
 
 // Giving a trait its neighbor's name merges the two, which tidies "Mac" and "macOS" after an

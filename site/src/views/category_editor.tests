@@ -1,6 +1,9 @@
-import test_tabs { BrowserTab, css, open_tab }
+import json
+import test_tabs { BrowserTab, css, open_blank_tab, open_tab }
+import ../rules/roster { Profile }
 import ../testing {
-  choose_backup, column, enter, import_rows, open_board, open_keeping, two_by_two,
+  choose_backup, column, enter, exported, figures, import_rows, open_board, open_keeping, question,
+  two_by_two,
 }
 
 with test_tabs
@@ -15,15 +18,6 @@ fn after_merging_ubuntu() -> BrowserTab {
   tab.click("Merge")
   import_rows(tab, sign_ups)
   tab
-}
-
-// The CSV export, without its quotes.
-fn exported(tab: BrowserTab) -> List<Text> {
-  open_keeping(tab)
-  tab.click("The volunteers as CSV")
-  tab.click("Close")
-  file = tab.downloads().last() else panic("it was just downloaded")
-  file.text().replace("\u{feff}", "").replace("\"", "").lines().map(it => Text(it))
 }
 
 fn gap_names(tab: BrowserTab) -> List<Text> {
@@ -102,4 +96,124 @@ test "a name that only changes its case, or changes back, isn't listed as an ear
   enter(tab, "Rename the category OS", "System")
   enter(tab, "Rename the category System", "os")
   expect tab.texts(css(".earlier")) == ["Formerly System"]
+}
+
+const os_switch = "Several answers for OS"
+
+fn with_compounds() -> Board {
+  var board = Board()
+  category = board.add_category("OS")
+  for name in ["Mac", "Linux"] { _ = board.add_trait(category, name) }
+  for (name, answer) in [("Ann", "Mac, Linux"), ("Bob", "Windows;Linux")] {
+    traits = [board.add_trait(category, answer)]
+    board.add_volunteer(Profile { name, traits }, :waiting, Clock.now())
+  }
+
+  board
+}
+
+fn saved_board(tab: BrowserTab) -> Board { json.decode<Board>(tab.stored(:local, "board") else "") }
+
+test "switching on asks before it splits traits, and one Undo puts them together again" {
+  before = with_compounds()
+  tab = open_board(before)
+  tab.click("Setup")
+  tab.click(os_switch)
+  expect question(tab).starts_with("“Mac, Linux”, “Windows;Linux” will be split.")
+  tab.click("Cancel")
+  expect saved_board(tab) == before and not tab.is_checked(os_switch)
+
+  tab.click(os_switch)
+  tab.click("Split")
+  expect saved_board(tab).catalog.traits.map(it => it.name) == ["Mac", "Linux", "Windows"]
+  expect exported(tab)[1..] == ["Ann,,Waiting,,Mac; Linux", "Bob,,Waiting,,Linux; Windows"]
+
+  tab.click(os_switch)
+  expect tab.is_visible("2 cards have several answers for OS, so it can't be switched off.")
+  expect tab.is_checked(os_switch)
+  enter(tab, "Rename Mac", "Mac, Intel")
+  expect tab.is_visible(CatalogError.compound.message) and tab.value("Rename Mac") == "Mac"
+
+  tab.click("Undo the last change")
+  expect saved_board(tab) == before and not tab.is_checked(os_switch)
+}
+
+test "a split that would pass eighty traits says so, and leaves the switch off" {
+  var board = with_compounds()
+  _ = board.add_trait(1, List.filled_by(78, n => "BSD {n}").join(";"))
+  tab = open_board(board)
+  tab.click("Setup")
+  tab.click(os_switch)
+  tab.click("Split")
+  expect tab.is_visible("The board has no room for more traits.")
+  expect saved_board(tab) == board and not tab.is_checked(os_switch)
+}
+
+test "the question names a trait that another tab has only just added" {
+  var board = two_by_two()
+  tab = open_board(board)
+  tab.click("Setup")
+  _ = board.add_trait(1, "Mac, BSD")
+  tab.store(:local, "board", json.encode(board), is_heard: false)
+  tab.click(os_switch)
+  expect question(tab).starts_with("“Mac, BSD” will be split.")
+}
+
+test "the sample's switches are off, and one goes on and off without a question" {
+  tab = open_tab("/")
+  expect tab.has_text(css("#confirmed .headline"), " 121 of 199 pairs")
+  expect tab.has_text(css(".verdict"), "6 invitations would fill 26 of 70 open gaps.")
+  before = figures(tab)
+  for is_on in [true, false] {
+    tab.click("Setup")
+    expect tab.count(css("[role=switch]")) == 5
+    tab.click("Several answers for Editor")
+    expect tab.count(css("dialog")) == 0 and figures(tab) == before
+    expect saved_board(tab).catalog.categories.map(it => it.allows_several)
+      == [false, is_on, false, false, false]
+    tab.click("Coverage")
+    expect tab.has_text(css(".verdict"), "6 invitations would fill 26 of 70 open gaps.")
+  }
+}
+
+// This is how the page wrote a board before categories had a switch.
+const before_switches = `
+  {
+    "catalog": {
+      "categories": [
+        {"id": 1, "name": "OS", "earlier_names": []},
+        {"id": 4, "name": "Editor", "earlier_names": []}
+      ],
+      "traits": [
+        {"id": 2, "category": 1, "name": "Mac", "earlier_names": ["Mac; Intel"]},
+        {"id": 3, "category": 1, "name": "Mac, Linux", "earlier_names": []},
+        {"id": 5, "category": 4, "name": "Vim", "earlier_names": []}
+      ],
+      "impossible": [],
+      "next_id": 6
+    },
+    "roster": {
+      "places": 5,
+      "volunteers": [
+        {"id": 1, "profile": {"name": "Ann", "email": "", "note": "", "traits": [3, 5]}, "stage": "active", "since": "2027-01-01T09:00:00Z"}
+      ],
+      "next_id": 2
+    },
+    "is_sample": false
+  }
+  `
+
+test "an older board or backup opens with every switch off, and nothing split" {
+  tab = open_blank_tab()
+  is_backup = each(false, true)
+  if not is_backup { tab.store(:local, "board", before_switches) }
+  tab.visit("/")
+  if is_backup {
+    choose_backup(tab, before_switches.bytes)
+    tab.click("Replace")
+  }
+
+  expect figures(tab) == "0 1 0 1" and gap_names(tab) == ["Mac + Vim"]
+  tab.click("Setup")
+  expect not tab.is_checked(os_switch) and not tab.is_checked("Several answers for Editor")
 }

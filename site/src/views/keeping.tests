@@ -2,7 +2,8 @@ import json
 import test_tabs { BrowserTab, css, open_blank_tab, open_tab }
 import ../rules/roster { Profile }
 import ../testing {
-  choose_backup, figures, open_board, open_keeping, places, small_beta, suggested, two_by_two,
+  choose_backup, figures, open_board, open_keeping, places, question, small_beta, suggested,
+  two_by_two,
 }
 
 with test_tabs
@@ -20,8 +21,6 @@ test "a backup carries the whole board to another browser" {
   other.click("Replace")
   expect figures(other) == "1 4 2 4" and suggested(other) == ["Flo", "Ed"]
 }
-
-fn question(tab: BrowserTab) -> Text { tab.texts(css("[role=alertdialog] p")).join(" ") }
 
 test "restoring a backup first names the refusals that it would forget" {
   var board = two_by_two()

@@ -56,9 +56,12 @@ view Facts(person: Volunteer) {
 
   <dl class="facts">
     for category in state.board.catalog.categories {
+      names = @traits.filter(it => it.category == category.id).map(it => it.name)
       <div>
         <dt>{category.name}</dt>
-        <dd>{@traits.first_where(it => it.category == category.id)?.name else "Not given"}</dd>
+        <dd>
+          {if names.is_empty() { "Not given" } else { names.join(", ") }}
+        </dd>
       </div>
     }
     <div><dt>"Last moved"</dt><dd><RelativeTime at={person.since} is_past={true}/></dd></div>

@@ -58,7 +58,11 @@ pub view PersonForm(person: Volunteer?) {
           "Email" <input inputmode="email" autocomplete="off" value={edit @draft.email}/>
         </label>
         for category in state.board.catalog.categories {
-          <TraitField category={category} chosen={edit @draft.traits}/>
+          if category.allows_several {
+            <TraitTicks category={category} chosen={edit @draft.traits}/>
+          } else {
+            <TraitField category={category} chosen={edit @draft.traits}/>
+          }
         }
       </div>
       <label>"Note" <textarea value={edit @draft.note}></textarea></label>
@@ -91,4 +95,21 @@ view TraitField(category: Category, edit chosen: List<TraitId>) {
       for it in @traits { <option value={it.id}>{it.name}</option> }
     </select>
   </label>
+}
+
+view TraitTicks(category: Category, edit chosen: List<TraitId>) {
+  fn tick(id: TraitId, is_ticked: Bool) {
+    @chosen.retain(other => other != id)
+    if is_ticked { @chosen.push(id) }
+  }
+
+  <fieldset class="ticks">
+    <legend>{category.name}</legend>
+    for it in state.board.catalog.traits_in(category.id) {
+      <label>
+        <input type="checkbox" checked={@chosen.has(it.id)} on.change={tick(it.id, checked)}/>
+        {it.name}
+      </label>
+    }
+  </fieldset>
 }

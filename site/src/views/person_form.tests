@@ -1,7 +1,10 @@
 import json
-import test_tabs { css, open_tab }
+import test_tabs { css, open_tab, role }
 import ../rules/helpers { board_of }
-import ../testing { figures, open_board, places, small_beta, squares, suggested }
+import ../testing {
+  add_by_ticks, column, exported, figures, open_board, open_with_several, places, small_beta,
+  squares, suggested, three_by_two,
+}
 
 with test_tabs
 
@@ -112,4 +115,45 @@ test "saying yes to removing Ann doesn't remove whoever has her id on a restored
   tab.store(:local, "board", restored, is_heard: false)
   tab.click("Remove the card")
   expect tab.stored(:local, "board") == restored
+}
+
+test "someone with several answers has every pair of them, and holds one place" {
+  tab = open_with_several()
+  expect figures(tab) == "0 3 0 1" and places(tab) == "1 free 1 of 2 places held"
+  expect tab.texts(css("#lane-active .traits li")) == ["Mac", "Linux", "Vim", "Xcode"]
+  expect tab.texts(css(".person:has(.danger) .name")) == ["Cy"]
+  tab.click("Cy")
+  expect tab.texts(css(".facts dd"))[..2] == ["Mac, Linux", "Xcode"]
+  expect tab.texts(css("#conflicts button")) == ["Linux + Xcode"]
+  tab.click("Close")
+  tab.click("Coverage")
+  expect tab.texts(css("#hard-to-lose .badge")) == ["Only tester of 3 pairs"]
+  expect suggested(tab) == ["Bob"] and tab.texts(css("#suggested .badge")) == ["+1 pair"]
+  expect tab.texts(css("#suggested small")) == ["Linux · Windows · Vim"]
+  tab.click("Gaps")
+  expect column(tab, 1) == "Windows + Vim"
+}
+
+test "the form shows a card's ticks, and the export has them in Setup's order" {
+  tab = open_board(three_by_two())
+  add_by_ticks(tab, "Ann", "Vim Windows Linux")
+  tab.click("Ann")
+  tab.click("Edit")
+  expect ["Mac", "Linux", "Windows"].map(it => tab.is_checked(role(:checkbox, it)))
+    == [false, true, true]
+  for name in ["Linux", "Mac", "Vim"] { tab.click(role(:checkbox, name)) }
+  tab.click("Save")
+  expect exported(tab)[1] == "Ann,,Waiting,,Mac; Windows,"
+}
+
+test "a form can't save two systems once another tab has switched several answers off" {
+  tab = open_board(three_by_two())
+  other = open_tab("/")
+  tab.click("Add volunteer")
+  tab.type("Name", "Ann")
+  for name in ["Mac", "Linux"] { tab.click(role(:checkbox, name)) }
+  other.click("Setup")
+  other.click("Several answers for OS")
+  tab.click("Save")
+  expect exported(tab)[1] == "Ann,,Waiting,,Linux,"
 }
