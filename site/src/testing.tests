@@ -73,6 +73,14 @@ pub fn open_with_several() -> BrowserTab {
   tab
 }
 
+// The same, with Mac + Vim struck out for Ann, and with Di waiting. This ends on the first screen.
+pub fn open_with_strike() -> BrowserTab {
+  tab = open_with_several()
+  for label in ["Ann", "Strike out Mac + Vim", "Close", "Coverage"] { tab.click(label) }
+  add_by_ticks(tab, "Di", "Mac Windows Vim")
+  tab
+}
+
 pub fn open_board(board: Board) -> BrowserTab {
   tab = open_blank_tab()
   tab.store(:local, "board", json.encode(board))

@@ -1,7 +1,9 @@
 // Everything that the page saves. Only its methods can change it, so its claims cover every change.
 import json { Json }
 import ./catalog { Catalog, CatalogError, CategoryId, Pair, Trait, TraitId, is_setup, keeps_marks }
-import ./roster { Places, Profile, Roster, Stage, Volunteer, VolunteerId, keeps_refusals }
+import ./roster {
+  Places, Profile, Roster, Stage, Volunteer, VolunteerId, keeps_refusals, keeps_strikes,
+}
 
 pub type Board {
   pub readonly catalog: Catalog,
@@ -16,6 +18,12 @@ pub type Board {
   }
   claim every method except [set_impossible, merge_trait, clear] {
     keeps_marks(old @catalog, @catalog)
+  }
+  claim every it in @roster.volunteers {
+    every pair in it.struck { it.has_both(pair) }
+  }
+  claim every method except [set_struck, merge_trait, remove_volunteer, clear] {
+    keeps_strikes(old @roster.volunteers, @roster.volunteers)
   }
 
 // A board as it's written in the browser or in a backup. Its cards may not fit its catalog, since
@@ -83,6 +91,28 @@ pub fn Board.update_volunteer(edit self, id: VolunteerId, profile: Profile) {
   }
 
   @roster.update(id, Profile { ..profile, traits: @catalog.settle(profile.traits) })
+}
+
+pub fn Board.set_struck(edit self, id: VolunteerId, pair: Pair, is_struck: Bool) {
+  claim identical(@catalog, old @catalog) and @roster.places == old @roster.places
+  claim @roster.volunteers.size == old @roster.volunteers.size
+  claim every at, before in old @roster.volunteers {
+    card = @roster.volunteers[at]
+    if before.id != id {
+      card == before
+    } else {
+      card == Volunteer { ..before, struck: card.struck } and every other: Pair {
+        card.struck.has(other)
+          == if other == pair {
+            is_struck and card.has_both(pair)
+          } else {
+            before.struck.has(other)
+          }
+      }
+    }
+  }
+
+  @roster.set_struck(id, pair, is_struck)
 }
 
 pub fn Board.remove_volunteer(edit self, id: VolunteerId) {
@@ -186,6 +216,30 @@ pub fn Board.merge_trait(edit self, id: TraitId, into: TraitId) {
     }
   }
 
+  // The kept trait's pair is struck only if it was under each of the two that the person had.
+  claim if succeeds {
+    every at, before in old @roster.volunteers {
+      card = @roster.volunteers[at]
+      every other: TraitId {
+        if other != into and card.has_both(Pair(into, other)) {
+          card.struck.has(Pair(into, other)) == every name in [id, into] {
+            if before.profile.traits.has(name) { before.struck.has(Pair(name, other)) }
+          }
+        }
+      }
+    }
+  }
+
+  claim if succeeds {
+    every at, before in old @roster.volunteers {
+      every pair: Pair {
+        if not pair.has(into) and not pair.has(id) {
+          @roster.volunteers[at].struck.has(pair) == before.struck.has(pair)
+        }
+      }
+    }
+  }
+
   // What was impossible under either name still is, and nothing else has become so.
   claim if succeeds {
     every other in @catalog.traits {
@@ -211,12 +265,7 @@ pub fn Board.merge_trait(edit self, id: TraitId, into: TraitId) {
     fail CatalogError.gone
   }
 
-  @roster.revise_traits(ids => if ids.has(into) {
-    ids.filter(it => it != id)
-  } else {
-    ids.map(it => if it == id { into } else { it })
-  })
-
+  @roster.merge_trait(id, into)
   @catalog.add_earlier_names(into, item.earlier_names + [item.name])
   @catalog.copy_marks(id, into)
   @catalog.remove_trait(id)

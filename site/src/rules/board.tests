@@ -1,5 +1,5 @@
 import json
-import ./helpers { board_of, ids_of }
+import ./helpers { board_of, ids_of, names_of, pair_of }
 
 fn setups(board: Board) -> List<Text> {
   board.roster.volunteers.map(it => board.catalog.labels(it.profile.traits).join(" "))
@@ -142,4 +142,44 @@ test "switching off is refused until no card has several, and a merge leaves eac
   expect board.roster.volunteers.all(it => it.profile.traits == [3, 5])
   board.allow_one(1)
   expect not board.catalog.allows_several(1)
+}
+
+// Ann has Vim, Small and these systems, and has these pairs struck out. Mac is merged into Linux.
+fn struck_after_merge(held: Str, strikes: [Str]) -> List<Text> {
+  var board = board_of([])
+  board.allow_several(1)
+  traits = ids_of(board, "{held} Vim Small")
+  board.add_volunteer(Profile { name: "Ann", traits }, :active, Clock.now())
+  for names in strikes { board.set_struck(1, pair_of(board, names), true) }
+  board.merge_trait(2, 3)
+  names_of(board, board.roster.volunteers[0].struck)
+}
+
+test struck_after_merge {
+  "Mac", ["Mac Vim"]                      => ["Linux + Vim"]
+  "Linux", ["Linux Vim", "Mac Small"]     => ["Linux + Vim"]
+  "Mac Linux", ["Mac Vim", "Linux Small"] => []
+  "Mac Linux", ["Mac Vim", "Linux Vim"]   => ["Linux + Vim"]
+  "Mac Linux", ["Vim Small"]              => ["Vim + Small"]
+}
+
+test "a strike goes with a trait that's split or removed, and the others stay" {
+  var board = with_systems(["Mac, Linux"])
+  traits = board.roster.volunteers[0].profile.traits + ids_of(board, "Small")
+  board.update_volunteer(1, Profile { name: "Ann", traits })
+  for pair in board.catalog.possible_pairs() { board.set_struck(1, pair, true) }
+  expect board.roster.volunteers[0].struck.size == 3
+  match each(0..3) {
+    0 => board.allow_several(1)
+    1 => board.remove_trait(traits[0])
+    else => board.remove_category(1)
+  }
+
+  expect names_of(board, board.roster.volunteers[0].struck) == ["Vim + Small"]
+}
+
+test "a backup's strike is dropped if its card lacks one of the traits" {
+  board = board_of([("Ann", :active, "Mac Vim")])
+  edited = json.encode(board).replace(`"struck":[]`, `"struck":[{"low":3,"high":5}]`)
+  expect edited != json.encode(board) and json.decode<Board>(edited) == board
 }

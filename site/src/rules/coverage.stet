@@ -11,7 +11,7 @@ pub table Status | label: Str            | is_gap: Bool {
   open           | "Open gap"            | true
 }
 
-// How many people at each stage have both traits of a pair.
+// How many people at each stage have both traits of a pair, and haven't had it struck out.
 pub data Tally { key pair: Pair, active: Size, invited: Size, waiting: Size }
 
 pub fn Tally.status(self) -> Status {
@@ -31,7 +31,10 @@ spec fn testers(board: Board, pair: Pair, stage: Stage) -> Int {
   claim (result > 0) == any it in board.roster.volunteers { it.stage == stage and it.covers(pair) }
 
   board.roster.volunteers.count(it => {
-    it.stage == stage and it.profile.traits.has(pair.low) and it.profile.traits.has(pair.high)
+    it.stage == stage
+      and it.profile.traits.has(pair.low)
+      and it.profile.traits.has(pair.high)
+      and not it.struck.has(pair)
   })
 }
 

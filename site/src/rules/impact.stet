@@ -74,6 +74,16 @@ pub fn best_backup(board: Board, pairs: [Pair]) -> (Volunteer, Size)? {
     .min_by(((person, count)) => (-count, person.stage != :invited))
 }
 
+// The possible pairs on someone's card, whether or not they're struck out.
+pub fn pairs_on_card(board: Board, person: Volunteer) -> List<Pair> {
+  claim result.all_distinct(pair => pair)
+  claim every pair: Pair {
+    result.has(pair) == (board.catalog.possible_pairs().has(pair) and person.has_both(pair))
+  }
+
+  board.catalog.possible_pairs().filter(pair => person.has_both(pair))
+}
+
 // The first trait is impossible with all of this person's traits in the second one's category.
 spec fn is_stranded(catalog: Catalog, person: Volunteer, id: TraitId, other: TraitId) -> Bool {
   every partner in catalog.traits {
@@ -91,13 +101,13 @@ pub fn conflicts(board: Board, person: Volunteer) -> List<Pair> {
   claim every pair: Pair {
     result.has(pair)
       == (board.catalog.impossible.has(pair)
-        and person.covers(pair)
+        and person.has_both(pair)
         and (is_stranded(board.catalog, person, pair.low, pair.high)
           or is_stranded(board.catalog, person, pair.high, pair.low)))
   }
 
   board.catalog.impossible.filter(pair => {
-    person.covers(pair)
+    person.has_both(pair)
       and not (is_explained(board.catalog, person, pair.low, pair.high)
         and is_explained(board.catalog, person, pair.high, pair.low))
   })

@@ -17,12 +17,56 @@ pub table Stage | label: Str   | holds_place: Bool {
 // What a person has told us. They have a trait for each answer that they gave.
 pub data Profile { name: Text, email: Text = "", note: Text = "", traits: List<TraitId> = [] }
 
-pub data Volunteer { key id: VolunteerId, profile: Profile, stage: Stage, since: Moment }
+// `struck` has the pairs that don't count for them, although they have both traits.
+pub data Volunteer {
+  key id: VolunteerId,
+  profile: Profile,
+  stage: Stage,
+  since: Moment,
+  struck: List<Pair> = [],
+}
 
-pub fn Volunteer.covers(self, pair: Pair) -> Bool {
+pub fn Volunteer.has_both(self, pair: Pair) -> Bool {
   claim result == every id in [pair.low, pair.high] { @profile.traits.has(id) }
 
   @profile.traits.has(pair.low) and @profile.traits.has(pair.high)
+}
+
+pub fn Volunteer.covers(self, pair: Pair) -> Bool {
+  claim result
+    == (not @struck.has(pair) and every id in [pair.low, pair.high] { @profile.traits.has(id) })
+
+  @has_both(pair) and not @struck.has(pair)
+}
+
+// A strike goes when either of its traits does.
+pub fn Volunteer.with_profile(self, profile: Profile) -> Volunteer {
+  claim result == Volunteer { ..self, profile, struck: result.struck }
+  claim every pair: Pair {
+    result.struck.has(pair) == (@struck.has(pair) and result.has_both(pair))
+  }
+
+  struck = @struck.filter(pair => profile.traits.has(pair.low) and profile.traits.has(pair.high))
+  Volunteer { ..self, profile, struck }
+}
+
+// A pair that counted under either name still does.
+fn Volunteer.merge_trait(edit self, id: TraitId, into: TraitId) {
+  if not @profile.traits.has(id) { return }
+  had_both = @profile.traits.has(into)
+  still_struck = @profile.traits.filter(other => {
+    other != id
+      and @struck.has(Pair(id, other))
+      and (not had_both or @struck.has(Pair(into, other)))
+  })
+
+  @struck.retain(pair => not pair.has(id) and not pair.has(into))
+  @struck += still_struck.map(other => Pair(into, other))
+  @profile.traits = if had_both {
+    @profile.traits.filter(it => it != id)
+  } else {
+    @profile.traits.map(it => if it == id { into } else { it })
+  }
 }
 
 fn Volunteer.enter(edit self, stage: Stage, now: Moment) {
@@ -47,6 +91,16 @@ pub spec fn keeps_refusals(before: [Volunteer], after: [Volunteer]) -> Bool {
   every at, it in before {
     if it.stage == :declined {
       at < after.size and after[at].id == it.id and after[at].stage == :declined
+    }
+  }
+}
+
+// A strike stays for just as long as its card has both traits, and none is added.
+pub spec fn keeps_strikes(before: [Volunteer], after: [Volunteer]) -> Bool {
+  before.size <= after.size and every at, card in after {
+    every pair: Pair {
+      card.struck.has(pair)
+        == (at < before.size and before[at].struck.has(pair) and card.has_both(pair))
     }
   }
 }
@@ -88,11 +142,22 @@ pub fn Roster.update(edit self, id: VolunteerId, profile: Profile) {
   claim @volunteers.size == old @volunteers.size
   claim every at, before in old @volunteers { @volunteers[at].stage == before.stage }
   claim every at, before in old @volunteers {
-    @volunteers[at] == if before.id == id { Volunteer { ..before, profile } } else { before }
+    @volunteers[at] == if before.id == id { before.with_profile(profile) } else { before }
   }
 
   found = @volunteers.find_where(it => it.id == id) else return
-  @volunteers[found].profile = profile
+  @volunteers[found] = @volunteers[found].with_profile(profile)
+}
+
+// Another tab may have just taken one of the traits off the card, and then there's nothing to strike.
+pub fn Roster.set_struck(edit self, id: VolunteerId, pair: Pair, is_struck: Bool) {
+  found = @volunteers.find_where(it => it.id == id) else return
+  edit person = @volunteers[found]
+  if not is_struck {
+    person.struck.retain(it => it != pair)
+  } else if person.covers(pair) {
+    person.struck.push(pair)
+  }
 }
 
 pub fn Roster.remove(edit self, id: VolunteerId) {
@@ -108,13 +173,17 @@ pub fn Roster.remove(edit self, id: VolunteerId) {
 pub fn Roster.revise_traits(edit self, revise: pure fn([TraitId]) -> List<TraitId>) {
   claim @volunteers.size == old @volunteers.size
   claim every at, before in old @volunteers {
-    @volunteers[at] == Volunteer {
-      ..before,
-      profile: Profile { ..before.profile, traits: revise(before.profile.traits) },
-    }
+    @volunteers[at]
+      == before.with_profile(Profile { ..before.profile, traits: revise(before.profile.traits) })
   }
 
-  for edit it in @volunteers { it.profile.traits = revise(it.profile.traits) }
+  for edit it in @volunteers {
+    it = it.with_profile(Profile { ..it.profile, traits: revise(it.profile.traits) })
+  }
+}
+
+pub fn Roster.merge_trait(edit self, id: TraitId, into: TraitId) {
+  for edit it in @volunteers { it.merge_trait(id, into) }
 }
 
 // Someone who has declined has to volunteer again before anything else can happen to them.

@@ -47,6 +47,7 @@ fn only_invites(before: Board, after: Board) -> Bool {
       card = after.roster.volunteers[at]
       card.id == was.id
         and card.profile == was.profile
+        and card.struck == was.struck
         and (card.stage == was.stage or (was.stage == :waiting and card.stage == :invited))
     }
 }

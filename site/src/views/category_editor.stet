@@ -96,7 +96,7 @@ action allow_several(category: Category) {
   if compounds.is_empty()
       or await state.confirm(
         "Split {compounds.size.with_noun("trait", "traits")} in {category.name}?",
-        detail: "{describe_split(compounds)} Each is then removed, with its impossible marks, and its people get the parts.",
+        detail: "{describe_split(compounds)} Each is then removed, with its impossible marks and strikes, and its people get the parts.",
         accept: "Split",
       ) {
     attempt("{category.name} now allows several answers.", it => it.allow_several(category.id))

@@ -14,6 +14,10 @@ pub view Help() {
       " until someone who has it is invited, and only confirmed once they're active."
     </p>
     <p>
+      "Someone with several answers in a category has every pair of their traits. If they don't use two "
+      "of them together, open their card and " <b>"strike out"</b> " that pair."
+    </p>
+    <p>
       "Inviting someone moves their card and holds a place. It sends no email, so copy the addresses "
       "from the top of the Invited lane."
     </p>

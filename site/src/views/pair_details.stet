@@ -18,6 +18,7 @@ table explain(status: Status) -> Str {
 pub view PairDetails(pair: Pair) {
   live status = state.tally_of.get(pair)?.status()
   live title = state.board.catalog.describe(pair)
+  live strikes = state.board.roster.volunteers.count(it => it.struck.has(pair))
 
   <Modal title={@title}>
     <p id="pair-status">
@@ -39,7 +40,11 @@ pub view PairDetails(pair: Pair) {
     for stage in stages {
       <Holders stage={stage} people={state.ranked(stage).filter(it => it.covers(pair))}/>
     }
-    if not state.board.roster.volunteers.any(it => it.covers(pair)) {
+    if @strikes > 0 {
+      <p class="muted">
+        "It's struck out for {@strikes.with_noun("volunteer who has", "volunteers who have")} both traits."
+      </p>
+    } else if not state.board.roster.volunteers.any(it => it.covers(pair)) {
       <p class="muted">"No volunteer has both of these traits."</p>
     }
   </Modal>

@@ -1,7 +1,9 @@
 // One volunteer's card in full, with the moves that are open to them.
+import icons { Icon }
 import widgets/relative_time { RelativeTime }
 import ../navigation
-import ../rules/impact { best_backup, conflicts }
+import ../rules/catalog { Pair }
+import ../rules/impact { best_backup, conflicts, pairs_on_card }
 import ../rules/roster { Stage, Volunteer, VolunteerId, can_move }
 import ../state
 import ./parts { ImpactBadge, Modal, NameButton, PairChips }
@@ -12,6 +14,7 @@ pub view PersonDetails(person: Volunteer) {
   <Modal title={person.profile.name}>
     <StagePicker person={person}/>
     <Facts person={person}/>
+    <Pairs person={person}/>
     <Impact person={person}/>
     if not @impossible.is_empty() {
       <section class="stack" id="conflicts">
@@ -72,6 +75,40 @@ view Facts(person: Volunteer) {
       <div class="whole"><dt>"Note"</dt><dd>{person.profile.note}</dd></div>
     }
   </dl>
+}
+
+fn set_struck(person: Volunteer, pair: Pair, is_struck: Bool) {
+  (id, verb) = (person.id, if is_struck { "Struck out" } else { "Brought back" })
+  state.change(
+    "{verb} {state.board.catalog.describe(pair)} for {person.profile.name}.",
+    it => it.set_struck(id, pair, is_struck),
+  )
+}
+
+view Pairs(person: Volunteer) {
+  live pairs = pairs_on_card(state.board, person)
+
+  if @pairs.is_empty() { return }
+  <section class="stack" id="pairs">
+    <p class="muted">
+      "Their pairs. Choose one to strike it out if they don't use the two together."
+    </p>
+    <div class="chips">
+      for pair in @pairs key pair {
+        (name, is_struck) = (state.board.catalog.describe(pair), person.struck.has(pair))
+        action_name = if is_struck { "Bring back" } else { "Strike out" }
+        <button
+          class="small"
+          class.struck={is_struck}
+          aria-label="{action_name} {name}"
+          on.click={set_struck(person, pair, not is_struck)}
+        >
+          {name}
+          <Icon name={if is_struck { icons.undo_2 } else { icons.x }}/>
+        </button>
+      }
+    </div>
+  </section>
 }
 
 table without_impact(stage: Stage) -> Str {

@@ -1,6 +1,9 @@
-import test_tabs { css, role }
+import test_tabs { BrowserTab, css, open_tab, role }
 import ../rules/helpers { board_of, pair_of }
-import ../testing { figures, open_board, places, small_beta, square, squares, suggested }
+import ../testing {
+  choose_backup, figures, open_board, open_keeping, open_with_several, open_with_strike, places,
+  small_beta, square, squares, suggested,
+}
 
 with test_tabs
 
@@ -57,4 +60,79 @@ test "a setup that's marked impossible is pointed out" {
   tab.click("Ann")
   expect tab.texts(css("#conflicts button")) == ["Mac + Small"]
   expect tab.texts(css("#impact .chips button")) == ["Vim + Small"]
+}
+
+fn struck(tab: BrowserTab) -> List<Text> { tab.texts(css("#pairs .struck")) }
+
+test "a struck pair counts nowhere, after a reload or in another browser too" {
+  var tab = open_with_strike()
+  match each("now", "reload", "backup") {
+    "reload" => tab.reload()
+    "backup" => {
+      open_keeping(tab)
+      tab.click("A full backup")
+      backup = copy tab.downloads()[0].body
+      tab = open_tab("/", browser: "laptop")
+      choose_backup(tab, backup)
+      tab.click("Replace")
+    }
+    else => {}
+  }
+
+  expect figures(tab) == "0 2 0 2"
+  expect tab.texts(css("#hard-to-lose .badge")) == ["Only tester of 2 pairs"]
+  expect suggested(tab) == ["Di"] and tab.texts(css("#suggested .badge")) == ["+2 pairs"]
+  expect tab.attribute(square("Mac + Vim"), "aria-label")
+    == "Mac + Vim: 0 active, 0 invited, 1 waiting"
+  tab.click(square("Mac + Vim"))
+  expect tab.texts(css("dialog .name")) == ["Di"]
+  expect tab.is_visible("It's struck out for 1 volunteer who has both traits.")
+}
+
+test "a person's possible pairs are listed, and a strike can be brought back or undone" {
+  tab = open_with_strike()
+  tab.click("Ann")
+  expect tab.texts(css("#pairs button")) == ["Mac + Vim", "Mac + Xcode", "Linux + Vim"]
+  expect struck(tab) == ["Mac + Vim"]
+  tab.click("Bring back Mac + Vim")
+  expect struck(tab) == [] and figures(tab) == "0 3 0 1"
+  tab.click("Close")
+  tab.click("Undo the last change")
+  expect figures(tab) == "0 2 0 2"
+}
+
+test "a strike lasts through a move and an edit, but not the loss of its trait" {
+  tab = open_with_strike()
+  for label in ["Ann", "Gone quiet", role(:button, "Active"), "Edit", "Windows", "Save", "Ann"] {
+    tab.click(label)
+  }
+
+  expect struck(tab) == ["Mac + Vim"]
+  for _ in 0..2 {
+    for label in ["Edit", role(:checkbox, "Mac"), "Save", "Ann"] { tab.click(label) }
+  }
+
+  expect struck(tab) == [] and figures(tab) == "0 4 0 0"
+}
+
+test "a form that was open keeps a strike from another tab" {
+  tab = open_with_several()
+  other = open_tab("/")
+  for label in ["Ann", "Edit"] { tab.click(label) }
+  for label in ["Ann", "Strike out Mac + Vim"] { other.click(label) }
+  tab.type("Note", "Away")
+  tab.click("Save")
+  expect struck(other) == ["Mac + Vim"] and other.is_visible("Away")
+}
+
+test "striking out a waiting person's pair changes the suggestions and the best backup" {
+  tab = open_board(small_beta())
+  for label in ["Flo", "Strike out Mac + Xcode", "Strike out Xcode + Small", "Close"] {
+    tab.click(label)
+  }
+
+  expect suggested(tab) == ["Ed"]
+  tab.click(square("Mac + Small"))
+  for label in ["Di", "Strike out Vim + Small", "Close", "Ann"] { tab.click(label) }
+  expect tab.texts(css("#backup")) == ["The best backup is Di (waiting), who has 1 of these."]
 }

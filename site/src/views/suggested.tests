@@ -156,3 +156,20 @@ test "any other change looks for the best choice again" {
   import_rows(tab, "Name,System,Editor,Size\nCy,Linux,Xcode,Large")
   expect suggested(tab) == ["Cy"]
 }
+
+test "so does a strike, even while an earlier list is being carried on" {
+  tab = open_board(
+    board_of(
+      [
+        ("Ann", :waiting, "Mac Vim Small"),
+        ("Bob", :waiting, "Linux Xcode Large"),
+        ("Cy", :waiting, "Linux Vim Large"),
+      ],
+      places: 2,
+    )
+  )
+  tab.click("Invite Ann")
+  expect suggested(tab) == ["Bob"]
+  for label in ["Bob", "Strike out Linux + Xcode", "Close"] { tab.click(label) }
+  expect suggested(tab) == ["Cy"]
+}
