@@ -166,10 +166,16 @@ pub fn Board.set_impossible(edit self, pair: Pair, is_impossible: Bool) {
   @catalog.set_impossible(pair, is_impossible)
 }
 
-pub fn Board.add_category(edit self, name: Str) -> CategoryId { @catalog.add_category(name) }
+pub fn Board.add_category(edit self, name: Str, allows_several: Bool = false) -> CategoryId {
+  @catalog.add_category(name, allows_several: allows_several)
+}
 
 pub fn Board.add_trait(edit self, category: CategoryId, name: Str) -> TraitId {
   @catalog.add_trait(category, name)
+}
+
+pub fn Board.find_or_add_traits(edit self, category: CategoryId, answers: [Text]) -> List<TraitId> {
+  @catalog.find_or_add_traits(category, answers)
 }
 
 pub fn Board.rename_category(edit self, id: CategoryId, name: Str) {

@@ -223,6 +223,22 @@ fn Catalog.compete(self, one: Trait, other: Trait) -> Bool {
   one.id == other.id or (one.category == other.category and not @allows_several(one.category))
 }
 
+// The given traits replace the known ones in their categories, and the other categories keep theirs.
+pub fn Catalog.replace_answers(self, known: [TraitId], given: [TraitId]) -> List<TraitId> {
+  claim every item in @traits {
+    result.has(item.id)
+      == if @traits.any(it => it.category == item.category and given.has(it.id)) {
+        given.has(item.id)
+      } else {
+        known.has(item.id)
+      }
+  }
+
+  answered = @traits.filter(it => given.has(it.id)).map(it => it.category)
+  dropped = @traits.filter(it => answered.has(it.category) and not given.has(it.id))
+  known.filter(id => not dropped.any(it => it.id == id)) + given.filter(id => not known.has(id))
+}
+
 // The traits that have these ids, in the order of their categories.
 pub fn Catalog.look_up(self, ids: [TraitId]) -> List<Trait> {
   @traits.filter(it => ids.has(it.id)).sorted_by(it => it.category)
@@ -341,14 +357,14 @@ fn Catalog.tidy_trait_name(self, category: CategoryId, typed: Str) -> Text {
   name
 }
 
-pub fn Catalog.add_category(edit self, name: Str) -> CategoryId {
+pub fn Catalog.add_category(edit self, name: Str, allows_several: Bool = false) -> CategoryId {
   claim @traits == old @traits
   claim remembers_category(old self, name) or only_adds_new_names(old self, self)
 
   if @category_named(name) is not none { fail CatalogError.taken }
   tidied = tidy_name(name)
   @release_category_name(tidied)
-  @categories.push(Category { id: @next_id, name: tidied })
+  @categories.push(Category { id: @next_id, name: tidied, allows_several })
   @next_id += 1
   @next_id - 1
 }

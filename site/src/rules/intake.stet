@@ -1,23 +1,32 @@
 // Brings a spreadsheet's people onto the board.
 import email { Email }
 import unicode
+import ./answers { split_answers }
 import ./board { Board }
-import ./catalog { CatalogError, TraitId, is_same_name, max_traits, only_adds_new_names }
+import ./catalog {
+  Catalog, CatalogError, CategoryId, Pair, TraitId, describe_split, is_same_name, max_traits,
+  only_adds_new_names,
+}
 import ./identity {
   Doubt, Identity, doubt_about, is_in_doubt, is_index_of, is_same_person, shares_address,
 }
-import ./roster { Profile, Stage, Volunteer, keeps_refusals }
+import ./roster { Profile, Stage, Volunteer, keeps_refusals, keeps_strikes }
 import ./sheet { Purpose, Row, Sheet, SheetError }
 
 // `problems` has a sentence for each row that was left out, `moves` for each card that a refusal
-// moved, and `unheeded` for each refusal that has to be recorded by hand.
+// moved, `unheeded` for each refusal that has to be recorded by hand, and `switches` for each
+// category that was switched to several answers.
 pub data Report {
   added: Int = 0,
   known: Int = 0,
   problems: List<Text> = [],
   moves: List<Text> = [],
   unheeded: List<Text> = [],
+  switches: List<Text> = [],
 }
+
+const too_many_traits =
+  "That makes more than {max_traits} traits. Leave out a column that has many answers."
 
 data BadRow { reason: Text }
 
@@ -115,8 +124,16 @@ pub fn take_in(edit board: Board, sheet: Sheet, purposes: [Purpose], now: Moment
     }
   }
 
-  claim only_adds_new_names(old board.catalog, board.catalog)
-  claim board.catalog.impossible == old board.catalog.impossible
+  // Only the switches that were asked for can change the traits and marks that were there.
+  claim if succeeds and after_switching(old board, sheet.headings, purposes) returns switched {
+    only_adds_new_names(switched.catalog, board.catalog)
+      and board.catalog.impossible == switched.catalog.impossible
+  }
+
+  claim if succeeds {
+    keeps_strikes(old board.roster.volunteers, board.roster.volunteers)
+  }
+
   claim board.roster.places == old board.roster.places
 
   // Each row is either taken in or reported.
@@ -130,6 +147,8 @@ pub fn take_in(edit board: Board, sheet: Sheet, purposes: [Purpose], now: Moment
   }
 
   check_purposes(purposes)
+  original = copy board
+  board = after_switching(original, sheet.headings, purposes)
   var report = Report {}
   var identities = board.roster.volunteers.map(it => Identity(it.profile))
   for done, row in sheet.rows {
@@ -155,7 +174,14 @@ pub fn take_in(edit board: Board, sheet: Sheet, purposes: [Purpose], now: Moment
     }
 
     traits = read_traits(edit board, sheet.headings, row, purposes)
-    is_new = enter(edit board, edit identities, Profile { ..given, traits }, stage, now)
+    is_new = enter(
+      edit board,
+      edit identities,
+      original.roster.volunteers,
+      Profile { ..given, traits },
+      stage,
+      now,
+    )
 
     // These two steps keep the proof quick.
     prove is_taken_in(board.roster.volunteers, row, purposes)
@@ -163,7 +189,29 @@ pub fn take_in(edit board: Board, sheet: Sheet, purposes: [Purpose], now: Moment
     if is_new { report.added += 1 } else { report.known += 1 }
   }
 
+  report.switches = describe_switches(original.catalog, board.catalog)
   report
+}
+
+// Switches on the board's categories that are to take several answers. A new category waits for its
+// first answer, as it does when it takes one.
+fn after_switching(take board: Board, headings: [Text], purposes: [Purpose]) -> Board {
+  for column, purpose in purposes {
+    if purpose != :several { continue }
+    category = board.catalog.category_known_as(headings[column]) else continue
+    if board.catalog.allows_several(category) { continue }
+    board.allow_several(category) catch _ { fail SheetError { message: too_many_traits } }
+  }
+
+  board
+}
+
+fn describe_switches(before: Catalog, after: Catalog) -> List<Text> {
+  after.categories.filter(it => it.allows_several and not before.allows_several(it.id)).map(it => {
+    news = "Several answers will be switched on for {it.name}."
+    compounds = before.compounds_in(it.id)
+    if compounds.is_empty() { news } else { "{news} {describe_split(compounds)}" }
+  })
 }
 
 table explain(doubt: Doubt, name: Str) -> Text {
@@ -186,10 +234,12 @@ fn Report.note_refusal(edit self, row: Row, given: Profile, card: Volunteer) {
   }
 }
 
-// Puts a row's person on the board, and returns true if they're new to it.
+// Puts a row's person on the board, and returns true if they're new to it. `original` has the cards
+// as they were before the import.
 fn enter(
   edit board: Board,
   edit identities: List<Identity>,
+  original: [Volunteer],
   given: Profile,
   stage: Stage,
   now: Moment,
@@ -236,14 +286,21 @@ fn enter(
     return true
   }
 
-  profile = revised(board.roster.volunteers[at].profile, given)
-  revise(edit board, at, profile, stage, now)
+  profile = revised(board.catalog, board.roster.volunteers[at].profile, given)
+  revise(edit board, at, profile, original.get(at)?.struck else [], stage, now)
   prove is_same_person(given, board.roster.volunteers[at].profile)
   identities[at] = Identity(profile)
   false
 }
 
-fn revise(edit board: Board, at: Int, profile: Profile, stage: Stage, now: Moment) {
+fn revise(
+  edit board: Board,
+  at: Int,
+  profile: Profile,
+  strikes: [Pair],
+  stage: Stage,
+  now: Moment,
+) {
   proved require 0 <= at < board.roster.volunteers.size
   claim board.roster.volunteers.size == old board.roster.volunteers.size
   claim keeps_stages(old board.roster.volunteers, board.roster.volunteers)
@@ -259,9 +316,14 @@ fn revise(edit board: Board, at: Int, profile: Profile, stage: Stage, now: Momen
     board.roster.volunteers[at].stage == old board.roster.volunteers[at].stage
   }
 
-  board.update_volunteer(board.roster.volunteers[at].id, profile)
+  id = board.roster.volunteers[at].id
+  board.update_volunteer(id, profile)
+
+  // If they signed up twice, their earlier row may have taken off a trait that this one gives back.
+  for pair in strikes { board.set_struck(id, pair, true) }
+
   if stage == :declined and yields_to_refusal(board.roster.volunteers[at].stage) {
-    board.move(board.roster.volunteers[at].id, :declined, now)
+    board.move(id, :declined, now)
   }
 }
 
@@ -301,14 +363,13 @@ fn read_stage(word: Str) -> Stage {
     else fail BadRow { reason: "has “{word}”, which isn't one of the board's stages" }
 }
 
-// The board keeps the last trait in each category, so a new answer replaces an old one.
-fn revised(take known: Profile, given: Profile) -> Profile {
+fn revised(catalog: Catalog, take known: Profile, given: Profile) -> Profile {
   claim result.email
     == if unicode.lower(old known.email).is_empty() { given.email } else { old known.email }
 
   if known.email.is_empty() { known.email = given.email }
   if known.note.is_empty() { known.note = given.note }
-  known.traits += given.traits.filter(id => not known.traits.has(id))
+  known.traits = catalog.replace_answers(known.traits, given.traits)
   known
 }
 
@@ -325,24 +386,37 @@ fn read_traits(
 
   var traits = List<TraitId>()
   for column, purpose in purposes {
-    if purpose == :category and not row.cells[column].is_empty() {
-      traits.push(find_or_add_trait(edit board, headings[column], row.cells[column]))
+    written = row.cells[column]
+    if purpose is not :category | :several or written.is_empty() { continue }
+    category = find_or_add_category(edit board, headings, purposes, headings[column])
+    answers = if board.catalog.allows_several(category) {
+      split_answers(written)
+    } else {
+      [written]
+    }
+
+    traits += board.find_or_add_traits(category, answers) catch _ {
+      fail SheetError { message: too_many_traits }
     }
   }
 
   board.catalog.settle(traits)
 }
 
-fn find_or_add_trait(edit board: Board, heading: Str, answer: Str) -> TraitId {
+fn find_or_add_category(
+  edit board: Board,
+  headings: [Text],
+  purposes: [Purpose],
+  heading: Str,
+) -> CategoryId {
   claim only_adds_new_names(old board.catalog, board.catalog)
 
-  category = (board.catalog.category_known_as(heading) else board.add_category(heading)) catch _ {
-    fail SheetError { message: "A column of traits needs a heading." }
+  if board.catalog.category_known_as(heading) is some(known) { return known }
+  allows_several = any column, it in purposes {
+    it == :several and is_same_name(headings[column], heading)
   }
 
-  (board.catalog.trait_known_as(category, answer) else board.add_trait(category, answer)) catch _ {
-    fail SheetError {
-      message: "That makes more than {max_traits} traits. Leave out a column that has many answers.",
-    }
+  board.add_category(heading, allows_several: allows_several) catch _ {
+    fail SheetError { message: "A column of traits needs a heading." }
   }
 }

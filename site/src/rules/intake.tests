@@ -1,5 +1,5 @@
 import csv
-import ./helpers { board_of }
+import ./helpers { board_of, names_of, pair_of }
 import ./sample { sample_board }
 import ./sheet { read_sheet, write_sheet }
 
@@ -216,4 +216,92 @@ test "a run of imports leaves the cards that a plain list would" (files: List<Li
     for row in rows { plainly_enter(edit cards, row) }
     expect rows_of(board) == cards.map(it => it.line())
   }
+}
+
+fn bring_as(edit board: Board, text: Str, purposes: [Purpose]) -> Report {
+  take_in(edit board, read_sheet(text), purposes, Clock.now())
+}
+
+test "a row's answers replace a person's, and a row with none leaves them" {
+  var board = board_of([("Ann", :active, "Mac Vim"), ("Bob", :active, "Mac")])
+  board.allow_several(1)
+  text = "Name,System\nAnn,\"linux, BSD\"\nBob,\" ; ,\""
+  purposes = [Purpose.person, each(Purpose.category, Purpose.several)]
+  expect bring_as(edit board, text, purposes) == Report { known: 2 }
+  expect rows_of(board)
+    == ["Ann,ann@example.com,Active,,Linux; BSD,Vim,", "Bob,bob@example.com,Active,,Mac,,"]
+}
+
+test "two columns add up if either is for several answers, and new categories keep their order" {
+  var board = Board()
+  (first, second) = each((Purpose.category, Purpose.several), (Purpose.several, Purpose.category))
+  text = "Name,Size,OS,os,Shell\nAnn,Small;ish,Mac;BSD,Linux;mac,"
+  expect bring_as(edit board, text, [:person, :category, first, second, :several]).switches
+    == ["Several answers will be switched on for OS."]
+  expect rows_of(board) == ["Ann,,Waiting,,Small;ish,Mac; BSD; Linux"]
+}
+
+test "a split or a cell that would pass eighty traits refuses the file" {
+  var board = board_of([])
+  many = List.filled_by(75, n => "BSD {n}").join(";")
+  is_split = each(true, false)
+  if is_split { _ = board.add_trait(1, many) }
+  text = "Name,System\nAnn,{if is_split { "Mac" } else { many }}"
+  expect bring_as(edit board, text, [:person, :several]) fails SheetError {
+    message: too_many_traits,
+  }
+}
+
+test "someone who signed up twice only loses a strike if the whole file takes its trait" {
+  var board = board_of([("Ann", :active, "Mac Vim Small")])
+  board.allow_several(1)
+  for names in ["Mac Vim", "Vim Small"] { board.set_struck(1, pair_of(board, names), true) }
+  _ = bring(edit board, "Name,System,Size\nAnn,Linux,Large\nAnn,Mac;Linux,")
+  expect names_of(board, board.roster.volunteers[0].struck) == ["Mac + Vim"]
+}
+
+// Each of these means something in CSV, to a spreadsheet, or in a list of answers.
+const awkward: List<Text> = [
+  "a", "A", "b", ", ", ",", ";", "(", ")", "\"", "'", "=", "+", "-", "@", "|", "\t", "\n", "\r",
+]
+
+type Spelling = List<u8> where it.size <= 5
+
+fn spell(numbers: [u8]) -> Text { numbers.map(it => awkward[it % awkward.size]).join("") }
+
+data Drawn { name: Spelling, answers: List<Spelling>, is_on: Bool }
+type DrawnCategories = List<Drawn> where it.size <= 3
+
+test "importing a board's own export changes nothing, whatever its names and switches" (
+  categories: DrawnCategories,
+  people: List<List<u8>>,
+  strikes: List<(u8, u8)>,
+) {
+  var board = board_of([("Ann", :active, "Mac Vim Small")])
+  for drawn in categories {
+    id = board.add_category(spell(drawn.name)) catch _ { continue }
+    for answer in drawn.answers {
+      _ = board.add_trait(id, spell(answer)) catch _ { continue }
+    }
+
+    if drawn.is_on {
+      board.allow_several(id) catch _ { continue }
+    }
+  }
+
+  (traits, pairs) = (copy board.catalog.traits, board.catalog.possible_pairs())
+  for at, picks in people {
+    held = picks.map(it => traits[it % traits.size].id)
+    board.add_volunteer(Profile { name: "Person {at}", traits: held }, :waiting, Clock.now())
+  }
+
+  for (who, which) in strikes {
+    person = copy board.roster.volunteers[who % board.roster.volunteers.size]
+    held = pairs.filter(pair => person.has_both(pair))
+    if not held.is_empty() { board.set_struck(person.id, held[which % held.size], true) }
+  }
+
+  var again = copy board
+  expect bring(edit again, write_sheet(board)) == Report { known: people.size + 1 }
+  expect again == board
 }

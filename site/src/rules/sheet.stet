@@ -17,13 +17,14 @@ pub data Sheet { headings: List<Text>, rows: List<Row> }
 pub data Row { line: Int, cells: List<Text> }
 pub data SheetError { message: Text }
 
-pub table Purpose | label: Str  | headings: List<Text> {
-  person          | "Name"      | ["name", "full name", "your name", "volunteer", "tester"]
-  email           | "Email"     | ["email", "e-mail", "email address", "your email"]
-  stage           | "Stage"     | ["stage", "status"]
-  note            | "Note"      | ["note", "notes", "comment", "comments"]
-  category        | "Traits"    | []
-  ignored         | "Leave out" | []
+pub table Purpose | label: Str        | headings: List<Text> {
+  person          | "Name"            | ["name", "full name", "your name", "volunteer", "tester"]
+  email           | "Email"           | ["email", "e-mail", "email address", "your email"]
+  stage           | "Stage"           | ["stage", "status"]
+  note            | "Note"            | ["note", "notes", "comment", "comments"]
+  category        | "Traits"          | []
+  several         | "Several answers" | []
+  ignored         | "Leave out"       | []
 }
 
 pub fn read_sheet(text: Str) -> Sheet {

@@ -143,6 +143,7 @@ view Preview(outcome: Outcome) {
           </p>
         }
         for refusal in report.unheeded { <p class="danger">{refusal}</p> }
+        for switch in report.switches { <p>{switch}</p> }
         for move in report.moves { <p>{move}</p> }
         if not report.problems.is_empty() {
           <p class="danger">"{report.problems.size.with_noun("row", "rows")} will be left out."</p>

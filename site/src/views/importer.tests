@@ -1,10 +1,11 @@
 import json
-import test_tabs { css, open_tab }
+import test_tabs { BrowserTab, css, open_tab }
 import ../rules/board { Board }
-import ../rules/helpers { ids_of }
+import ../rules/helpers { ids_of, pair_of }
 import ../rules/roster { Profile, Stage }
 import ../testing {
-  column, figures, open_board, open_importer, paste_rows, places, small_beta, suggested, two_by_two,
+  column, enter, exported, figures, import_rows, open_board, open_importer, open_with_strike,
+  paste_rows, places, small_beta, suggested, three_by_two, two_by_two,
 }
 
 with test_tabs
@@ -144,4 +145,74 @@ test "no refusal in a file goes unnoticed: it's recorded, or its line is named" 
     expect preview.count(it => it.starts_with("{card.profile.name} will move"))
       == if has_moved { 1 } else { 0 }
   }
+}
+
+test "choosing several answers switches the category on, and the preview names what's split" {
+  var board = two_by_two()
+  traits = [board.add_trait(1, "Mac, BSD")]
+  board.add_volunteer(Profile { name: "Ann", traits }, :waiting, Clock.now())
+  tab = open_board(board)
+  open_importer(tab)
+  paste_rows(tab, "Name,OS,Shell\nBob,Linux;bsd,sh;zsh")
+  expect tab.texts(css("#preview p")) == ["1 new volunteer."]
+  for heading in ["OS", "Shell"] { tab.type("Use of {heading}", "Several answers") }
+  expect tab.texts(css("#preview p"))[1..] == [
+    "Several answers will be switched on for OS. “Mac, BSD” will be split.",
+    "Several answers will be switched on for Shell.",
+  ]
+  tab.click("Import")
+  expect exported(tab)[1..] == ["Ann,,Waiting,,Mac; BSD,,", "Bob,,Waiting,,Linux; BSD,,sh; zsh"]
+  tab.click("Undo the last change")
+  expect tab.stored(:local, "board") == json.encode(board)
+}
+
+test "importing the board's own export keeps a strike" {
+  tab = open_with_strike()
+  before = tab.stored(:local, "board")
+  expect exported(tab)[1] == "Ann,,Active,,Mac; Linux,Vim; Xcode"
+  import_rows(tab, tab.downloads()[0].text())
+  expect tab.count(css("dialog")) == 0 and tab.stored(:local, "board") == before
+  expect figures(tab) == "0 2 0 2" and suggested(tab) == ["Di"]
+}
+
+// A person's answers, their struck pairs, and the pairs that they're flagged for.
+fn details(tab: BrowserTab, name: Str) -> Text {
+  tab.click("People")
+  tab.click(name)
+  answers = tab.texts(css(".facts dd"))[..2].join(" / ")
+  (struck, flagged) = (tab.texts(css("#pairs .struck")), tab.texts(css("#conflicts button")))
+  tab.click("Close")
+  "{answers}; struck: {struck.join(", ")}; flagged: {flagged.join(", ")}"
+}
+
+test "a strike goes when an import takes its trait, and doesn't come back with it" {
+  tab = open_with_strike()
+  import_rows(tab, "Name,OS,Editor\nAnn,Linux,")
+  expect details(tab, "Ann") == "Linux / Vim, Xcode; struck: ; flagged: Linux + Xcode"
+  expect figures(tab) == "0 1 0 3"
+  import_rows(tab, "Name,OS\nAnn,Mac;Linux")
+  expect details(tab, "Ann") == "Mac, Linux / Vim, Xcode; struck: ; flagged: "
+  expect figures(tab) == "0 3 0 1"
+}
+
+test "a merge keeps a pair that counted under either name, and an import reads both as one" {
+  var board = three_by_two()
+  _ = board.add_trait(1, "Ubuntu")
+  for id, (name, setup) in [("Ann", "Linux Ubuntu Vim"), ("Bob", "Ubuntu Vim")] {
+    board.add_volunteer(Profile { name, traits: ids_of(board, setup) }, :active, Clock.now())
+    board.set_struck(id + 1, pair_of(board, "Ubuntu Vim"), true)
+  }
+
+  tab = open_board(board)
+  tab.click("Setup")
+  enter(tab, "Rename Ubuntu", "Linux")
+  tab.click("Merge")
+  expect details(tab, "Ann") == "Linux / Vim; struck: ; flagged: "
+  expect details(tab, "Bob") == "Linux / Vim; struck: Linux + Vim; flagged: "
+  tab.click("Coverage")
+  expect tab.texts(css("#hard-to-lose .name")) == ["Ann"]
+
+  import_rows(tab, "Name,OS,OS,Editor\nCy,\"Ubuntu, Linux\",Mac,Vim")
+  expect details(tab, "Cy") == "Mac, Linux / Vim; struck: ; flagged: "
+  expect figures(tab) == "0 1 0 3"
 }
