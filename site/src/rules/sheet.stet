@@ -1,7 +1,7 @@
 // Reads and writes a spreadsheet of volunteers, as CSV.
 import csv
 import unicode
-import ./answers { join_answers }
+import ./answers { join_answers, split_answers }
 import ./board { Board }
 import ./catalog { Catalog, is_same_name }
 import ./roster { Stage }
@@ -86,14 +86,13 @@ pub fn Sheet.guess_purposes(self, catalog: Catalog) -> List<Purpose> {
     named = Purpose.all.first_where(
       it => it.headings.has(unicode.lower(heading)) and not purposes.has(it)
     )
-    is_category = catalog.category_known_as(heading) is not none or @looks_like_category(column)
-    purposes.push(named else if is_category { :category } else { :ignored })
+    purposes.push(named else @guess_category(column, catalog))
   }
 
   // A refusal that's taken for a trait would put that person on the waiting list.
   for column in 0..purposes.size {
     if not purposes.has(:stage)
-        and purposes[column] is :category | :ignored
+        and purposes[column] is :category | :several | :ignored
         and @has_refusals(column) {
       purposes[column] = :stage
     }
@@ -106,10 +105,32 @@ fn Sheet.has_refusals(self, column: Int) -> Bool {
   @answers(column).any(it => is_same_name(it, Stage.declined.label))
 }
 
-fn Sheet.looks_like_category(self, column: Int) -> Bool {
-  if unicode.lower(@headings[column]) is "" | "timestamp" | "date" | "id" { return false }
-  1 <= @answers(column).size <= most_answers_in_a_category
+fn Sheet.guess_category(self, column: Int, catalog: Catalog) -> Purpose {
+  (heading, cells) = (@headings[column], @answers(column))
+  if catalog.category_known_as(heading) is some(category) {
+    unknown = cells.filter(it => catalog.trait_known_as(category, it) is none)
+    is_several = catalog.allows_several(category) or has_list(unknown, cells)
+    return if is_several { :several } else { :category }
+  }
+
+  if unicode.lower(heading) is "" | "timestamp" | "date" | "id" { return :ignored }
+  (purpose, count) = if has_list(cells, cells) {
+    (Purpose.several, Set.of(cells.flat_map(it => keys_in(it))).size)
+  } else {
+    (Purpose.category, cells.size)
+  }
+
+  if 1 <= count <= most_answers_in_a_category { purpose } else { :ignored }
 }
+
+// Whether any of these cells holds two answers that each stand alone elsewhere in the column. A
+// comma isn't enough to go on, as in "Yes, daily".
+fn has_list(cells: [Text], column: [Text]) -> Bool {
+  alone = Set.of(column.map(it => keys_in(it)).filter(it => it.size == 1).map(it => it[0]))
+  cells.any(it => keys_in(it).count(key => alone.has(key)) >= 2)
+}
+
+fn keys_in(cell: Str) -> List<Text> { split_answers(cell).map(it => unicode.name_key(it)) }
 
 pub fn write_sheet(board: Board) -> Text {
   var writer = csv.Writer.for_people(',')

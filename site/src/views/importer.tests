@@ -216,3 +216,23 @@ test "a merge keeps a pair that counted under either name, and an import reads b
   expect details(tab, "Cy") == "Mac, Linux / Vim; struck: ; flagged: "
   expect figures(tab) == "0 1 0 3"
 }
+
+test "a form's checkboxes are guessed as several answers, but not a comma within one answer" {
+  tab = open_tab("/")
+  open_importer(tab)
+  paste_rows(tab, """
+    Name,OS,Editor,Docker
+    Ann,"Mac, Linux (Debian, Ubuntu)",Vim,"Yes, daily"
+    Bob,mac;;MAC,"Vim, Zed",No
+    Cy,"Linux (Debian, Ubuntu)",Zed,Yes
+    Di,Mac,Vim,No
+    """)
+  expect ["OS", "Editor", "Docker"].map(it => tab.value("Use of {it}"))
+    == ["several", "several", "category"]
+  tab.click("Import")
+  catalog = json.decode<Board>(tab.stored(:local, "board") else "").catalog
+  expect catalog.categories.map(it => catalog.traits_in(it.id).size) == [2, 2, 3]
+  expect figures(tab) == "0 0 0 16"
+  expect exported(tab)[1..3]
+    == ["Ann,,Waiting,,Mac; Linux (Debian, Ubuntu),Vim,Yes, daily", "Bob,,Waiting,,Mac,Vim; Zed,No"]
+}

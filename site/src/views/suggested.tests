@@ -3,7 +3,8 @@ import test_tabs { BrowserTab, css, open_tab, role }
 import ../rules/helpers { board_of }
 import ../rules/sample { sample_board }
 import ../testing {
-  figures, import_rows, open_board, places, small_beta, square, squares, suggested,
+  enter, figures, import_rows, open_board, open_importer, places, small_beta, square, squares,
+  suggested,
 }
 
 with test_tabs
@@ -72,9 +73,12 @@ test "a choice isn't called unbeatable when there were too many to try" {
   expect open_board(board).has_text(css(".verdict"), "That's the best choice found.")
 }
 
+const columns: List<(Text, Int)> = [
+  ("A", 101), ("B", 103), ("C", 107), ("D", 109), ("E", 113), ("F", 127),
+]
+
 // Imports 300 waiting people, who have too many combinations for the search to try them all.
 fn open_crowd() -> BrowserTab {
-  columns = [("A", 101), ("B", 103), ("C", 107), ("D", 109), ("E", 113), ("F", 127)]
   var text = "Name,A,B,C,D,E,F"
   for i in 1..=300 {
     text.add("\nP{i},{columns.map(((letter, n)) => "{letter}{i * i % n % 6}").join(",")}")
@@ -113,6 +117,35 @@ test "inviting people out of turn leaves the others in order, and their numbers 
   tab.click("Coverage")
   expect suggested(tab) == first[..9] + first[10..29]
   expect tab.has_text(css(".verdict"), "28 invitations would fill {gaps_added(tab)} of")
+}
+
+test "a crowd with two answers in each category is counted by its pairs, and its list is steady" {
+  set_time_limit(120s)
+  var text = "Name,Stage,A,B,C,D,E,F"
+  for i in 1..=300 {
+    cells = columns.map(((letter, n)) => "\"{letter}{i * i % n % 6}, {letter}{i * i * i % n % 6}\"")
+    text.add("\nP{i},{if 11 <= i <= 15 { "Active" } else { "Waiting" }},{cells.join(",")}")
+  }
+
+  tab = open_tab("/")
+  open_importer(tab)
+  tab.paste("Or paste from a spreadsheet", text)
+  tab.click("Continue")
+  expect columns.all(((letter, _)) => tab.value("Use of {letter}") == "several")
+  tab.click("Import")
+  tab.click("Setup")
+  enter(tab, "Number of places", "12")
+  tab.click("Coverage")
+  expect figures(tab) == "40 167 0 333"
+  expect tab.texts(css("#hard-to-lose .who"))
+    .any(it => it.starts_with("P12") and it.ends_with("Only tester of 44 pairs"))
+
+  first = suggested(tab)
+  expect first.size == 7
+  for at, name in first {
+    tab.click("Invite {name}")
+    expect suggested(tab) == first[at + 1..]
+  }
 }
 
 type Control = own_card | square | drag | other_tab
