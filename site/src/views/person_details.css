@@ -16,8 +16,7 @@
 .facts dd { margin: 0; font-weight: 500; overflow-wrap: anywhere; white-space: pre-line }
 .whole { grid-column: 1 / -1 }
 
-#pairs .chips { max-height: 12rem; overflow-y: auto; margin: -3px; padding: 3px }
-.struck { border-style: dashed; color: var(--muted-foreground); text-decoration: line-through }
+.struck { color: var(--muted-foreground); text-decoration: line-through }
 
 @media (max-width: 40rem) {
   .segmented button { padding-inline: 0.25rem; font-size: 0.75rem }

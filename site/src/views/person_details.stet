@@ -14,7 +14,6 @@ pub view PersonDetails(person: Volunteer) {
   <Modal title={person.profile.name}>
     <StagePicker person={person}/>
     <Facts person={person}/>
-    <Pairs person={person}/>
     <Impact person={person}/>
     if not @impossible.is_empty() {
       <section class="stack" id="conflicts">
@@ -22,6 +21,7 @@ pub view PersonDetails(person: Volunteer) {
         <PairChips pairs={@impossible}/>
       </section>
     }
+    <Pairs person={person}/>
     <footer class="row">
       <button on.click={navigation.open(:editing(person.id))}>"Edit"</button>
       <button class="ghost end" on.click={remove(person.id, person.profile.name)}>"Remove"</button>
