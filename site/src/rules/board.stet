@@ -1,8 +1,11 @@
 // Everything that the page saves. Only its methods can change it, so its claims cover every change.
 import json { Json }
-import ./catalog { Catalog, CatalogError, CategoryId, Pair, Trait, TraitId, is_setup, keeps_marks }
+import ./catalog {
+  Catalog, CatalogError, CategoryId, Pair, Trait, TraitId, has_trait, is_setup, keeps_marks,
+  switches_on,
+}
 import ./roster {
-  Places, Profile, Roster, Stage, Volunteer, VolunteerId, keeps_refusals, keeps_strikes,
+  Places, Profile, Roster, Stage, Volunteer, VolunteerId, is_merged, keeps_refusals, keeps_strikes,
 }
 
 pub type Board {
@@ -213,36 +216,7 @@ pub fn Board.merge_trait(edit self, id: TraitId, into: TraitId) {
 
   claim if succeeds {
     every at, before in old @roster.volunteers {
-      @roster.volunteers[at].profile.traits
-        == if before.profile.traits.has(into) {
-          before.profile.traits.filter(it => it != id)
-        } else {
-          before.profile.traits.map(it => if it == id { into } else { it })
-        }
-    }
-  }
-
-  // The kept trait's pair is struck only if it was under each of the two that the person had.
-  claim if succeeds {
-    every at, before in old @roster.volunteers {
-      card = @roster.volunteers[at]
-      every other: TraitId {
-        if other != into and card.has_both(Pair(into, other)) {
-          card.struck.has(Pair(into, other)) == every name in [id, into] {
-            if before.profile.traits.has(name) { before.struck.has(Pair(name, other)) }
-          }
-        }
-      }
-    }
-  }
-
-  claim if succeeds {
-    every at, before in old @roster.volunteers {
-      every pair: Pair {
-        if not pair.has(into) and not pair.has(id) {
-          @roster.volunteers[at].struck.has(pair) == before.struck.has(pair)
-        }
-      }
+      is_merged(before, id, into, @roster.volunteers[at])
     }
   }
 
@@ -275,6 +249,32 @@ pub fn Board.merge_trait(edit self, id: TraitId, into: TraitId) {
   @catalog.add_earlier_names(into, item.earlier_names + [item.name])
   @catalog.copy_marks(id, into)
   @catalog.remove_trait(id)
+  prove every at, card in @roster.volunteers { is_setup(@catalog, card.profile.traits) } by {
+    merges_keep_setups(old @catalog, @catalog, id, into, (old @roster.volunteers)[at], card)
+  }
+}
+
+proof fn merges_keep_setups(
+  before: Catalog,
+  after: Catalog,
+  id: TraitId,
+  into: TraitId,
+  was: Volunteer,
+  card: Volunteer,
+) {
+  require is_setup(before, was.profile.traits) and is_merged(was, id, into, card)
+  require after.categories == before.categories
+  require every it in before.traits { it.id == id or has_trait(after, it.id) }
+  require every it in after.traits {
+    before.traits.any(other => other.id == it.id and other.category == it.category)
+  }
+
+  require any one in before.traits {
+    one.id == id and before.traits.any(it => it.id == into and it.category == one.category)
+  }
+
+  require id != into
+  claim is_setup(after, card.profile.traits)
 }
 
 pub fn Board.remove_category(edit self, id: CategoryId) {
@@ -288,11 +288,54 @@ pub fn Board.remove_category(edit self, id: CategoryId) {
 // Splits each trait whose name has a separator, and gives its people the parts.
 pub fn Board.allow_several(edit self, id: CategoryId) {
   claim if fails { identical(self, old self) } else { @catalog.allows_several(id) }
+  claim if succeeds { switches_on(old @catalog, id, @catalog) }
+  claim @roster.places == old @roster.places
+  claim changes_only_answers(old @roster.volunteers, @roster.volunteers)
+
+  // Nobody loses a trait that's still there, or gains one unless theirs was split.
+  claim every at, before in old @roster.volunteers {
+    (had, has) = (before.profile.traits, @roster.volunteers[at].profile.traits)
+    had.all(it => has.has(it) or not has_trait(@catalog, it))
+      and (has.all(it => had.has(it)) or had.any(it => not has_trait(@catalog, it)))
+  }
 
   var catalog = copy @catalog
   parts = catalog.allow_several(id)
-  @roster.revise_traits(ids => catalog.settle(ids.flat_map(it => parts.get(it) else [it])))
+  @roster.revise_traits(ids => with_parts(catalog, ids, parts))
   @catalog = catalog
+}
+
+fn with_parts(
+  catalog: Catalog,
+  ids: [TraitId],
+  parts: Map<TraitId, List<TraitId>>,
+) -> List<TraitId> {
+  spec have_room = every _, added in parts {
+    every part in added {
+      catalog.traits.any(it => it.id == part and catalog.allows_several(it.category))
+    }
+  }
+
+  claim is_setup(catalog, result) and result.all_distinct(id => id)
+  claim result.all(id => ids.has(id)) or ids.any(id => parts.has(id))
+
+  // A part pushes nothing off the card.
+  claim every one in catalog.traits {
+    if have_room and ids.has(one.id) and not result.has(one.id) {
+      not catalog.allows_several(one.category) and any other in catalog.traits {
+        other.id != one.id and other.category == one.category and ids.has(other.id)
+      }
+    }
+  }
+
+  catalog.settle(ids + ids.flat_map(it => parts.get(it) else []))
+}
+
+pub spec fn changes_only_answers(before: [Volunteer], after: [Volunteer]) -> Bool {
+  after.size == before.size and every at, it in before {
+    profile = Profile { ..it.profile, traits: after[at].profile.traits }
+    after[at] == Volunteer { ..it, profile, struck: after[at].struck }
+  }
 }
 
 pub data SeveralInUse { cards: Size }

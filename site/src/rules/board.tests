@@ -139,7 +139,7 @@ test "switching off is refused until no card has several, and a merge leaves eac
   board.allow_several(1)
   expect board.allow_one(1) fails SeveralInUse { cards: 2 }
   board.merge_trait(2, 3)
-  expect board.roster.volunteers.all(it => it.profile.traits == [3, 5])
+  expect board.roster.volunteers.all(it => it.profile.traits.sorted() == [3, 5])
   board.allow_one(1)
   expect not board.catalog.allows_several(1)
 }

@@ -78,6 +78,11 @@ pub spec fn has_trait(catalog: Catalog, id: TraitId) -> Bool {
   catalog.traits.any(it => it.id == id)
 }
 
+// No trait has this id, and none will be given it.
+pub spec fn is_retired(catalog: Catalog, id: TraitId) -> Bool {
+  id < catalog.next_id and not has_trait(catalog, id)
+}
+
 // A mark only goes when one of its two traits does, and none is added.
 pub spec fn keeps_marks(before: Catalog, after: Catalog) -> Bool {
   every pair: Pair {
@@ -223,7 +228,8 @@ fn Catalog.compete(self, one: Trait, other: Trait) -> Bool {
   one.id == other.id or (one.category == other.category and not @allows_several(one.category))
 }
 
-// The given traits replace the known ones in their categories, and the other categories keep theirs.
+// The given traits replace the known ones in their categories, and the other categories keep
+// theirs.
 pub fn Catalog.replace_answers(self, known: [TraitId], given: [TraitId]) -> List<TraitId> {
   claim every item in @traits {
     result.has(item.id)
@@ -427,6 +433,8 @@ pub fn Catalog.rename_trait(edit self, id: TraitId, name: Str) {
 }
 
 pub fn Catalog.add_earlier_names(edit self, id: TraitId, names: [Text]) {
+  claim @categories == old @categories
+
   for edit it in @traits {
     if it.id == id { it.earlier_names += names }
   }
@@ -459,8 +467,36 @@ pub fn describe_split(compounds: [Trait]) -> Text {
   "{compounds.map(it => "“{it.name}”").join(", ")} will be split."
 }
 
+// Only this category is switched on. It loses just the traits that have a separator, and the others
+// keep their ids and names.
+pub spec fn switches_on(before: Catalog, id: CategoryId, after: Catalog) -> Bool {
+  after.categories.size == before.categories.size
+    and (every at, it in before.categories {
+      after.categories[at] == Category { ..it, allows_several: it.allows_several or it.id == id }
+    })
+    and (every other: TraitId { not is_retired(before, other) or is_retired(after, other) })
+    and every item in before.traits {
+      if item.category == id and has_separator(item.name) {
+        is_retired(after, item.id)
+      } else {
+        after.traits.any(it => it == Trait { ..item, earlier_names: it.earlier_names })
+      }
+    }
+}
+
 // Returns the parts of each trait that's split. If this fails, the catalog is left part changed.
 pub fn Catalog.allow_several(edit self, id: CategoryId) -> Map<TraitId, List<TraitId>> {
+  claim if succeeds { @allows_several(id) and switches_on(old self, id, self) }
+  claim if succeeds {
+    every item in old @traits { result.has(item.id) == not has_trait(self, item.id) }
+  }
+
+  claim if succeeds {
+    every _, parts in result {
+      every part in parts { @traits.any(it => it.id == part and it.category == id) }
+    }
+  }
+
   found = @categories.find_where(it => it.id == id) else fail CatalogError.missing
 
   // They all go first, which makes room for their parts, and frees their earlier names.
@@ -473,8 +509,12 @@ pub fn Catalog.allow_several(edit self, id: CategoryId) -> Map<TraitId, List<Tra
 
   @categories[found].allows_several = true
   var parts = Map<TraitId, List<TraitId>>()
-  for it in compounds {
-    parts[it.id] = @find_or_add_traits(id, split_answers(it.name))
+  for done, item in compounds {
+    invariant @next_id >= old @next_id
+    invariant keeps_marks(old self, self) and switches_on(old self, id, self)
+    invariant every key: TraitId { parts.has(key) == compounds[..done].any(it => it.id == key) }
+
+    parts[item.id] = @find_or_add_traits(id, split_answers(item.name))
   }
 
   parts
@@ -493,6 +533,12 @@ pub fn Catalog.find_or_add_traits(
   answers: [Text],
 ) -> List<TraitId> {
   claim only_adds_new_names(old self, self)
+  claim @categories == old @categories and @impossible == old @impossible
+  claim @next_id >= old @next_id
+  claim every at, it in @traits { at < old @traits.size or it.id >= old @next_id }
+  claim if succeeds {
+    every id in result { @traits.any(it => it.id == id and it.category == category) }
+  }
 
   var ids = List<TraitId>()
   for answer in answers {

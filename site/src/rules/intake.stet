@@ -1,11 +1,11 @@
 // Brings a spreadsheet's people onto the board.
 import email { Email }
 import unicode
-import ./answers { split_answers }
-import ./board { Board }
+import ./answers { has_separator, split_answers }
+import ./board { Board, changes_only_answers }
 import ./catalog {
-  Catalog, CatalogError, CategoryId, Pair, TraitId, describe_split, is_same_name, max_traits,
-  only_adds_new_names,
+  Catalog, CatalogError, CategoryId, Pair, TraitId, describe_split, is_retired, is_same_name,
+  max_traits, only_adds_new_names,
 }
 import ./identity {
   Doubt, Identity, doubt_about, is_in_doubt, is_index_of, is_same_person, shares_address,
@@ -125,15 +125,12 @@ pub fn take_in(edit board: Board, sheet: Sheet, purposes: [Purpose], now: Moment
   }
 
   // Only the switches that were asked for can change the traits and marks that were there.
-  claim if succeeds and after_switching(old board, sheet.headings, purposes) returns switched {
+  claim if after_switching(old board, sheet.headings, purposes) returns switched {
     only_adds_new_names(switched.catalog, board.catalog)
       and board.catalog.impossible == switched.catalog.impossible
   }
 
-  claim if succeeds {
-    keeps_strikes(old board.roster.volunteers, board.roster.volunteers)
-  }
-
+  claim keeps_strikes(old board.roster.volunteers, board.roster.volunteers)
   claim board.roster.places == old board.roster.places
 
   // Each row is either taken in or reported.
@@ -146,15 +143,16 @@ pub fn take_in(edit board: Board, sheet: Sheet, purposes: [Purpose], now: Moment
     every row in sheet.rows { is_taken_in(board.roster.volunteers, row, purposes) }
   }
 
-  check_purposes(purposes)
   original = copy board
   board = after_switching(original, sheet.headings, purposes)
+  check_purposes(purposes)
   var report = Report {}
   var identities = board.roster.volunteers.map(it => Identity(it.profile))
   for done, row in sheet.rows {
     invariant are_newcomers(board.roster.volunteers, old board.roster.volunteers.size)
     invariant every it in sheet.rows[..done] { is_taken_in(board.roster.volunteers, it, purposes) }
     invariant is_index_of(identities, board.roster.volunteers)
+    invariant keeps_strikes(original.roster.volunteers, board.roster.volunteers)
     invariant keeps_identities(old board.roster.volunteers, board.roster.volunteers)
 
     (given, stage) = read_person(row, purposes) catch error {
@@ -193,10 +191,47 @@ pub fn take_in(edit board: Board, sheet: Sheet, purposes: [Purpose], now: Moment
   report
 }
 
+spec fn keeps_single_answers(before: Catalog, after: Catalog) -> Bool {
+  every item in before.traits {
+    has_separator(item.name) or after.traits.any(it => it.id == item.id and it.name == item.name)
+  }
+}
+
 // Switches on the board's categories that are to take several answers. A new category waits for its
 // first answer, as it does when it takes one.
 fn after_switching(take board: Board, headings: [Text], purposes: [Purpose]) -> Board {
+  claim if succeeds {
+    result.roster.places == old board.roster.places
+      and changes_only_answers(old board.roster.volunteers, result.roster.volunteers)
+      and keeps_strikes(old board.roster.volunteers, result.roster.volunteers)
+  }
+
+  claim if succeeds { keeps_single_answers(old board.catalog, result.catalog) }
+
+  // No switch goes off, and a board whose switches don't change is left as it was.
+  claim if succeeds {
+    every it in old board.catalog.categories {
+      if it.allows_several { result.catalog.allows_several(it.id) }
+    }
+  }
+
+  claim if succeeds {
+    identical(result, old board)
+      or (purposes.has(:several) and any it in old board.catalog.categories {
+        not it.allows_several and result.catalog.allows_several(it.id)
+      })
+  }
+
   for column, purpose in purposes {
+    // A trait that one split takes off a card is never put back by the next.
+    invariant every at, before in old board.roster.volunteers {
+      every id in before.profile.traits {
+        board.roster.volunteers[at].profile.traits.has(id) or is_retired(board.catalog, id)
+      }
+    }
+
+    invariant keeps_strikes(old board.roster.volunteers, board.roster.volunteers)
+
     if purpose != :several { continue }
     category = board.catalog.category_known_as(headings[column]) else continue
     if board.catalog.allows_several(category) { continue }
@@ -249,6 +284,10 @@ fn enter(
   claim keeps_identities(old board.roster.volunteers, board.roster.volunteers)
   claim is_index_of(identities, board.roster.volunteers)
   claim keeps_stages(old board.roster.volunteers, board.roster.volunteers)
+  claim if keeps_strikes(original, old board.roster.volunteers) {
+    keeps_strikes(original, board.roster.volunteers)
+  }
+
   claim board.roster.volunteers.size
     == old board.roster.volunteers.size + if result { 1 } else { 0 }
   claim every first: Int {
@@ -310,6 +349,12 @@ fn revise(
 
   claim board.roster.volunteers[at].profile.name == profile.name
     and board.roster.volunteers[at].profile.email == profile.email
+  claim every pair: Pair {
+    board.roster.volunteers[at].struck.has(pair)
+      == (board.roster.volunteers[at].has_both(pair)
+        and (strikes.has(pair) or (old board.roster.volunteers[at].struck).has(pair)))
+  }
+
   claim stage != :declined or board.roster.volunteers[at].stage is :declined | :active
   claim board.catalog == old board.catalog and board.roster.places == old board.roster.places
   claim if stage != :declined {

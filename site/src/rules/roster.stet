@@ -50,8 +50,41 @@ pub fn Volunteer.with_profile(self, profile: Profile) -> Volunteer {
   Volunteer { ..self, profile, struck }
 }
 
-// A pair that counted under either name still does.
+// No strike names a trait that the card lacks.
+spec fn Volunteer.has_struck_traits(self) -> Bool { @struck.all(pair => @has_both(pair)) }
+
+// What merging `id` into `into` does to a card.
+pub spec fn is_merged(before: Volunteer, id: TraitId, into: TraitId, after: Volunteer) -> Bool {
+  (had, has) = (before.profile.traits, after.profile.traits)
+
+  // Someone who had both has the kept one once.
+  has
+      == (if had.has(into) {
+        had.filter(it => it != id)
+      } else {
+        had.map(it => if it == id { into } else { it })
+      })
+    and (every it: TraitId {
+      has.has(it) == (it != id and (had.has(it) or (it == into and had.has(id))))
+    })
+    and has.all_distinct(it => it)
+    and after.has_struck_traits()
+    // Its pair is struck only if it was under each of the two that they had.
+    and (every other in has {
+      if other != into and has.has(into) {
+        after.struck.has(Pair(into, other))
+          == [id, into].all(it => before.struck.has(Pair(it, other)) or not had.has(it))
+      }
+    })
+    and every pair: Pair {
+      pair.has(into) or pair.has(id) or after.struck.has(pair) == before.struck.has(pair)
+    }
+}
+
 fn Volunteer.merge_trait(edit self, id: TraitId, into: TraitId) {
+  proved require id != into and @has_struck_traits() and @profile.traits.all_distinct(it => it)
+  claim is_merged(old self, id, into, self)
+
   if not @profile.traits.has(id) { return }
   had_both = @profile.traits.has(into)
   still_struck = @profile.traits.filter(other => {
@@ -149,7 +182,8 @@ pub fn Roster.update(edit self, id: VolunteerId, profile: Profile) {
   @volunteers[found] = @volunteers[found].with_profile(profile)
 }
 
-// Another tab may have just taken one of the traits off the card, and then there's nothing to strike.
+// Another tab may have just taken one of the traits off the card, and then there's nothing to
+// strike.
 pub fn Roster.set_struck(edit self, id: VolunteerId, pair: Pair, is_struck: Bool) {
   found = @volunteers.find_where(it => it.id == id) else return
   edit person = @volunteers[found]
@@ -183,6 +217,13 @@ pub fn Roster.revise_traits(edit self, revise: pure fn([TraitId]) -> List<TraitI
 }
 
 pub fn Roster.merge_trait(edit self, id: TraitId, into: TraitId) {
+  proved require id != into and every it in @volunteers {
+    it.has_struck_traits() and it.profile.traits.all_distinct(held => held)
+  }
+
+  claim @volunteers.size == old @volunteers.size
+  claim every at, before in old @volunteers { is_merged(before, id, into, @volunteers[at]) }
+
   for edit it in @volunteers { it.merge_trait(id, into) }
 }
 
