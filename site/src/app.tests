@@ -54,17 +54,17 @@ test "random use never breaks the page" {
   tab.run_random_steps(40)
 }
 
-data Tester { stage: Stage, on_mac: Bool?, uses_vim: Bool?, is_small: Bool? }
+type Ticks = neither | first | second | both
+
+// `struck` has positions in the list of possible pairs.
+data Tester { stage: Stage, systems: Ticks, editors: Ticks, is_small: Bool?, struck: List<u8> }
 type Testers = List<Tester> where it.size <= 12
 
 fn Tester.words(self) -> List<Text> {
   var words = List<Text>()
-  if @on_mac is some(yes) {
-    words.push(if yes { "Mac" } else { "Linux" })
-  }
-
-  if @uses_vim is some(yes) {
-    words.push(if yes { "Vim" } else { "Xcode" })
+  for (ticks, first, second) in [(@systems, "Mac", "Linux"), (@editors, "Vim", "Xcode")] {
+    if ticks is :first | :both { words.push(first) }
+    if ticks is :second | :both { words.push(second) }
   }
 
   if @is_small is some(yes) {
@@ -73,6 +73,8 @@ fn Tester.words(self) -> List<Text> {
 
   words
 }
+
+fn Tester.strikes(self) -> List<(Text, Text)> { @struck.map(it => possible[it % possible.size]) }
 
 // Every pair but Linux + Xcode, which the test marks impossible.
 const possible: List<(Text, Text)> = [
@@ -83,7 +85,9 @@ const possible: List<(Text, Text)> = [
 
 fn pairs_of(tester: Tester) -> List<Text> {
   words = tester.words()
-  possible.filter(((a, b)) => words.has(a) and words.has(b)).map(((a, b)) => "{a} + {b}")
+  possible
+    .filter(((a, b)) => words.has(a) and words.has(b) and not tester.strikes().has((a, b)))
+    .map(((a, b)) => "{a} + {b}")
 }
 
 // No claim reaches what's drawn, so this works the first screen out from the brief alone.
@@ -91,9 +95,12 @@ test "the first screen keeps the brief's rules on any small board" (testers: Tes
   set_time_limit(120s)
   var board = board_of([], places: limit % 8)
   board.set_impossible(pair_of(board, "Linux Xcode"), true)
+  if testers.any(it => it.systems == :both) { board.allow_several(1) }
+  if testers.any(it => it.editors == :both) { board.allow_several(4) }
   for at, it in testers {
     traits = ids_of(board, it.words().join(" "))
     board.add_volunteer(Profile { name: "{at}", traits }, it.stage, Clock.now())
+    for (a, b) in it.strikes() { board.set_struck(at + 1, pair_of(board, "{a} {b}"), true) }
   }
 
   tab = open_board(board)

@@ -177,12 +177,14 @@ test "whatever its heading and place, a column of stages is found by its refusal
 
 // With so few values, generated rows are often about the same person.
 type Pick = blank | first | second
-data Entry { is_ann: Bool, address: Pick, stage: Stage, system: Pick, editor: Pick }
+type Ticks = blank | first | second | both
+data Entry { is_ann: Bool, address: Pick, stage: Stage, system: Ticks, editor: Pick }
 
 fn Entry.line(self) -> Text {
   name = if @is_ann { "Ann" } else { "Bob" }
   address = ["", "a@x.org", "b@x.org"][Int(@address)]
-  (system, editor) = (["", "Mac", "Linux"][Int(@system)], ["", "Vim", "Xcode"][Int(@editor)])
+  system = ["", "Mac", "Linux", "Mac; Linux"][Int(@system)]
+  editor = ["", "Vim", "Xcode"][Int(@editor)]
   "{name},{address},{@stage.label},,{system},{editor},"
 }
 
@@ -209,6 +211,7 @@ fn plainly_enter(edit cards: List<Entry>, row: Entry) {
 
 test "a run of imports leaves the cards that a plain list would" (files: List<List<Entry>>) {
   var board = board_of([]), cards = List<Entry>()
+  if files.any(rows => rows.any(it => it.system == :both)) { board.allow_several(1) }
   for rows in files {
     if rows.is_empty() { continue }
     lines = rows.map(it => it.line()).join("\n")

@@ -2,8 +2,14 @@ import json
 import ./catalog { CategoryId, TraitId }
 import ./intake { take_in }
 
-// With so few words, a generated step often reuses a name.
-type Word = ash | elm | fir | oak
+// With so few words, a generated step often reuses a name. The last is two answers in one.
+table Word | text: Str {
+  ash      | "ash"
+  elm      | "elm"
+  fir      | "fir"
+  oak      | "oak"
+  both     | "fir, oak"
+}
 
 type Step =
   | add_category(Word)
@@ -13,6 +19,8 @@ type Step =
   | rename_trait(u8, Word)
   | merge_trait(u8, u8)
   | remove_trait(u8)
+  | allow_several(u8)
+  | allow_one(u8)
 
 type Steps = List<Step> where it.size <= 16
 
@@ -29,9 +37,9 @@ fn pick<T: Copy>(items: [T], number: u8) -> T? {
 fn take_step(edit board: Board, edit meanings: Meanings, step: Step) {
   (categories, traits) = (copy board.catalog.categories, copy board.catalog.traits)
   match step {
-    :add_category(word) => meanings.categories[word] = board.add_category(word.name)
+    :add_category(word) => meanings.categories[word] = board.add_category(word.text)
     :rename_category(at, word) => if pick(categories, at) is some(category) {
-      board.rename_category(category.id, word.name)
+      board.rename_category(category.id, word.text)
       meanings.categories[word] = category.id
     }
     :remove_category(at) => if pick(categories, at) is some(category) {
@@ -39,10 +47,10 @@ fn take_step(edit board: Board, edit meanings: Meanings, step: Step) {
       meanings.categories.retain((_, id) => id != category.id)
     }
     :add_trait(at, word) => if pick(categories, at) is some(category) {
-      meanings.traits[(category.id, word)] = board.add_trait(category.id, word.name)
+      meanings.traits[(category.id, word)] = board.add_trait(category.id, word.text)
     }
     :rename_trait(at, word) => if pick(traits, at) is some(item) {
-      board.rename_trait(item.id, word.name)
+      board.rename_trait(item.id, word.text)
       meanings.traits[(item.category, word)] = item.id
     }
     :merge_trait(at, other) => if pick(traits, at) is some(item)
@@ -56,6 +64,19 @@ fn take_step(edit board: Board, edit meanings: Meanings, step: Step) {
       board.remove_trait(item.id)
       meanings.traits.retain((_, id) => id != item.id)
     }
+    :allow_several(at) => if pick(categories, at) is some(category) {
+      board.allow_several(category.id)
+      _ = meanings.traits.swap_remove((category.id, :both))
+      split = traits.first_where(it => it.category == category.id and it.name == Word.both.text)
+        else return
+      meanings.traits.retain((_, id) => id != split.id)
+      for part in [Word.fir, Word.oak] {
+        if meanings.traits.has((category.id, part)) { continue }
+        made = board.catalog.trait_named(category.id, part.text) else panic("each part is made")
+        meanings.traits[(category.id, part)] = made
+      }
+    }
+    :allow_one(at) => if pick(categories, at) is some(category) { board.allow_one(category.id) }
   }
 }
 
@@ -64,20 +85,31 @@ fn try_import(board: Board, meanings: Meanings, heading: Word, answer: Word) {
   var after = json.decode<Board>(json.encode(board))
   category = meanings.categories.get(heading)
 
-  // Nothing but its heading can make an empty column a category.
-  guesses = read_sheet("Name,{heading.name.upper_ascii()}\nAnn,").guess_purposes(after.catalog)
-  expect (guesses[1] == :category) == (category is not none)
+  is_several = category is some(id) and board.catalog.allows_several(id)
+  first_line = "Name,\"{heading.text.upper_ascii()}\""
 
-  sheet = read_sheet("Name,{heading.name.upper_ascii()}\nAnn,{answer.name.upper_ascii()}")
+  // Nothing but its heading can make an empty column a category.
+  guesses = read_sheet("{first_line}\nAnn,").guess_purposes(after.catalog)
+  expect guesses[1]
+    == if is_several {
+      Purpose.several
+    } else if category is none {
+      Purpose.ignored
+    } else {
+      Purpose.category
+    }
+
+  sheet = read_sheet("{first_line}\nAnn,\"{answer.text.upper_ascii()}\"")
   _ = take_in(edit after, sheet, [:person, :category], Clock.now())
-  given = after.roster.volunteers[0].profile.traits
-  if category is some(id) and meanings.traits.get((id, answer)) is some(known) {
-    expect given == [known] and after.catalog == board.catalog
-  } else {
-    added = after.catalog.traits[board.catalog.traits.size]
-    expect given == [added.id]
-    expect added.category
-      == (category else after.catalog.categories[board.catalog.categories.size].id)
+  words: List<Word> = if is_several and answer == :both { [:fir, :oak] } else { [answer] }
+  known = words.filter_map(word => meanings.traits.get((try category, word)))
+  added = after.catalog.traits[board.catalog.traits.size..]
+  expect added.size == words.size - known.size
+  expect after.roster.volunteers[0].profile.traits.sorted()
+    == Set.of(known + added.map(it => it.id)).keys().sorted()
+  if added.is_empty() { expect after.catalog == board.catalog }
+  for it in added {
+    expect it.category == (category else after.catalog.categories[board.catalog.categories.size].id)
   }
 }
 
@@ -85,7 +117,7 @@ test "after any edits in Setup, an import reads each name as whatever last had i
   var board = Board(), meanings = Meanings {}
   start: List<Step> = [
     :add_category(:ash), :add_category(:elm), :add_trait(0, :ash), :add_trait(0, :elm),
-    :add_trait(0, :fir), :add_trait(1, :ash),
+    :add_trait(0, :fir), :add_trait(1, :ash), :add_trait(1, :both),
   ]
   for step in start + steps {
     before = copy board
