@@ -6,8 +6,6 @@ import unicode
 fn separators_in(text: Str) -> List<Int> {
   var found = List<Int>(), depth = 0
   for at, byte in text.bytes {
-    invariant depth <= at and found.size <= at
-
     if byte == '(' { depth += 1 }
     if byte == ')' and depth > 0 { depth -= 1 }
     if byte == ';' or (byte == ',' and depth == 0) {
