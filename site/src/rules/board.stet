@@ -352,6 +352,15 @@ pub fn Board.allow_one(edit self, id: CategoryId) {
 }
 
 fn has_several(catalog: Catalog, category: CategoryId, person: Volunteer) -> Bool {
+  claim result == any one in catalog.traits {
+    any other in catalog.traits {
+      one.id != other.id
+        and one.category == category
+        and other.category == category
+        and person.has_both(Pair(one.id, other.id))
+    }
+  }
+
   held = catalog.traits_in(category).filter(it => person.profile.traits.has(it.id))
   held.any(one => held.any(other => one.id != other.id))
 }

@@ -194,7 +194,8 @@ pub fn Catalog.settle(self, ids: [TraitId]) -> List<TraitId> {
   claim every id in result { ids.has(id) }
   claim every item in @traits {
     if ids.has(item.id) {
-      any kept in @traits { @compete(kept, item) and result.has(kept.id) }
+      (result.has(item.id) or not @allows_several(item.category))
+        and any kept in @traits { kept.category == item.category and result.has(kept.id) }
     }
   }
 
