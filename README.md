@@ -19,7 +19,8 @@ It opens on a sample of 240 made-up people. Import your own from a CSV file, or 
   to lose. Point at a person to light up their pairs. Choose a square to see who has it, or to mark
   it impossible.
 - **Board** has a card for each person who's waiting, invited, active or gone quiet. Drag a card to
-  another lane, or use its menu, which also records that someone has declined.
+  another lane, or use its menu, which also records that someone has declined. Choose a name to see
+  that person's pairs, and to strike any out.
 - **Gaps** and **People** are tables to search and sort. Those who declined are under People.
 - **Setup** has the number of places, and your own categories and traits.
 
@@ -56,8 +57,9 @@ Striking out:
 Import and export:
 
 - Choosing "Several answers" as a column's use switches its category on. The preview says so, and
-  names any traits that will be split. An import never switches one off, and always splits the cells
-  for a category that's on, even if the column's use is "Traits".
+  names any traits that will be split. A new category is only made once a row answers it. An import
+  never switches one off, and always splits the cells for a category that's on, even if the column's
+  use is "Traits".
 - That use is guessed for a category that's on. It's also guessed when a cell that isn't a known trait
   holds two answers that each stand alone elsewhere in the column. A new category is only guessed for
   a column of up to 12 answers, and that limit then counts the split ones. **You may have to choose it
@@ -77,13 +79,15 @@ Coverage:
 - **The pairs are exactly those of two current traits from different categories,** less the
   impossible ones, and each counts once. So an impossible pair is never a gap, or the reason for a
   suggestion.
-- **Only active testers confirm a pair.** A pair is a gap exactly when no active tester has both of
-  its traits. Invited and waiting people have counts of their own.
+- **A person counts once for each possible pair on their card that isn't struck out,** and for no
+  other. That's what it means below for someone to have a pair.
+- **Only active testers confirm a pair.** A pair is a gap exactly when no active tester has it.
+  Invited and waiting people have counts of their own.
 - **A tester is marked for exactly the pairs that no other active tester has.** If they move to
   another stage, those pairs go untested, and every other pair that was tested still is.
-- **The other pairs beside a person are exact too:** the gaps that they'd fill, and the impossible
-  pairs that they say they have. Nobody who's waiting or invited has more of a tester's sole pairs
-  than their best backup.
+- **The other pairs beside a person are exact too:** the gaps that they'd fill, the possible pairs on
+  their card, and the impossible ones that they're flagged for. Nobody who's waiting or invited has
+  more of a tester's sole pairs than their best backup.
 
 Suggestions:
 
@@ -103,8 +107,15 @@ Suggestions:
 
 Changes:
 
-- **Nobody has two traits in one category,** or one that's been removed. That includes a board that's
-  read from the browser or from a backup.
+- **Nobody has two traits in a one-answer category,** one that's been removed, or one twice. That
+  includes a board that's read from the browser or from a backup. Switching off is refused exactly
+  when a card has several, and no trait has a separator in its name while its category is on.
+- **Switching on removes just the traits that have a separator,** or else fails and changes nothing.
+  Nobody loses another trait, or gains one unless theirs was split. Which parts they get is only
+  tested, and so are what counts as a separator, and that it only fails past 80 traits.
+- **A strike stays** until it's brought back, or its card loses one of the two traits, is removed or is
+  cleared with the board. That holds across a whole import. After a merge, the kept trait's pair is
+  struck exactly if it was under each name that the person had. Otherwise, only striking adds one.
 - **A refusal stays** until that card is moved to Waiting or removed, or the board is cleared.
 - **An impossible mark stays** until it's taken off, one of its two traits is removed, or the board
   is cleared. A merged trait has the marks of both. Otherwise, only marking a pair adds one.
@@ -113,12 +124,15 @@ Changes:
 - **An import leaves a declined person declined, and makes no second card for anyone,** going by the
   rule for names and addresses below. It never moves an active tester, and only moves others to
   Declined. Each row that it can read ends up with a card, which is declined or active if the row says
-  declined, unless two cards have that name, or a declined one with no address does. It changes
-  neither the places nor the impossible marks.
+  declined, unless two cards have that name, or a declined one with no address does. It doesn't change
+  the places.
 - **An import never guesses between cards.** A row only changes a card that has its address, or that's
   the only one it fits. Anyone whom the board would have known for a person who declined still is.
-- **An import never makes a trait or a category for a name that the board remembers,** and leaves the
-  existing ones, and their earlier names, as they were.
+- **An import never switches a category off,** and only switches an existing one on if a column is for
+  several answers. That it's the column's own category is only tested.
+- **Once it has set its switches, an import never makes a trait or a category for a name that the
+  board remembers.** It leaves the existing ones, their earlier names and the impossible marks as they
+  then were.
 - **Clearing the sample for an import takes only its made-up people,** and leaves the traits alone if
   anyone else is there. Telling which cards are made up is only tested.
 - **Before a restore, the page finds exactly the refusals that the backup lacks,** going by the rule
@@ -127,15 +141,15 @@ Changes:
 Where the proofs stop:
 
 - They're about the rules, and not about what's drawn, or which values a control passes to a rule.
-- Undo, Redo, a backup and starting over replace the whole board, so they can take back a refusal or
-  a mark. Clearing a sample that has no real people on it takes its traits and marks too.
+- Undo, Redo, a backup and starting over replace the whole board, so they can take back a refusal, a
+  mark or a strike. Clearing a sample that has no real people on it takes its traits and marks too.
 - They take Stet's Unicode lower case and name keys as given, and say nothing about a call that
   panics or runs out of memory.
 
 These are checked each time that a saved board or a backup is read, and it's refused if one fails: no
 two people, traits or categories share an id with their own kind, no id is ahead of its counter, the
-categories are in order, each trait's category exists, and there are at most 80 traits. The page's
-own changes are proved to keep to them.
+categories are in order, each trait's category exists, no trait has a separator while its category is
+on, and there are at most 80 traits. The page's own changes are proved to keep to them.
 
 These are only tested:
 
@@ -145,13 +159,16 @@ These are only tested:
   says "That's the best choice found". That may not be the best there is. On 30 boards of 300 people
   it has to come within 2 gaps of a much longer search, and within 0.3 on average.
 - That the page carries its list on from one change to the next, whichever control or tab invites.
+- **That importing the board's own export changes nobody's traits or strikes.** It's tried on generated
+  boards whose names are full of separators, brackets and quotes.
+- Splitting a text into answers, and how many cards are said to stop a switch from going off.
 - Reading a CSV file, guessing its columns, and each row's name, address and stage. Which traits an
   import leaves on a card, and that it only records the refusals that the file has, are compared with
   a plain model.
-- That a rename remembers the old name, and which trait or category an earlier name stands for. Those
-  are compared with a plain model, after generated edits in Setup.
+- That a rename remembers the old name, which names a split forgets, and which trait or category an
+  earlier name stands for. Those are compared with a plain model, after generated edits in Setup.
 - That the preview names each card that will move, and each refusal that an import won't record, on
-  generated files.
+  generated files. That it names each switch and split is tried on examples.
 - That a form or a question that was left open doesn't overwrite another tab's work. package.stet
   makes every question go through the one function that checks.
 - That an unreadable save is offered until it's discarded, including with two tabs or full storage.
@@ -211,7 +228,8 @@ These are only tested:
   merge. Removing a trait or a category forgets its names.
 - Only Setup shows earlier names. They're saved, backed up and undone with the board.
 - A board has up to 80 traits, and an import up to 2,000 rows. At both limits a change took about
-  0.7 s in Chromium, and with 300 people and 25 traits, about 0.05 s.
+  0.7 s in Chromium, and with 300 people and 25 traits, about 0.05 s. At both limits it took about
+  1 s with up to three answers in each category, and 3 s with nearly everyone ticking everything.
 
 ## The code
 
@@ -219,9 +237,10 @@ site/src/rules has the rules, with no vars or views. A board only changes throug
 board.stet, whose claims cover any that are added later. state.stet saves the board and keeps its
 history, and views/ has the screens and dialogs. Tests are beside what they test.
 
-Reading a saved board runs `Catalog.settle`, so an edit to that needs `stet accept`.
+Reading a saved board runs `Catalog.settle` and `has_separator`, so an edit to either needs `stet accept`.
 
 The page uses Stet's look, data_table, sortable, undo, uploads, icons, avatar, dialog, toasts, tabs,
 menus, tooltips, shortcuts, relative_time and MultiSelect. The map is a plain table and not a
 data_table, since it's a staircase with grouped headings on two sides, and has no rows to sort or
-filter. Nothing here calls for panes, zooming, a tree, code or a diff.
+filter. The form has plain checkboxes and not a MultiSelect, since a category's few traits are to be
+seen and ticked, and not searched for. Nothing here calls for panes, zooming, a tree, code or a diff.
