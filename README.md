@@ -20,7 +20,8 @@ It opens on a sample of 240 made-up people. Import your own from a CSV file, or 
   it impossible.
 - **Board** has a card for each person who's waiting, invited, active or gone quiet. Drag a card to
   another lane, or use its menu, which also records that someone has declined. Choose a name to see
-  that person's pairs, and to strike any out.
+  that person's pairs, and to strike any out. Each list of pairs there is in Setup's order, by first
+  trait and then second.
 - **Gaps** and **People** are tables to search and sort. Those who declined are under People.
 - **Setup** has the number of places, and your own categories and traits.
 
@@ -69,6 +70,32 @@ Import and export:
 - The CSV export joins traits with "; ", in Setup's order, and has no strikes. Importing it into the
   board that it came from changes nobody's traits or strikes. Clearing the sample first does take the
   made-up people's strikes, along with their cards.
+
+## Pins
+
+Pin someone you've promised to invite, from their details or their card's menu, and unpin them there.
+Only someone who's waiting can be pinned. Their card and their row under Invite next say Pinned.
+
+- Pinned people head Invite next in the order that they were pinned, even if they add no gap, and
+  Invite all includes them. The rest of the list is chosen to fill the most gaps that they leave. Each
+  gap is credited to the first person listed who has it.
+- With pins listed, the assurance that no choice fills more adds "with your pins".
+- A pinned row offers Unpin in place of Skip. Pinning someone ends their skip, in every tab, and
+  neither unpinning nor Undo brings the skip back.
+- Pinning or unpinning moves nobody, and works the list out afresh. Inviting someone on the list keeps
+  it steady, and a pinned person stays even if they then add no gap.
+- A pin lasts through edits and imports, until it's taken off, or they're moved to Invited or Active.
+  It also goes with a card that's removed, as a made-up person's is when the sample is cleared.
+- Pins are saved, backed up and undone with the board. The sample and older boards have none, and the
+  CSV export leaves them out. If a hand-edited backup pins someone twice, or pins someone who's
+  invited, active or not there, that pin is dropped.
+
+Two of the brief's rules come before a pin:
+
+- **The list never exceeds the free places.** If there are more pins than that, the earliest are
+  listed. The others keep their pins, and are named below the list until there's room.
+- **Nobody who has declined is listed,** and nor is someone who has gone quiet. They keep their pin,
+  which can still be taken off, and have their turn again if they're moved back to Waiting.
 
 ## The rules, and what's proved
 
@@ -211,14 +238,15 @@ These are only tested:
 - If a saved board can't be read, a notice offers its exact text for download. The notice stays
   through changes and reloads, on any board, until that text is discarded and that's confirmed. Each
   such text has a notice of its own.
-- An import guesses what each column holds, and shows its guesses first. If no heading is Stage or
-  Status, it takes the stages from the first column that has the answer "declined".
+- An import guesses what each column holds, and shows its guesses first, with a few example cells,
+  each in quotes. If no heading is Stage or Status, it takes the stages from the first column that has
+  the answer "declined".
 - A heading such as Status or Notes is guessed as that column before any category of the same name.
 - If the board changes while the page is asking a question, as it can in another tab, a yes does
   nothing and says so. A form won't save over a card that has changed since it opened.
 - The list of suggestions stays steady while its people are moved to Invited, by any control or in
-  another tab. Any other change, a skip, Undo or a reload works it out afresh, and on a large board
-  that may give other people.
+  another tab. Any other change, a skip, a pin, Undo or a reload works it out afresh, and on a large
+  board that may give other people.
 - Cards are in order of how much they matter to the coverage, and can't be arranged by hand.
 - Merging says that two traits are the same thing, so what was impossible for either stays so.
 - An import reads a trait's earlier names, and all those of traits merged into it, as that trait,
