@@ -92,8 +92,9 @@ view Review(sheet: Sheet, on.back) {
   <p>"Say what each column holds."</p>
   <ul class="list">
     for column, heading in sheet.headings key column {
+      examples = sheet.answers(column).first_items(4).map(it => "“{it}”")
       <li>
-        <div>{heading}<small>{sheet.answers(column).first_items(4).join(", ")}</small></div>
+        <div>{heading}<small>{examples.join(", ")}</small></div>
         <select aria-label="Use of {heading}" value={edit @request.purposes[column]}>
           for purpose in Purpose.all { <option value={purpose.name}>{purpose.label}</option> }
         </select>

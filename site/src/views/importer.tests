@@ -236,3 +236,16 @@ test "a form's checkboxes are guessed as several answers, but not a comma within
   expect exported(tab)[1..3]
     == ["Ann,,Waiting,,Mac; Linux (Debian, Ubuntu),Vim,Yes, daily", "Bob,,Waiting,,Mac,Vim; Zed,No"]
 }
+
+test "each example cell is in quotes, so that one with a comma doesn't read as two" {
+  tab = open_tab("/")
+  open_importer(tab)
+  paste_rows(tab, """
+    Name,OS,Editor,Size
+    Ann,Mac,Vim,Small
+    Bob,Linux,Zed,Small
+    Cy,"Mac, Linux","Vim, Zed",Small
+    """)
+  expect tab.texts(css("dialog .list small"))
+    == ["“Ann”, “Bob”, “Cy”", "“Mac”, “Linux”, “Mac, Linux”", "“Vim”, “Zed”, “Vim, Zed”", "“Small”"]
+}
