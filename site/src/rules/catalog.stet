@@ -251,6 +251,14 @@ pub fn Catalog.look_up(self, ids: [TraitId]) -> List<Trait> {
   @traits.filter(it => ids.has(it.id)).sorted_by(it => it.category)
 }
 
+// Sorts pairs by the trait that's named first and then by the other, each as Setup lists them.
+pub fn Catalog.in_setup_order(self, pairs: [Pair]) -> List<Pair> {
+  claim is_permutation(result, pairs)
+
+  ids = @traits.sorted_by(it => it.category).map(it => it.id)
+  pairs.sorted_by(pair => [pair.low, pair.high].filter_map(id => ids.find(id)).sorted())
+}
+
 // Names a pair, as in "Linux + Neovim".
 pub fn Catalog.describe(self, pair: Pair) -> Text { @labels([pair.low, pair.high]).join(" + ") }
 

@@ -9,7 +9,7 @@ import ../state
 import ./parts { ImpactBadge, Modal, NameButton, PairChips }
 
 pub view PersonDetails(person: Volunteer) {
-  live impossible = conflicts(state.board, person)
+  live impossible = state.board.catalog.in_setup_order(conflicts(state.board, person))
 
   <Modal title={person.profile.name}>
     <StagePicker person={person}/>
@@ -86,7 +86,7 @@ fn set_struck(person: Volunteer, pair: Pair, is_struck: Bool) {
 }
 
 view Pairs(person: Volunteer) {
-  live pairs = pairs_on_card(state.board, person)
+  live pairs = state.board.catalog.in_setup_order(pairs_on_card(state.board, person))
 
   if @pairs.is_empty() { return }
   <section class="stack" id="pairs">
@@ -119,7 +119,7 @@ table without_impact(stage: Stage) -> Str {
 }
 
 view Impact(person: Volunteer) {
-  live pairs = state.impact_of(person)
+  live pairs = state.board.catalog.in_setup_order(state.impact_of(person))
 
   <section class="stack" id="impact">
     if @pairs.is_empty() {

@@ -1,8 +1,8 @@
 import test_tabs { BrowserTab, css, open_tab, role }
 import ../rules/helpers { board_of, pair_of }
 import ../testing {
-  choose_backup, figures, open_board, open_keeping, open_with_several, open_with_strike, places,
-  small_beta, square, squares, suggested,
+  choose_backup, figures, import_rows, open_board, open_keeping, open_with_several,
+  open_with_strike, places, small_beta, square, squares, suggested,
 }
 
 with test_tabs
@@ -60,6 +60,35 @@ test "a setup that's marked impossible is pointed out" {
   tab.click("Ann")
   expect tab.texts(css("#conflicts button")) == ["Mac + Small"]
   expect tab.texts(css("#impact .chips button")) == ["Vim + Small"]
+}
+
+test "after an import, a person's gaps and pairs are in Setup's order" {
+  tab = open_tab("/")
+  import_rows(tab, """
+    Name,OS,Editor,Size
+    Ann,Mac,Vim,Small
+    Bob,Linux,Zed,Small
+    Cy,"Mac, Linux","Vim, Zed",Small
+    """)
+  tab.click("Cy")
+  for list in ["#impact", "#pairs"] {
+    expect tab.texts(css("{list} .chips button")) == [
+      "Mac + Vim", "Mac + Zed", "Mac + Small", "Linux + Vim", "Linux + Zed", "Linux + Small",
+      "Vim + Small", "Zed + Small",
+    ]
+  }
+}
+
+test "so are their impossible pairs, whichever was marked first" {
+  var board = small_beta()
+  for names in ["Vim Small", "Mac Small", "Mac Vim"] {
+    board.set_impossible(pair_of(board, names), true)
+  }
+
+  tab = open_board(board)
+  tab.click("Board")
+  tab.click("Ann")
+  expect tab.texts(css("#conflicts button")) == ["Mac + Vim", "Mac + Small", "Vim + Small"]
 }
 
 fn struck(tab: BrowserTab) -> List<Text> { tab.texts(css("#pairs .struck")) }
