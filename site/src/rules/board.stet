@@ -12,6 +12,8 @@ pub type Board {
   pub readonly catalog: Catalog,
   pub readonly roster: Roster,
   pub is_sample: Bool = false,
+  // The people who've been promised an invitation, in the order that they were pinned.
+  pub readonly pins: List<VolunteerId> = [],
 }
   // Nobody has two traits of a one-answer category, one that's been removed, or one twice.
   claim every it in @roster.volunteers { is_setup(@catalog, it.profile.traits) }
@@ -28,17 +30,41 @@ pub type Board {
   claim every method except [set_struck, merge_trait, remove_volunteer, clear] {
     keeps_strikes(old @roster.volunteers, @roster.volunteers)
   }
+  // Nobody is pinned twice, or while they're invited or active, and no pin outlasts its card.
+  claim @pins.all_distinct(id => id)
+  claim every id in @pins { is_unplaced(@roster, id) }
+  claim every method except [set_pinned, move, invite, remove_volunteer, clear] {
+    @pins == old @pins
+  }
+
+// Whether this person is on the board, and holds no place.
+fn is_unplaced(roster: Roster, id: VolunteerId) -> Bool {
+  claim result == any it in roster.volunteers { it.id == id and it.stage is not :invited | :active }
+
+  roster.volunteers.any(it => it.id == id and not it.stage.holds_place)
+}
+
+// A pin ends once its person has a place, or their card has gone. The others keep their order.
+pub fn lasting_pins(pins: [VolunteerId], roster: Roster) -> List<VolunteerId> {
+  pins.filter(id => is_unplaced(roster, id))
+}
 
 // A board as it's written in the browser or in a backup. Its cards may not fit its catalog, since
 // an earlier version of the page could save such a card, and a file can be edited.
-pub data SavedBoard { catalog: Catalog, roster: Roster, is_sample: Bool = false }
+pub data SavedBoard {
+  catalog: Catalog,
+  roster: Roster,
+  is_sample: Bool = false,
+  pins: List<VolunteerId> = [],
+}
+
 pub SavedBoard is Json
 
 pub Board is Json
 
 pub Board is StandIn {
   fn stand_in(self) -> SavedBoard {
-    SavedBoard { catalog: @catalog, roster: @roster, is_sample: @is_sample }
+    SavedBoard { catalog: @catalog, roster: @roster, is_sample: @is_sample, pins: @pins }
   }
 
   fn from_stand_in(take saved: SavedBoard) -> Board? { saved.mend() }
@@ -49,7 +75,8 @@ pub fn SavedBoard.misfits(self) -> Size {
   @roster.volunteers.count(it => @catalog.settle(it.profile.traits) != it.profile.traits)
 }
 
-// One bad card shouldn't lose the whole board, so only that card's extra traits are dropped.
+// One bad card shouldn't lose the whole board, so only that card's extra traits are dropped. So is
+// a pin that the page couldn't have left.
 pub fn SavedBoard.mend(take self) -> Board {
   claim result.catalog == old @catalog
   claim result.roster.volunteers.size == old @roster.volunteers.size
@@ -59,7 +86,8 @@ pub fn SavedBoard.mend(take self) -> Board {
   }
 
   @roster.revise_traits(ids => @catalog.settle(ids))
-  Board { catalog: @catalog, roster: @roster, is_sample: @is_sample }
+  pins = lasting_pins(Set.of(@pins).keys(), @roster)
+  Board { catalog: @catalog, roster: @roster, is_sample: @is_sample, pins }
 }
 
 pub fn Board.new() -> Board { Board { catalog: Catalog(), roster: Roster() } }
@@ -118,12 +146,37 @@ pub fn Board.set_struck(edit self, id: VolunteerId, pair: Pair, is_struck: Bool)
   @roster.set_struck(id, pair, is_struck)
 }
 
+// Another tab may have just pinned or moved this person, and then there's nothing to pin.
+pub fn Board.set_pinned(edit self, id: VolunteerId, is_pinned: Bool) {
+  // Coverage is worked out from these two alone, so nobody moves and no figure changes.
+  claim identical(@catalog, old @catalog) and identical(@roster, old @roster)
+
+  spec is_waiting = any it in old @roster.volunteers { it.id == id and it.stage == :waiting }
+  claim @pins
+    == if not is_pinned {
+      (old @pins).filter(it => it != id)
+    } else if is_waiting and not (old @pins).has(id) {
+      old @pins + [id]
+    } else {
+      old @pins
+    }
+
+  if not is_pinned {
+    @pins.retain(it => it != id)
+  } else if @roster.get(id)?.stage == :waiting and not @pins.has(id) {
+    @pins.push(id)
+  }
+}
+
 pub fn Board.remove_volunteer(edit self, id: VolunteerId) {
   claim every it: Volunteer {
     @roster.volunteers.has(it) == ((old @roster.volunteers).has(it) and it.id != id)
   }
 
+  claim @pins == lasting_pins(old @pins, @roster)
+
   @roster.remove(id)
+  @pins = lasting_pins(@pins, @roster)
 }
 
 pub fn Board.move(edit self, id: VolunteerId, to: Stage, now: Moment) {
@@ -136,7 +189,10 @@ pub fn Board.move(edit self, id: VolunteerId, to: Stage, now: Moment) {
     }
   }
 
+  claim @pins == lasting_pins(old @pins, @roster)
+
   @roster.move(id, to, now)
+  @pins = lasting_pins(@pins, @roster)
 }
 
 pub fn Board.invite(edit self, ids: [VolunteerId], now: Moment) {
@@ -157,7 +213,10 @@ pub fn Board.invite(edit self, ids: [VolunteerId], now: Moment) {
     }
   }
 
+  claim @pins == lasting_pins(old @pins, @roster)
+
   @roster.invite(ids, now)
+  @pins = lasting_pins(@pins, @roster)
 }
 
 pub fn Board.set_impossible(edit self, pair: Pair, is_impossible: Bool) {

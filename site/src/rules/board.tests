@@ -183,3 +183,64 @@ test "a backup's strike is dropped if its card lacks one of the traits" {
   edited = json.encode(board).replace(`"struck":[]`, `"struck":[{"low":3,"high":5}]`)
   expect edited != json.encode(board) and json.decode<Board>(edited) == board
 }
+
+// Ann, Bob and Cy are waiting, and were pinned in the order Cy, Ann, Bob.
+fn with_pins() -> Board {
+  var board = board_of([("Ann", :waiting, "Mac"), ("Bob", :waiting, "Vim"), ("Cy", :waiting, "")])
+  for id in [3, 1, 2] { board.set_pinned(id, true) }
+
+  board
+}
+
+test "only someone who's waiting can be pinned" {
+  stage = each(Stage.all)
+  var board = board_of([("Ann", stage, "Mac Vim")])
+  for id in [1, 99] { board.set_pinned(id, true) }
+  expect board.pins.size == if stage == :waiting { 1 } else { 0 }
+}
+
+test "a second pin changes nothing, and one that's taken off and put back goes last" {
+  var board = with_pins()
+  board.set_pinned(3, true)
+  expect board.pins == [3, 1, 2]
+  board.set_pinned(3, false)
+  expect board.pins == [1, 2]
+  board.set_pinned(3, true)
+  expect board.pins == [1, 2, 3] and board.roster == with_pins().roster
+}
+
+fn pins_after_visit(stage: Stage) -> List<VolunteerId> {
+  var board = with_pins()
+  for to in [stage, :waiting] { board.move(1, to, Clock.now()) }
+
+  board.pins
+}
+
+test pins_after_visit {
+  :invited  => [3, 2]
+  :active   => [3, 2]
+  :quiet    => [3, 1, 2]
+  :declined => [3, 1, 2]
+}
+
+test "a pin goes with its card, or with an invitation that there was a place for" {
+  var board = with_pins()
+  board.remove_volunteer(1)
+  board.set_places(1)
+  board.invite([3, 2], Clock.now())
+  expect board.pins == [2]
+  board.clear()
+  expect board.pins == []
+}
+
+test "pins are saved in order, and an older board has none" {
+  expect json.decode<Board>(json.encode(with_pins())).pins == [3, 1, 2]
+  expect json.decode<Board>(first_version).pins == []
+}
+
+test "a backup's pin is dropped if it's a repeat, or its person has a place or no card" {
+  var board = with_pins()
+  board.move(1, :active, Clock.now())
+  edited = json.encode(board).replace(`"pins":[3,2]`, `"pins":[4,3,1,2,3]`)
+  expect edited != json.encode(board) and json.decode<Board>(edited) == board
+}

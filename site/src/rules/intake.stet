@@ -132,6 +132,7 @@ pub fn take_in(edit board: Board, sheet: Sheet, purposes: [Purpose], now: Moment
 
   claim keeps_strikes(old board.roster.volunteers, board.roster.volunteers)
   claim board.roster.places == old board.roster.places
+  claim board.pins == old board.pins
 
   // Each row is either taken in or reported.
   claim if succeeds {

@@ -1,6 +1,6 @@
 import csv
 import ./helpers { board_of, names_of, pair_of }
-import ./sample { sample_board }
+import ./sample { clear_sample, sample_board }
 import ./sheet { read_sheet, write_sheet }
 
 fn bring(edit board: Board, text: Str) -> Report {
@@ -307,4 +307,14 @@ test "importing a board's own export changes nothing, whatever its names and swi
   var again = copy board
   expect bring(edit again, write_sheet(board)) == Report { known: people.size + 1 }
   expect again == board
+}
+
+test "an import keeps the pins, and clearing the sample only takes the made-up people's" {
+  var board = sample_board(Clock.now())
+  _ = bring(edit board, "Name\nAnn\nBob")
+  for id in [242, 240, 241] { board.set_pinned(id, true) }
+  clear_sample(edit board)
+  expect board.pins == [242, 241]
+  _ = bring(edit board, "Name,Stage,Editor\nAnn,active,Zed\nBob,declined,")
+  expect board.pins == [242, 241]
 }
