@@ -1,6 +1,6 @@
 // Keeps the suggestions steady while they're being invited. It goes by how the board has changed,
 // so it doesn't matter which control, or which tab, made the change.
-import ./board { Board }
+import ./board { Board, lasting_pins }
 import ./catalog { Pair }
 import ./coverage { is_taken, open_gaps }
 import ./roster { Volunteer, VolunteerId }
@@ -43,6 +43,7 @@ fn only_invites(before: Board, after: Board) -> Bool {
   before.catalog == after.catalog
     and before.roster.places == after.roster.places
     and before.roster.volunteers.size == after.roster.volunteers.size
+    and lasting_pins(before.pins, after.roster) == after.pins
     and every at, was in before.roster.volunteers {
       card = after.roster.volunteers[at]
       card.id == was.id
@@ -52,9 +53,10 @@ fn only_invites(before: Board, after: Board) -> Bool {
     }
 }
 
-// The only difference between the boards is that this person has been invited.
+// The only difference between the boards is that this person has been invited, and so has no pin.
 spec fn is_invitation(before: Board, person: Volunteer, after: Board) -> Bool {
   identical(after.catalog, before.catalog)
+    and after.pins == before.pins.filter(id => id != person.id)
     and after.roster.places == before.roster.places
     and after.roster.volunteers.size == before.roster.volunteers.size
     and every at, was in before.roster.volunteers {

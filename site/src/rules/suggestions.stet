@@ -8,7 +8,7 @@ import ./search
 // `fills` leaves out what the earlier suggestions fill, so that the numbers add up.
 pub data Suggestion { person: Volunteer, fills: List<Pair> }
 
-// `is_best` is true if the search has ruled out every other choice of people.
+// `is_best` is true if the search has ruled out every other choice of people to go with the pins.
 pub data Plan { suggestions: List<Suggestion>, left_open: List<Pair>, is_best: Bool }
 
 pub fn Plan.gaps_filled(self) -> Int { @suggestions.sum(it => it.fills.size) }
@@ -50,14 +50,15 @@ pub spec fn count_among(ids: [VolunteerId], people: [Volunteer]) -> Int {
   ids.count(id => people.any(it => it.id == id))
 }
 
-// If `previous` is given, its people go first, and the search only gets the places that they leave.
+// Pinned people go first, and then those of `previous`. The search only gets the places that they
+// leave.
 pub fn suggest(board: Board, skipped: [VolunteerId], previous: Plan? = none) -> Plan {
   spec held = board.roster.volunteers.count(it => it.stage is :active | :invited)
   claim result.suggestions.size <= max(0, board.roster.places - held)
   claim every it in result.suggestions {
     board.roster.volunteers.has(it.person)
       and it.person.stage == :waiting
-      and not skipped.has(it.person.id)
+      and (board.pins.has(it.person.id) or not skipped.has(it.person.id))
   }
 
   // Nobody takes up two of the free places.
@@ -72,8 +73,8 @@ pub fn suggest(board: Board, skipped: [VolunteerId], previous: Plan? = none) -> 
     if person.stage == :declined { not result.ids().has(person.id) }
   }
 
-  // No invitation is for nothing, or for the sake of a pair that can't exist.
-  claim every it in result.suggestions { not it.fills.is_empty() }
+  // Without a pin, no invitation is for nothing. None is for the sake of a pair that can't exist.
+  claim every it in result.suggestions { board.pins.has(it.person.id) or not it.fills.is_empty() }
   claim every it in result.suggestions {
     every pair in it.fills {
       it.person.covers(pair)
@@ -120,9 +121,12 @@ pub fn suggest(board: Board, skipped: [VolunteerId], previous: Plan? = none) -> 
 
   gaps = open_gaps(board)
   places = board.roster.free_places()
-  candidates = board.roster.volunteers.filter(it => it.stage == :waiting and not skipped.has(it.id))
-  kept = previous?.ids() else []
-  start = admit(candidates, kept, gaps, places)
+  candidates = board.roster.volunteers.filter(it => {
+    it.stage == :waiting and (board.pins.has(it.id) or not skipped.has(it.id))
+  })
+
+  kept = board.pins + (previous?.ids() else [])
+  start = admit(candidates, kept, gaps, places, board.pins)
   (favorites, is_best) = propose(candidates, start.left_open, places - start.suggestions.size)
   turns = kept + favorites + candidates.map(it => it.id)
 
@@ -131,7 +135,10 @@ pub fn suggest(board: Board, skipped: [VolunteerId], previous: Plan? = none) -> 
   prove every id: VolunteerId { turn_of(id, listed) == min(turn_of(id, turns), listed.size) }
 
   // The rest of a best choice is still the best once some of its people are invited.
-  Plan { ..admit(candidates, turns, gaps, places), is_best: previous?.is_best else is_best }
+  Plan {
+    ..admit(candidates, turns, gaps, places, board.pins),
+    is_best: previous?.is_best else is_best,
+  }
 }
 
 // A plan keeps its word: if it's accepted at once, everyone in it is invited, and the gaps that are
@@ -172,15 +179,25 @@ fn propose(candidates: [Volunteer], gaps: [Pair], places: Int) -> (List<Voluntee
   (answer.chosen.map(at => candidates[at].id), answer.is_best)
 }
 
-// Takes each person in turn who fills a gap that's still open, until the places run out.
-fn admit(people: [Volunteer], turns: [VolunteerId], gaps: [Pair], places: Int) -> Plan {
+// Takes each person in turn who's pinned or fills a gap that's still open, until the places run
+// out.
+fn admit(
+  people: [Volunteer],
+  turns: [VolunteerId],
+  gaps: [Pair],
+  places: Int,
+  pins: [VolunteerId],
+) -> Plan {
   proved require every one in people {
     every other in people { one.id != other.id or one == other }
   }
 
   proved require gaps.all_distinct(pair => pair)
   claim result.suggestions.size <= max(0, places)
-  claim every it in result.suggestions { people.has(it.person) and not it.fills.is_empty() }
+  claim every it in result.suggestions {
+    people.has(it.person) and (pins.has(it.person.id) or not it.fills.is_empty())
+  }
+
   claim every it in result.suggestions {
     every pair in it.fills { gaps.has(pair) and it.person.covers(pair) }
   }
@@ -244,7 +261,8 @@ fn admit(people: [Volunteer], turns: [VolunteerId], gaps: [Pair], places: Int) -
     if plan.suggestions.size >= places { break }
     person = people.first_where(it => it.id == id) else continue
     (fills, rest) = split_gaps(plan.left_open, person)
-    if fills.is_empty() { continue }
+    is_owed = pins.has(id) and not plan.suggestions.any(it => it.person.id == id)
+    if fills.is_empty() and not is_owed { continue }
     plan.left_open = rest
     plan.suggestions.push(Suggestion { person, fills })
   }

@@ -198,7 +198,7 @@ test "someone who no longer adds a gap drops out, and only their place goes to s
     ],
     places: 3,
   )
-  previous = admit(board.roster.volunteers, [1, 2, 3], open_gaps(board), 3)
+  previous = admit(board.roster.volunteers, [1, 2, 3], open_gaps(board), 3, [])
   board.invite([3], Clock.now())
   plan = suggest(board, [], previous: previous)
   expect previous.ids() == [1, 2, 3] and plan.ids() == [2, 4] and not plan.is_best
@@ -207,4 +207,116 @@ test "someone who no longer adds a gap drops out, and only their place goes to s
 test "a plan that wasn't searched to the end still lists the largest additions first" {
   plan = suggest(first_import(each(0..3), 300, 30), [])
   expect not plan.is_best and plan.suggestions.is_sorted_by(it => -it.fills.size)
+}
+
+// These two lists were recorded before there were pins. The search only finishes the second.
+test "with nobody pinned, even the ties on a large board go as they always have" {
+  var board = first_import(1, 300, 30)
+  for is_pinned in [true, false] { board.set_pinned(9, is_pinned) }
+  expect suggest(board, []).ids() == [
+    2, 6, 44, 50, 58, 72, 45, 297, 10, 54, 73, 160, 262, 188, 199, 223, 253, 257, 278, 41, 96, 294,
+    70, 169, 197, 235, 243, 268, 218, 286,
+  ]
+  expect suggest(first_import(2, 300, 8), [5, 6]).ids() == [1, 7, 11, 18, 57, 120, 138, 164]
+}
+
+fn summary_with_pins(places: Size, pins: [VolunteerId], skipped: [VolunteerId]) -> List<Text> {
+  var board = with_places(places)
+  for id in pins { board.set_pinned(id, true) }
+  summary(board, skipped: skipped)
+}
+
+test summary_with_pins {
+  9, [4], []       => ["Di +0", "Flo +3", "Ed +1"]
+  9, [5, 4], []    => ["Ed +2", "Di +0", "Flo +2"]
+  9, [5], [5, 6]   => ["Ed +2"]
+  3, [4, 5, 6], [] => ["Di +0", "Ed +2"]
+  1, [4], []       => []
+}
+
+test "a pinned person isn't listed while they're quiet or have declined, and then has their turn" {
+  var board = with_places(3)
+  for id in [4, 5] { board.set_pinned(id, true) }
+  board.move(4, each(Stage.quiet, Stage.declined), Clock.now())
+  expect summary(board) == ["Ed +2", "Flo +2"]
+  board.move(4, :waiting, Clock.now())
+  expect summary(board) == ["Di +0", "Ed +2"]
+}
+
+fn filled_by(board: Board, ids: [VolunteerId]) -> Int {
+  people = board.roster.volunteers.filter(it => ids.has(it.id))
+  open_gaps(board).count(pair => people.any(it => it.covers(pair)))
+}
+
+// Tries every way to give the places that are left to these people.
+fn most_filled(board: Board, chosen: [VolunteerId], others: [VolunteerId]) -> Int {
+  if others.is_empty() or chosen.size >= board.roster.free_places() {
+    return filled_by(board, chosen)
+  }
+
+  max(
+    most_filled(board, chosen + [others[0]], others[1..]),
+    most_filled(board, chosen, others[1..]),
+  )
+}
+
+// Each step picks a card by its position, on the board or else on the list.
+type Step = pin(u8) | unpin(u8) | move(u8, Stage) | invite_listed(u8) | set_places(u8)
+type Steps = List<Step> where it.size <= 20
+
+test "the pins and the list agree with a plain model after any steps" (seed: u8, steps: Steps) {
+  var board = random_board(seed, 3, 3, [Stage.active] + List.filled(7, Stage.waiting))
+  board.set_places(5)
+  var list = Shortlist(board, []), pins = List<VolunteerId>()
+  for step in [Step.pin(seed)] + steps {
+    (before, cards) = (list.plan().ids(), copy board.roster.volunteers)
+    match step {
+      :pin(at) => {
+        card = cards[at % cards.size]
+        board.set_pinned(card.id, true)
+        if card.stage == :waiting and not pins.has(card.id) { pins.push(card.id) }
+      }
+      :unpin(at) => {
+        board.set_pinned(cards[at % cards.size].id, false)
+        pins.retain(id => id != cards[at % cards.size].id)
+      }
+      :move(at, stage) => board.move(cards[at % cards.size].id, stage, Clock.now())
+      :invite_listed(at) => if not before.is_empty() {
+        board.invite([before[at % before.size]], Clock.now())
+      }
+      :set_places(count) => board.set_places(count % 8)
+    }
+
+    pins.retain(id => board.roster.volunteers[id - 1].stage is not :invited | :active)
+    list = list.follow(board, [])
+    (plan, waiting) = (list.plan(), board.roster.at_stage(:waiting).map(it => it.id))
+    head = pins.filter(id => waiting.has(id)).first_items(board.roster.free_places()).list()
+    ids = plan.ids()
+    expect board.pins == pins and ids[..head.size] == head
+    expect plan.is_best
+      and plan.gaps_filled() == most_filled(board, head, waiting.filter(id => not head.has(id)))
+    for at, it in plan.suggestions {
+      expect it.fills.size == filled_by(board, ids[..at + 1]) - filled_by(board, ids[..at])
+      expect at < head.size or not it.fills.is_empty()
+    }
+
+    if step is :invite_listed(_) {
+      stayers = before.filter(id => ids.has(id))
+      expect ids[..stayers.size] == stayers
+    }
+  }
+}
+
+test "a crowd's list stays steady as its pinned people are invited, and a new pin starts it afresh" {
+  set_time_limit(120s)
+  var board = first_import(1, 300, 30)
+  for id in [300, 299, 298] { board.set_pinned(id, true) }
+  var list = Shortlist(board, [])
+  first = list.plan().ids()
+  board.invite([300, 299], Clock.now())
+  list = list.follow(board, [])
+  expect first[..3] == [300, 299, 298] and list.plan().ids() == first[2..]
+
+  if each(true, false) { board.set_pinned(first[29], true) } else { board.set_pinned(298, false) }
+  expect list.follow(board, []).plan() == suggest(board, [])
 }
