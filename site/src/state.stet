@@ -29,8 +29,15 @@ pub live can_undo = @history.can_undo()
 pub live can_redo = @history.can_redo()
 
 pub live skipped = @board.roster.at_stage(:waiting)
-  .filter(it => @skips.has((it.id, it.profile.name)))
+  .filter(it => @skips.has((it.id, it.profile.name)) and not is_pinned(it))
   .map(it => it.id)
+
+// A pin ends a skip for good, whichever tab it's made in.
+task end_skips {
+  restart on @board.pins
+
+  @skips.retain(((id, _)) => not @board.pins.has(id))
+}
 
 // Each list of suggestions follows from the one before, so that an invitation doesn't upset it.
 var last_shortlist = Shortlist(@board, @skipped)
@@ -75,6 +82,13 @@ pub fn set_impossible(pair: Pair, is_impossible: Bool) {
     "Marked {@board.catalog.describe(pair)} {verdict}.",
     it => it.set_impossible(pair, is_impossible),
   )
+}
+
+pub fn is_pinned(person: Volunteer) -> Bool { @board.pins.has(person.id) }
+
+pub fn set_pinned(person: Volunteer, is_wanted: Bool) {
+  (id, verb) = (person.id, if is_wanted { "Pinned" } else { "Unpinned" })
+  change("{verb} {person.profile.name}.", it => it.set_pinned(id, is_wanted))
 }
 
 pub fn skip(person: Volunteer) { @skips.push((person.id, person.profile.name)) }

@@ -5,7 +5,7 @@ import widgets/relative_time { RelativeTime }
 import ../rules/impact { conflicts }
 import ../rules/roster { Stage, Volunteer, can_move }
 import ../state
-import ./parts { ImpactBadge, NameButton }
+import ./parts { ImpactBadge, NameButton, PinBadge }
 
 pub view Card(person: Volunteer) {
   live is_suggested = state.plan.ids().has(person.id)
@@ -21,6 +21,7 @@ pub view Card(person: Volunteer) {
       }
     </ul>
     <footer>
+      <PinBadge person={person}/>
       if @is_suggested { <span class="badge primary">"Suggested"</span> }
       <ImpactBadge person={person}/>
       if not conflicts(state.board, person).is_empty() {
@@ -38,6 +39,11 @@ view MoveMenu(person: Volunteer) {
     view label() { <Icon name={icons.ellipsis}/> }
     for stage in Stage.all if can_move(person.stage, stage) {
       <menus.MenuItem on.click={state.move(person, stage)}>"Move to {stage.label}"</menus.MenuItem>
+    }
+    if state.is_pinned(person) {
+      <menus.MenuItem on.click={state.set_pinned(person, false)}>"Unpin"</menus.MenuItem>
+    } else if person.stage == :waiting {
+      <menus.MenuItem on.click={state.set_pinned(person, true)}>"Pin"</menus.MenuItem>
     }
   </menus.Menu>
 }

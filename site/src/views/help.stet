@@ -21,6 +21,10 @@ pub view Help() {
       "Inviting someone moves their card and holds a place. It sends no email, so copy the addresses "
       "from the top of the Invited lane."
     </p>
+    <p>
+      "If you've promised someone an invitation, " <b>"pin"</b> " them from their card. "
+      "They go first, and the other suggestions are chosen around them."
+    </p>
     <section>
       <h3>"Shortcuts"</h3>
       <shortcuts.Sheet commands={commands.all}/>

@@ -62,6 +62,12 @@ pub view ImpactBadge(person: Volunteer) {
   }
 }
 
+pub view PinBadge(person: Volunteer) {
+  if state.is_pinned(person) {
+    <span class="badge"><Icon name={icons.pin}/>"Pinned"</span>
+  }
+}
+
 pub view PairChips(pairs: [Pair]) {
   <div class="chips">
     for pair in pairs key pair {

@@ -1,6 +1,7 @@
 .segmented { display: flex; flex-wrap: wrap; width: 100% }
 .segmented button { flex: 1 1 auto }
 .stack { --gap: 0.6rem }
+#pin .muted { flex: 1 }
 
 .facts {
   display: grid;

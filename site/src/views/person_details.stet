@@ -6,13 +6,14 @@ import ../rules/catalog { Pair }
 import ../rules/impact { best_backup, conflicts, pairs_on_card }
 import ../rules/roster { Stage, Volunteer, VolunteerId, can_move }
 import ../state
-import ./parts { ImpactBadge, Modal, NameButton, PairChips }
+import ./parts { ImpactBadge, Modal, NameButton, PairChips, PinBadge }
 
 pub view PersonDetails(person: Volunteer) {
   live impossible = state.board.catalog.in_setup_order(conflicts(state.board, person))
 
   <Modal title={person.profile.name}>
     <StagePicker person={person}/>
+    <Pin person={person}/>
     <Facts person={person}/>
     <Impact person={person}/>
     if not @impossible.is_empty() {
@@ -51,6 +52,25 @@ view StagePicker(person: Volunteer) {
         {stage.label}
       </button>
     }
+  </div>
+}
+
+table about_pin(is_pinned: Bool, stage: Stage) -> Str {
+  false | _        => "Promised them an invitation?"
+  true  | :waiting => "They go ahead of anyone without a pin."
+  true  | _        => "That only counts while they're waiting."
+}
+
+view Pin(person: Volunteer) {
+  live is_pinned = state.is_pinned(person)
+
+  if person.stage != :waiting and not @is_pinned { return }
+  <div class="row" id="pin">
+    <PinBadge person={person}/>
+    <span class="muted">{about_pin(@is_pinned, person.stage)}</span>
+    <button class="small" on.click={state.set_pinned(person, not @is_pinned)}>
+      if @is_pinned { "Unpin" } else { "Pin" }
+    </button>
   </div>
 }
 

@@ -4,7 +4,7 @@ import icons { Icon }
 import ../rules/roster { Volunteer, VolunteerId }
 import ../rules/suggestions { Suggestion }
 import ../state
-import ./parts { NameButton, setup_of }
+import ./parts { NameButton, PinBadge, setup_of }
 
 fn invite(people: [Volunteer]) {
   (ids, now) = (people.map(it => it.id), Clock.now())
@@ -42,6 +42,7 @@ pub view Suggested(on.point: VolunteerId?) {
         }
       </ol>
     }
+    <UnlistedPins/>
     if not state.skipped.is_empty() {
       <p>
         <button class="link" on.click={state.forget_skips()}>
@@ -50,6 +51,20 @@ pub view Suggested(on.point: VolunteerId?) {
       </p>
     }
   </section>
+}
+
+// The list never exceeds the free places, so this keeps the other promises in sight.
+view UnlistedPins() {
+  live listed = state.plan.ids()
+  live names = state.board.pins
+    .filter_map(id => state.board.roster.get(id))
+    .filter(it => it.stage == :waiting and not @listed.has(it.id))
+    .map(it => it.profile.name)
+
+  if @names.is_empty() { return }
+  <p id="unlisted-pins" class="warning">
+    "Pinned, but waiting for a free place: {@names.join(", ")}."
+  </p>
 }
 
 fn why_nobody() -> Text {
@@ -70,18 +85,21 @@ fn why_nobody() -> Text {
 view Verdict() {
   live filled = state.plan.gaps_filled()
   live open = @filled + state.plan.left_open.size
+  live has_pins = state.plan.suggestions.any(it => state.is_pinned(it.person))
 
   <p class="verdict">
     "{state.plan.suggestions.size.with_noun("invitation", "invitations")} would fill "
     <strong>"{@filled} of {@open.with_noun("open gap", "open gaps")}"</strong>
-    ". {assurance(state.plan.is_best, not state.skipped.is_empty())}"
+    ". {assurance(state.plan.is_best, @has_pins, not state.skipped.is_empty())}"
   </p>
 }
 
-table assurance(is_best: Bool, has_skips: Bool) -> Str {
-  true  | false => "No other choice fills more."
-  true  | true  => "No choice fills more without those you skipped."
-  false | _     => "That's the best choice found."
+table assurance(is_best: Bool, has_pins: Bool, has_skips: Bool) -> Str {
+  true  | false | false => "No other choice fills more."
+  true  | true  | false => "No other choice fills more with your pins."
+  true  | false | true  => "No choice fills more without those you skipped."
+  true  | true  | true  => "No choice fills more with your pins and without those you skipped."
+  false | _     | _     => "That's the best choice found."
 }
 
 view Row(suggestion: Suggestion, ...li) {
@@ -93,14 +111,28 @@ view Row(suggestion: Suggestion, ...li) {
     <Avatar name={@name}/>
     <div class="who">
       <NameButton person={@person}/>
-      <span class="badge is-open" data-tip="Adds {@gaps}">
+      <span
+        class="badge is-open"
+        data-tip="Adds {if @gaps.is_empty() { "no open gap" } else { @gaps }}"
+      >
         "+{suggestion.fills.size.with_noun("pair", "pairs")}"
       </span>
+      <PinBadge person={@person}/>
     </div>
     <small>{setup_of(@person)}</small>
-    <button class="small ghost" aria-label="Skip {@name}" on.click={state.skip(@person)}>
-      "Skip"
-    </button>
+    if state.is_pinned(@person) {
+      <button
+        class="small ghost"
+        aria-label="Unpin {@name}"
+        on.click={state.set_pinned(@person, false)}
+      >
+        "Unpin"
+      </button>
+    } else {
+      <button class="small ghost" aria-label="Skip {@name}" on.click={state.skip(@person)}>
+        "Skip"
+      </button>
+    }
     <button class="small" aria-label="Invite {@name}" on.click={invite([@person])}>"Invite"</button>
   </li>
 }
