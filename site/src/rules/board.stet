@@ -37,16 +37,16 @@ pub type Board {
     @pins == old @pins
   }
 
-// Whether this person is on the board, and holds no place.
-fn is_unplaced(roster: Roster, id: VolunteerId) -> Bool {
-  claim result == any it in roster.volunteers { it.id == id and it.stage is not :invited | :active }
-
-  roster.volunteers.any(it => it.id == id and not it.stage.holds_place)
+// Whether this person is on the board, and is neither invited nor active.
+pub spec fn is_unplaced(roster: Roster, id: VolunteerId) -> Bool {
+  any it in roster.volunteers { it.id == id and it.stage is not :invited | :active }
 }
 
 // A pin ends once its person has a place, or their card has gone. The others keep their order.
 pub fn lasting_pins(pins: [VolunteerId], roster: Roster) -> List<VolunteerId> {
-  pins.filter(id => is_unplaced(roster, id))
+  claim result == pins.filter(id => is_unplaced(roster, id))
+
+  pins.filter(id => roster.volunteers.any(it => it.id == id and not it.stage.holds_place))
 }
 
 // A board as it's written in the browser or in a backup. Its cards may not fit its catalog, since
@@ -79,6 +79,10 @@ pub fn SavedBoard.misfits(self) -> Size {
 // a pin that the page couldn't have left.
 pub fn SavedBoard.mend(take self) -> Board {
   claim result.catalog == old @catalog
+  claim every id: VolunteerId {
+    result.pins.has(id) == ((old @pins).has(id) and is_unplaced(old @roster, id))
+  }
+
   claim result.roster.volunteers.size == old @roster.volunteers.size
   claim every at, before in old @roster.volunteers {
     result.roster.volunteers[at].stage == before.stage

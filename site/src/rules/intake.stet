@@ -52,6 +52,8 @@ spec fn keeps_identities(before: [Volunteer], after: [Volunteer]) -> Bool {
 
 // None of the cards from position `first` on is for someone who has an earlier one.
 spec fn are_newcomers(cards: [Volunteer], first: Int) -> Bool {
+  opaque
+
   every later, card in cards {
     every earlier in 0..later {
       later < first or not is_same_person(card.profile, cards[earlier].profile)
@@ -203,6 +205,7 @@ spec fn keeps_single_answers(before: Catalog, after: Catalog) -> Bool {
 fn after_switching(take board: Board, headings: [Text], purposes: [Purpose]) -> Board {
   claim if succeeds {
     result.roster.places == old board.roster.places
+      and result.pins == old board.pins
       and changes_only_answers(old board.roster.volunteers, result.roster.volunteers)
       and keeps_strikes(old board.roster.volunteers, result.roster.volunteers)
   }
@@ -298,6 +301,7 @@ fn enter(
   }
 
   claim board.catalog == old board.catalog and board.roster.places == old board.roster.places
+  claim board.pins == old board.pins
 
   // It never guesses between namesakes, which could give one of them the other's traits or refusal.
   claim every at, before in old board.roster.volunteers {
@@ -358,6 +362,7 @@ fn revise(
 
   claim stage != :declined or board.roster.volunteers[at].stage is :declined | :active
   claim board.catalog == old board.catalog and board.roster.places == old board.roster.places
+  claim board.pins == old board.pins
   claim if stage != :declined {
     board.roster.volunteers[at].stage == old board.roster.volunteers[at].stage
   }
@@ -426,7 +431,7 @@ fn read_traits(
   row: Row,
   purposes: [Purpose],
 ) -> List<TraitId> {
-  claim identical(board.roster, old board.roster)
+  claim identical(board.roster, old board.roster) and board.pins == old board.pins
   claim only_adds_new_names(old board.catalog, board.catalog)
   claim board.catalog.impossible == old board.catalog.impossible
 

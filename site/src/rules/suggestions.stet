@@ -46,8 +46,33 @@ pub spec fn keeps_turns(plan: Plan, turns: [VolunteerId], people: [Volunteer]) -
   }
 }
 
-pub spec fn count_among(ids: [VolunteerId], people: [Volunteer]) -> Int {
-  ids.count(id => people.any(it => it.id == id))
+pub spec fn who_can_be_asked(board: Board, skipped: [VolunteerId]) -> [Volunteer] {
+  board.roster.volunteers.filter(it => {
+    it.stage == :waiting and (board.pins.has(it.id) or not skipped.has(it.id))
+  })
+}
+
+// This person is pinned and isn't in the plan, or has a gap that it leaves open.
+pub spec fn is_left_out(plan: Plan, person: Volunteer, pins: [VolunteerId]) -> Bool {
+  (pins.has(person.id) and not plan.suggestions.any(it => it.person == person))
+    or plan.left_open.any(pair => person.covers(pair))
+}
+
+// Someone who has a turn is only left out if every place has gone to those who come before them.
+pub spec fn passes_nobody_over(
+  plan: Plan,
+  turns: [VolunteerId],
+  people: [Volunteer],
+  pins: [VolunteerId],
+  places: Int,
+) -> Bool {
+  every person in people {
+    if turns.has(person.id) and is_left_out(plan, person, pins) {
+      plan.suggestions.size >= places and every it in plan.suggestions {
+        turn_of(it.person.id, turns) < turn_of(person.id, turns)
+      }
+    }
+  }
 }
 
 // Pinned people go first, and then those of `previous`. The search only gets the places that they
@@ -105,19 +130,23 @@ pub fn suggest(board: Board, skipped: [VolunteerId], previous: Plan? = none) -> 
     }
   }
 
-  // Those from the previous plan who can still be asked keep their turns, and their gaps are
-  // filled.
-  spec listed = previous?.ids() else []
-  spec askable =
-    board.roster.volunteers.filter(it => it.stage == :waiting and not skipped.has(it.id))
-  claim keeps_turns(result, listed, askable)
-  claim if count_among(listed, askable) <= board.roster.places - held {
-    every person in askable {
-      if listed.has(person.id) {
-        every pair in result.left_open { not person.covers(pair) }
-      }
+  // Pinned people head the list in the order of their pins, for as long as there are places.
+  spec askable = who_can_be_asked(board, skipped)
+  claim keeps_turns(result, board.pins, askable)
+  claim passes_nobody_over(result, board.pins, askable, board.pins, board.roster.places - held)
+
+  // So a place that was promised to someone who's waiting never goes to someone without a pin.
+  claim every person in board.roster.volunteers {
+    if person.stage == :waiting and board.pins.has(person.id) {
+      result.ids().has(person.id) or result.ids().all(id => board.pins.has(id))
     }
   }
+
+  // After the pins, those from the previous plan who can still be asked keep their turns, and their
+  // gaps are filled.
+  spec listed = board.pins + (previous?.ids() else [])
+  claim keeps_turns(result, listed, askable)
+  claim passes_nobody_over(result, listed, askable, board.pins, board.roster.places - held)
 
   gaps = open_gaps(board)
   places = board.roster.free_places()
@@ -131,7 +160,10 @@ pub fn suggest(board: Board, skipped: [VolunteerId], previous: Plan? = none) -> 
   turns = kept + favorites + candidates.map(it => it.id)
 
   prove turns[..listed.size] == listed
-  prove count_among(turns[..listed.size], candidates) == count_among(listed, askable)
+  prove every id: VolunteerId {
+    turn_of(id, board.pins) == min(turn_of(id, listed), board.pins.size)
+  }
+
   prove every id: VolunteerId { turn_of(id, listed) == min(turn_of(id, turns), listed.size) }
 
   // The rest of a best choice is still the best once some of its people are invited.
@@ -226,19 +258,10 @@ fn admit(
   }
 
   claim keeps_turns(result, turns, people)
-  claim every first in 0..=turns.size {
-    if count_among(turns[..first], people) <= places {
-      every person in people {
-        if turn_of(person.id, turns) < first {
-          every pair in result.left_open { not person.covers(pair) }
-        }
-      }
-    }
-  }
+  claim passes_nobody_over(result, turns, people, pins, places)
 
   var plan = Plan { suggestions: [], left_open: gaps, is_best: false }
   for done, id in turns {
-    invariant plan.suggestions.size <= count_among(turns[..done], people)
     invariant every it in plan.suggestions { turn_of(it.person.id, turns) < done }
     invariant keeps_turns(plan, turns, people)
     invariant every later in 0..plan.suggestions.size {
@@ -248,12 +271,10 @@ fn admit(
     }
 
     invariant every it in people {
-      if turn_of(it.id, turns) < done {
-        every pair in plan.left_open { not it.covers(pair) }
-      }
+      if turn_of(it.id, turns) < done { not is_left_out(plan, it, pins) }
     }
 
-    // Someone who's been taken has nothing left to fill, so they can't be taken again.
+    // Someone who's been taken has nothing left to fill, so no gap can get them taken again.
     invariant every it in plan.suggestions {
       every pair in plan.left_open { not it.person.covers(pair) }
     }
