@@ -117,10 +117,8 @@ pub fn invitations_keep_the_list(
     every earlier in 0..later { before.ids()[earlier] != it.person.id }
   }
 
-  prove every at, it in before.suggestions { turn_of(it.person.id, before.ids()) == at }
   var board = copy list.board
   if is_by_hand { board.move(person.id, :invited, now) } else { board.invite([person.id], now) }
-  prove every id in list.board.pins { is_unplaced(board.roster, id) == (id != person.id) }
   proof filter_same(list.board.pins, id => is_unplaced(board.roster, id), id => id != person.id)
   prove is_invitation(list.board, person, board)
   next = list.follow(board, list.skipped)
@@ -132,7 +130,6 @@ pub fn invitations_keep_the_list(
   spec askable = who_can_be_asked(board, list.skipped)
   spec places = list.board.roster.places - list.board.roster.places_held()
   prove every it in before.suggestions { asked.has(it.person) }
-  prove every it in after.suggestions { askable.has(it.person) }
   proof pins_already_lead(before, list.board.pins, person.id, board.pins, asked, askable, places)
   proof places_go_round(before, person, after, board.pins, askable, places)
   proof turns_carry_on(before, person, after, gaps, gaps_left, board.pins, askable)
