@@ -91,7 +91,11 @@ fn pairs_of(tester: Tester) -> List<Text> {
 }
 
 // No claim reaches what's drawn, so this works the first screen out from the brief alone.
-test "the first screen keeps the brief's rules on any small board" (testers: Testers, limit: u8) {
+test "the first screen keeps the brief's rules on any small board" (
+  testers: Testers,
+  limit: u8,
+  picks: List<u8>,
+) {
   set_time_limit(120s)
   var board = board_of([], places: limit % 8)
   board.set_impossible(pair_of(board, "Linux Xcode"), true)
@@ -101,6 +105,15 @@ test "the first screen keeps the brief's rules on any small board" (testers: Tes
     traits = ids_of(board, it.words().join(" "))
     board.add_volunteer(Profile { name: "{at}", traits }, it.stage, Clock.now())
     for (a, b) in it.strikes() { board.set_struck(at + 1, pair_of(board, "{a} {b}"), true) }
+  }
+
+  var pinned = List<Int>()
+  waiting = List.filled_by(testers.size, at => at).filter(at => testers[at].stage == :waiting)
+  for pick in picks {
+    if waiting.is_empty() { break }
+    at = waiting[pick % waiting.size]
+    board.set_pinned(at + 1, true)
+    if not pinned.has(at) { pinned.push(at) }
   }
 
   tab = open_board(board)
@@ -123,6 +136,8 @@ test "the first screen keeps the brief's rules on any small board" (testers: Tes
 
   chosen = suggested(tab).map(name => testers[name.to_int() else panic("a name is a position")])
   expect chosen.all(it => it.stage == :waiting)
-  expect chosen.size <= max(0, Int(limit % 8) - active.size - invited.size)
+  free = max(0, Int(limit % 8) - active.size - invited.size)
+  expect chosen.size <= free
+  expect suggested(tab).first_items(pinned.size) == pinned.first_items(free).map(at => "{at}")
   expect squares(tab, "planned") == open.filter(pair => chosen.flat_map(pairs_of).has(pair))
 }
