@@ -90,7 +90,7 @@ Only someone who's waiting can be pinned. Their card and their row under Invite 
   CSV export leaves them out. If a hand-edited backup pins someone twice, or pins someone who's
   invited, active or not there, that pin is dropped.
 
-Two of the brief's rules come before a pin:
+Two older rules come before a pin:
 
 - **The list never exceeds the free places.** If there are more pins than that, the earliest are
   listed. The others keep their pins, and are named below the list until there's room.
@@ -121,14 +121,17 @@ Suggestions:
 - **They never exceed the free places,** which are the places less those who are active or invited.
   Nobody is suggested twice.
 - **Nobody who has declined is suggested.** Everyone who's suggested is waiting.
-- **Each fills an open gap,** which is one that nobody has been invited for. A gap is credited to the
-  first suggested person who has it, and exactly the rest are left open. A place is only left empty
-  if nobody who's waiting, and hasn't been skipped, has one of those.
+- **Pinned people who are waiting head the list, in the order of their pins.** One is only left off if
+  earlier pins have taken every free place.
+- **Anyone without a pin fills an open gap that nobody above them has.** An open gap is one that nobody
+  has been invited for. It's credited to the first suggested person who has it, and exactly the rest
+  are left open. A place is only left empty if nobody who's waiting, and hasn't been skipped, has one
+  of those.
 - **Accepting them all at once invites them all,** and leaves open just the gaps that the plan said.
-- **Inviting one of them leaves the others suggested, in the same order.** Only someone who then adds
-  no gap drops out, and only their place can go to someone new, at the end. The new list leaves no gap
-  open that the old one would have filled, so accepting them one at a time, in any order, does as well
-  as accepting them all.
+- **Inviting one of them leaves the others suggested, in the same order.** Only someone who has no pin,
+  and then adds no gap, drops out, and only their place can go to someone new, at the end. The new list
+  leaves no gap open that the old one would have filled, so accepting them one at a time, in any order,
+  does as well as accepting them all. Pinning or unpinning starts the list afresh.
 - **Accepting them only moves waiting people to Invited, and can't overfill the board,** even if
   they're out of date.
 
@@ -143,6 +146,11 @@ Changes:
 - **A strike stays** until it's brought back, or its card loses one of the two traits, is removed or is
   cleared with the board. That holds across a whole import. After a merge, the kept trait's pair is
   struck exactly if it was under each name that the person had. Otherwise, only striking adds one.
+- **Pinning or unpinning changes no card, trait or mark, or the places,** so it moves nobody and changes
+  no coverage figure. Only someone who's waiting gets a pin, and it goes after the others.
+- **A pin stays, in its order,** until it's taken off, its card is moved to Invited or Active or is
+  removed, or the board is cleared. That holds across a whole import. Nobody is pinned twice, or while
+  they're invited or active, even on a board that's read from the browser or from a backup.
 - **A refusal stays** until that card is moved to Waiting or removed, or the board is cleared.
 - **An impossible mark stays** until it's taken off, one of its two traits is removed, or the board
   is cleared. A merged trait has the marks of both. Otherwise, only marking a pair adds one.
@@ -169,7 +177,8 @@ Where the proofs stop:
 
 - They're about the rules, and not about what's drawn, or which values a control passes to a rule.
 - Undo, Redo, a backup and starting over replace the whole board, so they can take back a refusal, a
-  mark or a strike. Clearing a sample that has no real people on it takes its traits and marks too.
+  mark, a strike or a pin. Clearing a sample that has no real people on it takes its traits and marks
+  too.
 - They take Stet's Unicode lower case and name keys as given, and say nothing about a call that
   panics or runs out of memory.
 
@@ -185,6 +194,13 @@ These are only tested:
   one, such as a first import, it runs out of budget, improves its choice by swapping people, and
   says "That's the best choice found". That may not be the best there is. On 30 boards of 300 people
   it has to come within 2 gaps of a much longer search, and within 0.3 on average.
+- **That the rest of the list fills the most gaps that the pins leave.** It's the same search, and is
+  compared with trying every choice after generated pins, moves and invitations.
+- **That with nobody pinned, the suggestions are as they were before there were pins.** That's tried on
+  two recorded lists and the sample's figures.
+- That a pin ends a skip, that pins keep their order when they're saved, and that clearing the sample
+  leaves real people's pins.
+- The order of the pairs in a person's details. That sorting them loses none is proved.
 - That the page carries its list on from one change to the next, whichever control or tab invites.
 - **That importing the board's own export changes nobody's traits or strikes.** It's tried on generated
   boards whose names are full of separators, brackets and quotes.
@@ -257,7 +273,8 @@ These are only tested:
 - Only Setup shows earlier names. They're saved, backed up and undone with the board.
 - A board has up to 80 traits, and an import up to 2,000 rows. At both limits a change took about
   0.7 s in Chromium, and with 300 people and 25 traits, about 0.05 s. At both limits it took about
-  1 s with up to three answers in each category, and 3 s with nearly everyone ticking everything.
+  1 s with up to three answers in each category, and 3 s with nearly everyone ticking everything. Pins
+  add little to that, even with everyone pinned.
 
 ## The code
 
@@ -265,7 +282,8 @@ site/src/rules has the rules, with no vars or views. A board only changes throug
 board.stet, whose claims cover any that are added later. state.stet saves the board and keeps its
 history, and views/ has the screens and dialogs. Tests are beside what they test.
 
-Reading a saved board runs `Catalog.settle` and `has_separator`, so an edit to either needs `stet accept`.
+Reading a saved board runs `Catalog.settle`, `has_separator` and `lasting_pins`, so an edit to any of
+them needs `stet accept`.
 
 The page uses Stet's look, data_table, sortable, undo, uploads, icons, avatar, dialog, toasts, tabs,
 menus, tooltips, shortcuts, relative_time and MultiSelect. The map is a plain table and not a
