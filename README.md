@@ -120,7 +120,7 @@ Suggestions:
 
 - **They never exceed the free places,** which are the places less those who are active or invited.
   Nobody is suggested twice.
-- **Nobody who has declined is suggested.** Everyone who's suggested is waiting.
+- **Nobody whose card is under Declined is suggested.** Everyone who's suggested is waiting.
 - **Pinned people who are waiting head the list, in the order of their pins.** One is only left off if
   earlier pins have taken every free place.
 - **Anyone without a pin fills an open gap that nobody above them has.** An open gap is one that nobody
@@ -138,11 +138,12 @@ Suggestions:
 Changes:
 
 - **Nobody has two traits in a one-answer category,** one that's been removed, or one twice. That
-  includes a board that's read from the browser or from a backup. Switching off is refused exactly
-  when a card has several, and no trait has a separator in its name while its category is on.
-- **Switching on removes just the traits that have a separator,** or else fails and changes nothing.
-  Nobody loses another trait, or gains one unless theirs was split. Which parts they get is only
-  tested, and so are what counts as a separator, and that it only fails past 80 traits.
+  includes a board that's read from the browser or from a backup. Switching off several answers is
+  refused exactly when a card has several. While they're on, no trait there has a separator in its name.
+- **Switching on several answers removes just the traits that have a separator,** with their impossible
+  marks and strikes, or else fails and changes nothing. Nobody loses another trait, or gains one unless
+  theirs was split. Which parts they get is only tested, and so are what counts as a separator, and
+  that it only fails past 80 traits.
 - **A strike stays** until it's brought back, or its card loses one of the two traits, is removed or is
   cleared with the board. That holds across a whole import. After a merge, the kept trait's pair is
   struck exactly if it was under each name that the person had. Otherwise, only striking adds one.
@@ -154,38 +155,47 @@ Changes:
 - **A refusal stays** until that card is moved to Waiting or removed, or the board is cleared.
 - **An impossible mark stays** until it's taken off, one of its two traits is removed, or the board
   is cleared. A merged trait has the marks of both. Otherwise, only marking a pair adds one.
-- **Removing a trait or a category leaves everyone's other traits alone,** and on a card, a merge
-  changes only the trait that's merged. The one that's kept gets all of its names.
-- **An import leaves a declined person declined, and makes no second card for anyone,** going by the
-  rule for names and addresses below. It never moves an active tester, and only moves others to
-  Declined. Each row that it can read ends up with a card, which is declined or active if the row says
-  declined, unless two cards have that name, or a declined one with no address does. It doesn't change
-  the places.
-- **An import never guesses between cards.** A row only changes a card that has its address, or that's
-  the only one it fits. Anyone whom the board would have known for a person who declined still is.
+- **Removing a trait or a category leaves everyone's other traits alone.** So does a merge, which gives
+  the kept trait all of the other's names. A merge also leaves the rest of each card alone, but that
+  isn't proved, and no test checks the addresses or notes.
+- **An import makes no second card for anyone, and forgets no refusal.** Whoever had declined still
+  has, and is recognized as before. It never moves an active tester, and only moves others to Declined.
+- **Each row that an import can read ends up with a card.** If the column that's used for Stage says
+  declined, so is that card, unless they're active. Neither is proved for a name that's on two cards,
+  or on a declined card with no address.
+- **A row only changes a card that has its address, or that's the only one it fits.** Rows are read in
+  order, so a namesake further down the file doesn't count yet.
 - **An import never switches a category off,** and only switches an existing one on if a column is for
   several answers. That it's the column's own category is only tested.
-- **Once it has set its switches, an import never makes a trait or a category for a name that the
-  board remembers.** It leaves the existing ones, their earlier names and the impossible marks as they
-  then were.
+- **An import keeps the places, traits, earlier names and impossible marks,** and never makes a trait
+  or a category for a name that the board remembers. The exceptions are what's lost by clearing the
+  sample first, or by switching a category on.
 - **Clearing the sample for an import takes only its made-up people,** and leaves the traits alone if
-  anyone else is there. Telling which cards are made up is only tested.
-- **Before a restore, the page finds exactly the refusals that the backup lacks,** going by the rule
-  for names and addresses, less the made-up people's. That the question names them is only tested.
+  anyone else is there. Telling which cards are made up is only tested. It also keeps the number of
+  places, but that's neither proved nor tested.
+- **Before a restore, the page finds exactly the refusals that the backup lacks,** apart from the
+  made-up people's. That the question names them is only tested.
 
 Where the proofs stop:
 
 - They're about the rules, and not about what's drawn, or which values a control passes to a rule.
+- They know a person by the rule for names and addresses below. So someone who declined can still be
+  suggested on a second card, under a new address, or with no address and another spelling.
+- They start once a file has been read into rows, and each column has a use. They say nothing about a
+  row that's misread, or a refusal in a column that isn't used for Stage. REVIEWS.md has cases of both.
+- "Stays" means through the page's own changes. That it also lasts through a reload is only tested.
 - Undo, Redo, a backup and starting over replace the whole board, so they can take back a refusal, a
   mark, a strike or a pin. Clearing a sample that has no real people on it takes its traits and marks
   too.
 - They take Stet's Unicode lower case and name keys as given, and say nothing about a call that
   panics or runs out of memory.
 
-These are checked each time that a saved board or a backup is read, and it's refused if one fails: no
-two people, traits or categories share an id with their own kind, no id is ahead of its counter, the
-categories are in order, each trait's category exists, no trait has a separator while its category is
-on, and there are at most 80 traits. The page's own changes are proved to keep to them.
+A saved board or a backup is checked each time that it's read, and is refused unless all of these
+hold. The page's own changes are proved to keep to them.
+
+- Each person, trait and category has an id of its own, which won't be given to a new one.
+- The categories are in order, and each trait's category exists.
+- There are at most 80 traits, and none has a separator while its category allows several answers.
 
 These are only tested:
 
