@@ -92,3 +92,87 @@ The page does say these:
 Two slips, planted in a scratch copy, left all 289 claims proved and all 220 tests passing. One was a
 merge that wipes its people's notes, and the other was clearing the sample resetting the places. The
 committed page does both jobs rightly. README.md now says that neither is proved or tested.
+
+## 2027-01-09, a second review, at 7d6b5d3
+
+Two more bugs, both small. The program hasn't changed since the first review, so its two still stand.
+The cases are written as they are above.
+
+### What was tried
+
+This looked where the first review didn't, again on the built page in Chromium.
+
+- Boards and backups made by five earlier builds, back to the first. All opened with the same cards,
+  figures and suggestions. An old build's tab, left open, couldn't save over a pin, and said so.
+- Searching, sorting, filtering and paging in Gaps and People. The Board's search, its trait filter
+  and its copied addresses, including while the board was replaced.
+- Setup's fields when a name is refused, a merge is cancelled, or another tab saves. Undo and Redo
+  through all 100 steps.
+- The keyboard on the map, cards and menus, held keys, Undo during a drag, and touch.
+- About 30 imports of other kinds: separators in headings, UTF-16 and Windows-1252, odd addresses,
+  and an export of formulas and apostrophes, which came back the same.
+- Blocked storage, a page served without HTTPS, and very long names.
+- Each screen, and a pair's and a person's details, with 2,000 people and 80 traits. A whole import took
+  up to 8 s. The slowest other step took 7 s, with nearly everyone ticking everything.
+- 6,000 people in three imports, and a file of 200,000 rows, which was refused.
+
+### Bugs
+
+**1. After an import or a restore, the Board's filter can name one trait and show another's people.**
+
+- Input: on Board, choose Windows under "Filter by traits". Without leaving that screen, import
+  `Name,Email,OS,Editor / Ann,ann@x.io,macOS,Vim / Bob,bob@x.io,Windows,Zed / Cy,cy@x.io,Linux,Vim`.
+- Right answer: Bob alone, since he's the only one with Windows, or else everyone, with the filter
+  cleared.
+- What it did: the filter still said Windows, and showed Ann and Cy but not Bob. "Copy their email
+  addresses" gave `ann@x.io, cy@x.io`. With Linux as the filter, it showed nobody, though Cy has it.
+  Leaving the screen clears the filter.
+- Restoring a backup does the same, and so does an import after an Undo. Import
+  `Name,OS,Editor / Ann,Mac,Vim` and then `Name,OS / Bob,Linux`, filter by Linux, Undo, and import
+  `Name,OS / Cy,Windows / Bob,Linux`. Linux then shows only Cy.
+- An open "Add a volunteer" form changes its answers likewise. With Windows chosen, and the first
+  sheet's Ann and Bob imported in another tab, the form showed no OS and the editor Vim, and saved that.
+
+**2. A tab-separated paste with commas in its headings can be split at the commas, and then can't be
+imported.**
+
+- Input: under "Or paste from a spreadsheet",
+  `Name⇥OS (Mac, Linux, Windows)⇥Editor (Vim, Zed) / Lee, Ann⇥Mac⇥Vim / Ray, Bob⇥Linux⇥Zed`.
+- Right answer: three columns and two people. Every line has just two tabs, and the page offers to
+  take a paste from a spreadsheet.
+- What it did: it showed four columns, the first headed `Name⇥OS (Mac`, and said "Choose the column
+  that has the names." None of them has just the names, and there's no way to choose the separator.
+- 300 such rows did the same. So did the single row `Ann⇥Mac, Linux⇥Vim` under those headings. With
+  no commas in the rows, it was read rightly.
+
+### For the owner to decide
+
+These follow README.md, or it's silent on them, but each could hurt a user.
+
+Someone who declined can be suggested, with no warning, in two more ways:
+
+- **Outside a Stage or Status column, only the bare word "declined" counts.** "yes" under a heading
+  Declined, or "Declined (no time)" under Reply, becomes a trait, and that person is suggested.
+- **The preview doesn't name a refusal that matches no card.** With Ann waiting,
+  `Name,Email,Stage / Anne,,declined` says only "1 new volunteer.", and Ann is still suggested.
+
+An import can lose what the file says:
+
+- **Two columns with one heading become one category, and the later answer wins.**
+  `Name,OS,Version,Editor,Version / Ann,Mac,14,Vim,9 / Bob,Linux,6,Zed,` drops Ann's 14, and makes
+  four gaps for it that nobody has. The preview says only "2 new volunteers."
+- **A second row's stage is dropped unless it's a refusal,** even for someone who's new in that file.
+  `Name,Stage,OS,Editor / Ann,Waiting,Mac,Vim / Ann,Active,Mac,Vim` leaves Ann waiting and suggested.
+  The preview says "1 already listed", and doesn't name her.
+- **An address column under another heading, such as "Email:", is guessed as "Leave out"** once it has
+  more than 12 addresses. If that guess is accepted, two people called Sam become one card.
+
+Smaller things:
+
+- Removing a trait that nobody has asks no question, and takes its impossible marks. On an empty
+  board, removing Xcode takes five of the nine.
+- Correcting a skipped person's name ends their skip.
+- "Search the cards" finds nobody for `linux neovim`, while People's search finds six.
+- The map cuts long names short, so "Microsoft Visual Studio 2019" and "… 2022" have the same heading.
+- After typing a trait's new name, the first click on a Remove button below it does nothing.
+- A board can grow past 2,000 people, and then its own CSV export is refused by an import.
