@@ -2,7 +2,8 @@
 import json
 import test_tabs { BrowserTab, css, open_blank_tab, role }
 import ./rules/board { Board }
-import ./rules/helpers { board_of, names_of, pair_of }
+import ./rules/helpers { board_of, ids_of, names_of, pair_of }
+import ./rules/roster { Profile }
 
 // The tests' answers are worked out by hand from this board, which has two free places.
 //   Two testers:  Mac + Vim
@@ -39,6 +40,18 @@ pub fn two_by_two() -> Board {
   }
 
   board.set_impossible(pair_of(board, "Linux Xcode"), true)
+  board
+}
+
+// Has thirty places and all four pairs, and Ann and Bob are waiting.
+pub fn ann_and_bob() -> Board {
+  var board = two_by_two()
+  board.set_places(30)
+  board.set_impossible(pair_of(board, "Linux Xcode"), false)
+  for (name, email, setup) in [("Ann", "ann@x.io", "Mac Vim"), ("Bob", "bob@x.io", "Linux Vim")] {
+    board.add_volunteer(Profile { name, email, traits: ids_of(board, setup) }, :waiting, Clock.now())
+  }
+
   board
 }
 
@@ -123,10 +136,14 @@ pub fn paste_rows(tab: BrowserTab, text: Str) {
   tab.click("Continue")
 }
 
-pub fn import_rows(tab: BrowserTab, text: Str) {
+pub fn begin_import(tab: BrowserTab, text: Str) {
   open_importer(tab)
   tab.paste("Or paste from a spreadsheet", text)
   tab.click("Continue")
+}
+
+pub fn import_rows(tab: BrowserTab, text: Str) {
+  begin_import(tab, text)
   tab.click("Import")
 }
 

@@ -4,8 +4,9 @@ import ../rules/board { Board }
 import ../rules/helpers { ids_of, pair_of }
 import ../rules/roster { Profile, Stage }
 import ../testing {
-  column, enter, exported, figures, import_rows, open_board, open_importer, open_with_strike,
-  paste_rows, places, small_beta, suggested, three_by_two, two_by_two,
+  ann_and_bob, begin_import, column, enter, exported, figures, import_rows, open_board,
+  open_importer, open_with_strike, paste_rows, places, small_beta, suggested, three_by_two,
+  two_by_two,
 }
 
 with test_tabs
@@ -248,4 +249,48 @@ test "each example cell is in quotes, so that one with a comma doesn't read as t
     """)
   expect tab.texts(css("dialog .list small"))
     == ["“Ann”, “Bob”, “Cy”", "“Mac”, “Linux”, “Mac, Linux”", "“Vim”, “Zed”, “Vim, Zed”", "“Small”"]
+}
+
+// What the preview says, apart from its counts of the people.
+fn remarks(tab: BrowserTab) -> List<Text> {
+  tab.texts(css("#preview p"))[1..].filter(it => not it.contains(" already listed."))
+}
+
+test "the preview warns of a refusal under Notes, until that column is used for Stage" {
+  tab = open_board(ann_and_bob())
+  begin_import(tab, "Name,Notes\nAnn,declined\nBob,Likes Vim")
+  warning = "Line 2 says “declined” for Ann under “Notes”, but no refusal will be recorded."
+  expect remarks(tab) == [warning]
+  tab.type("Use of Notes", "Leave out")
+  expect remarks(tab) == [warning]
+  tab.type("Use of Notes", "Stage")
+  expect remarks(tab) == [
+    "Ann will move from Waiting to Declined (line 2).",
+    "1 row will be left out.",
+    "Line 3 has “Likes Vim”, which isn't one of the board's stages.",
+  ]
+}
+
+test "the preview warns of refusals beside a Stage column, unless the card ends up declined" {
+  tab = open_board(ann_and_bob())
+  begin_import(tab, """
+    Name,Stage,Status,Reply
+    Ann,Waiting,Declined,
+    Bob,,,DECLINED (no time)
+    Cy,Declined,,declined
+    """)
+  expect remarks(tab) == [
+    "Line 2 says “declined” for Ann under “Status”, but no refusal will be recorded.",
+    "Line 3 says “declined” for Bob under “Reply”, but no refusal will be recorded.",
+  ]
+  tab.click("Import")
+  tab.click("People")
+  expect column(tab, 1) == "Ann|Bob|Cy" and column(tab, 2) == "Waiting|Waiting|Declined"
+}
+
+test "the preview warns once of a heading that says declined" {
+  tab = open_board(ann_and_bob())
+  begin_import(tab, "Name,Declined?\nAnn,yes\nBob,no")
+  expect remarks(tab)
+    == ["The column “Declined?” isn't used for Stage, so no refusal will be recorded from it."]
 }
