@@ -119,25 +119,45 @@ test "a file's refusal moves someone who's invited or quiet, but not an active t
 
 // The first five are at each of the small beta's stages, and Ivy is new.
 type Who = ann | cy | flo | gus | hal | ivy
-type Answer = blank | active | declined | unsubscribed
-type Answers = List<(Who, Answer)> where it.size <= 24
 
-test "no refusal in a file goes unnoticed: it's recorded, or its line is named" (rows: Answers) {
+table Answer   | text: Str            | is_stage: Bool {
+  blank        | ""                   | true
+  active       | "active"             | true
+  declined     | "declined"           | true
+  explained    | "Declined (no time)" | false
+  unsubscribed | "unsubscribed"       | false
+}
+
+// What a row has in a column that isn't used for Stage.
+table Aside | text: Str               | says_declined: Bool {
+  blank     | ""                      | false
+  bare      | "Declined"              | true
+  in_prose  | "Asked twice—DECLINED!" | true
+  longer    | "undeclined"            | false
+}
+
+type Answers = List<(Who, Answer, Aside)> where it.size <= 24
+
+test "no refusal in a file goes unnoticed: it's recorded, or its line is named" (
+  rows: Answers,
+  use: u8,
+) {
   set_time_limit(120s)
   tab = open_board(small_beta())
-  open_importer(tab)
-  lines =
-    rows.map(((who, answer)) => "{who.name},{if answer == :blank { "" } else { answer.name }}")
-  tab.paste("Or paste from a spreadsheet", "Name,Stage\nZed,\n{lines.join("\n")}")
-  tab.click("Continue")
+  lines = rows.map(((who, answer, aside)) => "{who.name},{answer.text},{aside.text}")
+  begin_import(tab, "Name,Stage,Reply\nZed,,\n{lines.join("\n")}")
+  tab.type("Use of Reply", ["Note", "Traits", "Several answers", "Leave out"][use % 4])
   preview = tab.texts(css("#preview p"))
   tab.click("Import")
 
   saved = json.decode<Board>(tab.stored(:local, "board") else "").roster.at_stage(:declined)
-  for at, (who, answer) in rows {
+  for at, (who, answer, aside) in rows {
     is_recorded = saved.any(it => it.profile.name.lower_ascii() == who.name)
-    is_named = preview.any(it => it.starts_with("Line {at + 3} "))
-    expect is_named == (answer == :unsubscribed or (answer == :declined and not is_recorded))
+    about_row = preview.filter(it => it.starts_with("Line {at + 3} "))
+    is_warned_of = about_row.any(it => it.contains(" {who.name} under “Reply”"))
+    expect is_warned_of == (aside.says_declined and not is_recorded)
+    expect about_row.count(it => not it.contains("“Reply”"))
+      == if not answer.is_stage or (answer == :declined and not is_recorded) { 1 } else { 0 }
   }
 
   // The preview also names each card that then moves, once, and no other.
