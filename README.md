@@ -28,6 +28,21 @@ It opens on a sample of 240 made-up people. Import your own from a CSV file, or 
 The last 100 changes can be undone, until the page is reloaded or another tab changes the board. The
 ⋮ menu imports, exports and backs up, and `?` lists the shortcuts.
 
+## Reading a spreadsheet
+
+**A refusal is only recorded from the one column that's used for Stage.** The first column that's headed
+Stage or Status is guessed as that. If there's none, the guess is the first column that has a cell of
+just "declined", and that isn't guessed as the Name, Email or Note. So the first column that's headed
+Note, Notes, Comment or Comments is never guessed as Stage, though any column can be chosen by hand.
+
+- If a row has the word "declined", in any case, in a column that isn't used for Stage, Name or Email,
+  the preview names the line, the person and the heading, and says that no refusal will be recorded. It
+  doesn't if their card is declined once the whole file is in. Such a column also gets one warning if
+  its heading has the word.
+- **The limit is that it only knows that whole word.** Outside the Stage column, "declines", "opted out"
+  or a "no" under "Interested?" gets no warning, and that person can be suggested. "Hasn't declined"
+  does get one.
+
 ## Several answers in a category
 
 In Setup, each category has a switch for several answers. It starts off, also on the sample and on
@@ -163,6 +178,9 @@ Changes:
 - **Each row that an import can read ends up with a card.** If the column that's used for Stage says
   declined, so is that card, unless they're active. Neither is proved for a name that's on two cards,
   or on a declined card with no address.
+- **"Declined" in a column that isn't used for Stage, Name or Email is never passed over.** That person's
+  card ends up declined, or the import reports the line, the person and the column. Finding the word in
+  a cell is only tested, and so is that the preview shows the report.
 - **A row only changes a card that has its address, or that's the only one it fits.** Rows are read in
   order, so a namesake further down the file doesn't count yet.
 - **An import never switches a category off,** and only switches an existing one on if a column is for
@@ -182,7 +200,7 @@ Where the proofs stop:
 - They know a person by the rule for names and addresses below. So someone who declined can still be
   suggested on a second card, under a new address, or with no address and another spelling.
 - They start once a file has been read into rows, and each column has a use. They say nothing about a
-  row that's misread, or a refusal in a column that isn't used for Stage. REVIEWS.md has cases of both.
+  row that's misread, or a refusal that's put in other words.
 - "Stays" means through the page's own changes. That it also lasts through a reload is only tested.
 - Undo, Redo, a backup and starting over replace the whole board, so they can take back a refusal, a
   mark, a strike or a pin. Clearing a sample that has no real people on it takes its traits and marks
@@ -221,7 +239,8 @@ These are only tested:
 - That a rename remembers the old name, which names a split forgets, and which trait or category an
   earlier name stands for. Those are compared with a plain model, after generated edits in Setup.
 - That the preview names each card that will move, and each refusal that an import won't record, on
-  generated files. That it names each switch and split is tried on examples.
+  generated files. That it names each switch and split, and each heading that says "declined", is tried
+  on examples.
 - That a form or a question that was left open doesn't overwrite another tab's work. package.stet
   makes every question go through the one function that checks.
 - That an unreadable save is offered until it's discarded, including with two tabs or full storage.
@@ -265,8 +284,7 @@ These are only tested:
   through changes and reloads, on any board, until that text is discarded and that's confirmed. Each
   such text has a notice of its own.
 - An import guesses what each column holds, and shows its guesses first, with a few example cells,
-  each in quotes. If no heading is Stage or Status, it takes the stages from the first column that has
-  the answer "declined".
+  each in quotes.
 - A heading such as Status or Notes is guessed as that column before any category of the same name.
 - If the board changes while the page is asking a question, as it can in another tab, a yes does
   nothing and says so. A form won't save over a card that has changed since it opened.

@@ -49,7 +49,11 @@ pub fn ann_and_bob() -> Board {
   board.set_places(30)
   board.set_impossible(pair_of(board, "Linux Xcode"), false)
   for (name, email, setup) in [("Ann", "ann@x.io", "Mac Vim"), ("Bob", "bob@x.io", "Linux Vim")] {
-    board.add_volunteer(Profile { name, email, traits: ids_of(board, setup) }, :waiting, Clock.now())
+    board.add_volunteer(
+      Profile { name, email, traits: ids_of(board, setup) },
+      :waiting,
+      Clock.now(),
+    )
   }
 
   board

@@ -1,23 +1,8 @@
 // What's lost when a backup takes the board's place.
 import ./board { Board }
-import ./identity { Identity, is_index_of, is_same_person, shares_address }
-import ./roster { Profile, Volunteer }
+import ./identity { Identity, has_declined, is_declined_in }
+import ./roster { Volunteer }
 import ./sample { is_made_up }
-
-// An address is better evidence than a name, so a card that has theirs rules out any that don't.
-spec fn could_be_theirs(card: Volunteer, person: Profile, cards: [Volunteer]) -> Bool {
-  if cards.any(it => shares_address(person, it.profile)) {
-    shares_address(person, card.profile)
-  } else {
-    is_same_person(person, card.profile)
-  }
-}
-
-// If their name fits several cards, it takes all of those to be sure.
-spec fn is_declined_in(cards: [Volunteer], person: Profile) -> Bool {
-  cards.any(it => could_be_theirs(it, person, cards))
-    and cards.all(it => it.stage == :declined or not could_be_theirs(it, person, cards))
-}
 
 // The real people who have declined, and wouldn't be known to have once the backup is restored.
 pub fn forgotten_refusals(board: Board, backup: Board) -> List<Volunteer> {
@@ -51,12 +36,4 @@ pub fn forgotten_refusals(board: Board, backup: Board) -> List<Volunteer> {
   }
 
   forgotten
-}
-
-fn has_declined(person: Profile, identities: [Identity], cards: [Volunteer]) -> Bool {
-  proved require is_index_of(identities, cards)
-  claim result == is_declined_in(cards, person)
-
-  found = Identity(person).find_all_in(identities)
-  not found.is_empty() and found.all(at => cards[at].stage == :declined)
 }

@@ -1,4 +1,4 @@
-import ./roster { Stage }
+import ./roster { Profile, Stage }
 import ./sample { sample_board }
 
 // Each card is Ann's, with this address.

@@ -88,3 +88,26 @@ pub fn find_twin(roster: Roster, profile: Profile, except: VolunteerId?) -> Volu
   others = roster.volunteers.filter(it => it.id != except)
   others[try Identity(profile).find_in(others.map(it => Identity(it.profile)))]
 }
+
+// An address is better evidence than a name, so a card that has theirs rules out any that don't.
+spec fn could_be_theirs(card: Volunteer, person: Profile, cards: [Volunteer]) -> Bool {
+  if cards.any(it => shares_address(person, it.profile)) {
+    shares_address(person, card.profile)
+  } else {
+    is_same_person(person, card.profile)
+  }
+}
+
+// If their name fits several cards, it takes all of those to be sure.
+pub spec fn is_declined_in(cards: [Volunteer], person: Profile) -> Bool {
+  cards.any(it => could_be_theirs(it, person, cards))
+    and cards.all(it => it.stage == :declined or not could_be_theirs(it, person, cards))
+}
+
+pub fn has_declined(person: Profile, identities: [Identity], cards: [Volunteer]) -> Bool {
+  proved require is_index_of(identities, cards)
+  claim result == is_declined_in(cards, person)
+
+  found = Identity(person).find_all_in(identities)
+  not found.is_empty() and found.all(at => cards[at].stage == :declined)
+}

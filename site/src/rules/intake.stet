@@ -10,12 +10,14 @@ import ./catalog {
 import ./identity {
   Doubt, Identity, doubt_about, is_in_doubt, is_index_of, is_same_person, shares_address,
 }
+import ./mentions { Mention, columns_saying_declined, find_mentions, is_noticed }
 import ./roster { Profile, Stage, Volunteer, keeps_refusals, keeps_strikes }
 import ./sheet { Purpose, Row, Sheet, SheetError }
 
 // `problems` has a sentence for each row that was left out, `moves` for each card that a refusal
 // moved, `unheeded` for each refusal that has to be recorded by hand, and `switches` for each
-// category that was switched to several answers.
+// category that was switched to several answers. `mentions` has the rows that say "declined" where
+// it isn't read, and `mentioning_columns` has the columns whose headings do.
 pub data Report {
   added: Int = 0,
   known: Int = 0,
@@ -23,6 +25,8 @@ pub data Report {
   moves: List<Text> = [],
   unheeded: List<Text> = [],
   switches: List<Text> = [],
+  mentions: List<Mention> = [],
+  mentioning_columns: List<Int> = [],
 }
 
 const too_many_traits =
@@ -146,6 +150,13 @@ pub fn take_in(edit board: Board, sheet: Sheet, purposes: [Purpose], now: Moment
     every row in sheet.rows { is_taken_in(board.roster.volunteers, row, purposes) }
   }
 
+  // A refusal in a column that isn't used for Stage never goes unnoticed.
+  claim if succeeds {
+    every row in sheet.rows {
+      is_noticed(row, purposes, board.roster.volunteers, result.mentions)
+    }
+  }
+
   original = copy board
   board = after_switching(original, sheet.headings, purposes)
   check_purposes(purposes)
@@ -191,6 +202,8 @@ pub fn take_in(edit board: Board, sheet: Sheet, purposes: [Purpose], now: Moment
   }
 
   report.switches = describe_switches(original.catalog, board.catalog)
+  report.mentions = find_mentions(sheet, purposes, board.roster.volunteers)
+  report.mentioning_columns = columns_saying_declined(sheet.headings, purposes)
   report
 }
 
@@ -390,20 +403,16 @@ fn check_purposes(purposes: [Purpose]) {
   }
 }
 
-fn cell(row: Row, purposes: [Purpose], purpose: Purpose) -> Text {
-  row.cells[purposes.find(purpose) else return ""]
-}
-
 fn read_person(row: Row, purposes: [Purpose]) -> (Profile, Stage) {
-  (name, address) = (cell(row, purposes, :person), cell(row, purposes, :email))
+  (name, address) = (row.cell(purposes, :person), row.cell(purposes, :email))
   if name.is_empty() { fail BadRow { reason: "has no name" } }
   if not address.is_empty() and Email.read(address) is none {
     fail BadRow { reason: "has “{address}”, which isn't an email address" }
   }
 
   (
-    Profile { name, email: address, note: cell(row, purposes, :note) },
-    read_stage(cell(row, purposes, :stage)),
+    Profile { name, email: address, note: row.cell(purposes, :note) },
+    read_stage(row.cell(purposes, :stage)),
   )
 }
 

@@ -75,6 +75,11 @@ fn splits_first_row(text: Str, separator: csv.Separator) -> Bool {
   (reader.next() catch _ { false }) and reader.row.size > 1
 }
 
+// The cell in the column that has this use. It's empty if no column has.
+pub fn Row.cell(self, purposes: [Purpose], purpose: Purpose) -> Text {
+  @cells[purposes.find(purpose) else return ""]
+}
+
 // The different answers in a column.
 pub fn Sheet.answers(self, column: Int) -> List<Text> {
   Set.of(@rows.map(row => row.cells[column]).filter(it => not it.is_empty())).keys()

@@ -4,6 +4,7 @@ import widgets/toasts
 import ../navigation
 import ../rules/board { Board }
 import ../rules/intake { Report, take_in }
+import ../rules/mentions { Mention }
 import ../rules/sample { clear_sample, is_made_up }
 import ../rules/sheet { Purpose, Sheet, read_sheet }
 import ../state
@@ -123,7 +124,7 @@ view Review(sheet: Sheet, on.back) {
       }
     </div>
   }
-  <Preview outcome={@outcome}/>
+  <Preview outcome={@outcome} sheet={sheet}/>
   <footer class="row">
     <button class="primary" disabled={not @has_people} on.click={carry_out(@request)}>
       "Import"
@@ -132,7 +133,19 @@ view Review(sheet: Sheet, on.back) {
   </footer>
 }
 
-view Preview(outcome: Outcome) {
+fn name_column(sheet: Sheet, column: Int) -> Text {
+  heading = sheet.headings[column]
+  if heading.is_empty() { "column {column + 1}" } else { "“{heading}”" }
+}
+
+fn warn_of(mention: Mention, sheet: Sheet) -> Text {
+  who = [mention.person.name, mention.person.email].first_where(it => not it.is_empty())
+    else "someone with no name"
+  columns = mention.columns.map(it => name_column(sheet, it)).join(" and ")
+  "Line {mention.line} says “declined” for {who} under {columns}, but no refusal will be recorded."
+}
+
+view Preview(outcome: Outcome, sheet: Sheet) {
   <div id="preview" role="status" aria-label="Preview" tabindex="0">
     match outcome {
       :refused(reason) => <p class="danger">{reason}</p>
@@ -144,6 +157,14 @@ view Preview(outcome: Outcome) {
           </p>
         }
         for refusal in report.unheeded { <p class="danger">{refusal}</p> }
+        for column in report.mentioning_columns {
+          <p class="danger">
+            "The column “{sheet.headings[column]}” isn't used for Stage, so no refusal will be recorded from it."
+          </p>
+        }
+        for mention in report.mentions key mention.line {
+          <p class="danger">{warn_of(mention, sheet)}</p>
+        }
         for switch in report.switches { <p>{switch}</p> }
         for move in report.moves { <p>{move}</p> }
         if not report.problems.is_empty() {

@@ -314,3 +314,20 @@ test "the preview warns once of a heading that says declined" {
   expect remarks(tab)
     == ["The column “Declined?” isn't used for Stage, so no refusal will be recorded from it."]
 }
+
+test "a warning names each of a row's columns, even if the row is left out or has no name" {
+  tab = open_board(ann_and_bob())
+  begin_import(tab, """
+    Name,Email,Notes,
+    Ann,not an address,declined,has declined
+    ,zoe@x.io,declined,
+    ,,declined,
+    Di Declined,declined@x.io,,
+    """)
+  expect remarks(tab)[..4] == [
+    "Line 2 says “declined” for Ann under “Notes” and column 4, but no refusal will be recorded.",
+    "Line 3 says “declined” for zoe@x.io under “Notes”, but no refusal will be recorded.",
+    "Line 4 says “declined” for someone with no name under “Notes”, but no refusal will be recorded.",
+    "3 rows will be left out.",
+  ]
+}
