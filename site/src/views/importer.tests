@@ -331,3 +331,41 @@ test "a warning names each of a row's columns, even if the row is left out or ha
     "3 rows will be left out.",
   ]
 }
+
+test "ditto marks in tab-separated text don't give one person another's refusal" {
+  tab = open_board(ann_and_bob())
+  text = "Name\tOS\tStage\nAnn\t\"\t\nBob\t\"\tdeclined"
+  if each(true, false) {
+    begin_import(tab, text)
+  } else {
+    open_importer(tab)
+    tab.add_file("beta.tsv", "text/tab-separated-values", text.bytes)
+    tab.type(css("input[type=file]"), "beta.tsv")
+  }
+
+  expect remarks(tab) == ["Bob will move from Waiting to Declined (line 3)."]
+  tab.click("Import")
+  expect suggested(tab) == ["Ann"]
+  tab.click("People")
+  expect column(tab, 2) == "Waiting|Declined" and column(tab, 3) == "\" · Vim|\" · Vim"
+}
+
+test "a pasted cell's own quote marks are kept, and a quoted cell can span lines" {
+  tab = open_tab("/")
+  begin_import(
+    tab,
+    [
+      "Name\tOS\tNotes",
+      "Robert \"Bob\" Lee\tMac\tHas a 27\" screen",
+      "Cy\tLinux\t\"Soon\" she said",
+      "Di\tMac\t\"One",
+      "two \"\"x\"\"\"",
+    ].join("\n"),
+  )
+  expect tab.texts(css("#preview p")) == ["3 new volunteers."]
+  tab.click("Import")
+  cards = json.decode<Board>(tab.stored(:local, "board") else "").roster.volunteers
+  expect cards.map(it => it.profile.name) == [`Robert "Bob" Lee`, "Cy", "Di"]
+  expect cards.map(it => it.profile.note)
+    == [`Has a 27" screen`, `"Soon" she said`, "One\ntwo \"x\""]
+}
