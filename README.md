@@ -43,6 +43,14 @@ Note, Notes, Comment or Comments is never guessed as Stage, though any column ca
   or a "no" under "Interested?" gets no warning, and that person can be suggested. "Hasn't declined"
   does get one.
 
+**In tab-separated text, pasted or from a file, a tab always ends a cell.** A cell is quoted only if it
+starts with a quote mark, closes with another at its very end, and doubles any between. It may then span
+lines. Any other cell is read as it's written, such as `27" screen` or a ditto mark.
+
+- **The limit is that no cell can hold a tab, and one that looks quoted is taken to be.** So `"Bob"` loses
+  its quote marks. And if a row's last cell opens a quote that a later line closes before any tab, as
+  when one row ends with a ditto mark and the next starts with one, those lines are read as one row.
+
 ## Several answers in a category
 
 In Setup, each category has a switch for several answers. It starts off, also on the sample and on
@@ -233,7 +241,7 @@ These are only tested:
 - **That importing the board's own export changes nobody's traits or strikes.** It's tried on generated
   boards whose names are full of separators, brackets and quotes.
 - Splitting a text into answers, and how many cards are said to stop a switch from going off.
-- Reading a CSV file, guessing its columns, and each row's name, address and stage. Which traits an
+- Reading CSV or tab-separated text, guessing its columns, and each row's name, address and stage. Which traits an
   import leaves on a card, and that it only records the refusals that the file has, are compared with
   a plain model.
 - That a rename remembers the old name, which names a split forgets, and which trait or category an

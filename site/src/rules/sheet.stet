@@ -5,6 +5,7 @@ import ./answers { join_answers, split_answers }
 import ./board { Board }
 import ./catalog { Catalog, is_same_name }
 import ./roster { Stage }
+import ./tabs { quote_strictly }
 
 // The page works everything out again after each change, which has been timed up to this size.
 const max_rows = 2000
@@ -53,7 +54,9 @@ pub fn read_sheet(text: Str) -> Sheet {
 }
 
 fn read_rows(text: Str) -> List<Row> {
-  var reader = csv.reader(text, separator_of(text)), rows = List<Row>()
+  separator = separator_of(text)
+  strict = if separator == '\t' { quote_strictly(text) } else { Text(text) }
+  var reader = csv.reader(strict, separator), rows = List<Row>()
   while reader.next() {
     cells = reader.row.map(cell => Text(unicode.trim(csv.unescape_formula(cell))))
     if cells.any(it => not it.is_empty()) { rows.push(Row { line: reader.line, cells }) }

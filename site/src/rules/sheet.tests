@@ -154,3 +154,17 @@ test guess {
   "OS", "a|b|a, b|c, d, e, f, g, h, i, j, k, l, m"     => :several
   "Editor", "Vim"                                      => :several
 }
+
+// The rows below two tab-separated headings, with bars between their cells.
+fn below_headings(text: Str) -> List<Text> {
+  read_sheet("\u{feff}\"Name\"\tNotes\n{text}").rows.map(it => it.cells.join("|"))
+}
+
+test below_headings {
+  "\"Ann\tLee\""             => ["\"Ann|Lee\""]
+  "\"\"\t\"\"\""             => ["|\"\"\""]
+  "Ann\t\"a\nBob\tb\""       => ["Ann|\"a", "Bob|b\""]
+  "Ann\t\"a\nBob \"B\" Lee"  => ["Ann|\"a", "Bob \"B\" Lee|"]
+  "Ann\t\"a\" "              => ["Ann|\"a\""]
+  "Ann\t\"a\r\nBob 27\"\r\n" => ["Ann|a\r\nBob 27"]
+}
