@@ -369,3 +369,17 @@ test "a pasted cell's own quote marks are kept, and a quoted cell can span lines
   expect cards.map(it => it.profile.note)
     == [`Has a 27" screen`, `"Soon" she said`, "One\ntwo \"x\""]
 }
+
+test "a paste is split at its tabs, however many commas it has" {
+  tab = open_tab("/")
+  begin_import(
+    tab,
+    "Name\tOS (Mac, Linux, Windows)\tEditor (Vim, Zed)\nLee, Ann\tMac\tVim\nRay, Bob\tLinux\tZed",
+  )
+  expect tab.count(css("dialog select")) == 3
+  expect tab.texts(css("#preview p")) == ["2 new volunteers."]
+  tab.click("Import")
+  expect figures(tab) == "0 0 0 4" and suggested(tab) == ["Lee, Ann", "Ray, Bob"]
+  expect tab.texts(css("#suggested small")) == ["Mac · Vim", "Linux · Zed"]
+  expect tab.has_text(css("#suggested"), "2 of the 4 open gaps")
+}
