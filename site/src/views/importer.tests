@@ -381,5 +381,5 @@ test "a paste is split at its tabs, however many commas it has" {
   tab.click("Import")
   expect figures(tab) == "0 0 0 4" and suggested(tab) == ["Lee, Ann", "Ray, Bob"]
   expect tab.texts(css("#suggested small")) == ["Mac · Vim", "Linux · Zed"]
-  expect tab.has_text(css("#suggested"), "2 of the 4 open gaps")
+  expect tab.has_text(css("#suggested"), "2 of 4 open gaps")
 }
