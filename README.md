@@ -43,6 +43,9 @@ Note, Notes, Comment or Comments is never guessed as Stage, though any column ca
   or a "no" under "Interested?" gets no warning, and that person can be suggested. "Hasn't declined"
   does get one.
 
+**If the row of headings has a tab outside quotes, only tabs separate the cells.** Any other text, even
+a paste of one column, is read as CSV, with commas, semicolons or bars, and a stray quote mark refuses it.
+
 **In tab-separated text, pasted or from a file, a tab always ends a cell.** A cell is quoted only if it
 starts with a quote mark, closes with another at its very end, and doubles any between. It may then span
 lines. Any other cell is read as it's written, such as `27" screen` or a ditto mark.

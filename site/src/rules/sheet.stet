@@ -5,7 +5,7 @@ import ./answers { join_answers, split_answers }
 import ./board { Board }
 import ./catalog { Catalog, is_same_name }
 import ./roster { Stage }
-import ./tabs { quote_strictly }
+import ./tabs { is_tab_separated, quote_strictly }
 
 // The page works everything out again after each change, which has been timed up to this size.
 const max_rows = 2000
@@ -65,9 +65,11 @@ fn read_rows(text: Str) -> List<Row> {
   rows
 }
 
-// The usual guess allows for a title above the headings, and so can take the lines of a long cell
-// for rows. Here the headings come first, so it only stands if it splits them.
 fn separator_of(text: Str) -> csv.Separator {
+  if is_tab_separated(text) { return '\t' }
+
+  // The usual guess allows for a title above the headings, and so can take the lines of a long cell
+  // for rows. Here the headings come first, so it only stands if it splits them.
   guess = csv.guess_separator(text)
   choices: List<csv.Separator> = [guess, ',', ';', '\t', '|']
   choices.first_where(it => splits_first_row(text, it)) else guess
