@@ -383,3 +383,19 @@ test "a paste is split at its tabs, however many commas it has" {
   expect tab.texts(css("#suggested small")) == ["Mac · Vim", "Linux · Zed"]
   expect tab.has_text(css("#suggested"), "2 of 4 open gaps")
 }
+
+test "other spaces in a name don't bring back someone who declined, by an import or the form" {
+  var board = ann_and_bob()
+  ann_lee = Profile { name: "Ann Lee", traits: ids_of(board, "Mac Xcode") }
+  board.add_volunteer(ann_lee, :declined, Clock.now())
+  tab = open_board(board)
+  begin_import(tab, "Name,OS\nAnn  Lee,Mac\nann\u{a0}lee,Mac")
+  expect tab.texts(css("#preview p"))[0] == "0 new volunteers."
+  tab.click("Import")
+  expect tab.stored(:local, "board") == json.encode(board) and suggested(tab) == ["Ann", "Bob"]
+
+  tab.click("Add volunteer")
+  tab.type("Name", each("Ann  Lee", "ann\u{a0}lee"))
+  tab.click("Save")
+  expect tab.has_text(css("form [role=alert]"), "Ann Lee is already on the board, under Declined.")
+}
