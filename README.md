@@ -255,6 +255,7 @@ These are only tested:
 - That a form or a question that was left open doesn't overwrite another tab's work. package.stet
   makes every question go through the one function that checks.
 - That an unreadable save is offered until it's discarded, including with two tabs or full storage.
+- That two names with the same words match, whatever spaces are between them.
 - That the form refuses a second card for one person. The search for their first card is proved.
 - Everything that the page draws, and that its controls call the rules with the right values. The
   first screen is compared with a plain model on generated boards.
@@ -276,6 +277,8 @@ These are only tested:
 - Two entries are one person if their email addresses match, or if either has none and their names do.
   So a card with no address takes the first that an import gives for its name, unless it's declined.
   Then the row is left out and reported, and so is one that fits several cards by name alone.
+- In a person's name, case doesn't matter, and any run of spaces, of any kind, counts as one space. A
+  card keeps its name as it was written.
 - That has a limit: if a name fits just one card, and the row or the card has no address, a namesake's
   row can change that card's traits, give it an address or mark it declined.
 - An email address with non-ASCII letters is refused, by the form and by an import.

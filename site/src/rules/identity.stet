@@ -5,10 +5,16 @@ import ./roster { Profile, Roster, Volunteer, VolunteerId }
 
 pub type Identity { name: Text, email: Text }
 
+// People's names are compared by this, in which any run of spaces is one. Unicode doesn't class the
+// zero-width one as a space.
+pub fn person_key(name: Str) -> Text {
+  unicode.name_key(unicode.words(name.replace("\u{200b}", " ")).join(" "))
+}
+
 // Two entries are one person if their addresses match, or if either has none and their names do.
 pub spec fn is_same_person(one: Profile, other: Profile) -> Bool {
   if unicode.lower(one.email).is_empty() or unicode.lower(other.email).is_empty() {
-    unicode.name_key(one.name) == unicode.name_key(other.name)
+    person_key(one.name) == person_key(other.name)
   } else {
     unicode.lower(one.email) == unicode.lower(other.email)
   }
@@ -19,13 +25,13 @@ pub spec fn shares_address(one: Profile, other: Profile) -> Bool {
 }
 
 pub spec fn Identity.is_of(self, profile: Profile) -> Bool {
-  @name == unicode.name_key(profile.name) and @email == unicode.lower(profile.email)
+  @name == person_key(profile.name) and @email == unicode.lower(profile.email)
 }
 
 pub fn Identity.new(profile: Profile) -> Identity {
   claim result.is_of(profile)
 
-  Identity { name: unicode.name_key(profile.name), email: unicode.lower(profile.email) }
+  Identity { name: person_key(profile.name), email: unicode.lower(profile.email) }
 }
 
 // Two people can share a name, so names only decide when an address is missing.

@@ -8,7 +8,8 @@ import ./catalog {
   max_traits, only_adds_new_names,
 }
 import ./identity {
-  Doubt, Identity, doubt_about, is_in_doubt, is_index_of, is_same_person, shares_address,
+  Doubt, Identity, doubt_about, is_in_doubt, is_index_of, is_same_person, person_key,
+  shares_address,
 }
 import ./mentions { Mention, columns_saying_declined, find_mentions, is_noticed }
 import ./roster { Profile, Stage, Volunteer, keeps_refusals, keeps_strikes }
@@ -86,7 +87,7 @@ spec fn is_surely_theirs(cards: [Volunteer], at: Int, person: Profile) -> Bool {
 spec fn records(card: Volunteer, given: Profile, stage: Stage) -> Bool {
   (stage != :declined or card.stage is :declined | :active)
     and if unicode.lower(given.email).is_empty() {
-      unicode.name_key(card.profile.name) == unicode.name_key(given.name)
+      person_key(card.profile.name) == person_key(given.name)
     } else {
       unicode.lower(card.profile.email) == unicode.lower(given.email)
     }
@@ -103,9 +104,9 @@ spec fn is_unclear(cards: [Volunteer], name: Str) -> Bool {
   opaque
 
   any at, it in cards {
-    is_same_name(it.profile.name, name)
+    person_key(it.profile.name) == person_key(name)
       and ((it.stage == :declined and unicode.lower(it.profile.email).is_empty())
-        or any earlier in 0..at { is_same_name(cards[earlier].profile.name, name) })
+        or any earlier in 0..at { person_key(cards[earlier].profile.name) == person_key(name) })
   }
 }
 
