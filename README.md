@@ -278,7 +278,8 @@ These are only tested:
   So a card with no address takes the first that an import gives for its name, unless it's declined.
   Then the row is left out and reported, and so is one that fits several cards by name alone.
 - In a person's name, case doesn't matter, and any run of spaces, of any kind, counts as one space. A
-  card keeps its name as it was written.
+  card keeps its name as it was written. An older board that has two cards for such a name keeps both.
+  Either can still be edited, but a row needs one's address to reach it.
 - That has a limit: if a name fits just one card, and the row or the card has no address, a namesake's
   row can change that card's traits, give it an address or mark it declined.
 - An email address with non-ASCII letters is refused, by the form and by an import.

@@ -84,15 +84,32 @@ pub fn doubt_about(person: Profile, identities: [Identity], cards: [Volunteer]) 
   if has_address and cards[first].stage == :declined { :refusal } else { none }
 }
 
+// Finds another card for the person in a form, which may be editing the card `except`. An older
+// board can have two cards whose names differ only in their spaces. Neither stands in the way of
+// editing the other, unless they'd then share an address.
 pub fn find_twin(roster: Roster, profile: Profile, except: VolunteerId?) -> Volunteer? {
   claim if result is some(twin) {
     roster.volunteers.has(twin) and twin.id != except and is_same_person(profile, twin.profile)
   } else {
-    every it in roster.volunteers { it.id == except or not is_same_person(profile, it.profile) }
+    every it in roster.volunteers {
+      it.id == except
+        or not is_same_person(profile, it.profile)
+        or (not shares_address(profile, it.profile) and any own in roster.volunteers {
+          own.id == except and is_same_person(own.profile, it.profile)
+        })
+    }
   }
 
-  others = roster.volunteers.filter(it => it.id != except)
-  others[try Identity(profile).find_in(others.map(it => Identity(it.profile)))]
+  identity = Identity(profile)
+  before = roster.volunteers.filter(it => it.id == except).map(it => Identity(it.profile))
+  others = roster.volunteers.filter(it => {
+    other = Identity(it.profile)
+    was_twin = before.any(own => own.matches(other))
+    it.id != except
+      and (not was_twin or (not other.email.is_empty() and other.email == identity.email))
+  })
+
+  others[try identity.find_in(others.map(it => Identity(it.profile)))]
 }
 
 // An address is better evidence than a name, so a card that has theirs rules out any that don't.

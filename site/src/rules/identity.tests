@@ -52,3 +52,20 @@ test "a name is known everywhere by its words, whatever spaces are between them"
   expect recognitions(one.name(), each("AnnMae Lee", "Ann Ma eLee", "Ann Lee"))
     == [false, false, false]
 }
+
+// The card that stops an edit of the first. The second is a twin from before spaces were ignored.
+fn blocker(name: Str, email: Str) -> VolunteerId? {
+  var board = declined("Ann Lee")
+  for it in [("Ann  Lee", "ann@x.io"), ("Bob", "")] {
+    board.add_volunteer(Profile { name: it.0, email: it.1 }, :waiting, Clock.now())
+  }
+
+  find_twin(board.roster, Profile { name, email }, 1)?.id
+}
+
+test blocker {
+  "Ann Lee", ""         => none
+  "Ann Lee", "lee@x.io" => none
+  "Ann Lee", "ANN@x.io" => 2
+  "bob", ""             => 3
+}

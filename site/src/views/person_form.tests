@@ -1,9 +1,10 @@
 import json
 import test_tabs { css, open_tab, role }
-import ../rules/helpers { board_of }
+import ../rules/helpers { board_of, ids_of }
+import ../rules/roster { Profile }
 import ../testing {
-  add_by_ticks, column, exported, figures, open_board, open_with_several, places, small_beta,
-  squares, suggested, three_by_two,
+  add_by_ticks, ann_and_bob, choose_backup, column, import_rows, exported, figures, open_board,
+  open_with_several, places, small_beta, squares, suggested, three_by_two,
 }
 
 with test_tabs
@@ -156,4 +157,25 @@ test "a form can't save two systems once another tab has switched several answer
   other.click("Several answers for OS")
   tab.click("Save")
   expect exported(tab)[1] == "Ann,,Waiting,,Linux,"
+}
+
+test "an older backup keeps a card for each spacing of a name, and each can still be edited" {
+  var board = ann_and_bob()
+  for (name, setup) in [("Ann Lee", "Mac"), ("Ann  Lee", "Linux"), ("ann\u{a0}lee", "Xcode")] {
+    board.add_volunteer(Profile { name, traits: ids_of(board, setup) }, :waiting, Clock.now())
+  }
+
+  tab = open_tab("/")
+  choose_backup(tab, json.encode(board).bytes)
+  tab.click("Replace")
+  expect exported(tab).size == 6
+  import_rows(tab, tab.downloads()[0].text())
+  expect tab.stored(:local, "board") == json.encode(board)
+
+  tab.click("Board")
+  tab.click(css("#lane-waiting .name", text: "ann lee"))
+  tab.click("Edit")
+  tab.type("Email", "lee@x.io")
+  tab.click("Save")
+  expect exported(tab)[5] == "ann\u{a0}lee,lee@x.io,Waiting,,,Xcode"
 }
