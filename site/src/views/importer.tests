@@ -399,3 +399,16 @@ test "other spaces in a name don't bring back someone who declined, by an import
   tab.click("Save")
   expect tab.has_text(css("form [role=alert]"), "Ann Lee is already on the board, under Declined.")
 }
+
+test "a refusal with no name is recorded if its address is on a card" {
+  tab = open_board(ann_and_bob())
+  begin_import(tab, "Name,Email,Stage\n,ANN@x.io,Declined\n,zoe@x.io,Declined")
+  expect remarks(tab) == [
+    "Ann will move from Waiting to Declined (line 2).",
+    "1 row will be left out.",
+    "Line 3 has no name.",
+  ]
+  tab.click("Import")
+  expect suggested(tab) == ["Bob"]
+  expect exported(tab)[1..] == ["Ann,ann@x.io,Declined,,Mac,Vim", "Bob,bob@x.io,Waiting,,Linux,Vim"]
+}
