@@ -9,6 +9,7 @@ fn bring(edit board: Board, text: Str) -> Report {
 }
 
 fn rows_of(board: Board) -> List<Text> {
+  if board.roster.volunteers.is_empty() { return [] }
   read_sheet(write_sheet(board)).rows.map(it => it.cells.join(","))
 }
 
@@ -246,10 +247,10 @@ test "whatever its heading and place, a column of stages is found by its refusal
 // With so few values, generated rows are often about the same person.
 type Pick = blank | first | second
 type Ticks = blank | first | second | both
-data Entry { is_ann: Bool, address: Pick, stage: Stage, system: Ticks, editor: Pick }
+data Entry { name: Pick, address: Pick, stage: Stage, system: Ticks, editor: Pick }
 
 fn Entry.line(self) -> Text {
-  name = if @is_ann { "Ann" } else { "Bob" }
+  name = ["", "Ann", "Bob"][Int(@name)]
   address = ["", "a@x.org", "b@x.org"][Int(@address)]
   system = ["", "Mac", "Linux", "Mac; Linux"][Int(@system)]
   editor = ["", "Vim", "Xcode"][Int(@editor)]
@@ -260,11 +261,11 @@ fn Entry.line(self) -> Text {
 fn plainly_enter(edit cards: List<Entry>, row: Entry) {
   by_address = cards.find_where(it => row.address != :blank and it.address == row.address)
   by_name = List.filled_by(cards.size, at => at).filter(at => {
-    cards[at].is_ann == row.is_ann and (cards[at].address == :blank or row.address == :blank)
+    cards[at].name == row.name and (cards[at].address == :blank or row.address == :blank)
   })
 
   may_be_refusal = row.address != :blank and by_name.any(at => cards[at].stage == :declined)
-  if by_address is none and (by_name.size > 1 or may_be_refusal) { return }
+  if by_address is none and (row.name == :blank or by_name.size > 1 or may_be_refusal) { return }
   at = (by_address else by_name.first()) else {
     cards.push(row)
     return
