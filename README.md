@@ -188,7 +188,8 @@ Changes:
   has, and is recognized as before. It never moves an active tester, and only moves others to Declined.
 - **Each row that an import can read ends up with a card.** If the column that's used for Stage says
   declined, so is that card, unless they're active. Neither is proved for a name that's on two cards,
-  or on a declined card with no address.
+  or on a declined card with no address. For a row with no name, they're proved if its address was on
+  a card before the import. No card is renamed, loses its address or is made without a name.
 - **"Declined" in a column that isn't used for Stage, Name or Email is never passed over.** That person's
   card ends up declined, or the import reports the line, the person and the column. Finding the word in
   a cell is only tested, and so is that the preview shows the report.
@@ -282,6 +283,8 @@ These are only tested:
   Either can still be edited, but a row needs one's address to reach it.
 - That has a limit: if a name fits just one card, and the row or the card has no address, a namesake's
   row can change that card's traits, give it an address or mark it declined.
+- A row with no name is for the card that has its address, even one from further up the file, and that
+  card keeps its name. If there's none, the row is left out and reported. A Name column is still needed.
 - An email address with non-ASCII letters is refused, by the form and by an import.
 - An import updates a known person's traits. If the file says that they declined, and they're waiting,
   invited or quiet, it moves them to Declined. It makes no other move. The preview names each card

@@ -43,10 +43,13 @@ pub fn Identity.matches(self, other: Identity) -> Bool {
   }
 }
 
+pub fn Identity.find_by_address(self, others: [Identity]) -> Int? {
+  others.find_where(it => not @email.is_empty() and it.email == @email)
+}
+
 // Finds this person among others. An address is better evidence than a name, so it's tried first.
 pub fn Identity.find_in(self, others: [Identity]) -> Int? {
-  others.find_where(it => not @email.is_empty() and it.email == @email)
-    else others.find_where(it => @matches(it))
+  @find_by_address(others) else others.find_where(it => @matches(it))
 }
 
 // The same, but with each position that could be theirs.

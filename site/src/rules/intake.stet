@@ -44,13 +44,13 @@ spec fn keeps_stages(before: [Volunteer], after: [Volunteer]) -> Bool {
   }
 }
 
-// No card is renamed, and a refusal's address stays as it was, even if it has none.
+// No card is renamed or loses its address, and a refusal that has none isn't given one.
 spec fn keeps_identities(before: [Volunteer], after: [Volunteer]) -> Bool {
   before.size <= after.size and every at, it in before {
     after[at].profile.name == it.profile.name
-      and if it.stage == :declined {
-        after[at].stage == :declined
-          and unicode.lower(after[at].profile.email) == unicode.lower(it.profile.email)
+      and (it.stage != :declined or after[at].stage == :declined)
+      and if it.stage == :declined or not unicode.lower(it.profile.email).is_empty() {
+        unicode.lower(after[at].profile.email) == unicode.lower(it.profile.email)
       }
   }
 }
@@ -110,10 +110,25 @@ spec fn is_unclear(cards: [Volunteer], name: Str) -> Bool {
   }
 }
 
-spec fn is_taken_in(cards: [Volunteer], row: Row, purposes: [Purpose]) -> Bool {
+// `before` has the cards as they were before the import.
+spec fn is_taken_in(
+  before: [Volunteer],
+  cards: [Volunteer],
+  row: Row,
+  purposes: [Purpose],
+) -> Bool {
   if read_person(row, purposes) returns person {
-    is_recorded(cards, person.0, person.1) or is_unclear(cards, person.0.name)
+    is_recorded(cards, person.0, person.1)
+      or if person.0.name.is_empty() {
+        not before.any(it => shares_address(person.0, it.profile))
+      } else {
+        is_unclear(cards, person.0.name)
+      }
   }
+}
+
+spec fn are_named(cards: [Volunteer], first: Int) -> Bool {
+  every at, it in cards { at < first or not it.profile.name.is_empty() }
 }
 
 // If this fails, the board is left part changed, so give it a copy.
@@ -130,6 +145,10 @@ pub fn take_in(edit board: Board, sheet: Sheet, purposes: [Purpose], now: Moment
       has_refused(board.roster.volunteers, person)
     }
   }
+
+  // A row with no name neither blanks a card's nor makes a card.
+  claim keeps_identities(old board.roster.volunteers, board.roster.volunteers)
+  claim are_named(board.roster.volunteers, old board.roster.volunteers.size)
 
   // Only the switches that were asked for can change the traits and marks that were there.
   claim if after_switching(old board, sheet.headings, purposes) returns switched {
@@ -148,7 +167,9 @@ pub fn take_in(edit board: Board, sheet: Sheet, purposes: [Purpose], now: Moment
   }
 
   claim if succeeds {
-    every row in sheet.rows { is_taken_in(board.roster.volunteers, row, purposes) }
+    every row in sheet.rows {
+      is_taken_in(old board.roster.volunteers, board.roster.volunteers, row, purposes)
+    }
   }
 
   // A refusal in a column that isn't used for Stage never goes unnoticed.
@@ -165,10 +186,19 @@ pub fn take_in(edit board: Board, sheet: Sheet, purposes: [Purpose], now: Moment
   var identities = board.roster.volunteers.map(it => Identity(it.profile))
   for done, row in sheet.rows {
     invariant are_newcomers(board.roster.volunteers, old board.roster.volunteers.size)
-    invariant every it in sheet.rows[..done] { is_taken_in(board.roster.volunteers, it, purposes) }
+    invariant every it in sheet.rows[..done] {
+      is_taken_in(old board.roster.volunteers, board.roster.volunteers, it, purposes)
+    }
+
     invariant is_index_of(identities, board.roster.volunteers)
     invariant keeps_strikes(original.roster.volunteers, board.roster.volunteers)
     invariant keeps_identities(old board.roster.volunteers, board.roster.volunteers)
+
+    person = row.person(purposes)
+    if person.name.is_empty() and Identity(person).find_by_address(identities) is none {
+      report.problems.push("Line {row.line} has no name.")
+      continue
+    }
 
     (given, stage) = read_person(row, purposes) catch error {
       report.problems.push("Line {row.line} {error.reason}.")
@@ -177,7 +207,7 @@ pub fn take_in(edit board: Board, sheet: Sheet, purposes: [Purpose], now: Moment
 
     if doubt_about(given, identities, board.roster.volunteers) is some(doubt) {
       prove is_unclear(board.roster.volunteers, given.name)
-      prove is_taken_in(board.roster.volunteers, row, purposes)
+      prove is_taken_in(old board.roster.volunteers, board.roster.volunteers, row, purposes)
       report.problems.push("Line {row.line} {explain(doubt, given.name)}.")
       continue
     }
@@ -197,8 +227,11 @@ pub fn take_in(edit board: Board, sheet: Sheet, purposes: [Purpose], now: Moment
     )
 
     // These two steps keep the proof quick.
-    prove is_taken_in(board.roster.volunteers, row, purposes)
-    prove every it in sheet.rows[..done] { is_taken_in(board.roster.volunteers, it, purposes) }
+    prove is_taken_in(old board.roster.volunteers, board.roster.volunteers, row, purposes)
+    prove every it in sheet.rows[..done] {
+      is_taken_in(old board.roster.volunteers, board.roster.volunteers, it, purposes)
+    }
+
     if is_new { report.added += 1 } else { report.known += 1 }
   }
 
@@ -281,8 +314,9 @@ fn Report.note_refusal(edit self, row: Row, given: Profile, card: Volunteer) {
       "{card.profile.name} will move from {card.stage.label} to Declined (line {row.line})."
     )
   } else if card.stage != :declined {
+    name = if given.name.is_empty() { card.profile.name } else { given.name }
     @unheeded.push(
-      "Line {row.line} says that {given.name} declined, but their card stays under {card.stage.label} until you move it."
+      "Line {row.line} says that {name} declined, but their card stays under {card.stage.label} until you move it."
     )
   }
 }
@@ -405,16 +439,12 @@ fn check_purposes(purposes: [Purpose]) {
 }
 
 fn read_person(row: Row, purposes: [Purpose]) -> (Profile, Stage) {
-  (name, address) = (row.cell(purposes, :person), row.cell(purposes, :email))
-  if name.is_empty() { fail BadRow { reason: "has no name" } }
-  if not address.is_empty() and Email.read(address) is none {
-    fail BadRow { reason: "has “{address}”, which isn't an email address" }
+  person = row.person(purposes)
+  if not person.email.is_empty() and Email.read(person.email) is none {
+    fail BadRow { reason: "has “{person.email}”, which isn't an email address" }
   }
 
-  (
-    Profile { name, email: address, note: row.cell(purposes, :note) },
-    read_stage(row.cell(purposes, :stage)),
-  )
+  (Profile { ..person, note: row.cell(purposes, :note) }, read_stage(row.cell(purposes, :stage)))
 }
 
 // An unknown word might mean a refusal, as "opted out" does, so it's never taken for waiting.

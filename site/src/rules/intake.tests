@@ -94,6 +94,30 @@ test "a doubtful row is left out and named" {
   expect rows_of(board) == ["Di,,Gone quiet,"]
 }
 
+test "a row with no name is reported under its card's name, and as nameless if it has no card" {
+  var board = board_of([("Ann", :active, "Mac"), ("Bob", :waiting, "Mac")])
+  text = """
+    Name,Email,Stage,Notes
+    ,ann@example.com,declined,
+    ,bob@example.com,,declined
+    ,bob@example.com,opted out,
+    ,zoe@x.org,opted out,
+    ,zoe,,
+    """
+  expect bring(edit board, text) == Report {
+    known: 2,
+    unheeded: [
+      "Line 2 says that Ann declined, but their card stays under Active until you move it.",
+    ],
+    mentions: [Mention { line: 3, name: "Bob", columns: [3] }],
+    problems: [
+      "Line 4 has “opted out”, which isn't one of the board's stages.",
+      "Line 5 has no name.",
+      "Line 6 has no name.",
+    ],
+  }
+}
+
 test "an address with a letter that isn't ASCII is refused" {
   var board = Board()
   address = each("zoë@x.org", "zoe@bücher.org")

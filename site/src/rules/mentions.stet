@@ -6,7 +6,7 @@ import ./roster { Profile, Stage, Volunteer }
 import ./sheet { Purpose, Row, Sheet }
 
 // A row that has the word, and the columns that it's in.
-pub data Mention { line: Int, person: Profile, columns: List<Int> }
+pub data Mention { line: Int, name: Text, columns: List<Int> }
 
 fn says_declined(text: Str) -> Bool {
   unicode
@@ -21,10 +21,6 @@ pub fn columns_saying_declined(cells: [Text], purposes: [Purpose]) -> List<Int> 
   })
 }
 
-fn person_in(row: Row, purposes: [Purpose]) -> Profile {
-  Profile { name: row.cell(purposes, :person), email: row.cell(purposes, :email) }
-}
-
 // Wherever this row has the word, its person's card is declined, or a mention names that cell.
 pub spec fn is_noticed(
   row: Row,
@@ -32,13 +28,15 @@ pub spec fn is_noticed(
   cards: [Volunteer],
   mentions: [Mention],
 ) -> Bool {
-  person = person_in(row, purposes)
+  person = row.person(purposes)
   every column, purpose in purposes {
     if purpose is not :stage | :person | :email
         and row.cells.get(column) is some(cell)
         and says_declined(cell) {
       is_declined_in(cards, person) or any it in mentions {
-        it.line == row.line and it.person == person and it.columns.has(column)
+        it.line == row.line
+          and (person.name.is_empty() or it.name == person.name)
+          and it.columns.has(column)
       }
     }
   }
@@ -50,14 +48,22 @@ pub fn find_mentions(sheet: Sheet, purposes: [Purpose], cards: [Volunteer]) -> L
 
   identities = cards.map(it => Identity(it.profile))
   var mentions = List<Mention>()
-  for row in sheet.rows {
-    (person, columns) = (person_in(row, purposes), columns_saying_declined(row.cells, purposes))
+  for done, row in sheet.rows {
+    invariant every it in sheet.rows[..done] { is_noticed(it, purposes, cards, mentions) }
+
+    (person, columns) = (row.person(purposes), columns_saying_declined(row.cells, purposes))
     if not columns.is_empty() and not has_declined(person, identities, cards) {
-      mentions.push(Mention { line: row.line, person, columns })
+      mentions.push(Mention { line: row.line, name: name_for(person, identities, cards), columns })
     }
   }
 
   mentions
+}
+
+fn name_for(person: Profile, identities: [Identity], cards: [Volunteer]) -> Text {
+  if not person.name.is_empty() { return person.name }
+  if Identity(person).find_by_address(identities) is some(at) { return cards[at].profile.name }
+  if person.email.is_empty() { "someone with no name" } else { person.email }
 }
 
 test says_declined {

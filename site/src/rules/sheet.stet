@@ -4,7 +4,7 @@ import unicode
 import ./answers { join_answers, split_answers }
 import ./board { Board }
 import ./catalog { Catalog, is_same_name }
-import ./roster { Stage }
+import ./roster { Profile, Stage }
 import ./tabs { is_tab_separated, quote_strictly }
 
 // The page works everything out again after each change, which has been timed up to this size.
@@ -83,6 +83,11 @@ fn splits_first_row(text: Str, separator: csv.Separator) -> Bool {
 // The cell in the column that has this use. It's empty if no column has.
 pub fn Row.cell(self, purposes: [Purpose], purpose: Purpose) -> Text {
   @cells[purposes.find(purpose) else return ""]
+}
+
+// Who the row says that it's about.
+pub fn Row.person(self, purposes: [Purpose]) -> Profile {
+  Profile { name: @cell(purposes, :person), email: @cell(purposes, :email) }
 }
 
 // The different answers in a column.

@@ -139,10 +139,8 @@ fn name_column(sheet: Sheet, column: Int) -> Text {
 }
 
 fn warn_of(mention: Mention, sheet: Sheet) -> Text {
-  who = [mention.person.name, mention.person.email].first_where(it => not it.is_empty())
-    else "someone with no name"
   columns = mention.columns.map(it => name_column(sheet, it)).join(" and ")
-  "Line {mention.line} says “declined” for {who} under {columns}, but no refusal will be recorded."
+  "Line {mention.line} says “declined” for {mention.name} under {columns}, but no refusal will be recorded."
 }
 
 view Preview(outcome: Outcome, sheet: Sheet) {
