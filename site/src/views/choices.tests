@@ -1,8 +1,11 @@
 // A trait that's been chosen, in the Board's filter, a form or a pair's details, while the board
 // changes under it.
 
+import json
 import test_tabs { BrowserTab, css, open_tab, role }
-import ../testing { exported, import_rows }
+import ../rules/board { Board }
+import ../rules/roster { Profile }
+import ../testing { exported, import_rows, open_board, square }
 
 with test_tabs
 
@@ -45,4 +48,69 @@ test "an import in another tab doesn't give a form a trait that wasn't chosen" {
   import_rows(open_tab("/"), three_people)
   tab.click("Save")
   expect exported(tab).last() == "Di,,Waiting,,,"
+}
+
+type Topic = docker | proxy | vpn
+type Reply = yes | no
+
+// The traits that a board was given, in order. With so few words, another board often has
+// the same id, name or category for something else.
+type Layout = List<(Topic, Reply)> where it.size <= 3
+
+// Each trait has one person, who's named after it.
+fn laid_out(layout: [(Topic, Reply)]) -> Board {
+  var board = Board()
+  for (topic, reply) in layout {
+    category = board.catalog.category_named(topic.name) else board.add_category(topic.name)
+    traits = [board.add_trait(category, reply.name) catch _ { continue }]
+    board.add_volunteer(
+      Profile { name: "{topic.name}: {reply.name}", traits },
+      :waiting,
+      Clock.now(),
+    )
+  }
+
+  board
+}
+
+type Chooser = filter | form | pair_details
+type Layouts = List<Layout> where it.size <= 3
+
+// To the page, an import, a restore and Undo each just put another board in place of this one.
+test "whatever boards take this one's place, a chosen trait stays itself or is dropped" (
+  chooser: Chooser,
+  layouts: Layouts,
+) {
+  tab = open_board(laid_out([(:docker, :yes), (:proxy, :no)]))
+  match chooser {
+    :filter => filter_by(tab, "docker: yes")
+    :form => {
+      tab.click("Add volunteer")
+      tab.type("Name", "Di")
+      tab.type("docker", "yes")
+    }
+    :pair_details => tab.click(square("docker: yes + proxy: no"))
+  }
+
+  for layout in layouts {
+    board = laid_out(layout)
+    tab.store(:local, "board", json.encode(board))
+    if chooser == :filter {
+      everyone = board.roster.volunteers.map(it => it.profile.name).sorted()
+      expect (filters(tab), shown(tab)) is ([], _) | (["docker: yes"], ["docker: yes"])
+      expect shown(tab) == everyone or not filters(tab).is_empty()
+    }
+
+    if chooser == :pair_details {
+      expect tab.texts(css("dialog h2")).all(it => it == "docker: yes + proxy: no")
+    }
+  }
+
+  if chooser == :form {
+    tab.click("Save")
+    saved = json.decode<Board>(tab.stored(:local, "board") else "")
+    di = saved.roster.volunteers.last() else panic("the form was saved")
+    expect di.profile.name == "Di"
+    expect saved.catalog.labels(di.profile.traits).all(it => it == "docker: yes")
+  }
 }
