@@ -255,6 +255,8 @@ These are only tested:
   on examples.
 - That a form or a question that was left open doesn't overwrite another tab's work. package.stet
   makes every question go through the one function that checks.
+- **That a chosen trait never turns into another,** and that the Board only shows cards that have every
+  trait in its filter. Generated boards are put in place of the one that it was chosen on.
 - That an unreadable save is offered until it's discarded, including with two tabs or full storage.
 - That two names with the same words match, whatever spaces are between them.
 - That the form refuses a second card for one person. The search for their first card is proved.
@@ -306,6 +308,10 @@ These are only tested:
 - A heading such as Status or Notes is guessed as that column before any category of the same name.
 - If the board changes while the page is asking a question, as it can in another tab, a yes does
   nothing and says so. A form won't save over a card that has changed since it opened.
+- A trait that's chosen in the Board's filter, a form or a pair's details stays chosen while the board
+  has it, even if it's renamed. If it's removed or merged away, or Undo or a replaced board takes it, it
+  leaves the filter, the form names it as dropped, and the details close. That can happen even if the
+  new board has a trait of the same name. A new name that was being typed for it in Setup is refused.
 - The list of suggestions stays steady while its people are moved to Invited, by any control or in
   another tab. Any other change, a skip, a pin, Undo or a reload works it out afresh, and on a large
   board that may give other people.
@@ -326,7 +332,8 @@ These are only tested:
 
 site/src/rules has the rules, with no vars or views. A board only changes through the methods in
 board.stet, whose claims cover any that are added later. state.stet saves the board and keeps its
-history, and views/ has the screens and dialogs. Tests are beside what they test.
+history, and views/ has the screens and dialogs. Tests are beside what they test. A trait's id can pass to another
+trait when the board is replaced, so a view that holds one keeps it in a `Choices`.
 
 Reading a saved board runs `Catalog.settle`, `has_separator` and `lasting_pins`, so an edit to any of
 them needs `stet accept`.

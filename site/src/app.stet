@@ -74,9 +74,7 @@ view Overlay() {
     :importing => <Importer/>
     :keeping => <Keeping/>
     :help => <Help/>
-    :pair(pair) => if state.tally_of.has(pair) or state.board.catalog.impossible.has(pair) {
-      <PairDetails key={pair} pair={pair}/>
-    }
+    :pair(pair) => <PairDetails key={pair} pair={pair}/>
     :person(id) => if state.board.roster.get(id) is some(person) {
       <PersonDetails key={id} person={person}/>
     }

@@ -3,6 +3,7 @@ import icons { Icon }
 import widgets/toasts
 import ../rules/board { Board }
 import ../rules/catalog { CatalogError, Category, Trait, describe_split }
+import ../rules/choices { Choices }
 import ../state
 
 // Makes a change, or else says why it was refused and returns false.
@@ -68,8 +69,28 @@ pub view CategoryEditor(category: Category) {
 }
 
 view TraitLine(item: Trait) {
+  // The trait that was on this line when the typing began.
+  var chosen = Choices(state.board.catalog, [item.id])
+
+  fn begin_typing() { @chosen = Choices(state.board.catalog, [item.id]) }
+
+  fn rename(name: Text) {
+    if @chosen.ids_in(state.board.catalog).is_empty() {
+      toasts.show(CatalogError.gone.message, kind: :error)
+    } else {
+      rename_trait(item, name)
+    }
+
+    begin_typing()
+  }
+
   <div class="line">
-    <input aria-label="Rename {item.name}" value={item.name} on.change={rename_trait(item, value)}/>
+    <input
+      aria-label="Rename {item.name}"
+      value={item.name}
+      on.focus={begin_typing()}
+      on.change={rename(value)}
+    />
     <small>{holders(item).with_noun("person", "people")}</small>
     <button class="ghost icon small" aria-label="Remove {item.name}" on.click={remove_trait(item)}>
       <Icon name={icons.x}/>

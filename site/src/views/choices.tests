@@ -2,10 +2,10 @@
 // changes under it.
 
 import json
-import test_tabs { BrowserTab, css, open_tab, role }
+import test_tabs { BrowserTab, becomes_true, css, open_tab, role }
 import ../rules/board { Board }
 import ../rules/roster { Profile }
-import ../testing { exported, import_rows, open_board, square }
+import ../testing { ann_and_bob, choose_backup, enter, exported, import_rows, open_board, square }
 
 with test_tabs
 
@@ -46,8 +46,65 @@ test "an import in another tab doesn't give a form a trait that wasn't chosen" {
   tab.type("Name", "Di")
   tab.type("Operating system", "Windows")
   import_rows(open_tab("/"), three_people)
+  notice = "The board's traits have changed, so this form has dropped Windows."
+  expect becomes_true(5s, () => tab.is_visible(notice))
   tab.click("Save")
   expect exported(tab).last() == "Di,,Waiting,,,"
+}
+
+test "a filter is dropped when Undo takes its trait, and doesn't come back with the id" {
+  tab = open_board(ann_and_bob())
+  import_rows(tab, "Name,OS\nCy,BSD")
+  filter_by(tab, "BSD")
+  expect shown(tab) == ["Cy"]
+  tab.click("Undo the last change")
+  import_rows(tab, each("Name,OS\nDi,Windows\nCy,BSD", "Name,OS\nDi,\nCy,BSD"))
+  expect filters(tab) == [] and shown(tab) == ["Ann", "Bob", "Cy", "Di"]
+}
+
+test "a filter keeps its trait through an import, a restore, renames and their undoing" {
+  tab = open_board(ann_and_bob())
+  filter_by(tab, "Mac")
+  import_rows(tab, "Name,OS\nCy,Mac\nDi,BSD")
+  expect filters(tab) == ["Mac"] and shown(tab) == ["Ann", "Cy"]
+  choose_backup(tab, json.encode(ann_and_bob()).bytes)
+  tab.click("Replace")
+  expect filters(tab) == ["Mac"] and shown(tab) == ["Ann"]
+
+  other = open_tab("/")
+  other.click("Setup")
+  enter(other, "Rename the category OS", "System")
+  enter(other, "Rename Mac", "macOS")
+  expect becomes_true(5s, () => filters(tab) == ["macOS"])
+  enter(other, "Rename Linux", "Mac")
+  expect filters(tab) == ["macOS"] and shown(tab) == ["Ann"]
+  for _ in 0..3 { other.click("Undo the last change") }
+  expect becomes_true(5s, () => filters(tab) == ["Mac"]) and shown(tab) == ["Ann"]
+}
+
+// The same cards and ids, but the id that was Mac's is now BSD's.
+fn with_bsd_for_mac() -> Text { json.encode(ann_and_bob()).replace("Mac", "BSD") }
+
+test "a form shows a trait that was dropped just before Save, and keeps its others" {
+  tab = open_board(ann_and_bob())
+  tab.click("Add volunteer")
+  for (field, text) in [("Name", "Di"), ("OS", "Mac"), ("Editor", "Vim")] { tab.type(field, text) }
+  tab.store(:local, "board", with_bsd_for_mac(), is_heard: false)
+  tab.click("Save")
+  expect tab.is_visible("The board's traits have changed, so this form has dropped Mac.")
+  expect tab.value("OS") == "" and tab.stored(:local, "board") == with_bsd_for_mac()
+  tab.click("Save")
+  expect exported(tab).last() == "Di,,Waiting,,,Vim"
+}
+
+test "a form won't save over a card whose ids have come to mean other traits" {
+  tab = open_board(ann_and_bob())
+  tab.click("Ann")
+  tab.click("Edit")
+  tab.store(:local, "board", with_bsd_for_mac())
+  tab.click("Save")
+  expect tab.has_text(css("form [role=alert]"), "This card has changed")
+  expect tab.stored(:local, "board") == with_bsd_for_mac()
 }
 
 type Topic = docker | proxy | vpn
@@ -113,4 +170,17 @@ test "whatever boards take this one's place, a chosen trait stays itself or is d
     expect di.profile.name == "Di"
     expect saved.catalog.labels(di.profile.traits).all(it => it == "docker: yes")
   }
+}
+
+test "a name that's half typed in Setup doesn't rename whichever trait gets that id" {
+  tab = open_board(ann_and_bob())
+  tab.click("Setup")
+  tab.type("Rename Mac", "macOS")
+  tab.store(:local, "board", with_bsd_for_mac())
+  tab.press("enter")
+  expect tab.stored(:local, "board") == with_bsd_for_mac()
+  expect tab.has_text(css(".toast"), "That trait has been removed.")
+  expect tab.value("Rename BSD") == "BSD"
+  enter(tab, "Rename BSD", "FreeBSD")
+  expect exported(tab)[1] == "Ann,ann@x.io,Waiting,,FreeBSD,Vim"
 }

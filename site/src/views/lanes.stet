@@ -4,6 +4,8 @@ import text_search
 import extra/sortable
 import widgets/combobox { MultiSelect, Option }
 import widgets/toasts
+import ../rules/catalog { Trait, TraitId }
+import ../rules/choices { Choices }
 import ../rules/roster { Stage, Volunteer, VolunteerId }
 import ../state
 import ./card { Card }
@@ -20,13 +22,21 @@ const cards_at_a_time = 30
 
 pub view Lanes() {
   var query = ""
-  var wanted: List<Option> = []
+  var chosen = Choices(state.board.catalog, [])
   var limit = cards_at_a_time
+  live wanted = @chosen.ids_in(state.board.catalog)
   live matching =
     Lane.all.map(lane => state.ranked(lane.stage).filter(it => matches(it, @query, @wanted)))
   live shown = @matching.map(people => people.first_items(@limit).list())
   live dragging =
     sortable.board(@shown, it => it.id, it => it.profile.name, on.move: drop_card(value))
+
+  // A trait that has left the filter doesn't come back with a later board.
+  task forget_dropped {
+    restart on state.board.catalog
+
+    @chosen = Choices(state.board.catalog, @wanted)
+  }
 
   <div class="filters">
     <input
@@ -35,7 +45,7 @@ pub view Lanes() {
       placeholder="Search the cards"
       value={edit @query}
     />
-    <TraitFilter chosen={edit @wanted}/>
+    <TraitFilter wanted={@wanted} on.change={@chosen = Choices(state.board.catalog, value)}/>
   </div>
   <div class="lanes">
     for at, lane in Lane.all key lane {
@@ -55,9 +65,9 @@ pub view Lanes() {
   </div>
 }
 
-fn matches(person: Volunteer, query: Str, wanted: [Option]) -> Bool {
+fn matches(person: Volunteer, query: Str, wanted: [TraitId]) -> Bool {
   profile = person.profile
-  if not wanted.all(option => profile.traits.any(id => "{id}" == option.value)) { return false }
+  if not wanted.all(id => profile.traits.has(id)) { return false }
   query.is_blank()
     or text_search.contains(
       "{profile.name} {profile.email} {profile.note} {setup_of(person)}",
@@ -73,11 +83,15 @@ fn drop_card(move: sortable.Move<VolunteerId>) {
   }
 }
 
-view TraitFilter(edit chosen: List<Option>) {
+fn option_for(item: Trait) -> Option {
+  Option { value: "{item.id}", label: state.board.catalog.label(item) }
+}
+
+view TraitFilter(wanted: [TraitId], on.change: List<TraitId>) {
   var typed = ""
-  live options = state.board.catalog.traits
-    .map(it => Option { value: "{it.id}", label: state.board.catalog.label(it) })
-    .filter(it => text_search.contains(it.label, @typed))
+  live chosen = wanted.flat_map(id => state.board.catalog.look_up([id])).map(option_for)
+  live options =
+    state.board.catalog.traits.map(option_for).filter(it => text_search.contains(it.label, @typed))
 
   <MultiSelect
     aria-label="Filter by traits"
@@ -85,7 +99,7 @@ view TraitFilter(edit chosen: List<Option>) {
     chosen={@chosen}
     options={@options}
     on.search={@typed = value}
-    on.change={@chosen = value}
+    on.change={on.change(value.map(it => it.value.to_int() else panic("a value is an id")))}
   />
 }
 

@@ -1,6 +1,8 @@
 // Everyone who has one pair of traits.
 import avatar { Avatar }
+import ../navigation
 import ../rules/catalog { Pair }
+import ../rules/choices { Choices }
 import ../rules/coverage { Status }
 import ../rules/roster { Stage, Volunteer }
 import ../state
@@ -16,10 +18,20 @@ table explain(status: Status) -> Str {
 }
 
 pub view PairDetails(pair: Pair) {
+  var chosen = Choices(state.board.catalog, [pair.low, pair.high])
+  live is_gone = not @chosen.dropped_from(state.board.catalog).is_empty()
+    or not (state.tally_of.has(pair) or state.board.catalog.impossible.has(pair))
   live status = state.tally_of.get(pair)?.status()
   live title = state.board.catalog.describe(pair)
   live strikes = state.board.roster.volunteers.count(it => it.struck.has(pair))
 
+  task close_when_gone {
+    run while @is_gone
+
+    navigation.close()
+  }
+
+  if @is_gone { return }
   <Modal title={@title}>
     <p id="pair-status">
       if @status is some(status) {
