@@ -190,6 +190,7 @@ pub fn take_in(edit board: Board, sheet: Sheet, purposes: [Purpose], now: Moment
       is_taken_in(old board.roster.volunteers, board.roster.volunteers, it, purposes)
     }
 
+    invariant are_named(board.roster.volunteers, old board.roster.volunteers.size)
     invariant is_index_of(identities, board.roster.volunteers)
     invariant keeps_strikes(original.roster.volunteers, board.roster.volunteers)
     invariant keeps_identities(old board.roster.volunteers, board.roster.volunteers)
