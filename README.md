@@ -192,7 +192,8 @@ Changes:
   a card before the import. No card is renamed, loses its address or is made without a name.
 - **"Declined" in a column that isn't used for Stage, Name or Email is never passed over.** That person's
   card ends up declined, or the import reports the line, the person and the column. Finding the word in
-  a cell is only tested, and so is that the preview shows the report.
+  a cell is only tested. So are naming the person of a row that has no name, not reporting other rows,
+  and that the preview shows the report.
 - **A row only changes a card that has its address, or that's the only one it fits.** Rows are read in
   order, so a namesake further down the file doesn't count yet.
 - **An import never switches a category off,** and only switches an existing one on if a column is for
@@ -245,9 +246,9 @@ These are only tested:
 - **That importing the board's own export changes nobody's traits or strikes.** It's tried on generated
   boards whose names are full of separators, brackets and quotes.
 - Splitting a text into answers, and how many cards are said to stop a switch from going off.
-- Reading CSV or tab-separated text, guessing its columns, and each row's name, address and stage. Which traits an
-  import leaves on a card, and that it only records the refusals that the file has, are compared with
-  a plain model.
+- Reading CSV or tab-separated text, guessing its columns, and each row's name, address and stage.
+  Which traits an import leaves on a card, and that it only records the refusals that the file has,
+  are compared with a plain model.
 - That a rename remembers the old name, which names a split forgets, and which trait or category an
   earlier name stands for. Those are compared with a plain model, after generated edits in Setup.
 - That the preview names each card that will move, and each refusal that an import won't record, on
@@ -259,7 +260,8 @@ These are only tested:
   trait in its filter. Generated boards are put in place of the one that it was chosen on.
 - That an unreadable save is offered until it's discarded, including with two tabs or full storage.
 - That two names with the same words match, whatever spaces are between them.
-- That the form refuses a second card for one person. The search for their first card is proved.
+- That the form refuses a second card for one person. The search for their first card is proved,
+  except that an edit passes over a card that it already matched, unless they'd share an address.
 - Everything that the page draws, and that its controls call the rules with the right values. The
   first screen is compared with a plain model on generated boards.
 - Adding and renaming categories and traits, when a merge is refused, exports, saving, undo, two tabs
@@ -280,11 +282,11 @@ These are only tested:
 - Two entries are one person if their email addresses match, or if either has none and their names do.
   So a card with no address takes the first that an import gives for its name, unless it's declined.
   Then the row is left out and reported, and so is one that fits several cards by name alone.
+- That has a limit: if a name fits just one card, and the row or the card has no address, a namesake's
+  row can change that card's traits, give it an address or mark it declined.
 - In a person's name, case doesn't matter, and any run of spaces, of any kind, counts as one space. A
   card keeps its name as it was written. An older board that has two cards for such a name keeps both.
   Either can still be edited, but a row needs one's address to reach it.
-- That has a limit: if a name fits just one card, and the row or the card has no address, a namesake's
-  row can change that card's traits, give it an address or mark it declined.
 - A row with no name is for the card that has its address, even one from further up the file, and that
   card keeps its name. If there's none, the row is left out and reported. A Name column is still needed.
 - An email address with non-ASCII letters is refused, by the form and by an import.
@@ -332,8 +334,8 @@ These are only tested:
 
 site/src/rules has the rules, with no vars or views. A board only changes through the methods in
 board.stet, whose claims cover any that are added later. state.stet saves the board and keeps its
-history, and views/ has the screens and dialogs. Tests are beside what they test. A trait's id can pass to another
-trait when the board is replaced, so a view that holds one keeps it in a `Choices`.
+history, and views/ has the screens and dialogs. Tests are beside what they test. A trait's id can pass
+to another trait when the board is replaced, so a view that holds a chosen one keeps it in a `Choices`.
 
 Reading a saved board runs `Catalog.settle`, `has_separator` and `lasting_pins`, so an edit to any of
 them needs `stet accept`.
