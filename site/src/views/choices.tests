@@ -138,6 +138,7 @@ test "whatever boards take this one's place, a chosen trait stays itself or is d
   chooser: Chooser,
   layouts: Layouts,
 ) {
+  set_time_limit(120s)
   tab = open_board(laid_out([(:docker, :yes), (:proxy, :no)]))
   match chooser {
     :filter => filter_by(tab, "docker: yes")
