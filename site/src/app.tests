@@ -1,8 +1,8 @@
 import test_tabs { css, open_tab }
 import ./rules/board { Board }
-import ./rules/helpers { board_of, ids_of, pair_of }
-import ./rules/roster { Profile, Stage }
-import ./testing { open_board, places, small_beta, squares, suggested }
+import ./rules/helpers { add_person, at_every_stage, board_of, category_id, pair_of }
+import ./rules/roster { Stage }
+import ./testing { open_board, places, squares, suggested }
 
 with test_tabs
 
@@ -11,7 +11,7 @@ test "a first visit shows the sample" {
 }
 
 test "shortcuts undo, change the screen and open the help, but leave typing alone" {
-  tab = open_board(small_beta())
+  tab = open_board(at_every_stage())
   tab.click("Invite all 2")
   tab.press("ctrl+z")
   expect places(tab) == "2 free 3 of 5 places held"
@@ -49,7 +49,7 @@ test "every screen fits a phone" {
 
 test "random use never breaks the page" {
   set_time_limit(120s)
-  tab = open_board(small_beta())
+  tab = open_board(at_every_stage())
   tab.click(each("Coverage", "Board", "Gaps", "People", "Setup"))
   tab.run_random_steps(40)
 }
@@ -99,11 +99,10 @@ test "the first screen keeps the brief's rules on any small board" (
   set_time_limit(120s)
   var board = board_of([], places: limit % 8)
   board.set_impossible(pair_of(board, "Linux Xcode"), true)
-  if testers.any(it => it.systems == :both) { board.allow_several(1) }
-  if testers.any(it => it.editors == :both) { board.allow_several(4) }
+  if testers.any(it => it.systems == :both) { board.allow_several(category_id(board, "OS")) }
+  if testers.any(it => it.editors == :both) { board.allow_several(category_id(board, "Editor")) }
   for at, it in testers {
-    traits = ids_of(board, it.words().join(" "))
-    board.add_volunteer(Profile { name: "{at}", traits }, it.stage, Clock.now())
+    add_person(edit board, "{at}", it.stage, it.words().join(" "))
     for (a, b) in it.strikes() { board.set_struck(at + 1, pair_of(board, "{a} {b}"), true) }
   }
 

@@ -1,13 +1,13 @@
 import json
 import test_tabs { BrowserTab, css, open_tab }
-import ./rules/helpers { board_of }
+import ./rules/helpers { at_every_stage, board_of, category_id, trait_id }
 import ./rules/roster { Profile }
-import ./testing { open_board, places, small_beta, suggested }
+import ./testing { open_board, places, suggested }
 
 with test_tabs
 
 test "changes are undone and redone one at a time, and only the latest has a toast" {
-  tab = open_board(small_beta())
+  tab = open_board(at_every_stage())
   expect tab.is_disabled("Undo the last change")
   tab.click("Invite Ed")
   tab.click("Invite Flo")
@@ -22,14 +22,14 @@ test "changes are undone and redone one at a time, and only the latest has a toa
 }
 
 test "a toast goes once its change has been undone in another way" {
-  tab = open_board(small_beta())
+  tab = open_board(at_every_stage())
   tab.click("Invite Ed")
   tab.click("Undo the last change")
   expect tab.count(css(".toast")) == 0
 }
 
 test "two tabs share the board, and neither can undo the other's work" {
-  first = open_board(small_beta())
+  first = open_board(at_every_stage())
   second = open_tab("/")
   first.click("Invite Ed")
   second.click("Invite Flo")
@@ -38,7 +38,7 @@ test "two tabs share the board, and neither can undo the other's work" {
 }
 
 test "a suggestion isn't acted on if another tab has just recorded a refusal" {
-  var beta = small_beta()
+  var beta = at_every_stage()
   tab = open_board(beta)
   beta.move(6, :declined, Clock.now())
   tab.store(:local, "board", json.encode(beta), is_heard: false)
@@ -47,7 +47,7 @@ test "a suggestion isn't acted on if another tab has just recorded a refusal" {
 }
 
 test "undo doesn't erase what another tab saved at the same moment" {
-  var beta = small_beta()
+  var beta = at_every_stage()
   tab = open_board(beta)
   tab.click("Invite Ed")
   beta.set_places(9)
@@ -86,17 +86,17 @@ fn begin(tab: BrowserTab, pending: Pending) {
 
 // Ann's card as another tab might leave it, and a restored board whose ids mean other things.
 fn changed_boards() -> List<Board> {
-  var noted = small_beta(), restored = board_of([("Zed", :declined, "Mac Vim Small")])
+  var noted = at_every_stage(), restored = board_of([("Zed", :declined, "Mac Vim Small")])
   noted.update_volunteer(1, Profile { ..noted.roster.volunteers[0].profile, note: "Away" })
-  restored.rename_category(7, "Shell")
-  restored.rename_trait(8, "fish")
+  restored.rename_category(category_id(restored, "Size"), "Shell")
+  restored.rename_trait(trait_id(restored, "Small"), "fish")
   [noted, restored]
 }
 
 test "a change that waits for an answer never overwrites what the person hasn't seen" {
   pending = each(Pending.all)
   theirs = json.encode(changed_boards()[each(0, 1)])
-  tab = open_board(small_beta())
+  tab = open_board(at_every_stage())
   begin(tab, pending)
   tab.store(:local, "board", theirs, is_heard: each(true, false))
   tab.click(pending.last_step)
@@ -104,7 +104,7 @@ test "a change that waits for an answer never overwrites what the person hasn't 
 }
 
 test "when the browser can't save, a form or a question doesn't lose the changes before it" {
-  tab = open_board(small_beta())
+  tab = open_board(at_every_stage())
   tab.set_storage_full(true)
   tab.click("Invite Ed")
   pending = each(Pending.edit_card, :remove_card)

@@ -2,74 +2,7 @@
 import json
 import test_tabs { BrowserTab, css, open_blank_tab, role }
 import ./rules/board { Board }
-import ./rules/helpers { board_of, ids_of, names_of, pair_of }
-import ./rules/roster { Profile }
-
-// The tests' answers are worked out by hand from this board, which has two free places.
-//   Two testers:  Mac + Vim
-//   Only Ann:     Mac + Small, Vim + Small
-//   Only Bob:     Mac + Large, Vim + Large
-//   Invited only: Linux + Vim, Linux + Large
-//   Open:         Mac + Xcode, Linux + Small, Xcode + Small, Xcode + Large
-//   Impossible:   Linux + Xcode
-pub fn small_beta() -> Board {
-  var board = board_of(
-    [
-      ("Ann", :active, "Mac Vim Small"),
-      ("Bob", :active, "Mac Vim Large"),
-      ("Cy", :invited, "Linux Vim Large"),
-      ("Di", :waiting, "Mac Vim Small"),
-      ("Ed", :waiting, "Linux Vim Small"),
-      ("Flo", :waiting, "Mac Xcode Small"),
-      ("Gus", :quiet, "Mac Xcode Large"),
-      ("Hal", :declined, "Mac Xcode Large"),
-    ],
-    places: 5,
-  )
-  board.set_impossible(pair_of(board, "Linux Xcode"), true)
-  board
-}
-
-// Has three places and nobody on it. Its pairs are Mac + Vim, Mac + Xcode and Linux + Vim.
-pub fn two_by_two() -> Board {
-  var board = Board()
-  board.set_places(3)
-  for (name, traits) in [("OS", "Mac Linux"), ("Editor", "Vim Xcode")] {
-    category = board.add_category(name)
-    for word in traits.split(' ') { _ = board.add_trait(category, word) }
-  }
-
-  board.set_impossible(pair_of(board, "Linux Xcode"), true)
-  board
-}
-
-// Has thirty places and all four pairs, and Ann and Bob are waiting.
-pub fn ann_and_bob() -> Board {
-  var board = two_by_two()
-  board.set_places(30)
-  board.set_impossible(pair_of(board, "Linux Xcode"), false)
-  for (name, email, setup) in [("Ann", "ann@x.io", "Mac Vim"), ("Bob", "bob@x.io", "Linux Vim")] {
-    board.add_volunteer(
-      Profile { name, email, traits: ids_of(board, setup) },
-      :waiting,
-      Clock.now(),
-    )
-  }
-
-  board
-}
-
-// Has two places and nobody on it, and both categories allow several answers. Its pairs are Mac +
-// Xcode, and Vim with each of Mac, Linux and Windows.
-pub fn three_by_two() -> Board {
-  var board = two_by_two()
-  board.set_places(2)
-  _ = board.add_trait(1, "Windows")
-  board.set_impossible(pair_of(board, "Windows Xcode"), true)
-  for category in copy board.catalog.categories { board.allow_several(category.id) }
-
-  board
-}
+import ./rules/helpers { board_of, names_of, three_by_two }
 
 pub fn add_by_ticks(tab: BrowserTab, name: Str, ticks: Str) {
   tab.click("Add volunteer")
@@ -78,7 +11,7 @@ pub fn add_by_ticks(tab: BrowserTab, name: Str, ticks: Str) {
   tab.click("Save")
 }
 
-// Ann is active on that board, and the others are waiting. This ends on the Board screen.
+// Opens three_by_two with Ann active, and Bob and Cy waiting. This ends on the Board screen.
 pub fn open_with_several() -> BrowserTab {
   tab = open_board(three_by_two())
   add_by_ticks(tab, "Ann", "Mac Linux Vim Xcode")
@@ -160,7 +93,7 @@ pub fn question(tab: BrowserTab) -> Text { tab.texts(css("[role=alertdialog] p")
 
 pub fn square(pair: Str) -> Text { css(".map [aria-label^=\"{pair}:\"]") }
 
-// Which of the small beta's twelve squares have this class.
+// Which of board_of's twelve squares have this class.
 pub fn squares(tab: BrowserTab, class: Str) -> List<Text> {
   board = board_of([])
   names_of(board, board.catalog.possible_pairs())

@@ -1,5 +1,5 @@
 import json
-import ./helpers { board_of, ids_of, names_of, pair_of }
+import ./helpers { add_person, board_of, category_id, ids_of, names_of, pair_of, trait_id }
 
 fn setups(board: Board) -> List<Text> {
   board.roster.volunteers.map(it => board.catalog.labels(it.profile.traits).join(" "))
@@ -9,7 +9,7 @@ fn setups(board: Board) -> List<Text> {
 const first_version = `
   {
     "catalog": {
-      "categories": [{"id": 1, "name": "System"}, {"id": 4, "name": "Editor"}],
+      "categories": [{"id": 1, "name": "OS"}, {"id": 4, "name": "Editor"}],
       "traits": [
         {"id": 2, "category": 1, "name": "Mac"},
         {"id": 3, "category": 1, "name": "Linux"},
@@ -39,7 +39,7 @@ test "a board with bad cards still opens, and only those cards are changed" {
   expect json.decode<Board>(json.encode(board)) == board
 
   // The next trait takes the id that Cy's card had.
-  expect board.add_trait(4, "Zed") == 6
+  expect board.add_trait(category_id(board, "Editor"), "Zed") == 6
   expect setups(board) == ["Mac Vim", "Mac Vim", "Linux"]
 }
 
@@ -59,23 +59,24 @@ test "a trait can only be merged into another of its category" {
   expect setups(board) == ["Linux Vim", "Linux"]
 }
 
-// System is category 1, and has Mac and Linux. Each of these is added to it, for a person of its
-// own.
+// Adds each of these to OS, after Mac and Linux, for a person of its own.
 fn with_systems(names: [Str]) -> Board {
   var board = board_of([])
   for name in names {
-    traits = [board.add_trait(1, name)] + ids_of(board, "Vim")
+    traits = [board.add_trait(category_id(board, "OS"), name)] + ids_of(board, "Vim")
     board.add_volunteer(Profile { name, traits }, :active, Clock.now())
   }
 
   board
 }
 
-fn systems(board: Board) -> List<Text> { board.catalog.traits_in(1).map(it => it.name) }
+fn systems(board: Board) -> List<Text> {
+  board.catalog.traits_in(category_id(board, "OS")).map(it => it.name)
+}
 
 test "a card keeps all that it's given in a category with several answers, each once" {
   var board = board_of([])
-  board.allow_several(1)
+  board.allow_several(category_id(board, "OS"))
   traits = ids_of(board, "Mac Linux Vim Xcode") + ids_of(board, "Mac")
   board.add_volunteer(Profile { name: "Ann", traits }, :waiting, Clock.now())
   expect setups(board) == ["Mac Linux Xcode"]
@@ -86,15 +87,18 @@ test "a card keeps all that it's given in a category with several answers, each 
 test "switching on gives people the parts of their trait, which goes with its marks" {
   var board = with_systems(["mac, BSD", "Ubuntu;bsd;Linux", ";", "Linux (a, b)"])
   [linux, vim, xcode] = ids_of(board, "Linux Vim Xcode") else panic("the board has these")
-  for name in ["Ubuntu", "Arch, Void"] { board.merge_trait(board.add_trait(1, name), linux) }
-  for id in [linux, board.catalog.traits_in(1)[2].id] {
+  for name in ["Ubuntu", "Arch, Void"] {
+    board.merge_trait(board.add_trait(category_id(board, "OS"), name), linux)
+  }
+
+  for id in [linux, board.catalog.traits_in(category_id(board, "OS"))[2].id] {
     board.set_impossible(Pair(id, xcode), true)
   }
 
   board.rename_trait(vim, "Vi, Vim")
   board.rename_trait(vim, "Vim")
 
-  board.allow_several(1)
+  board.allow_several(category_id(board, "OS"))
   expect systems(board) == ["Mac", "Linux", "Linux (a, b)", "BSD"]
   expect setups(board) == ["Mac BSD Vim", "Linux BSD Vim", "Vim", "Linux (a, b) Vim"]
   expect board.catalog.impossible == [Pair(linux, xcode)]
@@ -103,55 +107,57 @@ test "switching on gives people the parts of their trait, which goes with its ma
 
 test "a part isn't read as the earlier name of a trait that's being split" {
   var board = board_of([("Ann", :active, "Mac")])
-  board.rename_trait(2, "Mac, Intel")
-  board.allow_several(1)
+  board.rename_trait(trait_id(board, "Mac"), "Mac, Intel")
+  board.allow_several(category_id(board, "OS"))
   expect systems(board) == ["Linux", "Mac", "Intel"] and setups(board) == ["Mac Intel"]
 }
 
 test "a split may end at eighty traits, and changes nothing if it would pass that" {
   var board = with_systems(["BSD, Haiku, Plan 9", "Mac, Linux"])
-  for n in 8..79 { _ = board.add_trait(4, "Editor {n}") }
+  for n in 8..79 {
+    _ = board.add_trait(category_id(board, "Editor"), "Editor {n}")
+  }
+
   var fuller = copy board
-  board.allow_several(1)
+  board.allow_several(category_id(board, "OS"))
   expect board.catalog.traits.size == 80
 
-  _ = fuller.add_trait(4, "One more")
+  _ = fuller.add_trait(category_id(fuller, "Editor"), "One more")
   before = copy fuller
-  expect fuller.allow_several(1) fails CatalogError.full
+  expect fuller.allow_several(category_id(fuller, "OS")) fails CatalogError.full
   expect fuller == before
 }
 
 test "a name with a separator is refused only where several answers are on" {
   var board = board_of([])
-  board.allow_several(1)
+  board.allow_several(category_id(board, "OS"))
   name = each("Mac, Intel", "Mac (Intel; Arm)", "Mac,")
-  expect board.add_trait(1, name) fails CatalogError.compound
-  expect board.rename_trait(2, name) fails CatalogError.compound
+  expect board.add_trait(category_id(board, "OS"), name) fails CatalogError.compound
+  expect board.rename_trait(trait_id(board, "Mac"), name) fails CatalogError.compound
   expect json.try_decode<Board>(json.encode(board).replace("Mac", name)) is none
-  board.rename_trait(2, "Mac (Intel, Arm)")
-  _ = board.add_trait(4, name)
+  board.rename_trait(trait_id(board, "Mac"), "Mac (Intel, Arm)")
+  _ = board.add_trait(category_id(board, "Editor"), name)
   expect board.allow_several(99) fails CatalogError.missing
 }
 
 test "switching off is refused until no card has several, and a merge leaves each trait once" {
   var board = with_systems(["Mac, Linux", "Linux; Mac", "Mac; mac"])
   board.move(2, :declined, Clock.now())
-  board.allow_several(1)
-  expect board.allow_one(1) fails SeveralInUse { cards: 2 }
-  board.merge_trait(2, 3)
-  expect board.roster.volunteers.all(it => it.profile.traits.sorted() == [3, 5])
-  board.allow_one(1)
-  expect not board.catalog.allows_several(1)
+  board.allow_several(category_id(board, "OS"))
+  expect board.allow_one(category_id(board, "OS")) fails SeveralInUse { cards: 2 }
+  board.merge_trait(trait_id(board, "Mac"), trait_id(board, "Linux"))
+  expect board.roster.volunteers.all(it => it.profile.traits.sorted() == ids_of(board, "Linux Vim"))
+  board.allow_one(category_id(board, "OS"))
+  expect not board.catalog.allows_several(category_id(board, "OS"))
 }
 
 // Ann has Vim, Small and these systems, and has these pairs struck out. Mac is merged into Linux.
 fn struck_after_merge(held: Str, strikes: [Str]) -> List<Text> {
   var board = board_of([])
-  board.allow_several(1)
-  traits = ids_of(board, "{held} Vim Small")
-  board.add_volunteer(Profile { name: "Ann", traits }, :active, Clock.now())
+  board.allow_several(category_id(board, "OS"))
+  add_person(edit board, "Ann", :active, "{held} Vim Small")
   for names in strikes { board.set_struck(1, pair_of(board, names), true) }
-  board.merge_trait(2, 3)
+  board.merge_trait(trait_id(board, "Mac"), trait_id(board, "Linux"))
   names_of(board, board.roster.volunteers[0].struck)
 }
 
@@ -170,9 +176,9 @@ test "a strike goes with a trait that's split or removed, and the others stay" {
   for pair in board.catalog.possible_pairs() { board.set_struck(1, pair, true) }
   expect board.roster.volunteers[0].struck.size == 3
   match each(0..3) {
-    0 => board.allow_several(1)
+    0 => board.allow_several(category_id(board, "OS"))
     1 => board.remove_trait(traits[0])
-    else => board.remove_category(1)
+    else => board.remove_category(category_id(board, "OS"))
   }
 
   expect names_of(board, board.roster.volunteers[0].struck) == ["Vim + Small"]

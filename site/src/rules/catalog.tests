@@ -1,13 +1,18 @@
 import json
 
-fn two_by_two() -> Catalog {
+// Linux is added last, so the traits' ids aren't in the order of their categories.
+fn interleaved() -> Catalog {
   var catalog = Catalog()
-  (system, editor) = (catalog.add_category("System"), catalog.add_category("Editor"))
-  for (category, name) in [(system, "Mac"), (editor, "Vim"), (editor, "Xcode"), (system, "Linux")] {
+  (os, editor) = (catalog.add_category("OS"), catalog.add_category("Editor"))
+  for (category, name) in [(os, "Mac"), (editor, "Vim"), (editor, "Xcode"), (os, "Linux")] {
     _ = catalog.add_trait(category, name)
   }
 
   catalog
+}
+
+fn id_of(catalog: Catalog, category: Str) -> CategoryId {
+  catalog.category_named(category) else panic("the catalog has this category")
 }
 
 fn pair_names(catalog: Catalog) -> List<Text> {
@@ -15,39 +20,39 @@ fn pair_names(catalog: Catalog) -> List<Text> {
 }
 
 test "each trait is paired once with each trait of another category" {
-  expect pair_names(two_by_two()) == ["Mac + Vim", "Mac + Xcode", "Linux + Vim", "Linux + Xcode"]
+  expect pair_names(interleaved()) == ["Mac + Vim", "Mac + Xcode", "Linux + Vim", "Linux + Xcode"]
   expect pair_names(Catalog()) == []
 }
 
 test "an impossible pair is left out until it's allowed again, however often it was marked" {
-  var catalog = two_by_two()
+  var catalog = interleaved()
   pair = catalog.possible_pairs()[3]
   catalog.set_impossible(pair, true)
   catalog.set_impossible(Pair(pair.high, pair.low), true)
   expect pair_names(catalog) == ["Mac + Vim", "Mac + Xcode", "Linux + Vim"]
   catalog.set_impossible(pair, false)
-  expect catalog == two_by_two()
+  expect catalog == interleaved()
 }
 
 test "a name can't be blank, or repeat one of its neighbors" {
-  var catalog = two_by_two()
+  var catalog = interleaved()
   expect catalog.add_category("  ") fails CatalogError.blank
   expect catalog.add_category(" EDITOR ") fails CatalogError.taken
-  expect catalog.add_trait(1, "linux") fails CatalogError.taken
+  expect catalog.add_trait(id_of(catalog, "OS"), "linux") fails CatalogError.taken
   expect catalog.add_trait(99, "BSD") fails CatalogError.missing
-  expect catalog == two_by_two()
-  _ = catalog.add_trait(2, " Linux ")
-  expect catalog.traits_in(2).map(it => it.name) == ["Vim", "Xcode", "Linux"]
+  expect catalog == interleaved()
+  _ = catalog.add_trait(id_of(catalog, "Editor"), " Linux ")
+  expect catalog.traits_in(id_of(catalog, "Editor")).map(it => it.name) == ["Vim", "Xcode", "Linux"]
 }
 
 test "there's room for eighty traits" {
-  var catalog = two_by_two()
-  for n in 4..80 { _ = catalog.add_trait(1, "System {n}") }
-  expect catalog.add_trait(1, "One more") fails CatalogError.full
+  var catalog = interleaved()
+  for n in 4..80 { _ = catalog.add_trait(id_of(catalog, "OS"), "OS {n}") }
+  expect catalog.add_trait(id_of(catalog, "OS"), "One more") fails CatalogError.full
 }
 
 test "a trait whose name is vague or shared is shown with its category" {
-  var catalog = two_by_two()
+  var catalog = interleaved()
   docker = catalog.add_category("Docker")
   (yes, linux) = (catalog.add_trait(docker, "Yes"), catalog.add_trait(docker, "Linux"))
   vim = catalog.traits[1].id
@@ -62,13 +67,13 @@ test "a backup can't be read if its traits would be miscounted, or missing from 
     (`"category":2`, `"category":0`),
     (`"next_id":7`, `"next_id":6`),
   )
-  saved = json.encode(two_by_two())
-  expect json.try_decode<Catalog>(saved) == two_by_two()
+  saved = json.encode(interleaved())
+  expect json.try_decode<Catalog>(saved) == interleaved()
   expect json.try_decode<Catalog>(saved.replace(from, to)) is none
 }
 
 test "removing a trait or a category keeps the marks of the others" {
-  var catalog = two_by_two()
+  var catalog = interleaved()
   shell = catalog.add_category("Shell")
   _ = catalog.add_trait(shell, "fish")
   for pair in catalog.possible_pairs() { catalog.set_impossible(pair, true) }

@@ -1,5 +1,4 @@
-import ./helpers { board_of, ids_of, names_of, pair_of }
-import ./roster { Profile }
+import ./helpers { add_person, board_of, names_of, pair_of }
 
 test "the best backup has the most of a tester's pairs, and hasn't declined or gone quiet" {
   board = board_of([
@@ -37,7 +36,7 @@ fn flagged(setup: Str, marks: [Str]) -> List<Text> {
   var board = board_of([])
   for category in copy board.catalog.categories { board.allow_several(category.id) }
   for mark in marks { board.set_impossible(pair_of(board, mark), true) }
-  board.add_volunteer(Profile { name: "Ann", traits: ids_of(board, setup) }, :active, Clock.now())
+  add_person(edit board, "Ann", :active, setup)
   names_of(board, conflicts(board, board.roster.volunteers[0]))
 }
 

@@ -1,5 +1,5 @@
 import csv
-import ./helpers { board_of, names_of, pair_of }
+import ./helpers { board_of, category_id, names_of, pair_of }
 import ./sample { clear_sample, sample_board }
 import ./sheet { read_sheet, write_sheet }
 
@@ -21,10 +21,8 @@ fn refusal(text: Str) -> Text {
 
 test "a sign-up form's answers join the traits that are already there" {
   var board = board_of([])
-  report = bring(
-    edit board,
-    "Timestamp\tFull name\tsystem\tShell\n9:00\t Ann \tLINUX\tfish\n9:01\tBob\tBSD\n",
-  )
+  report =
+    bring(edit board, "Timestamp\tFull name\tos\tShell\n9:00\t Ann \tLINUX\tfish\n9:01\tBob\tBSD\n")
   expect report == Report { added: 2 }
   expect rows_of(board) == ["Ann,,Waiting,,Linux,,,fish", "Bob,,Waiting,,BSD,,,"]
 }
@@ -32,8 +30,7 @@ test "a sign-up form's answers join the traits that are already there" {
 test "a file updates known people's traits and records refusals, but undoes none" {
   var board =
     board_of([("Ann", :declined, "Mac Vim"), ("Bob", :waiting, "Mac"), ("Cy", :active, "Mac")])
-  text =
-    "Name,Email,Status,System\nAnnie,ANN@example.com,waiting,Linux\nbob,,declined,\nCy,,declined,"
+  text = "Name,Email,Status,OS\nAnnie,ANN@example.com,waiting,Linux\nbob,,declined,\nCy,,declined,"
   expect bring(edit board, text) == Report {
     known: 3,
     moves: ["Bob will move from Waiting to Declined (line 3)."],
@@ -63,9 +60,9 @@ test "someone who signed up twice gets one card, and a namesake gets their own" 
 
 test "a row that could be either of two namesakes changes neither, and is reported" {
   var board = board_of([])
-  _ = bring(edit board, "Name,Email,Stage,System\nAnn,a@x.org,active,Mac\nAnn,b@x.org,,Linux")
+  _ = bring(edit board, "Name,Email,Stage,OS\nAnn,a@x.org,active,Mac\nAnn,b@x.org,,Linux")
   before = copy board
-  expect bring(edit board, "Name,Stage,System\nAnn,declined,Linux").problems
+  expect bring(edit board, "Name,Stage,OS\nAnn,declined,Linux").problems
     == ["Line 2 could be more than one Ann, so it needs an email address."]
   expect board == before
 }
@@ -304,11 +301,14 @@ fn plainly_enter(edit cards: List<Entry>, row: Entry) {
 
 test "a run of imports leaves the cards that a plain list would" (files: List<List<Entry>>) {
   var board = board_of([]), cards = List<Entry>()
-  if files.any(rows => rows.any(it => it.system == :both)) { board.allow_several(1) }
+  if files.any(rows => rows.any(it => it.system == :both)) {
+    board.allow_several(category_id(board, "OS"))
+  }
+
   for rows in files {
     if rows.is_empty() { continue }
     lines = rows.map(it => it.line()).join("\n")
-    _ = bring(edit board, "Name,Email,Stage,Note,System,Editor,Size\n{lines}")
+    _ = bring(edit board, "Name,Email,Stage,Note,OS,Editor,Size\n{lines}")
     for row in rows { plainly_enter(edit cards, row) }
     expect rows_of(board) == cards.map(it => it.line())
   }
@@ -320,8 +320,8 @@ fn bring_as(edit board: Board, text: Str, purposes: [Purpose]) -> Report {
 
 test "a row's answers replace a person's, and a row with none leaves them" {
   var board = board_of([("Ann", :active, "Mac Vim"), ("Bob", :active, "Mac")])
-  board.allow_several(1)
-  text = "Name,System\nAnn,\"linux, BSD\"\nBob,\" ; ,\""
+  board.allow_several(category_id(board, "OS"))
+  text = "Name,OS\nAnn,\"linux, BSD\"\nBob,\" ; ,\""
   purposes = [Purpose.person, each(Purpose.category, Purpose.several)]
   expect bring_as(edit board, text, purposes) == Report { known: 2 }
   expect rows_of(board)
@@ -341,8 +341,8 @@ test "a split or a cell that would pass eighty traits refuses the file" {
   var board = board_of([])
   many = List.filled_by(75, n => "BSD {n}").join(";")
   is_split = each(true, false)
-  if is_split { _ = board.add_trait(1, many) }
-  text = "Name,System\nAnn,{if is_split { "Mac" } else { many }}"
+  if is_split { _ = board.add_trait(category_id(board, "OS"), many) }
+  text = "Name,OS\nAnn,{if is_split { "Mac" } else { many }}"
   expect bring_as(edit board, text, [:person, :several]) fails SheetError {
     message: too_many_traits,
   }
@@ -350,9 +350,9 @@ test "a split or a cell that would pass eighty traits refuses the file" {
 
 test "someone who signed up twice only loses a strike if the whole file takes its trait" {
   var board = board_of([("Ann", :active, "Mac Vim Small")])
-  board.allow_several(1)
+  board.allow_several(category_id(board, "OS"))
   for names in ["Mac Vim", "Vim Small"] { board.set_struck(1, pair_of(board, names), true) }
-  _ = bring(edit board, "Name,System,Size\nAnn,Linux,Large\nAnn,Mac;Linux,")
+  _ = bring(edit board, "Name,OS,Size\nAnn,Linux,Large\nAnn,Mac;Linux,")
   expect names_of(board, board.roster.volunteers[0].struck) == ["Mac + Vim"]
 }
 

@@ -1,9 +1,9 @@
 import json
 import test_tabs { BrowserTab, css, open_blank_tab, open_tab }
+import ../rules/helpers { category_id, two_by_two, with_categories }
 import ../rules/roster { Profile }
 import ../testing {
   choose_backup, column, enter, exported, figures, import_rows, open_board, open_keeping, question,
-  two_by_two,
 }
 
 with test_tabs
@@ -101,11 +101,9 @@ test "a name that only changes its case, or changes back, isn't listed as an ear
 const os_switch = "Several answers for OS"
 
 fn with_compounds() -> Board {
-  var board = Board()
-  category = board.add_category("OS")
-  for name in ["Mac", "Linux"] { _ = board.add_trait(category, name) }
+  var board = with_categories([("OS", "Mac Linux")])
   for (name, answer) in [("Ann", "Mac, Linux"), ("Bob", "Windows;Linux")] {
-    traits = [board.add_trait(category, answer)]
+    traits = [board.add_trait(category_id(board, "OS"), answer)]
     board.add_volunteer(Profile { name, traits }, :waiting, Clock.now())
   }
 
@@ -140,7 +138,7 @@ test "switching on asks before it splits traits, and one Undo puts them together
 
 test "a split that would pass eighty traits says so, and leaves the switch off" {
   var board = with_compounds()
-  _ = board.add_trait(1, List.filled_by(78, n => "BSD {n}").join(";"))
+  _ = board.add_trait(category_id(board, "OS"), List.filled_by(78, n => "BSD {n}").join(";"))
   tab = open_board(board)
   tab.click("Setup")
   tab.click(os_switch)
@@ -153,7 +151,7 @@ test "the question names a trait that another tab has only just added" {
   var board = two_by_two()
   tab = open_board(board)
   tab.click("Setup")
-  _ = board.add_trait(1, "Mac, BSD")
+  _ = board.add_trait(category_id(board, "OS"), "Mac, BSD")
   tab.store(:local, "board", json.encode(board), is_heard: false)
   tab.click(os_switch)
   expect question(tab).starts_with("“Mac, BSD” will be split.")

@@ -4,8 +4,9 @@
 import json
 import test_tabs { BrowserTab, becomes_true, css, open_tab, role }
 import ../rules/board { Board }
+import ../rules/helpers { ann_and_bob }
 import ../rules/roster { Profile }
-import ../testing { ann_and_bob, choose_backup, enter, exported, import_rows, open_board, square }
+import ../testing { choose_backup, enter, exported, import_rows, open_board, square }
 
 with test_tabs
 

@@ -1,10 +1,11 @@
 import test_tabs
-import ../testing { column, open_board, small_beta }
+import ../rules/helpers { at_every_stage }
+import ../testing { column, open_board }
 
 with test_tabs
 
 test "every gap is listed with its outlook, until it's marked impossible" {
-  var board = small_beta()
+  var board = at_every_stage()
   board.set_places(4)
   tab = open_board(board)
   tab.click("Gaps")

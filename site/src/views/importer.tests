@@ -1,12 +1,13 @@
 import json
 import test_tabs { BrowserTab, css, open_tab }
 import ../rules/board { Board }
-import ../rules/helpers { ids_of, pair_of }
+import ../rules/helpers {
+  add_person, ann_and_bob, at_every_stage, category_id, pair_of, three_by_two, two_by_two,
+}
 import ../rules/roster { Profile, Stage }
 import ../testing {
-  ann_and_bob, begin_import, column, enter, exported, figures, import_rows, open_board,
-  open_importer, open_with_strike, paste_rows, places, small_beta, suggested, three_by_two,
-  two_by_two,
+  begin_import, column, enter, exported, figures, import_rows, open_board, open_importer,
+  open_with_strike, paste_rows, places, suggested,
 }
 
 with test_tabs
@@ -23,7 +24,7 @@ test "a dropped file takes the sample's place, and that can be undone" {
 }
 
 test "the preview counts the rows, and a refusal outlasts the import" {
-  tab = open_board(small_beta())
+  tab = open_board(at_every_stage())
   open_importer(tab)
   paste_rows(tab, "Name,Editor,Size\nHal,Xcode,Large\nIvy,Vim,Small\nJo,Vim,Small\n,Vim,Small")
   lines = tab.texts(css("#preview p"))
@@ -36,7 +37,7 @@ test "the preview counts the rows, and a refusal outlasts the import" {
 }
 
 test "a wrong guess about a column can be put right, and giving up changes nothing" {
-  tab = open_board(small_beta())
+  tab = open_board(at_every_stage())
   open_importer(tab)
   paste_rows(tab, "Ivy")
   expect tab.is_visible("It needs a row of headings, and then a row for each person.")
@@ -73,7 +74,7 @@ test "refusals under an unfamiliar heading aren't taken for a trait" {
 }
 
 test "the preview names every row that's left out, however many there are" {
-  tab = open_board(small_beta())
+  tab = open_board(at_every_stage())
   open_importer(tab)
   paste_rows(tab, "Name,Stage\nIvy,\n" + "Jo,maybe\n".repeat(6) + "Flo,opted out")
   expect tab.texts(css("#preview p")).last()
@@ -81,7 +82,7 @@ test "the preview names every row that's left out, however many there are" {
 }
 
 test "the preview names a refusal that the import won't record" {
-  tab = open_board(small_beta())
+  tab = open_board(at_every_stage())
   open_importer(tab)
   paste_rows(tab, "Name,Stage\nAnn,declined\nFlo,declined\nHal,declined\nIvy,active\nIvy,declined")
   expect tab.texts(css("#preview p"))[2..] == [
@@ -99,9 +100,7 @@ test "a file's refusal moves someone who's invited or quiet, but not an active t
     ("Cy", :quiet, "Mac Xcode"),
     ("Di", :waiting, "Linux Vim"),
   ]
-  for (name, stage, setup) in people {
-    board.add_volunteer(Profile { name, traits: ids_of(board, setup) }, stage, Clock.now())
-  }
+  for (name, stage, setup) in people { add_person(edit board, name, stage, setup) }
 
   tab = open_board(board)
   open_importer(tab)
@@ -117,7 +116,7 @@ test "a file's refusal moves someone who's invited or quiet, but not an active t
   expect column(tab, 2) == "Active|Declined|Declined|Waiting"
 }
 
-// The first five are at each of the small beta's stages, and Ivy is new.
+// The first five are at each of the stages, and Ivy is new.
 type Who = ann | cy | flo | gus | hal | ivy
 
 table Answer   | text: Str            | is_stage: Bool {
@@ -143,7 +142,7 @@ test "no refusal in a file goes unnoticed: it's recorded, or its line is named" 
   use: u8,
 ) {
   set_time_limit(120s)
-  tab = open_board(small_beta())
+  tab = open_board(at_every_stage())
   lines = rows.map(((who, answer, aside)) => "{who.name},{answer.text},{aside.text}")
   begin_import(tab, "Name,Stage,Reply\nZed,,\n{lines.join("\n")}")
   tab.type("Use of Reply", ["Note", "Traits", "Several answers", "Leave out"][use % 4])
@@ -161,7 +160,7 @@ test "no refusal in a file goes unnoticed: it's recorded, or its line is named" 
   }
 
   // The preview also names each card that then moves, once, and no other.
-  for card in small_beta().roster.volunteers {
+  for card in at_every_stage().roster.volunteers {
     has_moved = card.stage != :declined and saved.any(it => it.id == card.id)
     expect preview.count(it => it.starts_with("{card.profile.name} will move"))
       == if has_moved { 1 } else { 0 }
@@ -170,7 +169,7 @@ test "no refusal in a file goes unnoticed: it's recorded, or its line is named" 
 
 test "choosing several answers switches the category on, and the preview names what's split" {
   var board = two_by_two()
-  traits = [board.add_trait(1, "Mac, BSD")]
+  traits = [board.add_trait(category_id(board, "OS"), "Mac, BSD")]
   board.add_volunteer(Profile { name: "Ann", traits }, :waiting, Clock.now())
   tab = open_board(board)
   open_importer(tab)
@@ -218,9 +217,9 @@ test "a strike goes when an import takes its trait, and doesn't come back with i
 
 test "a merge keeps a pair that counted under either name, and an import reads both as one" {
   var board = three_by_two()
-  _ = board.add_trait(1, "Ubuntu")
+  _ = board.add_trait(category_id(board, "OS"), "Ubuntu")
   for id, (name, setup) in [("Ann", "Linux Ubuntu Vim"), ("Bob", "Ubuntu Vim")] {
-    board.add_volunteer(Profile { name, traits: ids_of(board, setup) }, :active, Clock.now())
+    add_person(edit board, name, :active, setup)
     board.set_struck(id + 1, pair_of(board, "Ubuntu Vim"), true)
   }
 
@@ -386,8 +385,7 @@ test "a paste is split at its tabs, however many commas it has" {
 
 test "other spaces in a name don't bring back someone who declined, by an import or the form" {
   var board = ann_and_bob()
-  ann_lee = Profile { name: "Ann Lee", traits: ids_of(board, "Mac Xcode") }
-  board.add_volunteer(ann_lee, :declined, Clock.now())
+  add_person(edit board, "Ann Lee", :declined, "Mac Xcode")
   tab = open_board(board)
   begin_import(tab, "Name,OS\nAnn  Lee,Mac\nann\u{a0}lee,Mac")
   expect tab.texts(css("#preview p"))[0] == "0 new volunteers."

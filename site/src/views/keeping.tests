@@ -1,15 +1,12 @@
 import json
 import test_tabs { BrowserTab, css, open_blank_tab, open_tab }
-import ../rules/roster { Profile }
-import ../testing {
-  choose_backup, figures, open_board, open_keeping, places, question, small_beta, suggested,
-  two_by_two,
-}
+import ../rules/helpers { add_person, at_every_stage, two_by_two }
+import ../testing { choose_backup, figures, open_board, open_keeping, places, question, suggested }
 
 with test_tabs
 
 test "a backup carries the whole board to another browser" {
-  tab = open_board(small_beta())
+  tab = open_board(at_every_stage())
   open_keeping(tab)
   tab.click("A full backup")
   tab.click("The volunteers as CSV")
@@ -24,8 +21,8 @@ test "a backup carries the whole board to another browser" {
 
 test "restoring a backup first names the refusals that it would forget" {
   var board = two_by_two()
-  board.add_volunteer(Profile { name: "Hal" }, :waiting, Clock.now())
-  board.add_volunteer(Profile { name: "Jo" }, :declined, Clock.now())
+  add_person(edit board, "Hal", :waiting, "")
+  add_person(edit board, "Jo", :declined, "")
   tab = open_board(board)
   open_keeping(tab)
   tab.click("A full backup")
@@ -58,7 +55,7 @@ test "restoring a backup first names the refusals that it would forget" {
 }
 
 test "a file that isn't a backup changes nothing" {
-  tab = open_board(small_beta())
+  tab = open_board(at_every_stage())
   choose_backup(tab, `{"name": "package"}`.bytes)
   expect tab.is_visible("That file isn't a backup of a board.")
   tab.click("Close")
@@ -153,7 +150,7 @@ test "a second damaged save doesn't replace the first, and each is discarded by 
 }
 
 test "every tab has the notice, and loses it when one discards the text" {
-  first = open_board(small_beta())
+  first = open_board(at_every_stage())
   second = open_tab("/")
   first.store(:local, "board", "damaged")
   expect offered(first) == ["damaged"]
@@ -178,7 +175,7 @@ test "a text that there's no room to copy is still offered, and discarding it ke
 
 // In this, Ann has both editors, which would make her the tester of Mac + Xcode too.
 fn with_two_editors() -> Text {
-  json.encode(small_beta()).replace(
+  json.encode(at_every_stage()).replace(
     `"note":"","traits":[2,5,8]},"stage":"active"`,
     `"note":"","traits":[2,6,5,8]},"stage":"active"`,
   )

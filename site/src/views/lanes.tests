@@ -1,10 +1,11 @@
 import test_tabs { BrowserTab, css, open_tab, role }
-import ../testing { figures, open_board, small_beta }
+import ../rules/helpers { at_every_stage }
+import ../testing { figures, open_board }
 
 with test_tabs
 
 fn open_lanes() -> BrowserTab {
-  tab = open_board(small_beta())
+  tab = open_board(at_every_stage())
   tab.click("Board")
   tab
 }
@@ -75,7 +76,7 @@ test "a long lane is shown thirty cards at a time" {
 }
 
 test "a suggested card comes before one that was skipped" {
-  tab = open_board(small_beta())
+  tab = open_board(at_every_stage())
   tab.click("Skip Flo")
   tab.click("Board")
   expect cards(tab) == "Ed Flo Di | Cy | Ann Bob | Gus"

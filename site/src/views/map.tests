@@ -1,10 +1,11 @@
 import test_tabs { css }
-import ../testing { open_board, small_beta, square, squares }
+import ../rules/helpers { at_every_stage }
+import ../testing { open_board, square, squares }
 
 with test_tabs
 
 test "each square is under its own traits, with its count of active testers" {
-  tab = open_board(small_beta())
+  tab = open_board(at_every_stage())
   expect tab.texts(css(".map [scope=col]")) == ["Mac", "Linux", "Vim", "Xcode"]
   expect tab.texts(css(".map [scope=row]")) == ["Vim", "Xcode", "Small", "Large"]
   expect tab.texts(css(".map button")).join(",") == "2,,,,1,,1,,1,,1,"
@@ -19,7 +20,7 @@ test "each square is under its own traits, with its count of active testers" {
 }
 
 test "each square has the color of its status, and an impossible one isn't a gap" {
-  tab = open_board(small_beta())
+  tab = open_board(at_every_stage())
   expect squares(tab, "is-covered") == ["Mac + Vim"]
   expect squares(tab, "is-fragile") == ["Mac + Small", "Mac + Large", "Vim + Small", "Vim + Large"]
   expect squares(tab, "is-invited") == ["Linux + Vim", "Linux + Large"]
@@ -29,7 +30,7 @@ test "each square has the color of its status, and an impossible one isn't a gap
 }
 
 test "the arrow keys move between squares, and stop at the edge" {
-  tab = open_board(small_beta())
+  tab = open_board(at_every_stage())
   tab.focus(square("Mac + Vim"))
   for key in ["up", "left", "right", "right", "down", "down", "right"] { tab.press(key) }
   expect tab.is_focused(square("Vim + Small"))

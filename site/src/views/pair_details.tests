@@ -1,10 +1,11 @@
 import test_tabs { css, open_tab }
-import ../testing { figures, open_board, places, small_beta, square, squares, suggested }
+import ../rules/helpers { at_every_stage }
+import ../testing { figures, open_board, places, square, squares, suggested }
 
 with test_tabs
 
 test "a square lists the people who have its pair, with the most useful first" {
-  tab = open_board(small_beta())
+  tab = open_board(at_every_stage())
   tab.click(square("Mac + Small"))
   expect tab.texts(css("#pair-status")) == ["One tester It would go untested if that person left."]
   expect tab.texts(css("dialog h3")) == ["Active (1)", "Waiting (2)"]
@@ -13,7 +14,7 @@ test "a square lists the people who have its pair, with the most useful first" {
 }
 
 test "only those who are waiting can be invited from a square" {
-  tab = open_board(small_beta())
+  tab = open_board(at_every_stage())
   tab.click(square("Mac + Xcode"))
   expect tab.texts(css("dialog .name")) == ["Flo", "Gus", "Hal"]
   tab.click(css("dialog button", text: "Invite"))
@@ -21,7 +22,7 @@ test "only those who are waiting can be invited from a square" {
 }
 
 test "an invitation by hand can overfill the board, with a warning" {
-  var board = small_beta()
+  var board = at_every_stage()
   board.set_places(3)
   tab = open_board(board)
   tab.click(square("Mac + Xcode"))
@@ -32,7 +33,7 @@ test "an invitation by hand can overfill the board, with a warning" {
 }
 
 test "a gap that's marked impossible leaves the figures and the suggestions, and can come back" {
-  tab = open_board(small_beta())
+  tab = open_board(at_every_stage())
   tab.click(square("Linux + Small"))
   tab.click("This combination is impossible")
   tab.click("Close")
@@ -45,7 +46,7 @@ test "a gap that's marked impossible leaves the figures and the suggestions, and
 }
 
 test "a pair whose trait another tab removes isn't shown as impossible" {
-  tab = open_board(small_beta())
+  tab = open_board(at_every_stage())
   other = open_tab("/")
   tab.click(square("Mac + Small"))
   other.click("Setup")

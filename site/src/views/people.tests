@@ -1,10 +1,11 @@
 import test_tabs { role }
-import ../testing { column, open_board, small_beta, suggested }
+import ../rules/helpers { at_every_stage }
+import ../testing { column, open_board, suggested }
 
 with test_tabs
 
 test "everyone is listed, with what depends on them" {
-  tab = open_board(small_beta())
+  tab = open_board(at_every_stage())
   tab.click("People")
   expect column(tab, 1) == "Ann|Bob|Cy|Di|Ed|Flo|Gus|Hal"
   expect column(tab, 2) == "Active|Active|Invited|Waiting|Waiting|Waiting|Gone quiet|Declined"
@@ -13,7 +14,7 @@ test "everyone is listed, with what depends on them" {
 }
 
 test "someone who declined can be suggested once they've volunteered again" {
-  tab = open_board(small_beta())
+  tab = open_board(at_every_stage())
   tab.click("Skip Flo")
   expect suggested(tab) == ["Ed"]
   tab.click("People")

@@ -1,14 +1,14 @@
 import test_tabs { BrowserTab, css, open_tab, role }
-import ../rules/helpers { board_of, pair_of }
+import ../rules/helpers { at_every_stage, board_of, pair_of }
 import ../testing {
   choose_backup, figures, import_rows, open_board, open_keeping, open_with_several,
-  open_with_strike, places, small_beta, square, squares, suggested,
+  open_with_strike, places, square, squares, suggested,
 }
 
 with test_tabs
 
 test "a sole tester is marked, with the pairs at stake and their best backup" {
-  tab = open_board(small_beta())
+  tab = open_board(at_every_stage())
   expect tab.texts(css("#hard-to-lose .name")) == ["Ann", "Bob"]
   expect tab.texts(css("#hard-to-lose .badge"))
     == ["Only tester of 2 pairs", "Only tester of 2 pairs"]
@@ -21,7 +21,7 @@ test "a sole tester is marked, with the pairs at stake and their best backup" {
 }
 
 test "going quiet opens just the pairs that were marked, and frees a place" {
-  tab = open_board(small_beta())
+  tab = open_board(at_every_stage())
   tab.click("Ann")
   tab.click("Gone quiet")
   tab.click("Close")
@@ -30,7 +30,7 @@ test "going quiet opens just the pairs that were marked, and frees a place" {
 }
 
 test "an invited person's gaps are only confirmed once they're active" {
-  tab = open_board(small_beta())
+  tab = open_board(at_every_stage())
   tab.click(square("Linux + Vim"))
   tab.click("Cy")
   expect tab.texts(css("#impact .chips button")) == ["Linux + Vim", "Linux + Large"]
@@ -40,7 +40,7 @@ test "an invited person's gaps are only confirmed once they're active" {
 }
 
 test "someone who declines isn't suggested, and can't be invited by hand" {
-  tab = open_board(small_beta())
+  tab = open_board(at_every_stage())
   tab.click("Flo")
   tab.click("Declined")
   expect tab.is_disabled("Invited") and tab.is_disabled("Active") and tab.is_enabled("Waiting")
@@ -54,7 +54,7 @@ test "testers who back each other up aren't marked" {
 }
 
 test "a setup that's marked impossible is pointed out" {
-  var board = small_beta()
+  var board = at_every_stage()
   board.set_impossible(pair_of(board, "Mac Small"), true)
   tab = open_board(board)
   tab.click("Ann")
@@ -80,7 +80,7 @@ test "after an import, a person's gaps and pairs are in Setup's order" {
 }
 
 test "so are their impossible pairs, whichever was marked first" {
-  var board = small_beta()
+  var board = at_every_stage()
   for names in ["Vim Small", "Mac Small", "Mac Vim"] {
     board.set_impossible(pair_of(board, names), true)
   }
@@ -155,7 +155,7 @@ test "a form that was open keeps a strike from another tab" {
 }
 
 test "striking out a waiting person's pair changes the suggestions and the best backup" {
-  tab = open_board(small_beta())
+  tab = open_board(at_every_stage())
   for label in ["Flo", "Strike out Mac + Xcode", "Strike out Xcode + Small", "Close"] {
     tab.click(label)
   }

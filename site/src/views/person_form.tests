@@ -1,10 +1,9 @@
 import json
 import test_tabs { css, open_tab, role }
-import ../rules/helpers { board_of, ids_of }
-import ../rules/roster { Profile }
+import ../rules/helpers { add_person, ann_and_bob, at_every_stage, board_of, three_by_two }
 import ../testing {
-  add_by_ticks, ann_and_bob, choose_backup, column, import_rows, exported, figures, open_board,
-  open_with_several, places, small_beta, squares, suggested, three_by_two,
+  add_by_ticks, choose_backup, column, exported, figures, import_rows, open_board,
+  open_with_several, places, squares, suggested,
 }
 
 with test_tabs
@@ -12,11 +11,9 @@ with test_tabs
 const alert = "form [role=alert]"
 
 test "a new volunteer who fills more gaps is suggested first" {
-  tab = open_board(small_beta())
+  tab = open_board(at_every_stage())
   tab.click("Add volunteer")
-  for (field, text) in [
-    ("Name", " Ivy "), ("System", "Mac"), ("Editor", "Xcode"), ("Size", "Large"),
-  ] {
+  for (field, text) in [("Name", " Ivy "), ("OS", "Mac"), ("Editor", "Xcode"), ("Size", "Large")] {
     tab.type(field, text)
   }
 
@@ -26,7 +23,7 @@ test "a new volunteer who fills more gaps is suggested first" {
 }
 
 test "mistakes are explained, and a canceled form leaves nothing behind" {
-  tab = open_board(small_beta())
+  tab = open_board(at_every_stage())
   tab.click("Add volunteer")
   tab.click("Save")
   expect tab.texts(css(alert)) == ["Type a name first."]
@@ -42,7 +39,7 @@ test "mistakes are explained, and a canceled form leaves nothing behind" {
 
 test "someone who declined can't be added again, though a namesake can" {
   (name, address) = each(("hal", ""), ("Harold", "HAL@example.com"))
-  tab = open_board(small_beta())
+  tab = open_board(at_every_stage())
   tab.click("Add volunteer")
   tab.type("Name", name)
   tab.type("Email", address)
@@ -54,7 +51,7 @@ test "someone who declined can't be added again, though a namesake can" {
 }
 
 test "changing a tester's traits replaces the old ones" {
-  tab = open_board(small_beta())
+  tab = open_board(at_every_stage())
   tab.click("Ann")
   tab.click("Edit")
   expect tab.value("Name") == "Ann"
@@ -65,7 +62,7 @@ test "changing a tester's traits replaces the old ones" {
 }
 
 test "removing a tester asks first, and closes their form in another tab" {
-  tab = open_board(small_beta())
+  tab = open_board(at_every_stage())
   other = open_tab("/")
   other.click("Ann")
   other.click("Edit")
@@ -79,7 +76,7 @@ test "removing a tester asks first, and closes their form in another tab" {
 }
 
 test "a form can't save two editors, though another tab removes one and brings it back" {
-  tab = open_board(small_beta())
+  tab = open_board(at_every_stage())
   other = open_tab("/")
   tab.click("Flo")
   tab.click("Edit")
@@ -93,7 +90,7 @@ test "a form can't save two editors, though another tab removes one and brings i
 }
 
 test "a form that was left open doesn't erase a note from another tab, or what's typed in it" {
-  tab = open_board(small_beta())
+  tab = open_board(at_every_stage())
   other = open_tab("/")
   for it in [tab, other] {
     it.click("Ann")
@@ -109,7 +106,7 @@ test "a form that was left open doesn't erase a note from another tab, or what's
 }
 
 test "saying yes to removing Ann doesn't remove whoever has her id on a restored board" {
-  tab = open_board(small_beta())
+  tab = open_board(at_every_stage())
   tab.click("Ann")
   tab.click("Remove")
   restored = json.encode(board_of([("Zed", :declined, "Mac Vim")]))
@@ -162,7 +159,7 @@ test "a form can't save two systems once another tab has switched several answer
 test "an older backup keeps a card for each spacing of a name, and each can still be edited" {
   var board = ann_and_bob()
   for (name, setup) in [("Ann Lee", "Mac"), ("Ann  Lee", "Linux"), ("ann\u{a0}lee", "Xcode")] {
-    board.add_volunteer(Profile { name, traits: ids_of(board, setup) }, :waiting, Clock.now())
+    add_person(edit board, name, :waiting, setup)
   }
 
   tab = open_tab("/")

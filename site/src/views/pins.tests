@@ -2,7 +2,7 @@
 import json
 import test_tabs { BrowserTab, css, open_tab }
 import ../rules/board { Board }
-import ../rules/helpers { board_of, pair_of }
+import ../rules/helpers { board_of, six_waiting }
 import ../rules/roster { Stage }
 import ../testing {
   choose_backup, enter, exported, figures, import_rows, open_board, open_keeping, places, suggested,
@@ -10,31 +10,12 @@ import ../testing {
 
 with test_tabs
 
-// Three places are free. Ann confirms 3 of the 11 pairs, and the other 8 are open.
-fn small_board() -> Board {
-  var board = board_of(
-    [
-      ("Ann", :active, "Mac Vim Small"),
-      ("Bob", :waiting, "Mac Vim Small"),
-      ("Cy", :waiting, "Linux Vim Large"),
-      ("Di", :waiting, "Mac Xcode Large"),
-      ("Ed", :waiting, "Mac Xcode Small"),
-      ("Flo", :waiting, "Linux Vim Small"),
-      ("Gus", :waiting, "Linux Vim"),
-    ],
-    places: 4,
-  )
-  board.rename_category(1, "OS")
-  board.set_impossible(pair_of(board, "Linux Xcode"), true)
-  board
-}
-
 fn pick_from_menu(tab: BrowserTab, name: Str, item: Str) {
   for label in ["Board", "Change the stage of {name}", item, "Coverage"] { tab.click(label) }
 }
 
 fn open_with_pins(names: [Str]) -> BrowserTab {
-  tab = open_board(small_board())
+  tab = open_board(six_waiting())
   for name in names { pick_from_menu(tab, name, "Pin") }
 
   tab
@@ -64,7 +45,7 @@ fn pinned_cards(tab: BrowserTab) -> List<Text> {
 const flo_then_bob = "Flo 2 Pinned, Bob 0 Pinned, Di 3"
 
 test "a pinned person heads the list though they add no gap, until their row unpins them" {
-  tab = open_board(small_board())
+  tab = open_board(six_waiting())
   for label in ["Board", "Bob", "Pin"] { tab.click(label) }
   expect tab.texts(css("#pin .badge")) == ["Pinned"]
   tab.click("Close")
@@ -83,7 +64,7 @@ test "a pinned person heads the list though they add no gap, until their row unp
 }
 
 test "pins keep their order after a reload, in a second tab and in a backup, but aren't exported" {
-  var tab = open_board(small_board())
+  var tab = open_board(six_waiting())
   sheet = exported(tab)
   for name in ["Flo", "Bob"] { pick_from_menu(tab, name, "Pin") }
   match each("now", "reload", "second tab", "backup") {
@@ -145,7 +126,7 @@ test "a pinned person stays when another's invitation takes their gap, until the
 }
 
 test "a pin from any tab ends a skip, which unpinning doesn't bring back" {
-  tab = open_board(small_board())
+  tab = open_board(six_waiting())
   tab.click("Skip Di")
   expect tab.is_visible("Bring back 1 skipped")
   pick_from_menu(if each(true, false) { tab } else { open_tab("/") }, "Di", "Pin")
@@ -156,7 +137,7 @@ test "a pin from any tab ends a skip, which unpinning doesn't bring back" {
 }
 
 test "a pin leaves other people's skips alone, and the assurance mentions both" {
-  tab = open_board(small_board())
+  tab = open_board(six_waiting())
   tab.click("Skip Di")
   pick_from_menu(tab, "Bob", "Pin")
   expect rows(tab) == "Bob 0 Pinned, Cy 3, Ed 2"
@@ -179,7 +160,7 @@ test "the sample and an older save or backup have no pins, and the suggestions t
   expect verdict(tab).starts_with("6 invitations would fill 26 of 70 open gaps.")
   expect not rows(tab).contains("Pinned")
 
-  older = json.encode(small_board()).replace(`,"pins":[]`, "")
+  older = json.encode(six_waiting()).replace(`,"pins":[]`, "")
   expect not older.contains("pins")
   if each(true, false) {
     tab.store(:local, "board", older)
@@ -217,7 +198,7 @@ test "a pinned person who declines isn't listed, and can still be unpinned" {
 }
 
 test "a pin goes after one that another tab has only just made, unless that tab invited them" {
-  var board = small_board()
+  var board = six_waiting()
   tab = open_board(board)
   tab.click("Cy")
   board.set_pinned(2, true)

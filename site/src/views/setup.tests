@@ -1,10 +1,11 @@
 import test_tabs { BrowserTab, css, open_tab }
-import ../testing { enter, figures, open_board, places, small_beta }
+import ../rules/helpers { at_every_stage }
+import ../testing { enter, figures, open_board, places }
 
 with test_tabs
 
 fn open_setup() -> BrowserTab {
-  tab = open_board(small_beta())
+  tab = open_board(at_every_stage())
   tab.click("Setup")
   tab
 }
@@ -50,7 +51,7 @@ test "merging two traits pools their testers" {
 
 test "an impossible pair doesn't become a gap when its trait is merged into another name" {
   tab = open_setup()
-  enter(tab, "New trait for System", "GNU/Linux")
+  enter(tab, "New trait for OS", "GNU/Linux")
   enter(tab, "Rename Linux", "GNU/Linux")
   tab.click("Merge")
   expect tab.texts(css("#impossible button")) == ["GNU/Linux + Xcode"] and figures(tab) == "1 4 2 4"

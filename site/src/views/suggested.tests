@@ -1,16 +1,15 @@
 import json
 import test_tabs { BrowserTab, css, open_tab, role }
-import ../rules/helpers { board_of }
+import ../rules/helpers { at_every_stage, board_of }
 import ../rules/sample { sample_board }
 import ../testing {
-  enter, figures, import_rows, open_board, open_importer, places, small_beta, square, squares,
-  suggested,
+  enter, figures, import_rows, open_board, open_importer, places, square, squares, suggested,
 }
 
 with test_tabs
 
 test "the suggestions say what they fill, and the map marks those gaps" {
-  tab = open_board(small_beta())
+  tab = open_board(at_every_stage())
   expect suggested(tab) == ["Flo", "Ed"]
   expect tab.texts(css("#suggested .badge")) == ["+2 pairs", "+1 pair"]
   expect tab.texts(css("#suggested small")) == ["Mac · Xcode · Small", "Linux · Vim · Small"]
@@ -22,7 +21,7 @@ test "the suggestions say what they fill, and the map marks those gaps" {
 }
 
 test "invitations take the free places, confirm nothing, and outlast a reload" {
-  tab = open_board(small_beta())
+  tab = open_board(at_every_stage())
   tab.click("Invite all 2")
   tab.reload()
   expect figures(tab) == "1 4 5 1"
@@ -31,13 +30,13 @@ test "invitations take the free places, confirm nothing, and outlast a reload" {
 }
 
 test "a double click invites one person" {
-  tab = open_board(small_beta())
+  tab = open_board(at_every_stage())
   tab.double_click("Invite Flo")
   expect suggested(tab) == ["Ed"] and figures(tab) == "1 4 4 2"
 }
 
 test "skipping someone offers their place to the next best" {
-  var board = small_beta()
+  var board = at_every_stage()
   board.set_places(4)
   tab = open_board(board)
   tab.click("Skip Flo")
@@ -186,7 +185,7 @@ test "any other change looks for the best choice again" {
   tab = open_board(board)
   tab.click("Invite Ann")
   expect suggested(tab) == ["Bob"]
-  import_rows(tab, "Name,System,Editor,Size\nCy,Linux,Xcode,Large")
+  import_rows(tab, "Name,OS,Editor,Size\nCy,Linux,Xcode,Large")
   expect suggested(tab) == ["Cy"]
 }
 

@@ -1,11 +1,12 @@
 import test_tabs { css }
 import ../rules/board { Board }
-import ../testing { open_board, places, small_beta }
+import ../rules/helpers { at_every_stage }
+import ../testing { open_board, places }
 
 with test_tabs
 
 test "only active testers are confirmed, and invited ones have a figure of their own" {
-  tab = open_board(small_beta())
+  tab = open_board(at_every_stage())
   expect tab.texts(css("#confirmed .headline"))
     == ["45% confirmed 5 of 11 pairs with an active tester"]
   expect tab.texts(css("#confirmed li"))
@@ -18,7 +19,7 @@ test "only active testers are confirmed, and invited ones have a figure of their
 }
 
 test "an overfull board says so" {
-  var board = small_beta()
+  var board = at_every_stage()
   board.set_places(1)
   tab = open_board(board)
   expect places(tab) == "2 too many 3 of 1 place held"
