@@ -1,8 +1,22 @@
-// What the page tests share.
+// The steps and questions that the page tests share. Their boards are in rules/helpers.tests.
 import json
-import test_tabs { BrowserTab, css, open_blank_tab, role }
+import test_tabs { BrowserTab, css, open_blank_tab, open_tab, role }
 import ./rules/board { Board }
 import ./rules/helpers { board_of, names_of, three_by_two }
+
+// Opens the page in a browser that has this text where the board is saved.
+pub fn open_saved(text: Str) -> BrowserTab {
+  tab = open_blank_tab()
+  tab.store(:local, "board", text)
+  tab.visit("/")
+  tab
+}
+
+pub fn open_board(board: Board) -> BrowserTab { open_saved(json.encode(board)) }
+
+pub fn saved_board(tab: BrowserTab) -> Board {
+  json.decode<Board>(tab.stored(:local, "board") else "")
+}
 
 pub fn add_by_ticks(tab: BrowserTab, name: Str, ticks: Str) {
   tab.click("Add volunteer")
@@ -31,13 +45,6 @@ pub fn open_with_strike() -> BrowserTab {
   tab
 }
 
-pub fn open_board(board: Board) -> BrowserTab {
-  tab = open_blank_tab()
-  tab.store(:local, "board", json.encode(board))
-  tab.visit("/")
-  tab
-}
-
 pub fn enter(tab: BrowserTab, field: Str, text: Str) {
   tab.type(field, text)
   tab.press("enter")
@@ -54,6 +61,17 @@ pub fn choose_backup(tab: BrowserTab, contents: [u8]) {
   tab.type(css("input[type=file]"), "backup.json")
 }
 
+// Downloads a backup, and returns a tab of another browser that has restored it.
+pub fn restore_elsewhere(tab: BrowserTab) -> BrowserTab {
+  open_keeping(tab)
+  tab.click("A full backup")
+  backup = tab.downloads().last() else panic("it was just downloaded")
+  other = open_tab("/", browser: "laptop")
+  choose_backup(other, backup.body)
+  other.click("Replace")
+  other
+}
+
 // The CSV export, without its quotes.
 pub fn exported(tab: BrowserTab) -> List<Text> {
   open_keeping(tab)
@@ -68,11 +86,6 @@ pub fn open_importer(tab: BrowserTab) {
   tab.click("Import volunteers")
 }
 
-pub fn paste_rows(tab: BrowserTab, text: Str) {
-  tab.type("Or paste from a spreadsheet", text)
-  tab.click("Continue")
-}
-
 pub fn begin_import(tab: BrowserTab, text: Str) {
   open_importer(tab)
   tab.paste("Or paste from a spreadsheet", text)
@@ -83,6 +96,8 @@ pub fn import_rows(tab: BrowserTab, text: Str) {
   begin_import(tab, text)
   tab.click("Import")
 }
+
+pub fn preview(tab: BrowserTab) -> List<Text> { tab.texts(css("#preview p")) }
 
 // The numbers of pairs with several testers, with one, with only an invitation, and with nobody.
 pub fn figures(tab: BrowserTab) -> Text { tab.texts(css("#confirmed b")).join(" ") }
@@ -101,6 +116,9 @@ pub fn squares(tab: BrowserTab, class: Str) -> List<Text> {
 }
 
 pub fn suggested(tab: BrowserTab) -> List<Text> { tab.texts(css("#suggested .name")) }
+
+// The sentence above the suggestions, or in their place.
+pub fn verdict(tab: BrowserTab) -> Text { tab.texts(css(".verdict")).join("") }
 
 // The cells of a table's column, which is counted from 1.
 pub fn column(tab: BrowserTab, number: Int) -> Text {

@@ -1,9 +1,10 @@
 import json
-import test_tabs { BrowserTab, css, open_blank_tab, open_tab }
+import test_tabs { BrowserTab, css, open_tab }
 import ../rules/helpers { category_id, two_by_two, with_categories }
 import ../rules/roster { Profile }
 import ../testing {
-  choose_backup, column, enter, exported, figures, import_rows, open_board, open_keeping, question,
+  choose_backup, column, enter, exported, figures, import_rows, open_board, open_saved, question,
+  restore_elsewhere, saved_board,
 }
 
 with test_tabs
@@ -46,16 +47,7 @@ test "earlier names are read as the current ones, after a reload or in another b
   var tab = after_merging_ubuntu()
   enter(tab, "Rename Linux", "GNU/Linux")
   enter(tab, "Rename the category OS", "System")
-  if each(false, true) {
-    open_keeping(tab)
-    tab.click("A full backup")
-    backup = copy tab.downloads()[0].body
-    tab = open_tab("/", browser: "laptop")
-    choose_backup(tab, backup)
-    tab.click("Replace")
-  } else {
-    tab.reload()
-  }
+  if each(false, true) { tab = restore_elsewhere(tab) } else { tab.reload() }
 
   import_rows(tab, "Name,os,Editor\nCy,UBUNTU,Vim\nDi,linux,Vim")
   expect exported(tab) == [
@@ -109,8 +101,6 @@ fn with_compounds() -> Board {
 
   board
 }
-
-fn saved_board(tab: BrowserTab) -> Board { json.decode<Board>(tab.stored(:local, "board") else "") }
 
 test "switching on asks before it splits traits, and one Undo puts them together again" {
   before = with_compounds()
@@ -202,10 +192,8 @@ const before_switches = `
   `
 
 test "an older board or backup opens with every switch off, and nothing split" {
-  tab = open_blank_tab()
   is_backup = each(false, true)
-  if not is_backup { tab.store(:local, "board", before_switches) }
-  tab.visit("/")
+  tab = if is_backup { open_tab("/") } else { open_saved(before_switches) }
   if is_backup {
     choose_backup(tab, before_switches.bytes)
     tab.click("Replace")

@@ -6,7 +6,7 @@ import test_tabs { BrowserTab, becomes_true, css, open_tab, role }
 import ../rules/board { Board }
 import ../rules/helpers { ann_and_bob }
 import ../rules/roster { Profile }
-import ../testing { choose_backup, enter, exported, import_rows, open_board, square }
+import ../testing { choose_backup, enter, exported, import_rows, open_board, saved_board, square }
 
 with test_tabs
 
@@ -167,7 +167,7 @@ test "whatever boards take this one's place, a chosen trait stays itself or is d
 
   if chooser == :form {
     tab.click("Save")
-    saved = json.decode<Board>(tab.stored(:local, "board") else "")
+    saved = saved_board(tab)
     di = saved.roster.volunteers.last() else panic("the form was saved")
     expect di.profile.name == "Di"
     expect saved.catalog.labels(di.profile.traits).all(it => it == "docker: yes")

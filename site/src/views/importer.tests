@@ -7,7 +7,7 @@ import ../rules/helpers {
 import ../rules/roster { Profile, Stage }
 import ../testing {
   begin_import, column, enter, exported, figures, import_rows, open_board, open_importer,
-  open_with_strike, paste_rows, places, suggested,
+  open_with_strike, places, preview, saved_board, suggested,
 }
 
 with test_tabs
@@ -25,9 +25,8 @@ test "a dropped file takes the sample's place, and that can be undone" {
 
 test "the preview counts the rows, and a refusal outlasts the import" {
   tab = open_board(at_every_stage())
-  open_importer(tab)
-  paste_rows(tab, "Name,Editor,Size\nHal,Xcode,Large\nIvy,Vim,Small\nJo,Vim,Small\n,Vim,Small")
-  lines = tab.texts(css("#preview p"))
+  begin_import(tab, "Name,Editor,Size\nHal,Xcode,Large\nIvy,Vim,Small\nJo,Vim,Small\n,Vim,Small")
+  lines = preview(tab)
   expect lines[0] == "2 new volunteers." and lines[1].starts_with("1 already listed.")
   expect lines[2..] == ["1 row will be left out.", "Line 5 has no name."]
   tab.click("Import")
@@ -38,10 +37,10 @@ test "the preview counts the rows, and a refusal outlasts the import" {
 
 test "a wrong guess about a column can be put right, and giving up changes nothing" {
   tab = open_board(at_every_stage())
-  open_importer(tab)
-  paste_rows(tab, "Ivy")
+  begin_import(tab, "Ivy")
   expect tab.is_visible("It needs a row of headings, and then a row for each person.")
-  paste_rows(tab, "Who\nIvy")
+  tab.type("Or paste from a spreadsheet", "Who\nIvy")
+  tab.click("Continue")
   expect tab.is_disabled("Import")
   tab.type("Use of Who", "Name")
   expect tab.is_enabled("Import")
@@ -51,14 +50,12 @@ test "a wrong guess about a column can be put right, and giving up changes nothi
 
 test "clearing the sample keeps the real people who were imported into it" {
   tab = open_tab("/")
-  open_importer(tab)
-  paste_rows(tab, "Name,Stage,Editor,Network\nAnn,active,Zed,Proxy\nHal,declined,Zed,Offline")
+  begin_import(tab, "Name,Stage,Editor,Network\nAnn,active,Zed,Proxy\nHal,declined,Zed,Offline")
   expect tab.texts(css("#clearing"))
     == ["That also removes its categories, traits and impossible marks."]
   tab.click("Clear the sample board first")
   tab.click("Import")
-  open_importer(tab)
-  paste_rows(tab, "Name,Editor,Network\nHal,Zed,Offline\nIvy,Zed,Direct")
+  begin_import(tab, "Name,Editor,Network\nHal,Zed,Offline\nIvy,Zed,Direct")
   expect tab.is_checked("Remove the made-up people first") and tab.count(css("#clearing")) == 0
   tab.click("Import")
   expect suggested(tab) == ["Ivy"]
@@ -67,25 +64,24 @@ test "clearing the sample keeps the real people who were imported into it" {
 
 test "refusals under an unfamiliar heading aren't taken for a trait" {
   tab = open_board(Board())
-  open_importer(tab)
-  paste_rows(tab, "Name,Beta status,OS,Editor\nAnn,declined,Mac,Vim\nBob,waiting,Linux,Zed")
+  begin_import(tab, "Name,Beta status,OS,Editor\nAnn,declined,Mac,Vim\nBob,waiting,Linux,Zed")
   tab.click("Import")
   expect suggested(tab) == ["Bob"]
 }
 
 test "the preview names every row that's left out, however many there are" {
   tab = open_board(at_every_stage())
-  open_importer(tab)
-  paste_rows(tab, "Name,Stage\nIvy,\n" + "Jo,maybe\n".repeat(6) + "Flo,opted out")
-  expect tab.texts(css("#preview p")).last()
-    == "Line 9 has “opted out”, which isn't one of the board's stages."
+  begin_import(tab, "Name,Stage\nIvy,\n" + "Jo,maybe\n".repeat(6) + "Flo,opted out")
+  expect preview(tab).last() == "Line 9 has “opted out”, which isn't one of the board's stages."
 }
 
 test "the preview names a refusal that the import won't record" {
   tab = open_board(at_every_stage())
-  open_importer(tab)
-  paste_rows(tab, "Name,Stage\nAnn,declined\nFlo,declined\nHal,declined\nIvy,active\nIvy,declined")
-  expect tab.texts(css("#preview p"))[2..] == [
+  begin_import(
+    tab,
+    "Name,Stage\nAnn,declined\nFlo,declined\nHal,declined\nIvy,active\nIvy,declined",
+  )
+  expect preview(tab)[2..] == [
     "Line 2 says that Ann declined, but their card stays under Active until you move it.",
     "Line 6 says that Ivy declined, but their card stays under Active until you move it.",
     "Flo will move from Waiting to Declined (line 3).",
@@ -103,9 +99,8 @@ test "a file's refusal moves someone who's invited or quiet, but not an active t
   for (name, stage, setup) in people { add_person(edit board, name, stage, setup) }
 
   tab = open_board(board)
-  open_importer(tab)
-  paste_rows(tab, "Name,Stage\nAnn,Declined\nBob,Declined\nCy,Declined")
-  expect tab.texts(css("#preview p"))[2..] == [
+  begin_import(tab, "Name,Stage\nAnn,Declined\nBob,Declined\nCy,Declined")
+  expect preview(tab)[2..] == [
     "Line 2 says that Ann declined, but their card stays under Active until you move it.",
     "Bob will move from Invited to Declined (line 3).",
     "Cy will move from Gone quiet to Declined (line 4).",
@@ -146,13 +141,13 @@ test "no refusal in a file goes unnoticed: it's recorded, or its line is named" 
   lines = rows.map(((who, answer, aside)) => "{who.name},{answer.text},{aside.text}")
   begin_import(tab, "Name,Stage,Reply\nZed,,\n{lines.join("\n")}")
   tab.type("Use of Reply", ["Note", "Traits", "Several answers", "Leave out"][use % 4])
-  preview = tab.texts(css("#preview p"))
+  lines_shown = preview(tab)
   tab.click("Import")
 
-  saved = json.decode<Board>(tab.stored(:local, "board") else "").roster.at_stage(:declined)
+  saved = saved_board(tab).roster.at_stage(:declined)
   for at, (who, answer, aside) in rows {
     is_recorded = saved.any(it => it.profile.name.lower_ascii() == who.name)
-    about_row = preview.filter(it => it.starts_with("Line {at + 3} "))
+    about_row = lines_shown.filter(it => it.starts_with("Line {at + 3} "))
     is_warned_of = about_row.any(it => it.contains(" {who.name} under “Reply”"))
     expect is_warned_of == (aside.says_declined and not is_recorded)
     expect about_row.count(it => not it.contains("“Reply”"))
@@ -162,7 +157,7 @@ test "no refusal in a file goes unnoticed: it's recorded, or its line is named" 
   // The preview also names each card that then moves, once, and no other.
   for card in at_every_stage().roster.volunteers {
     has_moved = card.stage != :declined and saved.any(it => it.id == card.id)
-    expect preview.count(it => it.starts_with("{card.profile.name} will move"))
+    expect lines_shown.count(it => it.starts_with("{card.profile.name} will move"))
       == if has_moved { 1 } else { 0 }
   }
 }
@@ -172,11 +167,10 @@ test "choosing several answers switches the category on, and the preview names w
   traits = [board.add_trait(category_id(board, "OS"), "Mac, BSD")]
   board.add_volunteer(Profile { name: "Ann", traits }, :waiting, Clock.now())
   tab = open_board(board)
-  open_importer(tab)
-  paste_rows(tab, "Name,OS,Shell\nBob,Linux;bsd,sh;zsh")
-  expect tab.texts(css("#preview p")) == ["1 new volunteer."]
+  begin_import(tab, "Name,OS,Shell\nBob,Linux;bsd,sh;zsh")
+  expect preview(tab) == ["1 new volunteer."]
   for heading in ["OS", "Shell"] { tab.type("Use of {heading}", "Several answers") }
-  expect tab.texts(css("#preview p"))[1..] == [
+  expect preview(tab)[1..] == [
     "Several answers will be switched on for OS. “Mac, BSD” will be split.",
     "Several answers will be switched on for Shell.",
   ]
@@ -239,8 +233,7 @@ test "a merge keeps a pair that counted under either name, and an import reads b
 
 test "a form's checkboxes are guessed as several answers, but not a comma within one answer" {
   tab = open_tab("/")
-  open_importer(tab)
-  paste_rows(tab, """
+  begin_import(tab, """
     Name,OS,Editor,Docker
     Ann,"Mac, Linux (Debian, Ubuntu)",Vim,"Yes, daily"
     Bob,mac;;MAC,"Vim, Zed",No
@@ -250,7 +243,7 @@ test "a form's checkboxes are guessed as several answers, but not a comma within
   expect ["OS", "Editor", "Docker"].map(it => tab.value("Use of {it}"))
     == ["several", "several", "category"]
   tab.click("Import")
-  catalog = json.decode<Board>(tab.stored(:local, "board") else "").catalog
+  catalog = saved_board(tab).catalog
   expect catalog.categories.map(it => catalog.traits_in(it.id).size) == [2, 2, 3]
   expect figures(tab) == "0 0 0 16"
   expect exported(tab)[1..3]
@@ -259,8 +252,7 @@ test "a form's checkboxes are guessed as several answers, but not a comma within
 
 test "each example cell is in quotes, so that one with a comma doesn't read as two" {
   tab = open_tab("/")
-  open_importer(tab)
-  paste_rows(tab, """
+  begin_import(tab, """
     Name,OS,Editor,Size
     Ann,Mac,Vim,Small
     Bob,Linux,Zed,Small
@@ -272,7 +264,7 @@ test "each example cell is in quotes, so that one with a comma doesn't read as t
 
 // What the preview says, apart from its counts of the people.
 fn remarks(tab: BrowserTab) -> List<Text> {
-  tab.texts(css("#preview p"))[1..].filter(it => not it.contains(" already listed."))
+  preview(tab)[1..].filter(it => not it.contains(" already listed."))
 }
 
 test "the preview warns of a refusal under Notes, until that column is used for Stage" {
@@ -361,9 +353,9 @@ test "a pasted cell's own quote marks are kept, and a quoted cell can span lines
       "two \"\"x\"\"\"",
     ].join("\n"),
   )
-  expect tab.texts(css("#preview p")) == ["3 new volunteers."]
+  expect preview(tab) == ["3 new volunteers."]
   tab.click("Import")
-  cards = json.decode<Board>(tab.stored(:local, "board") else "").roster.volunteers
+  cards = saved_board(tab).roster.volunteers
   expect cards.map(it => it.profile.name) == [`Robert "Bob" Lee`, "Cy", "Di"]
   expect cards.map(it => it.profile.note)
     == [`Has a 27" screen`, `"Soon" she said`, "One\ntwo \"x\""]
@@ -376,7 +368,7 @@ test "a paste is split at its tabs, however many commas it has" {
     "Name\tOS (Mac, Linux, Windows)\tEditor (Vim, Zed)\nLee, Ann\tMac\tVim\nRay, Bob\tLinux\tZed",
   )
   expect tab.count(css("dialog select")) == 3
-  expect tab.texts(css("#preview p")) == ["2 new volunteers."]
+  expect preview(tab) == ["2 new volunteers."]
   tab.click("Import")
   expect figures(tab) == "0 0 0 4" and suggested(tab) == ["Lee, Ann", "Ray, Bob"]
   expect tab.texts(css("#suggested small")) == ["Mac · Vim", "Linux · Zed"]
@@ -388,7 +380,7 @@ test "other spaces in a name don't bring back someone who declined, by an import
   add_person(edit board, "Ann Lee", :declined, "Mac Xcode")
   tab = open_board(board)
   begin_import(tab, "Name,OS\nAnn  Lee,Mac\nann\u{a0}lee,Mac")
-  expect tab.texts(css("#preview p"))[0] == "0 new volunteers."
+  expect preview(tab)[0] == "0 new volunteers."
   tab.click("Import")
   expect tab.stored(:local, "board") == json.encode(board) and suggested(tab) == ["Ann", "Bob"]
 

@@ -1,7 +1,9 @@
 import json
-import test_tabs { BrowserTab, css, open_blank_tab, open_tab }
+import test_tabs { BrowserTab, css, open_tab }
 import ../rules/helpers { add_person, at_every_stage, two_by_two }
-import ../testing { choose_backup, figures, open_board, open_keeping, places, question, suggested }
+import ../testing {
+  choose_backup, figures, open_board, open_keeping, open_saved, places, question, suggested,
+}
 
 with test_tabs
 
@@ -81,13 +83,6 @@ test "a damaged save is reported, and isn't overwritten by opening the page" {
   expect tab.stored(:local, "board") == "damaged"
 }
 
-fn open_damaged(text: Str) -> BrowserTab {
-  tab = open_blank_tab()
-  tab.store(:local, "board", text)
-  tab.visit("/")
-  tab
-}
-
 // Downloads what each notice offers.
 fn offered(tab: BrowserTab) -> List<Text> {
   var texts = List<Text>()
@@ -105,7 +100,7 @@ fn discard_first(tab: BrowserTab) {
 }
 
 test "a damaged save is offered through changes and reloads, until it's discarded" {
-  tab = open_damaged("damaged")
+  tab = open_saved("damaged")
   expect offered(tab) == ["damaged"]
   tab.click("Start from scratch")
   tab.click("Replace")
@@ -127,7 +122,7 @@ test "a damaged save is offered through changes and reloads, until it's discarde
 
 test "the text is offered exactly, and can be discarded before anything has changed" {
   text = each("", " \u{feff}\{\"Zoë\":\r\n\t", "null")
-  tab = open_damaged(text)
+  tab = open_saved(text)
   expect offered(tab) == [text]
   discard_first(tab)
   expect offered(tab) == [] and places(tab) == "6 free 24 of 30 places held"
@@ -137,7 +132,7 @@ test "the text is offered exactly, and can be discarded before anything has chan
 }
 
 test "a second damaged save doesn't replace the first, and each is discarded by itself" {
-  tab = open_damaged("first")
+  tab = open_saved("first")
   tab.click("Invite all 6")
   tab.store(:local, "board", "second", is_heard: each(true, false))
   tab.click("Start from scratch")
@@ -164,7 +159,7 @@ test "every tab has the notice, and loses it when one discards the text" {
 }
 
 test "a text that there's no room to copy is still offered, and discarding it keeps the changes" {
-  tab = open_damaged("damaged")
+  tab = open_saved("damaged")
   tab.set_storage_full(true)
   tab.click("Invite all 6")
   expect offered(tab) == ["damaged"]

@@ -1,8 +1,8 @@
 import test_tabs { BrowserTab, css, open_tab, role }
 import ../rules/helpers { at_every_stage, board_of, pair_of }
 import ../testing {
-  choose_backup, figures, import_rows, open_board, open_keeping, open_with_several,
-  open_with_strike, places, square, squares, suggested,
+  figures, import_rows, open_board, open_with_several, open_with_strike, places, restore_elsewhere,
+  square, squares, suggested,
 }
 
 with test_tabs
@@ -97,14 +97,7 @@ test "a struck pair counts nowhere, after a reload or in another browser too" {
   var tab = open_with_strike()
   match each("now", "reload", "backup") {
     "reload" => tab.reload()
-    "backup" => {
-      open_keeping(tab)
-      tab.click("A full backup")
-      backup = copy tab.downloads()[0].body
-      tab = open_tab("/", browser: "laptop")
-      choose_backup(tab, backup)
-      tab.click("Replace")
-    }
+    "backup" => tab = restore_elsewhere(tab)
     else => {}
   }
 

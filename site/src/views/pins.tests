@@ -5,7 +5,8 @@ import ../rules/board { Board }
 import ../rules/helpers { board_of, six_waiting }
 import ../rules/roster { Stage }
 import ../testing {
-  choose_backup, enter, exported, figures, import_rows, open_board, open_keeping, places, suggested,
+  choose_backup, enter, exported, figures, import_rows, open_board, places, restore_elsewhere,
+  suggested, verdict,
 }
 
 with test_tabs
@@ -31,8 +32,6 @@ fn rows(tab: BrowserTab) -> Text {
 
   found.join(", ")
 }
-
-fn verdict(tab: BrowserTab) -> Text { tab.texts(css(".verdict")).join("") }
 
 fn pinned_cards(tab: BrowserTab) -> List<Text> {
   tab.click("Board")
@@ -70,14 +69,7 @@ test "pins keep their order after a reload, in a second tab and in a backup, but
   match each("now", "reload", "second tab", "backup") {
     "reload" => tab.reload()
     "second tab" => tab = open_tab("/")
-    "backup" => {
-      open_keeping(tab)
-      tab.click("A full backup")
-      backup = copy tab.downloads()[1].body
-      tab = open_tab("/", browser: "laptop")
-      choose_backup(tab, backup)
-      tab.click("Replace")
-    }
+    "backup" => tab = restore_elsewhere(tab)
     else => {}
   }
 

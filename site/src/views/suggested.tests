@@ -3,7 +3,7 @@ import test_tabs { BrowserTab, css, open_tab, role }
 import ../rules/helpers { at_every_stage, board_of }
 import ../rules/sample { sample_board }
 import ../testing {
-  enter, figures, import_rows, open_board, open_importer, places, square, squares, suggested,
+  begin_import, enter, figures, import_rows, open_board, places, square, squares, suggested,
 }
 
 with test_tabs
@@ -127,9 +127,7 @@ test "a crowd with two answers in each category is counted by its pairs, and its
   }
 
   tab = open_tab("/")
-  open_importer(tab)
-  tab.paste("Or paste from a spreadsheet", text)
-  tab.click("Continue")
+  begin_import(tab, text)
   expect columns.all(((letter, _)) => tab.value("Use of {letter}") == "several")
   tab.click("Import")
   tab.click("Setup")
