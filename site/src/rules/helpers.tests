@@ -1,7 +1,10 @@
-// The boards that the tests share, and ways to name what's on them. People's ids count from 1.
+// The boards that the tests share, and ways to fill them and to name what's on them. People's ids
+// count from 1.
 import ./board { Board }
 import ./catalog { CategoryId, Pair, TraitId }
+import ./intake { Report, take_in }
 import ./roster { Places, Profile, Stage }
+import ./sheet { read_sheet }
 
 // A board with nobody on it. Each category is written as in ("OS", "Mac Linux").
 pub fn with_categories(categories: [(Str, Str)], places: Places = 30) -> Board {
@@ -103,6 +106,12 @@ pub fn six_waiting() -> Board {
   )
   board.set_impossible(pair_of(board, "Linux Xcode"), true)
   board
+}
+
+// Imports a sheet with the page's guesses.
+pub fn import_text(edit board: Board, text: Str) -> Report {
+  sheet = read_sheet(text)
+  take_in(edit board, sheet, sheet.guess_purposes(board.catalog), Clock.now())
 }
 
 pub fn category_id(board: Board, name: Str) -> CategoryId {

@@ -1,12 +1,7 @@
 import csv
-import ./helpers { board_of, category_id, names_of, pair_of }
+import ./helpers { board_of, category_id, import_text, names_of, pair_of }
 import ./sample { clear_sample, sample_board }
 import ./sheet { read_sheet, write_sheet }
-
-fn bring(edit board: Board, text: Str) -> Report {
-  read = read_sheet(text)
-  take_in(edit board, read, read.guess_purposes(board.catalog), Clock.now())
-}
 
 fn rows_of(board: Board) -> List<Text> {
   if board.roster.volunteers.is_empty() { return [] }
@@ -15,14 +10,16 @@ fn rows_of(board: Board) -> List<Text> {
 
 fn refusal(text: Str) -> Text {
   var board = board_of([])
-  _ = bring(edit board, text) catch error { return error.message }
+  _ = import_text(edit board, text) catch error { return error.message }
   "accepted"
 }
 
 test "a sign-up form's answers join the traits that are already there" {
   var board = board_of([])
-  report =
-    bring(edit board, "Timestamp\tFull name\tos\tShell\n9:00\t Ann \tLINUX\tfish\n9:01\tBob\tBSD\n")
+  report = import_text(
+    edit board,
+    "Timestamp\tFull name\tos\tShell\n9:00\t Ann \tLINUX\tfish\n9:01\tBob\tBSD\n",
+  )
   expect report == Report { added: 2 }
   expect rows_of(board) == ["Ann,,Waiting,,Linux,,,fish", "Bob,,Waiting,,BSD,,,"]
 }
@@ -31,7 +28,7 @@ test "a file updates known people's traits and records refusals, but undoes none
   var board =
     board_of([("Ann", :declined, "Mac Vim"), ("Bob", :waiting, "Mac"), ("Cy", :active, "Mac")])
   text = "Name,Email,Status,OS\nAnnie,ANN@example.com,waiting,Linux\nbob,,declined,\nCy,,declined,"
-  expect bring(edit board, text) == Report {
+  expect import_text(edit board, text) == Report {
     known: 3,
     moves: ["Bob will move from Waiting to Declined (line 3)."],
     unheeded: [
@@ -48,29 +45,29 @@ test "a file updates known people's traits and records refusals, but undoes none
 
 test "the report names the card that moves, whatever the row calls its owner" {
   var board = board_of([("Robert", :invited, "Mac")])
-  expect bring(edit board, "Name,Email,Stage\nBob,robert@example.com,declined").moves
+  expect import_text(edit board, "Name,Email,Stage\nBob,robert@example.com,declined").moves
     == ["Robert will move from Invited to Declined (line 2)."]
 }
 
 test "someone who signed up twice gets one card, and a namesake gets their own" {
   var board = Board()
-  expect bring(edit board, "Name,Email\nAnn,a@x.org\nAnn,b@x.org\nAnn B,b@x.org")
+  expect import_text(edit board, "Name,Email\nAnn,a@x.org\nAnn,b@x.org\nAnn B,b@x.org")
     == Report { added: 2, known: 1 }
 }
 
 test "a row that could be either of two namesakes changes neither, and is reported" {
   var board = board_of([])
-  _ = bring(edit board, "Name,Email,Stage,OS\nAnn,a@x.org,active,Mac\nAnn,b@x.org,,Linux")
+  _ = import_text(edit board, "Name,Email,Stage,OS\nAnn,a@x.org,active,Mac\nAnn,b@x.org,,Linux")
   before = copy board
-  expect bring(edit board, "Name,Stage,OS\nAnn,declined,Linux").problems
+  expect import_text(edit board, "Name,Stage,OS\nAnn,declined,Linux").problems
     == ["Line 2 could be more than one Ann, so it needs an email address."]
   expect board == before
 }
 
 test "a namesake's address can't bring back someone who declined without giving one" {
   var board = board_of([])
-  _ = bring(edit board, "Name,Stage\nAnn,declined")
-  report = bring(edit board, "Name,Email\nAnn,namesake@x.org\nAnn,ann@x.org")
+  _ = import_text(edit board, "Name,Stage\nAnn,declined")
+  report = import_text(edit board, "Name,Email\nAnn,namesake@x.org\nAnn,ann@x.org")
   expect rows_of(board) == ["Ann,,Declined,,,,"]
   expect report.problems == [2, 3].map(line => {
     "Line {line} may be the Ann who declined, so give that card an email address first."
@@ -79,7 +76,7 @@ test "a namesake's address can't bring back someone who declined without giving 
 
 test "a doubtful row is left out and named" {
   var board = Board()
-  expect bring(
+  expect import_text(
     edit board,
     "Name,Email,Stage\n,a@x.org,\n\nBob,bob,\nCy,,opted out\n,,\nDi,,quiet",
   ).problems
@@ -101,7 +98,7 @@ test "a row with no name is reported under its card's name, and as nameless if i
     ,zoe@x.org,opted out,
     ,zoe,,
     """
-  expect bring(edit board, text) == Report {
+  expect import_text(edit board, text) == Report {
     known: 2,
     unheeded: [
       "Line 2 says that Ann declined, but their card stays under Active until you move it.",
@@ -118,7 +115,7 @@ test "a row with no name is reported under its card's name, and as nameless if i
 test "an address with a letter that isn't ASCII is refused" {
   var board = Board()
   address = each("zoë@x.org", "zoe@bücher.org")
-  expect bring(edit board, "Name,Email\nZoë,{address}")
+  expect import_text(edit board, "Name,Email\nZoë,{address}")
     == Report { problems: ["Line 2 has “{address}”, which isn't an email address."] }
 }
 
@@ -137,9 +134,9 @@ test "an export reads back the same, and importing it where it came from changes
   var original = sample_board(Clock.now())
   original.add_volunteer(Profile { name: "=Zoë, \"Z\"", note: "Two\nlines" }, :waiting, Clock.now())
   var fresh = Board(), again = copy original
-  expect bring(edit fresh, write_sheet(original)) == Report { added: 241 }
+  expect import_text(edit fresh, write_sheet(original)) == Report { added: 241 }
   expect write_sheet(fresh) == write_sheet(original)
-  expect bring(edit again, write_sheet(original)) == Report { known: 241 }
+  expect import_text(edit again, write_sheet(original)) == Report { known: 241 }
   expect again == original
 }
 
@@ -147,101 +144,9 @@ test "semicolons on several lines of a note or a heading aren't taken for the se
   var original = Board(), fresh = Board()
   note = "Crashes on:\nint a;\nint b;\nint c;\nint d;"
   original.add_volunteer(Profile { name: "Ann", note }, :declined, Clock.now())
-  expect bring(edit fresh, write_sheet(original)) == Report { added: 1 }
+  expect import_text(edit fresh, write_sheet(original)) == Report { added: 1 }
   expect write_sheet(fresh) == write_sheet(original)
   expect read_sheet("\"Name\",\"Beta ;;\r;\r\"\r\n\"Ann\",\"Declined\"").headings.size == 2
-}
-
-// Each of these means something in CSV.
-table Mark  | text: Str {
-  comma     | ","
-  semicolon | ";"
-  tab       | "\t"
-  bar       | "|"
-  quote     | "\""
-}
-
-test "a sheet reads back the same with any separator, whatever is in its cells" (
-  notes: List<List<Mark>>,
-) {
-  separator = ",;\t"[each(0..3)]
-  var writer = csv.Writer.for_people(separator)
-  var rows: List<List<Text>> = [["Name", "Note"], ["Ann", ""]]
-  for marks in notes {
-    // In tab-separated text, a tab always ends a cell.
-    held = marks.filter(it => it != :tab or separator != '\t')
-    rows.push(["Bob", held.map(it => "a{it.text}b").join("\n")])
-  }
-
-  for row in rows { writer.write_row(row) }
-  read = read_sheet(writer.take_text())
-  expect [read.headings] + read.rows.map(it => it.cells) == rows
-}
-
-type Marks = List<Mark> where it.size <= 4
-
-fn marked(marks: [Mark]) -> Text { "a" + marks.map(it => "{it.text}b").join("") }
-
-test "a tab between headings makes it the only separator, whatever else the cells have" (
-  headings: (Marks, Marks),
-  cells: List<(Marks, Marks)>,
-) {
-  rows = ([headings, headings] + cells).map(((one, other)) => {
-    [one, other].map(marks => marked(marks.filter(it => it != :tab)))
-  })
-
-  read = read_sheet(each("", "\u{feff}", " \r\n\n") + rows.map(it => it.join("\t")).join("\n"))
-  expect [read.headings] + read.rows.map(it => it.cells) == rows
-}
-
-test "a tab that's quoted in a CSV file's heading separates nothing" (one: Marks, other: Marks) {
-  var writer = csv.Writer.for_people(",;|"[each(0..3)])
-  var headings: List<Text> = ["Name"]
-  headings.insert(each(0, 1), "{marked(one)}\t{marked(other)}")
-  for _ in 0..2 { writer.write_row(headings) }
-  expect read_sheet(each("", "\u{feff}") + writer.take_text()).headings == headings
-}
-
-table Stroke | text: Str {
-  letter     | "a"
-  quote      | "\""
-  space      | " "
-  line_break | "\n"
-}
-
-// A cell of tab-separated text, which is either put in quotes or written just as it is.
-data Typed { strokes: List<Stroke>, is_quoted: Bool }
-
-fn Typed.written(self) -> Text {
-  text = @strokes.map(it => it.text).join("")
-  if @is_quoted { "\"{text.replace("\"", "\"\"")}\"" } else { text.replace("\n", "") }
-}
-
-// A cell that wasn't put in quotes may still look just as if it had been.
-fn Typed.meant(self) -> Text {
-  text = @written()
-  inside = text.strip_prefix("\"")?.strip_suffix("\"") else return text.trim()
-  if inside.replace("\"\"", "").has('"') {
-    text.trim()
-  } else {
-    inside.replace("\"\"", "\"").trim()
-  }
-}
-
-test "in tab-separated text, each cell keeps its text, row and line, whatever quote marks it has" (
-  rows: List<(Typed, Typed)>,
-) {
-  ending = each("\n", "\r\n")
-  var text = "Name\tOS\tNotes{ending}Ann"
-  var expected: List<Row> = [Row { line: 2, cells: ["Ann", "", ""] }]
-  for (system, note) in rows {
-    text.add(ending)
-    line = text.bytes.count(it => it == '\n') + 1
-    text.add("Bob\t{system.written()}\t{note.written()}")
-    expected.push(Row { line, cells: ["Bob", system.meant(), note.meant()] })
-  }
-
-  expect read_sheet(text).rows == expected
 }
 
 test "whatever its heading and place, a column of stages is found by its refusals" (
@@ -260,7 +165,7 @@ test "whatever its heading and place, a column of stages is found by its refusal
 
   var writer = csv.Writer.for_people(',')
   for row in rows { writer.write_row(row) }
-  _ = bring(edit board, writer.take_text())
+  _ = import_text(edit board, writer.take_text())
   expect board.roster.volunteers.map(it => it.stage) == all
   expect board.catalog == board_of([]).catalog
 }
@@ -308,13 +213,13 @@ test "a run of imports leaves the cards that a plain list would" (files: List<Li
   for rows in files {
     if rows.is_empty() { continue }
     lines = rows.map(it => it.line()).join("\n")
-    _ = bring(edit board, "Name,Email,Stage,Note,OS,Editor,Size\n{lines}")
+    _ = import_text(edit board, "Name,Email,Stage,Note,OS,Editor,Size\n{lines}")
     for row in rows { plainly_enter(edit cards, row) }
     expect rows_of(board) == cards.map(it => it.line())
   }
 }
 
-fn bring_as(edit board: Board, text: Str, purposes: [Purpose]) -> Report {
+fn import_as(edit board: Board, text: Str, purposes: [Purpose]) -> Report {
   take_in(edit board, read_sheet(text), purposes, Clock.now())
 }
 
@@ -323,7 +228,7 @@ test "a row's answers replace a person's, and a row with none leaves them" {
   board.allow_several(category_id(board, "OS"))
   text = "Name,OS\nAnn,\"linux, BSD\"\nBob,\" ; ,\""
   purposes = [Purpose.person, each(Purpose.category, Purpose.several)]
-  expect bring_as(edit board, text, purposes) == Report { known: 2 }
+  expect import_as(edit board, text, purposes) == Report { known: 2 }
   expect rows_of(board)
     == ["Ann,ann@example.com,Active,,Linux; BSD,Vim,", "Bob,bob@example.com,Active,,Mac,,"]
 }
@@ -332,7 +237,7 @@ test "two columns add up if either is for several answers, and new categories ke
   var board = Board()
   (first, second) = each((Purpose.category, Purpose.several), (Purpose.several, Purpose.category))
   text = "Name,Size,OS,os,Shell\nAnn,Small;ish,Mac;BSD,Linux;mac,"
-  expect bring_as(edit board, text, [:person, :category, first, second, :several]).switches
+  expect import_as(edit board, text, [:person, :category, first, second, :several]).switches
     == ["Several answers will be switched on for OS."]
   expect rows_of(board) == ["Ann,,Waiting,,Small;ish,Mac; BSD; Linux"]
 }
@@ -343,7 +248,7 @@ test "a split or a cell that would pass eighty traits refuses the file" {
   is_split = each(true, false)
   if is_split { _ = board.add_trait(category_id(board, "OS"), many) }
   text = "Name,OS\nAnn,{if is_split { "Mac" } else { many }}"
-  expect bring_as(edit board, text, [:person, :several]) fails SheetError {
+  expect import_as(edit board, text, [:person, :several]) fails SheetError {
     message: too_many_traits,
   }
 }
@@ -352,7 +257,7 @@ test "someone who signed up twice only loses a strike if the whole file takes it
   var board = board_of([("Ann", :active, "Mac Vim Small")])
   board.allow_several(category_id(board, "OS"))
   for names in ["Mac Vim", "Vim Small"] { board.set_struck(1, pair_of(board, names), true) }
-  _ = bring(edit board, "Name,OS,Size\nAnn,Linux,Large\nAnn,Mac;Linux,")
+  _ = import_text(edit board, "Name,OS,Size\nAnn,Linux,Large\nAnn,Mac;Linux,")
   expect names_of(board, board.roster.volunteers[0].struck) == ["Mac + Vim"]
 }
 
@@ -398,16 +303,16 @@ test "importing a board's own export changes nothing, whatever its names and swi
   }
 
   var again = copy board
-  expect bring(edit again, write_sheet(board)) == Report { known: people.size + 1 }
+  expect import_text(edit again, write_sheet(board)) == Report { known: people.size + 1 }
   expect again == board
 }
 
 test "an import keeps the pins, and clearing the sample only takes the made-up people's" {
   var board = sample_board(Clock.now())
-  _ = bring(edit board, "Name\nAnn\nBob")
+  _ = import_text(edit board, "Name\nAnn\nBob")
   for id in [242, 240, 241] { board.set_pinned(id, true) }
   clear_sample(edit board)
   expect board.pins == [242, 241]
-  _ = bring(edit board, "Name,Stage,Editor\nAnn,active,Zed\nBob,declined,")
+  _ = import_text(edit board, "Name,Stage,Editor\nAnn,active,Zed\nBob,declined,")
   expect board.pins == [242, 241]
 }

@@ -1,14 +1,9 @@
 import json
 import test_tabs { BrowserTab, css, open_tab }
 import ../rules/board { Board }
-import ../rules/helpers {
-  add_person, ann_and_bob, at_every_stage, category_id, pair_of, three_by_two, two_by_two,
-}
+import ../rules/helpers { add_person, ann_and_bob, at_every_stage, category_id, pair_of, three_by_two, two_by_two }
 import ../rules/roster { Profile, Stage }
-import ../testing {
-  begin_import, column, enter, exported, figures, import_rows, open_board, open_importer,
-  open_with_strike, places, preview, saved_board, suggested,
-}
+import ../testing { begin_import, column, enter, exported, figures, import_rows, open_board, open_importer, open_with_strike, places, preview, saved_board, suggested }
 
 with test_tabs
 

@@ -1,9 +1,7 @@
 import json
 import test_tabs { BrowserTab, css, open_tab }
 import ../rules/helpers { add_person, at_every_stage, two_by_two }
-import ../testing {
-  choose_backup, figures, open_board, open_keeping, open_saved, places, question, suggested,
-}
+import ../testing { choose_backup, figures, open_board, open_keeping, open_saved, places, question, suggested }
 
 with test_tabs
 

@@ -1,9 +1,6 @@
 import test_tabs { BrowserTab, css, open_tab, role }
 import ../rules/helpers { at_every_stage, board_of, pair_of }
-import ../testing {
-  figures, import_rows, open_board, open_with_several, open_with_strike, places, restore_elsewhere,
-  square, squares, suggested,
-}
+import ../testing { figures, import_rows, open_board, open_with_several, open_with_strike, places, restore_elsewhere, square, squares, suggested }
 
 with test_tabs
 
