@@ -1,8 +1,8 @@
 import json
 import test_tabs { BrowserTab, css, open_tab }
-import ./rules/helpers { at_every_stage, board_of, category_id, trait_id }
+import ./rules/helpers { ann_and_bob, at_every_stage, board_of, category_id, trait_id }
 import ./rules/roster { Profile }
-import ./testing { open_board, places, suggested }
+import ./testing { enter, open_board, places, suggested }
 
 with test_tabs
 
@@ -19,6 +19,15 @@ test "changes are undone and redone one at a time, and only the latest has a toa
   tab.click("Redo")
   tab.reload()
   expect suggested(tab) == ["Flo"]
+}
+
+test "only the last hundred changes can be undone" {
+  set_time_limit(120s)
+  tab = open_board(ann_and_bob())
+  tab.click("Setup")
+  for count in 31..=131 { enter(tab, "Number of places", "{count}") }
+  for _ in 0..100 { tab.click("Undo the last change") }
+  expect places(tab) == "31 free 0 of 31 places held" and tab.is_disabled("Undo the last change")
 }
 
 test "a toast goes once its change has been undone in another way" {

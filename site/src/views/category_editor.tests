@@ -2,7 +2,10 @@ import json
 import test_tabs { BrowserTab, css, open_tab }
 import ../rules/helpers { category_id, two_by_two, with_categories }
 import ../rules/roster { Profile }
-import ../testing { choose_backup, column, enter, exported, figures, import_rows, open_board, open_saved, question, restore_elsewhere, saved_board }
+import ../testing {
+  choose_backup, column, enter, exported, figures, import_rows, open_board, open_saved, question,
+  restore_elsewhere, saved_board,
+}
 
 with test_tabs
 

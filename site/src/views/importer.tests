@@ -1,9 +1,14 @@
 import json
 import test_tabs { BrowserTab, css, open_tab }
 import ../rules/board { Board }
-import ../rules/helpers { add_person, ann_and_bob, at_every_stage, category_id, pair_of, three_by_two, two_by_two }
+import ../rules/helpers {
+  add_person, ann_and_bob, at_every_stage, category_id, pair_of, three_by_two, two_by_two,
+}
 import ../rules/roster { Profile, Stage }
-import ../testing { begin_import, column, enter, exported, figures, import_rows, open_board, open_importer, open_with_strike, places, preview, saved_board, suggested }
+import ../testing {
+  begin_import, column, enter, exported, figures, import_rows, open_board, open_importer,
+  open_with_strike, places, preview, saved_board, suggested, verdict,
+}
 
 with test_tabs
 
@@ -55,6 +60,60 @@ test "clearing the sample keeps the real people who were imported into it" {
   tab.click("Import")
   expect suggested(tab) == ["Ivy"]
   expect places(tab) == "29 free 1 of 30 places held" and not tab.is_visible("Start from scratch")
+}
+
+test "clearing the sample keeps the number of places" {
+  tab = open_tab("/")
+  tab.click("Setup")
+  enter(tab, "Number of places", "12")
+  tab.click("Coverage")
+  import_rows(tab, "Name,Stage,OS,Editor\nAnn,Active,Mac,Vim\nBob,,Linux,Zed")
+  expect saved_board(tab).roster.volunteers.size == 2
+  expect places(tab) == "11 free 1 of 12 places held" and suggested(tab) == ["Bob"]
+}
+
+test "a person's later rows don't make them active, or replace their note" {
+  tab = open_board(ann_and_bob())
+  begin_import(tab, """
+    Name,Stage,Notes,OS,Editor
+    Cy,Waiting,,Mac,Xcode
+    Cy,Active,First,,
+    Cy,,Second,,
+    """)
+  expect preview(tab)[0] == "1 new volunteer." and preview(tab)[1].starts_with("2 already listed.")
+  tab.click("Import")
+  expect exported(tab)[3..] == ["Cy,,Waiting,First,Mac,Xcode"]
+  expect places(tab) == "30 free 0 of 30 places held"
+}
+
+test "two one-answer columns with one heading are one category, and the later answer wins" {
+  tab = open_tab("/")
+  import_rows(tab, "Name,OS,Version,Version\nAnn,Mac,14,9\nBob,Linux,6,")
+  expect exported(tab)
+    == ["Name,Email,Stage,Note,OS,Version", "Ann,,Waiting,,Mac,9", "Bob,,Waiting,,Linux,6"]
+  board = saved_board(tab)
+  expect board.catalog.traits_in(category_id(board, "Version")).map(it => it.name)
+    == ["14", "9", "6"]
+  expect suggested(tab) == ["Ann", "Bob"]
+  expect verdict(tab).starts_with("2 invitations would fill 2 of 6 open gaps.")
+}
+
+test "columns that can't be used, or a file that isn't UTF-8, are explained and change nothing" {
+  tab = open_board(ann_and_bob())
+  begin_import(tab, "Name,Nickname,\nCy,C,x")
+  tab.type("Use of Nickname", "Name")
+  expect preview(tab) == ["Only one column can be the Name."] and tab.is_disabled("Import")
+  tab.type("Use of Nickname", "Leave out")
+  tab.type(css("dialog li:nth-child(3) select"), "Traits")
+  expect preview(tab) == ["A column of traits needs a heading."] and tab.is_disabled("Import")
+
+  tab.click("Back")
+  zoe_in_windows_1252 = concat(["Name\nZo", [u8(0xeb)]])
+  tab.add_file("beta.csv", "text/csv", zoe_in_windows_1252)
+  tab.type(css("input[type=file]"), "beta.csv")
+  expect tab.is_visible("Save the file as CSV in UTF-8 first.")
+  tab.click("Close")
+  expect tab.is_disabled("Undo the last change")
 }
 
 test "refusals under an unfamiliar heading aren't taken for a trait" {

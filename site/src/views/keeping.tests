@@ -1,7 +1,10 @@
 import json
 import test_tabs { BrowserTab, css, open_tab }
-import ../rules/helpers { add_person, at_every_stage, two_by_two }
-import ../testing { choose_backup, figures, open_board, open_keeping, open_saved, places, question, suggested }
+import ../rules/helpers { add_person, ann_and_bob, at_every_stage, two_by_two }
+import ../testing {
+  choose_backup, figures, open_board, open_keeping, open_saved, places, question, saved_board,
+  suggested, verdict,
+}
 
 with test_tabs
 
@@ -71,6 +74,19 @@ test "starting from scratch keeps the usual traits, and says what to do next" {
   tab.click("Replace")
   expect figures(tab) == "0 0 0 199" and not tab.is_visible("Start from scratch")
   expect tab.is_visible("Nobody is on the waiting list. Add or import some volunteers.")
+}
+
+test "loading the sample asks first, and one Undo brings the board back" {
+  tab = open_board(ann_and_bob())
+  open_keeping(tab)
+  tab.click("Load the sample")
+  expect tab.is_visible("Replace this board with the sample?")
+  tab.click("Replace")
+  expect places(tab) == "6 free 24 of 30 places held"
+  expect verdict(tab).starts_with("6 invitations would fill 26 of 70 open gaps.")
+  tab.click("Undo the last change")
+  expect saved_board(tab).roster.volunteers.map(it => it.profile.name) == ["Ann", "Bob"]
+  expect suggested(tab) == ["Ann", "Bob"]
 }
 
 test "a damaged save is reported, and isn't overwritten by opening the page" {

@@ -1,6 +1,9 @@
 import test_tabs { BrowserTab, css, open_tab, role }
-import ../rules/helpers { at_every_stage, board_of, pair_of }
-import ../testing { figures, import_rows, open_board, open_with_several, open_with_strike, places, restore_elsewhere, square, squares, suggested }
+import ../rules/helpers { ann_and_bob, at_every_stage, board_of, pair_of }
+import ../testing {
+  figures, import_rows, open_board, open_with_several, open_with_strike, places, restore_elsewhere,
+  square, squares, suggested, verdict,
+}
 
 with test_tabs
 
@@ -15,6 +18,17 @@ test "a sole tester is marked, with the pairs at stake and their best backup" {
   expect tab.texts(css(".facts dd"))[..3] == ["Mac", "Vim", "Large"]
   expect tab.texts(css("#impact .chips button")) == ["Mac + Large", "Vim + Large"]
   expect tab.texts(css("#backup")) == ["The best backup is Cy (invited), who has 1 of these."]
+}
+
+test "a tester has no backup until someone who's waiting has one of their pairs" {
+  tab = open_board(ann_and_bob())
+  for label in ["Ann", role(:button, "Active")] { tab.click(label) }
+  expect tab.texts(css("#backup")) == ["Nobody who's waiting or invited could take over."]
+  for label in ["Close", "Bob", "Gone quiet", "Close"] { tab.click(label) }
+  import_rows(tab, "Name,OS,Editor\nCy,Mac,Vim")
+  expect verdict(tab) == "Nobody on the waiting list would fill an open gap."
+  tab.click("Ann")
+  expect tab.texts(css("#backup")) == ["The best backup is Cy (waiting), who has 1 of these."]
 }
 
 test "going quiet opens just the pairs that were marked, and frees a place" {

@@ -1,7 +1,10 @@
 import json
 import test_tabs { css, open_tab, role }
 import ../rules/helpers { add_person, ann_and_bob, at_every_stage, board_of, three_by_two }
-import ../testing { add_by_ticks, choose_backup, column, exported, figures, import_rows, open_board, open_with_several, places, squares, suggested }
+import ../testing {
+  add_by_ticks, choose_backup, column, exported, figures, import_rows, open_board,
+  open_with_several, places, squares, suggested,
+}
 
 with test_tabs
 

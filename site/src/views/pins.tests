@@ -4,7 +4,10 @@ import test_tabs { BrowserTab, css, open_tab }
 import ../rules/board { Board }
 import ../rules/helpers { board_of, six_waiting }
 import ../rules/roster { Stage }
-import ../testing { choose_backup, enter, exported, figures, import_rows, open_board, places, restore_elsewhere, suggested, verdict }
+import ../testing {
+  choose_backup, enter, exported, figures, import_rows, open_board, places, restore_elsewhere,
+  suggested, verdict,
+}
 
 with test_tabs
 

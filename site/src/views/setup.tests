@@ -1,6 +1,6 @@
 import test_tabs { BrowserTab, css, open_tab }
-import ../rules/helpers { at_every_stage }
-import ../testing { enter, figures, open_board, places }
+import ../rules/helpers { ann_and_bob, at_every_stage }
+import ../testing { enter, exported, figures, import_rows, open_board, places, suggested, verdict }
 
 with test_tabs
 
@@ -77,4 +77,17 @@ test "a merge is refused if another tab has removed the trait that it was to kee
   tab.click("Merge")
   expect tab.texts(css(".line small")).last() == "4 people" and figures(tab) == "1 2 1 3"
   expect tab.is_visible("The board changed while you were deciding, so nothing was done.")
+}
+
+test "a merge leaves each card's stage, address, note and pin" {
+  tab = open_board(ann_and_bob())
+  import_rows(tab, "Name,Notes\nAnn,Found the crash\nBob,Away in May")
+  for label in ["Bob", "Pin", "Close", "Setup"] { tab.click(label) }
+  enter(tab, "Rename Linux", "Mac")
+  tab.click("Merge")
+  expect exported(tab)[1..]
+    == ["Ann,ann@x.io,Waiting,Found the crash,Mac,Vim", "Bob,bob@x.io,Waiting,Away in May,Mac,Vim"]
+  tab.click("Coverage")
+  expect suggested(tab) == ["Bob"] and tab.texts(css("#suggested .badge")) == ["+1 pair", "Pinned"]
+  expect verdict(tab).starts_with("1 invitation would fill 1 of 2 open gaps.")
 }

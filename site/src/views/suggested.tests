@@ -2,7 +2,9 @@ import json
 import test_tabs { BrowserTab, css, open_tab, role }
 import ../rules/helpers { at_every_stage, board_of }
 import ../rules/sample { sample_board }
-import ../testing { begin_import, enter, figures, import_rows, open_board, places, square, squares, suggested }
+import ../testing {
+  begin_import, enter, figures, import_rows, open_board, places, square, squares, suggested,
+}
 
 with test_tabs
 
