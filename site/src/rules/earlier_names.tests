@@ -2,8 +2,9 @@
 import json
 import ./board { Board }
 import ./catalog { CategoryId, TraitId }
+import ./columns { Purpose, guess_purposes }
 import ./intake { take_in }
-import ./sheet { Purpose, read_sheet }
+import ./sheet { read_sheet }
 
 // With so few words, a generated step often reuses a name. The last is two answers in one.
 table Word | text: Str {
@@ -92,7 +93,7 @@ fn try_import(board: Board, meanings: Meanings, heading: Word, answer: Word) {
   first_line = "Name,\"{heading.text.upper_ascii()}\""
 
   // Nothing but its heading can make an empty column a category.
-  guesses = read_sheet("{first_line}\nAnn,").guess_purposes(after.catalog)
+  guesses = guess_purposes(read_sheet("{first_line}\nAnn,"), after.catalog)
   expect guesses[1]
     == if is_several {
       Purpose.several

@@ -2,6 +2,7 @@
 // count from 1.
 import ./board { Board }
 import ./catalog { CategoryId, Pair, TraitId }
+import ./columns { guess_purposes }
 import ./intake { Report, take_in }
 import ./roster { Places, Profile, Stage }
 import ./sheet { read_sheet }
@@ -111,7 +112,7 @@ pub fn six_waiting() -> Board {
 // Imports a sheet with the page's guesses.
 pub fn import_text(edit board: Board, text: Str) -> Report {
   sheet = read_sheet(text)
-  take_in(edit board, sheet, sheet.guess_purposes(board.catalog), Clock.now())
+  take_in(edit board, sheet, guess_purposes(sheet, board.catalog), Clock.now())
 }
 
 pub fn category_id(board: Board, name: Str) -> CategoryId {

@@ -7,13 +7,14 @@ import ./catalog {
   Catalog, CatalogError, CategoryId, Pair, TraitId, describe_split, is_retired, is_same_name,
   max_traits, only_adds_new_names,
 }
+import ./columns { Purpose, cell_for, check_purposes, person_in }
 import ./identity {
   Doubt, Identity, doubt_about, is_in_doubt, is_index_of, is_same_person, person_key,
   shares_address,
 }
 import ./mentions { Mention, columns_saying_declined, find_mentions, is_noticed }
 import ./roster { Profile, Stage, Volunteer, keeps_refusals, keeps_strikes }
-import ./sheet { Purpose, Row, Sheet, SheetError }
+import ./sheet { Row, Sheet, SheetError }
 
 // `problems` has a sentence for each row that was left out, `moves` for each card that a refusal
 // moved, `unheeded` for each refusal that has to be recorded by hand, and `switches` for each
@@ -195,7 +196,7 @@ pub fn take_in(edit board: Board, sheet: Sheet, purposes: [Purpose], now: Moment
     invariant keeps_strikes(original.roster.volunteers, board.roster.volunteers)
     invariant keeps_identities(old board.roster.volunteers, board.roster.volunteers)
 
-    person = row.person(purposes)
+    person = person_in(row, purposes)
     if person.name.is_empty() and Identity(person).find_by_address(identities) is none {
       report.problems.push("Line {row.line} has no name.")
       continue
@@ -427,25 +428,16 @@ fn revise(
   }
 }
 
-fn check_purposes(purposes: [Purpose]) {
-  if not purposes.has(:person) {
-    fail SheetError { message: "Choose the column that has the names." }
-  }
-
-  for purpose in [Purpose.person, Purpose.email, Purpose.stage, Purpose.note] {
-    if purposes.count(it => it == purpose) > 1 {
-      fail SheetError { message: "Only one column can be the {purpose.label}." }
-    }
-  }
-}
-
 fn read_person(row: Row, purposes: [Purpose]) -> (Profile, Stage) {
-  person = row.person(purposes)
+  person = person_in(row, purposes)
   if not person.email.is_empty() and Email.read(person.email) is none {
     fail BadRow { reason: "has “{person.email}”, which isn't an email address" }
   }
 
-  (Profile { ..person, note: row.cell(purposes, :note) }, read_stage(row.cell(purposes, :stage)))
+  (
+    Profile { ..person, note: cell_for(row, purposes, :note) },
+    read_stage(cell_for(row, purposes, :stage)),
+  )
 }
 
 // An unknown word might mean a refusal, as "opted out" does, so it's never taken for waiting.

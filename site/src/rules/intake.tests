@@ -1,7 +1,7 @@
-import csv
+import ./export { write_sheet }
 import ./helpers { board_of, category_id, import_text, names_of, pair_of }
 import ./sample { clear_sample, sample_board }
-import ./sheet { read_sheet, write_sheet }
+import ./sheet { read_sheet }
 
 fn rows_of(board: Board) -> List<Text> {
   if board.roster.volunteers.is_empty() { return [] }
@@ -130,46 +130,6 @@ test "a file that can't be used is refused with the reason" {
   expect refusal("Name,Editor\n{many}").starts_with("That makes more than 80 traits.")
 }
 
-test "an export reads back the same, and importing it where it came from changes nothing" {
-  var original = sample_board(Clock.now())
-  original.add_volunteer(Profile { name: "=Zoë, \"Z\"", note: "Two\nlines" }, :waiting, Clock.now())
-  var fresh = Board(), again = copy original
-  expect import_text(edit fresh, write_sheet(original)) == Report { added: 241 }
-  expect write_sheet(fresh) == write_sheet(original)
-  expect import_text(edit again, write_sheet(original)) == Report { known: 241 }
-  expect again == original
-}
-
-test "semicolons on several lines of a note or a heading aren't taken for the separator" {
-  var original = Board(), fresh = Board()
-  note = "Crashes on:\nint a;\nint b;\nint c;\nint d;"
-  original.add_volunteer(Profile { name: "Ann", note }, :declined, Clock.now())
-  expect import_text(edit fresh, write_sheet(original)) == Report { added: 1 }
-  expect write_sheet(fresh) == write_sheet(original)
-  expect read_sheet("\"Name\",\"Beta ;;\r;\r\"\r\n\"Ann\",\"Declined\"").headings.size == 2
-}
-
-test "whatever its heading and place, a column of stages is found by its refusals" (
-  heading: Text,
-  stages: List<Stage>,
-) {
-  var board = board_of([]), rows: List<List<Text>> = [["Name", "Editor"]]
-  all = stages + [Stage.declined]
-  place = each(0..=2)
-  rows[0].insert(place, "Beta {heading}")
-  for at, stage in all {
-    var cells: List<Text> = ["Person {at}", "Vim"]
-    cells.insert(place, if at % 2 == 0 { stage.label } else { stage.name })
-    rows.push(cells)
-  }
-
-  var writer = csv.Writer.for_people(',')
-  for row in rows { writer.write_row(row) }
-  _ = import_text(edit board, writer.take_text())
-  expect board.roster.volunteers.map(it => it.stage) == all
-  expect board.catalog == board_of([]).catalog
-}
-
 // With so few values, generated rows are often about the same person.
 type Pick = blank | first | second
 type Ticks = blank | first | second | both
@@ -259,52 +219,6 @@ test "someone who signed up twice only loses a strike if the whole file takes it
   for names in ["Mac Vim", "Vim Small"] { board.set_struck(1, pair_of(board, names), true) }
   _ = import_text(edit board, "Name,OS,Size\nAnn,Linux,Large\nAnn,Mac;Linux,")
   expect names_of(board, board.roster.volunteers[0].struck) == ["Mac + Vim"]
-}
-
-// Each of these means something in CSV, to a spreadsheet, or in a list of answers.
-const awkward: List<Text> = [
-  "a", "A", "b", ", ", ",", ";", "(", ")", "\"", "'", "=", "+", "-", "@", "|", "\t", "\n", "\r",
-]
-
-type Spelling = List<u8> where it.size <= 5
-
-fn spell(numbers: [u8]) -> Text { numbers.map(it => awkward[it % awkward.size]).join("") }
-
-data Drawn { name: Spelling, answers: List<Spelling>, is_on: Bool }
-type DrawnCategories = List<Drawn> where it.size <= 3
-
-test "importing a board's own export changes nothing, whatever its names and switches" (
-  categories: DrawnCategories,
-  people: List<List<u8>>,
-  strikes: List<(u8, u8)>,
-) {
-  var board = board_of([("Ann", :active, "Mac Vim Small")])
-  for drawn in categories {
-    id = board.add_category(spell(drawn.name)) catch _ { continue }
-    for answer in drawn.answers {
-      _ = board.add_trait(id, spell(answer)) catch _ { continue }
-    }
-
-    if drawn.is_on {
-      board.allow_several(id) catch _ { continue }
-    }
-  }
-
-  (traits, pairs) = (copy board.catalog.traits, board.catalog.possible_pairs())
-  for at, picks in people {
-    held = picks.map(it => traits[it % traits.size].id)
-    board.add_volunteer(Profile { name: "Person {at}", traits: held }, :waiting, Clock.now())
-  }
-
-  for (who, which) in strikes {
-    person = copy board.roster.volunteers[who % board.roster.volunteers.size]
-    held = pairs.filter(pair => person.has_both(pair))
-    if not held.is_empty() { board.set_struck(person.id, held[which % held.size], true) }
-  }
-
-  var again = copy board
-  expect import_text(edit again, write_sheet(board)) == Report { known: people.size + 1 }
-  expect again == board
 }
 
 test "an import keeps the pins, and clearing the sample only takes the made-up people's" {

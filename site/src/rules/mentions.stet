@@ -1,9 +1,10 @@
 // Finds the word "declined" where an import doesn't read it as a refusal. Such a cell could mean
 // anything, so it only gets a warning.
 import unicode
+import ./columns { Purpose, person_in }
 import ./identity { Identity, has_declined, is_declined_in }
 import ./roster { Profile, Stage, Volunteer }
-import ./sheet { Purpose, Row, Sheet }
+import ./sheet { Row, Sheet }
 
 // A row that has the word, and the columns that it's in.
 pub data Mention { line: Int, name: Text, columns: List<Int> }
@@ -28,7 +29,7 @@ pub spec fn is_noticed(
   cards: [Volunteer],
   mentions: [Mention],
 ) -> Bool {
-  person = row.person(purposes)
+  person = person_in(row, purposes)
   every column, purpose in purposes {
     if purpose is not :stage | :person | :email
         and row.cells.get(column) is some(cell)
@@ -51,7 +52,7 @@ pub fn find_mentions(sheet: Sheet, purposes: [Purpose], cards: [Volunteer]) -> L
   for done, row in sheet.rows {
     invariant every it in sheet.rows[..done] { is_noticed(it, purposes, cards, mentions) }
 
-    (person, columns) = (row.person(purposes), columns_saying_declined(row.cells, purposes))
+    (person, columns) = (person_in(row, purposes), columns_saying_declined(row.cells, purposes))
     if not columns.is_empty() and not has_declined(person, identities, cards) {
       mentions.push(Mention { line: row.line, name: name_for(person, identities, cards), columns })
     }

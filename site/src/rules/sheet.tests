@@ -49,29 +49,3 @@ test "a tab that's quoted in a CSV file's heading separates nothing" (one: Marks
   for _ in 0..2 { writer.write_row(headings) }
   expect read_sheet(each("", "\u{feff}") + writer.take_text()).headings == headings
 }
-
-// Guesses the use of a column whose cells are separated by bars. The board has OS, with the trait
-// "Mac, Linux" that used to be "Mac; Linux", and Editor, which allows several answers.
-fn guess(heading: Str, cells: Str) -> Purpose {
-  var catalog = Catalog()
-  catalog.rename_trait(catalog.add_trait(catalog.add_category("OS"), "Mac; Linux"), "Mac, Linux")
-  _ = catalog.add_category("Editor", allows_several: true)
-  rows = cells.split('|').list().map(cell => Row { line: 0, cells: [cell] })
-  Sheet { headings: [heading], rows }.guess_purposes(catalog)[0]
-}
-
-test guess {
-  "Shell", "sh, zsh|SH|zsh;zsh"                        => :several
-  "Shell", "sh, zsh, fish|sh|fish"                     => :several
-  "Shell", "sh, zsh|sh|zsh, fish"                      => :category
-  "Shell", "sh, sh|sh"                                 => :category
-  "Shell", "a|b|a, b|c, d, e, f, g, h, i, j, k, l|A;B" => :several
-  "Shell", "a|b|a, b|c, d, e, f, g, h, i, j, k, l, m"  => :ignored
-  "Shell", "a|b|c|d|a,b|a,c|a,d|b,c|b,d|c,d|a,b,c|a,b,d|b,c,d" => :several
-  "Date", "a|b|a, b"                                   => :ignored
-  "Beta", "waiting|declined|waiting, declined"         => :stage
-  "OS", "Mac|Linux|mac, linux|Mac; Linux"              => :category
-  "OS", "Mac|Linux|Linux, Mac"                         => :several
-  "OS", "a|b|a, b|c, d, e, f, g, h, i, j, k, l, m"     => :several
-  "Editor", "Vim"                                      => :several
-}

@@ -3,10 +3,11 @@ import uploads
 import widgets/toasts
 import ../navigation
 import ../rules/board { Board }
+import ../rules/columns { Purpose, guess_purposes }
 import ../rules/intake { Report, take_in }
 import ../rules/mentions { Mention }
 import ../rules/sample { clear_sample, is_made_up }
-import ../rules/sheet { Purpose, Sheet, read_sheet }
+import ../rules/sheet { Sheet, read_sheet }
 import ../state
 import ./parts { FormModal }
 
@@ -82,7 +83,7 @@ fn carry_out(request: Request) {
 view Review(sheet: Sheet, on.back) {
   var request = Request {
     sheet,
-    purposes: sheet.guess_purposes(state.board.catalog),
+    purposes: guess_purposes(sheet, state.board.catalog),
     replaces_sample: state.board.is_sample,
     now: Clock.now(),
   }

@@ -6,9 +6,9 @@ import widgets/toasts
 import ../navigation
 import ../rules/backup { forgotten_refusals }
 import ../rules/board { Board, SavedBoard }
+import ../rules/export { write_sheet }
 import ../rules/roster { Volunteer }
 import ../rules/sample { blank_board, sample_board }
-import ../rules/sheet { write_sheet }
 import ../state
 import ./parts { Modal }
 
