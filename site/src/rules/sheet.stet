@@ -1,7 +1,7 @@
 // Reads a spreadsheet's text, as CSV or tab-separated, into its headings and rows.
 import csv
 import unicode
-import ./tabs { is_tab_separated, quote_strictly }
+import ./tabs { has_tab_in_headings, read_tabbed_rows }
 
 // The page works everything out again after each change, which has been timed up to this size.
 const max_rows = 2000
@@ -36,25 +36,38 @@ pub fn read_sheet(text: Str) -> Sheet {
   Sheet { headings, rows }
 }
 
+// The rows that aren't blank, with their cells trimmed.
 fn read_rows(text: Str) -> List<Row> {
   separator = separator_of(text)
-  strict = if separator == '\t' { quote_strictly(text) } else { Text(text) }
-  var reader = csv.reader(strict, separator), rows = List<Row>()
-  while reader.next() {
-    cells = reader.row.map(cell => Text(unicode.trim(csv.unescape_formula(cell))))
-    if cells.any(it => not it.is_empty()) { rows.push(Row { line: reader.line, cells }) }
+  var rows = if separator == '\t' { read_tabbed_rows(text) } else { read_csv_rows(text, separator) }
+  for edit row in rows {
+    for edit cell in row.cells { cell = unicode.trim(csv.unescape_formula(cell)) }
   }
+
+  rows.retain(row => row.cells.any(it => not it.is_empty()))
+  rows
+}
+
+fn read_csv_rows(text: Str, separator: csv.Separator) -> List<Row> {
+  var reader = csv.reader(text, separator), rows = List<Row>()
+  while reader.next() { rows.push(Row { line: reader.line, cells: reader.row }) }
 
   rows
 }
 
 fn separator_of(text: Str) -> csv.Separator {
-  if is_tab_separated(text) { return '\t' }
+  if is_tab_separated(text) { '\t' } else { likeliest_separator(text) }
+}
 
-  // The usual guess allows for a title above the headings, and so can take the lines of a long cell
-  // for rows. Here the headings come first, so it only stands if it splits them.
+// A spreadsheet copies an empty row as just tabs. So a first row like that tells as much as the
+// headings do, though the search for them passes over it.
+fn is_tab_separated(text: Str) -> Bool { has_tab_in_headings(text) or splits_first_row(text, '\t') }
+
+// The library's guess allows for a title above the headings, and so can take the lines of a long
+// cell for rows. Here the headings come first, so it gives way to a separator that splits them.
+fn likeliest_separator(text: Str) -> csv.Separator {
   guess = csv.guess_separator(text)
-  choices: List<csv.Separator> = [guess, ',', ';', '\t', '|']
+  choices: List<csv.Separator> = [guess, ',', ';', '|']
   choices.first_where(it => splits_first_row(text, it)) else guess
 }
 

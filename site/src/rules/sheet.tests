@@ -1,4 +1,12 @@
-import csv
+test separator_of {
+  "Name;OS\nLee, Ann;Mac"       => ';'
+  "Name|OS\nAnn|Mac"            => '|'
+  "Name\nAnn"                   => ','
+  "Name, in full\tOS\nLee, Ann" => '\t'
+  "\t\nName\nAnn"               => '\t'
+  "\t\nName,OS\nAnn,Mac"        => '\t'
+  "Name\nAnn\tMac\nBob\tLinux"  => '\t'
+}
 
 // Each of these means something in CSV.
 table Mark  | text: Str {

@@ -1,4 +1,16 @@
-import ./sheet { Row, read_sheet }
+import ./sheet { read_sheet }
+
+test has_tab_in_headings {
+  "\tName, in full\n1\tLee, Ann"  => true
+  "Screen 27\"\tLaptop 13\""      => true
+  "\"Big\tName\tScreen 27\" wide" => true
+  "\"Two\nlines\"\tName"          => true
+  "\"a\tb\",Name"                 => false
+  "Name;\"a\"\"\tb\""             => false
+  "Name,Notes\nAnn,a\tb"          => false
+  "\t\nName,OS"                   => false
+  ""                              => false
+}
 
 // The rows below two tab-separated headings, with bars between their cells.
 fn below_headings(text: Str) -> List<Text> {
@@ -12,6 +24,25 @@ test below_headings {
   "Ann\t\"a\nBob \"B\" Lee"  => ["Ann|\"a", "Bob \"B\" Lee|"]
   "Ann\t\"a\" "              => ["Ann|\"a\""]
   "Ann\t\"a\r\nBob 27\"\r\n" => ["Ann|a\r\nBob 27"]
+}
+
+// The line that each row below the headings starts on.
+fn lines_in(text: Str) -> List<Int> {
+  read_tabbed_rows("Name\tNotes\n{text}")[1..].map(it => it.line)
+}
+
+test lines_in {
+  "Ann\r\nBob\r\r\nCy\r"    => [2, 3, 4]
+  "\nAnn\t\"a\nb\rc\"\nBob" => [2, 3, 5]
+}
+
+test "a lone carriage return is refused, with the line that it's on" {
+  text = each("Ann\nBob\rCy", "Ann\nBob\r\r\r\n", "\"Ann\nLee\"\tAway\rBob")
+  expect lines_in(text) fails csv.ParseError { line: 3, kind: :bare_cr }
+}
+
+test "a second byte order mark isn't part of the first heading" {
+  expect read_sheet("\u{feff}\u{feff}Name\tOS\nAnn").headings == ["Name", "OS"]
 }
 
 table Stroke | text: Str {
