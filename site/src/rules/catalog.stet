@@ -273,16 +273,17 @@ pub fn Catalog.label(self, item: Trait) -> Text {
   "{category.name}: {item.name}"
 }
 
-pub fn is_same_name(one: Str, other: Str) -> Bool {
+// Compares the names of traits, categories or stages. People's go by identity.person_key instead.
+pub fn is_same_term(one: Str, other: Str) -> Bool {
   unicode.name_key(one) == unicode.name_key(other)
 }
 
 pub fn Catalog.category_named(self, name: Str) -> CategoryId? {
-  @categories.first_where(it => is_same_name(it.name, name))?.id
+  @categories.first_where(it => is_same_term(it.name, name))?.id
 }
 
 pub fn Catalog.trait_named(self, category: CategoryId, name: Str) -> TraitId? {
-  @traits.first_where(it => it.category == category and is_same_name(it.name, name))?.id
+  @traits.first_where(it => it.category == category and is_same_term(it.name, name))?.id
 }
 
 spec fn is_among(name: Str, names: [Text]) -> Bool {
@@ -337,12 +338,12 @@ pub fn Catalog.trait_known_as(self, category: CategoryId, name: Str) -> TraitId?
     else @traits.first_where(it => it.category == category and has_name(it.earlier_names, name))?.id
 }
 
-fn has_name(names: [Text], name: Str) -> Bool { names.any(it => is_same_name(it, name)) }
+fn has_name(names: [Text], name: Str) -> Bool { names.any(it => is_same_term(it, name)) }
 
 fn without_name(names: [Text], name: Str) -> List<Text> {
   claim is_among(name, names) or result == names
 
-  names.filter(it => not is_same_name(it, name))
+  names.filter(it => not is_same_term(it, name))
 }
 
 // A name has one owner, so whatever takes it now takes it from the one that used to have it.

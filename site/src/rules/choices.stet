@@ -1,6 +1,6 @@
 // Traits that have been chosen on the page, and are held while the board may change. An id isn't
 // enough, since it can pass to another trait after an undo, or when the board is replaced.
-import ./catalog { Catalog, Category, Trait, TraitId, is_same_name }
+import ./catalog { Catalog, Category, Trait, TraitId, is_same_term }
 
 // A trait and its category, as they were when it was chosen.
 data Choice { item: Trait, category: Category }
@@ -10,9 +10,9 @@ pub type Choices { choices: List<Choice> = [] }
 
 // Whether two names are the same, or one was renamed to the other. Undo can take a rename back.
 fn is_named_alike(one: Str, one_was: [Text], other: Str, other_was: [Text]) -> Bool {
-  is_same_name(one, other)
-    or other_was.any(it => is_same_name(it, one))
-    or one_was.any(it => is_same_name(it, other))
+  is_same_term(one, other)
+    or other_was.any(it => is_same_term(it, one))
+    or one_was.any(it => is_same_term(it, other))
 }
 
 fn Choice.is_in(self, catalog: Catalog) -> Bool {

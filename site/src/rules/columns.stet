@@ -1,7 +1,7 @@
 // What each column of a sheet is used for, and the page's first guess at that.
 import unicode
 import ./answers { split_answers }
-import ./catalog { Catalog, is_same_name }
+import ./catalog { Catalog, is_same_term }
 import ./roster { Profile, Stage }
 import ./sheet { Row, Sheet, SheetError }
 
@@ -62,7 +62,7 @@ pub fn guess_purposes(sheet: Sheet, catalog: Catalog) -> List<Purpose> {
 }
 
 fn has_refusals(sheet: Sheet, column: Int) -> Bool {
-  sheet.answers(column).any(it => is_same_name(it, Stage.declined.label))
+  sheet.answers(column).any(it => is_same_term(it, Stage.declined.label))
 }
 
 fn guess_category(sheet: Sheet, column: Int, catalog: Catalog) -> Purpose {

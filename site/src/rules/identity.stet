@@ -43,8 +43,13 @@ pub fn Identity.matches(self, other: Identity) -> Bool {
   }
 }
 
+// Two entries that have no address don't share one.
+fn Identity.has_same_address(self, other: Identity) -> Bool {
+  not @email.is_empty() and @email == other.email
+}
+
 pub fn Identity.find_by_address(self, others: [Identity]) -> Int? {
-  others.find_where(it => not @email.is_empty() and it.email == @email)
+  others.find_where(it => @has_same_address(it))
 }
 
 // Finds this person among others. An address is better evidence than a name, so it's tried first.
@@ -55,7 +60,7 @@ pub fn Identity.find_in(self, others: [Identity]) -> Int? {
 // The same, but with each position that could be theirs.
 pub fn Identity.find_all_in(self, others: [Identity]) -> List<Int> {
   positions = List.filled_by(others.size, at => at)
-  by_address = positions.filter(at => not @email.is_empty() and others[at].email == @email)
+  by_address = positions.filter(at => @has_same_address(others[at]))
   if by_address.is_empty() { positions.filter(at => @matches(others[at])) } else { by_address }
 }
 
@@ -80,16 +85,13 @@ pub fn doubt_about(person: Profile, identities: [Identity], cards: [Volunteer]) 
   claim (result is not none) == is_in_doubt(cards, person)
 
   identity = Identity(person)
-  has_address = not identity.email.is_empty()
-  if has_address and identities.any(it => it.email == identity.email) { return none }
+  if identity.find_by_address(identities) is not none { return none }
   first = try identities.find_where(it => identity.matches(it))
   if identities.find_last_where(it => identity.matches(it)) != first { return :several }
-  if has_address and cards[first].stage == :declined { :refusal } else { none }
+  if not identity.email.is_empty() and cards[first].stage == :declined { :refusal } else { none }
 }
 
-// Finds another card for the person in a form, which may be editing the card `except`. An older
-// board can have two cards whose names differ only in their spaces. Neither stands in the way of
-// editing the other, unless they'd then share an address.
+// Finds another card for the person in a form, which may be editing the card `except`.
 pub fn find_twin(roster: Roster, profile: Profile, except: VolunteerId?) -> Volunteer? {
   claim if result is some(twin) {
     roster.volunteers.has(twin) and twin.id != except and is_same_person(profile, twin.profile)
@@ -97,22 +99,35 @@ pub fn find_twin(roster: Roster, profile: Profile, except: VolunteerId?) -> Volu
     every it in roster.volunteers {
       it.id == except
         or not is_same_person(profile, it.profile)
-        or (not shares_address(profile, it.profile) and any own in roster.volunteers {
-          own.id == except and is_same_person(own.profile, it.profile)
-        })
+        or is_older_twin(roster, it, except, profile)
     }
   }
 
   identity = Identity(profile)
-  before = roster.volunteers.filter(it => it.id == except).map(it => Identity(it.profile))
-  others = roster.volunteers.filter(it => {
-    other = Identity(it.profile)
-    was_twin = before.any(own => own.matches(other))
-    it.id != except
-      and (not was_twin or (not other.email.is_empty() and other.email == identity.email))
-  })
-
+  cards = roster.volunteers
+  edited = cards.find_where(it => it.id == except).map(at => Identity(cards[at].profile))
+  others = cards.filter(it => it.id != except and not is_excused(it, edited, identity))
   others[try identity.find_in(others.map(it => Identity(it.profile)))]
+}
+
+// An older board can have two cards whose names differ only in their spaces. Neither stands in the
+// way of editing the other, unless they'd then share an address.
+spec fn is_older_twin(
+  roster: Roster,
+  card: Volunteer,
+  edited: VolunteerId?,
+  typed: Profile,
+) -> Bool {
+  not shares_address(typed, card.profile) and any own in roster.volunteers {
+    own.id == edited and is_same_person(own.profile, card.profile)
+  }
+}
+
+// The code's own test for such a twin. `edited` is the form's card as it was before the edit.
+fn is_excused(card: Volunteer, edited: Identity?, typed: Identity) -> Bool {
+  before = edited else return false
+  other = Identity(card.profile)
+  before.matches(other) and not typed.has_same_address(other)
 }
 
 // An address is better evidence than a name, so a card that has theirs rules out any that don't.

@@ -4,7 +4,7 @@ import unicode
 import ./answers { has_separator, split_answers }
 import ./board { Board, changes_only_answers }
 import ./catalog {
-  Catalog, CatalogError, CategoryId, Pair, TraitId, describe_split, is_retired, is_same_name,
+  Catalog, CatalogError, CategoryId, Pair, TraitId, describe_split, is_retired, is_same_term,
   max_traits, only_adds_new_names,
 }
 import ./columns { Purpose, cell_for, check_purposes, person_in }
@@ -443,7 +443,7 @@ fn read_person(row: Row, purposes: [Purpose]) -> (Profile, Stage) {
 // An unknown word might mean a refusal, as "opted out" does, so it's never taken for waiting.
 fn read_stage(word: Str) -> Stage {
   if word.is_empty() { return :waiting }
-  Stage.all.first_where(it => is_same_name(word, it.label) or is_same_name(word, it.name))
+  Stage.all.first_where(it => is_same_term(word, it.label) or is_same_term(word, it.name))
     else fail BadRow { reason: "has “{word}”, which isn't one of the board's stages" }
 }
 
@@ -497,7 +497,7 @@ fn find_or_add_category(
 
   if board.catalog.category_known_as(heading) is some(known) { return known }
   allows_several = any column, it in purposes {
-    it == :several and is_same_name(headings[column], heading)
+    it == :several and is_same_term(headings[column], heading)
   }
 
   board.add_category(heading, allows_several: allows_several) catch _ {
