@@ -99,6 +99,11 @@ pub fn import_rows(tab: BrowserTab, text: Str) {
 
 pub fn preview(tab: BrowserTab) -> List<Text> { tab.texts(css("#preview p")) }
 
+// What the preview says, apart from its counts of the people.
+pub fn remarks(tab: BrowserTab) -> List<Text> {
+  preview(tab)[1..].filter(it => not it.contains(" already listed."))
+}
+
 // The numbers of pairs with several testers, with one, with only an invitation, and with nobody.
 pub fn figures(tab: BrowserTab) -> Text { tab.texts(css("#confirmed b")).join(" ") }
 

@@ -1,5 +1,5 @@
 import ./helpers { board_of, import_text }
-import ./intake { Report }
+import ./intake/report { Report }
 import ./roster { Profile }
 import ./sample { sample_board }
 import ./sheet { read_sheet }

@@ -3,7 +3,8 @@
 import ./board { Board }
 import ./catalog { CategoryId, Pair, TraitId }
 import ./columns { guess_purposes }
-import ./intake { Report, take_in }
+import ./intake { take_in }
+import ./intake/report { Report }
 import ./roster { Places, Profile, Stage }
 import ./sheet { read_sheet }
 

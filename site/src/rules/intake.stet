@@ -4,37 +4,20 @@ import unicode
 import ./answers { has_separator, split_answers }
 import ./board { Board, changes_only_answers }
 import ./catalog {
-  Catalog, CatalogError, CategoryId, Pair, TraitId, describe_split, is_retired, is_same_term,
-  max_traits, only_adds_new_names,
+  Catalog, CatalogError, CategoryId, Pair, TraitId, is_retired, is_same_term, max_traits,
+  only_adds_new_names,
 }
 import ./columns { Purpose, cell_for, check_purposes, person_in }
 import ./identity {
-  Doubt, Identity, doubt_about, is_in_doubt, is_index_of, is_same_person, person_key,
-  shares_address,
+  Identity, doubt_about, is_in_doubt, is_index_of, is_same_person, person_key, shares_address,
 }
-import ./mentions { Mention, columns_saying_declined, find_mentions, is_noticed }
+import ./intake/report { LeftOut, Problem, Refusal, Report, Switch }
+import ./mentions { columns_saying_declined, find_mentions, is_noticed }
 import ./roster { Profile, Stage, Volunteer, keeps_refusals, keeps_strikes }
 import ./sheet { Row, Sheet, SheetError }
 
-// `problems` has a sentence for each row that was left out, `moves` for each card that a refusal
-// moved, `unheeded` for each refusal that has to be recorded by hand, and `switches` for each
-// category that was switched to several answers. `mentions` has the rows that say "declined" where
-// it isn't read, and `mentioning_columns` has the columns whose headings do.
-pub data Report {
-  added: Int = 0,
-  known: Int = 0,
-  problems: List<Text> = [],
-  moves: List<Text> = [],
-  unheeded: List<Text> = [],
-  switches: List<Text> = [],
-  mentions: List<Mention> = [],
-  mentioning_columns: List<Int> = [],
-}
-
 const too_many_traits =
   "That makes more than {max_traits} traits. Leave out a column that has many answers."
-
-data BadRow { reason: Text }
 
 // A file may be older than the board, so the only move that it can make is to record a refusal, and
 // it never moves an active tester.
@@ -163,7 +146,7 @@ pub fn take_in(edit board: Board, sheet: Sheet, purposes: [Purpose], now: Moment
 
   // Each row is either taken in or reported.
   claim if succeeds {
-    result.added + result.known + result.problems.size == sheet.rows.size
+    result.added + result.known + result.left_out.size == sheet.rows.size
       and board.roster.volunteers.size == old board.roster.volunteers.size + result.added
   }
 
@@ -198,24 +181,24 @@ pub fn take_in(edit board: Board, sheet: Sheet, purposes: [Purpose], now: Moment
 
     person = person_in(row, purposes)
     if person.name.is_empty() and Identity(person).find_by_address(identities) is none {
-      report.problems.push("Line {row.line} has no name.")
+      report.left_out.push(LeftOut { line: row.line, problem: :no_name })
       continue
     }
 
-    (given, stage) = read_person(row, purposes) catch error {
-      report.problems.push("Line {row.line} {error.reason}.")
+    (given, stage) = read_person(row, purposes) catch problem {
+      report.left_out.push(LeftOut { line: row.line, problem })
       continue
     }
 
     if doubt_about(given, identities, board.roster.volunteers) is some(doubt) {
       prove is_unclear(board.roster.volunteers, given.name)
       prove is_taken_in(old board.roster.volunteers, board.roster.volunteers, row, purposes)
-      report.problems.push("Line {row.line} {explain(doubt, given.name)}.")
+      report.left_out.push(LeftOut { line: row.line, problem: :in_doubt(doubt, given.name) })
       continue
     }
 
     if stage == :declined and Identity(given).find_in(identities) is some(at) {
-      report.note_refusal(row, given, board.roster.volunteers[at])
+      note_refusal(edit report, row, given, board.roster.volunteers[at])
     }
 
     traits = read_traits(edit board, sheet.headings, row, purposes)
@@ -237,7 +220,7 @@ pub fn take_in(edit board: Board, sheet: Sheet, purposes: [Purpose], now: Moment
     if is_new { report.added += 1 } else { report.known += 1 }
   }
 
-  report.switches = describe_switches(original.catalog, board.catalog)
+  report.switches = switches_between(original.catalog, board.catalog)
   report.mentions = find_mentions(sheet, purposes, board.roster.volunteers)
   report.mentioning_columns = columns_saying_declined(sheet.headings, purposes)
   report
@@ -294,32 +277,21 @@ fn after_switching(take board: Board, headings: [Text], purposes: [Purpose]) -> 
   board
 }
 
-fn describe_switches(before: Catalog, after: Catalog) -> List<Text> {
-  after.categories.filter(it => it.allows_several and not before.allows_several(it.id)).map(it => {
-    news = "Several answers will be switched on for {it.name}."
-    compounds = before.compounds_in(it.id)
-    if compounds.is_empty() { news } else { "{news} {describe_split(compounds)}" }
-  })
-}
-
-table explain(doubt: Doubt, name: Str) -> Text {
-  :several | _ => "could be more than one {name}, so it needs an email address"
-  :refusal | _ => "may be the {name} who declined, so give that card an email address first"
+fn switches_between(before: Catalog, after: Catalog) -> List<Switch> {
+  after.categories
+    .filter(it => it.allows_several and not before.allows_several(it.id))
+    .map(it => Switch { category: it.name, compounds: before.compounds_in(it.id) })
 }
 
 fn yields_to_refusal(stage: Stage) -> Bool { stage is :waiting | :invited | :quiet }
 
 // Says what this row's refusal is about to do to the person's card.
-fn Report.note_refusal(edit self, row: Row, given: Profile, card: Volunteer) {
+fn note_refusal(edit report: Report, row: Row, given: Profile, card: Volunteer) {
   if yields_to_refusal(card.stage) {
-    @moves.push(
-      "{card.profile.name} will move from {card.stage.label} to Declined (line {row.line})."
-    )
+    report.moves.push(Refusal { line: row.line, name: card.profile.name, stage: card.stage })
   } else if card.stage != :declined {
     name = if given.name.is_empty() { card.profile.name } else { given.name }
-    @unheeded.push(
-      "Line {row.line} says that {name} declined, but their card stays under {card.stage.label} until you move it."
-    )
+    report.unheeded.push(Refusal { line: row.line, name, stage: card.stage })
   }
 }
 
@@ -431,7 +403,7 @@ fn revise(
 fn read_person(row: Row, purposes: [Purpose]) -> (Profile, Stage) {
   person = person_in(row, purposes)
   if not person.email.is_empty() and Email.read(person.email) is none {
-    fail BadRow { reason: "has “{person.email}”, which isn't an email address" }
+    fail Problem.bad_address(person.email)
   }
 
   (
@@ -444,7 +416,7 @@ fn read_person(row: Row, purposes: [Purpose]) -> (Profile, Stage) {
 fn read_stage(word: Str) -> Stage {
   if word.is_empty() { return :waiting }
   Stage.all.first_where(it => is_same_term(word, it.label) or is_same_term(word, it.name))
-    else fail BadRow { reason: "has “{word}”, which isn't one of the board's stages" }
+    else fail Problem.unknown_stage(word)
 }
 
 fn revised(catalog: Catalog, take known: Profile, given: Profile) -> Profile {

@@ -1,5 +1,6 @@
 import ./export { write_sheet }
 import ./helpers { board_of, category_id, import_text, names_of, pair_of }
+import ./intake/report { Mention }
 import ./sample { clear_sample, sample_board }
 import ./sheet { read_sheet }
 
@@ -30,10 +31,8 @@ test "a file updates known people's traits and records refusals, but undoes none
   text = "Name,Email,Status,OS\nAnnie,ANN@example.com,waiting,Linux\nbob,,declined,\nCy,,declined,"
   expect import_text(edit board, text) == Report {
     known: 3,
-    moves: ["Bob will move from Waiting to Declined (line 3)."],
-    unheeded: [
-      "Line 4 says that Cy declined, but their card stays under Active until you move it.",
-    ],
+    moves: [Refusal { line: 3, name: "Bob", stage: :waiting }],
+    unheeded: [Refusal { line: 4, name: "Cy", stage: :active }],
   }
 
   expect rows_of(board) == [
@@ -46,7 +45,7 @@ test "a file updates known people's traits and records refusals, but undoes none
 test "the report names the card that moves, whatever the row calls its owner" {
   var board = board_of([("Robert", :invited, "Mac")])
   expect import_text(edit board, "Name,Email,Stage\nBob,robert@example.com,declined").moves
-    == ["Robert will move from Invited to Declined (line 2)."]
+    == [Refusal { line: 2, name: "Robert", stage: :invited }]
 }
 
 test "someone who signed up twice gets one card, and a namesake gets their own" {
@@ -59,8 +58,8 @@ test "a row that could be either of two namesakes changes neither, and is report
   var board = board_of([])
   _ = import_text(edit board, "Name,Email,Stage,OS\nAnn,a@x.org,active,Mac\nAnn,b@x.org,,Linux")
   before = copy board
-  expect import_text(edit board, "Name,Stage,OS\nAnn,declined,Linux").problems
-    == ["Line 2 could be more than one Ann, so it needs an email address."]
+  expect import_text(edit board, "Name,Stage,OS\nAnn,declined,Linux").left_out
+    == [LeftOut { line: 2, problem: :in_doubt(:several, "Ann") }]
   expect board == before
 }
 
@@ -69,9 +68,8 @@ test "a namesake's address can't bring back someone who declined without giving 
   _ = import_text(edit board, "Name,Stage\nAnn,declined")
   report = import_text(edit board, "Name,Email\nAnn,namesake@x.org\nAnn,ann@x.org")
   expect rows_of(board) == ["Ann,,Declined,,,,"]
-  expect report.problems == [2, 3].map(line => {
-    "Line {line} may be the Ann who declined, so give that card an email address first."
-  })
+  expect report.left_out
+    == [2, 3].map(line => LeftOut { line, problem: :in_doubt(:refusal, "Ann") })
 }
 
 test "a doubtful row is left out and named" {
@@ -79,11 +77,11 @@ test "a doubtful row is left out and named" {
   expect import_text(
     edit board,
     "Name,Email,Stage\n,a@x.org,\n\nBob,bob,\nCy,,opted out\n,,\nDi,,quiet",
-  ).problems
+  ).left_out
     == [
-      "Line 2 has no name.",
-      "Line 4 has “bob”, which isn't an email address.",
-      "Line 5 has “opted out”, which isn't one of the board's stages.",
+      LeftOut { line: 2, problem: :no_name },
+      LeftOut { line: 4, problem: :bad_address("bob") },
+      LeftOut { line: 5, problem: :unknown_stage("opted out") },
     ]
   expect rows_of(board) == ["Di,,Gone quiet,"]
 }
@@ -100,14 +98,12 @@ test "a row with no name is reported under its card's name, and as nameless if i
     """
   expect import_text(edit board, text) == Report {
     known: 2,
-    unheeded: [
-      "Line 2 says that Ann declined, but their card stays under Active until you move it.",
-    ],
+    unheeded: [Refusal { line: 2, name: "Ann", stage: :active }],
     mentions: [Mention { line: 3, name: "Bob", columns: [3] }],
-    problems: [
-      "Line 4 has “opted out”, which isn't one of the board's stages.",
-      "Line 5 has no name.",
-      "Line 6 has no name.",
+    left_out: [
+      LeftOut { line: 4, problem: :unknown_stage("opted out") },
+      LeftOut { line: 5, problem: :no_name },
+      LeftOut { line: 6, problem: :no_name },
     ],
   }
 }
@@ -116,7 +112,7 @@ test "an address with a letter that isn't ASCII is refused" {
   var board = Board()
   address = each("zoë@x.org", "zoe@bücher.org")
   expect import_text(edit board, "Name,Email\nZoë,{address}")
-    == Report { problems: ["Line 2 has “{address}”, which isn't an email address."] }
+    == Report { left_out: [LeftOut { line: 2, problem: :bad_address(address) }] }
 }
 
 test "a file that can't be used is refused with the reason" {
@@ -198,7 +194,7 @@ test "two columns add up if either is for several answers, and new categories ke
   (first, second) = each((Purpose.category, Purpose.several), (Purpose.several, Purpose.category))
   text = "Name,Size,OS,os,Shell\nAnn,Small;ish,Mac;BSD,Linux;mac,"
   expect import_as(edit board, text, [:person, :category, first, second, :several]).switches
-    == ["Several answers will be switched on for OS."]
+    == [Switch { category: "OS", compounds: [] }]
   expect rows_of(board) == ["Ann,,Waiting,,Small;ish,Mac; BSD; Linux"]
 }
 

@@ -3,11 +3,9 @@
 import unicode
 import ./columns { Purpose, person_in }
 import ./identity { Identity, has_declined, is_declined_in }
+import ./intake/report { Mention }
 import ./roster { Profile, Stage, Volunteer }
 import ./sheet { Row, Sheet }
-
-// A row that has the word, and the columns that it's in.
-pub data Mention { line: Int, name: Text, columns: List<Int> }
 
 fn says_declined(text: Str) -> Bool {
   unicode

@@ -4,12 +4,13 @@ import widgets/toasts
 import ../navigation
 import ../rules/board { Board }
 import ../rules/columns { Purpose, guess_purposes }
-import ../rules/intake { Report, take_in }
-import ../rules/mentions { Mention }
+import ../rules/intake { take_in }
+import ../rules/intake/report { Report }
 import ../rules/sample { clear_sample, is_made_up }
 import ../rules/sheet { Sheet, read_sheet }
 import ../state
 import ./parts { FormModal }
+import ./preview { Outcome, Preview }
 
 pub view Importer() {
   var pasted = ""
@@ -59,7 +60,6 @@ pub view Importer() {
 }
 
 data Request { sheet: Sheet, purposes: List<Purpose>, replaces_sample: Bool, now: Moment }
-type Outcome = ready(Report) | refused(Text)
 
 fn Request.apply(self, edit board: Board) -> Report {
   if @replaces_sample and board.is_sample { clear_sample(edit board) }
@@ -132,45 +132,4 @@ view Review(sheet: Sheet, on.back) {
     </button>
     <button on.click={on.back()}>"Back"</button>
   </footer>
-}
-
-fn name_column(sheet: Sheet, column: Int) -> Text {
-  heading = sheet.headings[column]
-  if heading.is_empty() { "column {column + 1}" } else { "“{heading}”" }
-}
-
-fn warn_of(mention: Mention, sheet: Sheet) -> Text {
-  columns = mention.columns.map(it => name_column(sheet, it)).join(" and ")
-  "Line {mention.line} says “declined” for {mention.name} under {columns}, but no refusal will be recorded."
-}
-
-view Preview(outcome: Outcome, sheet: Sheet) {
-  <div id="preview" role="status" aria-label="Preview" tabindex="0">
-    match outcome {
-      :refused(reason) => <p class="danger">{reason}</p>
-      :ready(report) => {
-        <p><strong>"{report.added.with_noun("new volunteer", "new volunteers")}."</strong></p>
-        if report.known > 0 {
-          <p>
-            "{report.known} already listed. Their traits are updated, and they only move if they have declined and aren't active."
-          </p>
-        }
-        for refusal in report.unheeded { <p class="danger">{refusal}</p> }
-        for column in report.mentioning_columns {
-          <p class="danger">
-            "The column “{sheet.headings[column]}” isn't used for Stage, so no refusal will be recorded from it."
-          </p>
-        }
-        for mention in report.mentions key mention.line {
-          <p class="danger">{warn_of(mention, sheet)}</p>
-        }
-        for switch in report.switches { <p>{switch}</p> }
-        for move in report.moves { <p>{move}</p> }
-        if not report.problems.is_empty() {
-          <p class="danger">"{report.problems.size.with_noun("row", "rows")} will be left out."</p>
-          for problem in report.problems { <p class="muted">{problem}</p> }
-        }
-      }
-    }
-  </div>
 }
