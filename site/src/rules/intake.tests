@@ -1,8 +1,10 @@
 import ./export { write_sheet }
 import ./helpers { board_of, category_id, import_text, names_of, pair_of }
-import ./intake/report { Mention }
+import ./intake/report { Mention, Switch }
+import ./intake/rows { too_many_traits }
+import ./roster { Stage }
 import ./sample { clear_sample, sample_board }
-import ./sheet { read_sheet }
+import ./sheet { SheetError, read_sheet }
 
 fn rows_of(board: Board) -> List<Text> {
   if board.roster.volunteers.is_empty() { return [] }

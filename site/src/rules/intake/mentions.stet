@@ -1,11 +1,11 @@
 // Finds the word "declined" where an import doesn't read it as a refusal. Such a cell could mean
 // anything, so it only gets a warning.
 import unicode
-import ./columns { Purpose, person_in }
-import ./identity { Identity, has_declined, is_declined_in }
-import ./intake/report { Mention }
-import ./roster { Profile, Stage, Volunteer }
-import ./sheet { Row, Sheet }
+import ../columns { Purpose, person_in }
+import ../identity { Identity, has_declined, is_declined_in }
+import ../roster { Profile, Stage, Volunteer }
+import ../sheet { Row, Sheet }
+import ./report { Mention }
 
 fn says_declined(text: Str) -> Bool {
   unicode
