@@ -1,15 +1,15 @@
 // Brings a spreadsheet's people onto the board. Each of its steps has a file in intake/.
 import ./board { Board }
 import ./catalog { only_adds_new_names }
-import ./columns { Purpose, check_purposes, person_in }
-import ./identity { Identity, doubt_about, is_index_of }
+import ./columns { Purpose, check_purposes }
+import ./identity { Identity, is_index_of }
 import ./intake/cards { enter, yields_to_refusal }
 import ./intake/mentions { columns_saying_declined, find_mentions, is_noticed }
 import ./intake/promises {
-  are_named, are_newcomers, has_refused, is_taken_in, is_unclear, keeps_identities, keeps_stages,
+  are_named, are_newcomers, has_refused, is_taken_in, keeps_identities, keeps_stages,
 }
 import ./intake/report { LeftOut, Refusal, Report }
-import ./intake/rows { read_person, read_traits }
+import ./intake/rows { name_for, read_person, read_traits }
 import ./intake/switches { after_switching, switches_between }
 import ./roster { Profile, Volunteer, keeps_refusals, keeps_strikes }
 import ./sheet { Row, Sheet }
@@ -67,56 +67,23 @@ pub fn take_in(edit board: Board, sheet: Sheet, purposes: [Purpose], now: Moment
   check_purposes(purposes)
   var report = Report {}
   var identities = board.roster.volunteers.map(it => Identity(it.profile))
+  before = original.roster.volunteers
   for done, row in sheet.rows {
-    invariant are_newcomers(board.roster.volunteers, old board.roster.volunteers.size)
-    invariant every it in sheet.rows[..done] {
-      is_taken_in(old board.roster.volunteers, board.roster.volunteers, it, purposes)
-    }
-
-    invariant are_named(board.roster.volunteers, old board.roster.volunteers.size)
     invariant is_index_of(identities, board.roster.volunteers)
-    invariant keeps_strikes(original.roster.volunteers, board.roster.volunteers)
-    invariant keeps_identities(old board.roster.volunteers, board.roster.volunteers)
-
-    person = person_in(row, purposes)
-    if person.name.is_empty() and Identity(person).find_by_address(identities) is none {
-      report.left_out.push(LeftOut { line: row.line, problem: :no_name })
-      continue
+    invariant keeps_strikes(before, board.roster.volunteers)
+    invariant keeps_identities(before, board.roster.volunteers)
+    invariant are_newcomers(board.roster.volunteers, before.size)
+    invariant are_named(board.roster.volunteers, before.size)
+    invariant every it in sheet.rows[..done] {
+      is_taken_in(before, board.roster.volunteers, it, purposes)
     }
 
-    (given, stage) = read_person(row, purposes) catch problem {
-      report.left_out.push(LeftOut { line: row.line, problem })
-      continue
-    }
+    take_row(edit board, edit identities, edit report, before, sheet.headings, row, purposes, now)
 
-    if doubt_about(given, identities, board.roster.volunteers) is some(doubt) {
-      prove is_unclear(board.roster.volunteers, given.name)
-      prove is_taken_in(old board.roster.volunteers, board.roster.volunteers, row, purposes)
-      report.left_out.push(LeftOut { line: row.line, problem: :in_doubt(doubt, given.name) })
-      continue
-    }
-
-    if stage == :declined and Identity(given).find_in(identities) is some(at) {
-      note_refusal(edit report, row, given, board.roster.volunteers[at])
-    }
-
-    traits = read_traits(edit board, sheet.headings, row, purposes)
-    is_new = enter(
-      edit board,
-      edit identities,
-      original.roster.volunteers,
-      Profile { ..given, traits },
-      stage,
-      now,
-    )
-
-    // These two steps keep the proof quick.
-    prove is_taken_in(old board.roster.volunteers, board.roster.volunteers, row, purposes)
+    // This step keeps the proof quick.
     prove every it in sheet.rows[..done] {
-      is_taken_in(old board.roster.volunteers, board.roster.volunteers, it, purposes)
+      is_taken_in(before, board.roster.volunteers, it, purposes)
     }
-
-    if is_new { report.added += 1 } else { report.known += 1 }
   }
 
   report.switches = switches_between(original.catalog, board.catalog)
@@ -125,12 +92,52 @@ pub fn take_in(edit board: Board, sheet: Sheet, purposes: [Purpose], now: Moment
   report
 }
 
-// Says what this row's refusal is about to do to the person's card.
-fn note_refusal(edit report: Report, row: Row, given: Profile, card: Volunteer) {
+// Enters the row's person, or reports why the row is left out. `before` has the cards as they were
+// before the import.
+fn take_row(
+  edit board: Board,
+  edit identities: List<Identity>,
+  edit report: Report,
+  before: [Volunteer],
+  headings: [Text],
+  row: Row,
+  purposes: [Purpose],
+  now: Moment,
+) {
+  proved require is_index_of(identities, board.roster.volunteers)
+  proved require keeps_identities(before, board.roster.volunteers)
+  claim if succeeds { is_taken_in(before, board.roster.volunteers, row, purposes) }
+  claim if are_named(old board.roster.volunteers, before.size) {
+    are_named(board.roster.volunteers, before.size)
+  }
+
+  (given, stage) = read_person(row, purposes, identities, board.roster.volunteers) catch problem {
+    report.left_out.push(LeftOut { line: row.line, problem })
+    return
+  }
+
+  if stage == :declined {
+    note_refusal(edit report, row.line, given, identities, board.roster.volunteers)
+  }
+
+  traits = read_traits(edit board, headings, row, purposes)
+  is_new = enter(edit board, edit identities, before, Profile { ..given, traits }, stage, now)
+  if is_new { report.added += 1 } else { report.known += 1 }
+}
+
+// Says what a row's refusal is about to do to the person's card, if they have one.
+fn note_refusal(
+  edit report: Report,
+  line: Int,
+  person: Profile,
+  identities: [Identity],
+  cards: [Volunteer],
+) {
+  card = cards[Identity(person).find_in(identities) else return]
   if yields_to_refusal(card.stage) {
-    report.moves.push(Refusal { line: row.line, name: card.profile.name, stage: card.stage })
+    report.moves.push(Refusal { line, name: card.profile.name, stage: card.stage })
   } else if card.stage != :declined {
-    name = if given.name.is_empty() { card.profile.name } else { given.name }
-    report.unheeded.push(Refusal { line: row.line, name, stage: card.stage })
+    name = name_for(person, identities, cards)
+    report.unheeded.push(Refusal { line, name, stage: card.stage })
   }
 }

@@ -3,9 +3,10 @@
 import unicode
 import ../columns { Purpose, person_in }
 import ../identity { Identity, has_declined, is_declined_in }
-import ../roster { Profile, Stage, Volunteer }
+import ../roster { Stage, Volunteer }
 import ../sheet { Row, Sheet }
 import ./report { Mention }
+import ./rows { name_for }
 
 fn says_declined(text: Str) -> Bool {
   unicode
@@ -57,12 +58,6 @@ pub fn find_mentions(sheet: Sheet, purposes: [Purpose], cards: [Volunteer]) -> L
   }
 
   mentions
-}
-
-fn name_for(person: Profile, identities: [Identity], cards: [Volunteer]) -> Text {
-  if not person.name.is_empty() { return person.name }
-  if Identity(person).find_by_address(identities) is some(at) { return cards[at].profile.name }
-  if person.email.is_empty() { "someone with no name" } else { person.email }
 }
 
 test says_declined {

@@ -1,10 +1,10 @@
 // The words that an import's claims are written in. None of this runs.
 import unicode
-import ../columns { Purpose }
+import ../columns { Purpose, person_in }
 import ../identity { is_same_person, person_key, shares_address }
 import ../roster { Profile, Stage, Volunteer }
 import ../sheet { Row }
-import ./rows { read_person }
+import ./rows { has_bad_address, read_stage }
 
 // A file may be older than the board, so the only move that it can make is to record a refusal, and
 // it never moves an active tester.
@@ -81,6 +81,7 @@ pub spec fn is_unclear(cards: [Volunteer], name: Str) -> Bool {
   }
 }
 
+// If the row's address and stage can be read, it has a card, unless it's unclear whose row it is.
 // `before` has the cards as they were before the import.
 pub spec fn is_taken_in(
   before: [Volunteer],
@@ -88,12 +89,13 @@ pub spec fn is_taken_in(
   row: Row,
   purposes: [Purpose],
 ) -> Bool {
-  if read_person(row, purposes) returns person {
-    is_recorded(cards, person.0, person.1)
-      or if person.0.name.is_empty() {
-        not before.any(it => shares_address(person.0, it.profile))
+  person = person_in(row, purposes)
+  if not has_bad_address(person) and read_stage(row, purposes) returns stage {
+    is_recorded(cards, person, stage)
+      or if person.name.is_empty() {
+        not before.any(it => shares_address(person, it.profile))
       } else {
-        is_unclear(cards, person.0.name)
+        is_unclear(cards, person.name)
       }
   }
 }
