@@ -11,15 +11,13 @@ import ./intake/promises {
 import ./intake/report { LeftOut, Refusal, Report }
 import ./intake/rows { name_for, read_person, read_traits }
 import ./intake/switches { after_switching, switches_between }
-import ./roster { Profile, Volunteer, keeps_refusals, keeps_strikes }
+import ./roster { Profile, Volunteer, keeps_strikes }
 import ./sheet { Row, Sheet }
 
 // If this fails, the board is left part changed, so give it a copy.
 pub fn take_in(edit board: Board, sheet: Sheet, purposes: [Purpose], now: Moment) -> Report {
-  claim keeps_stages(old board.roster.volunteers, board.roster.volunteers)
-
   // Someone who declined stays declined, and doesn't come back on a second card.
-  claim keeps_refusals(old board.roster.volunteers, board.roster.volunteers)
+  claim keeps_stages(old board.roster.volunteers, board.roster.volunteers)
   claim are_newcomers(board.roster.volunteers, old board.roster.volunteers.size)
 
   // Nor can a later import or the form let them in.

@@ -173,7 +173,6 @@ pub fn Roster.add(edit self, profile: Profile, stage: Stage, now: Moment) {
 
 pub fn Roster.update(edit self, id: VolunteerId, profile: Profile) {
   claim @volunteers.size == old @volunteers.size
-  claim every at, before in old @volunteers { @volunteers[at].stage == before.stage }
   claim every at, before in old @volunteers {
     @volunteers[at] == if before.id == id { before.with_profile(profile) } else { before }
   }
@@ -235,27 +234,11 @@ pub fn can_move(from: Stage, to: Stage) -> Bool {
 // A move by hand records what has happened, so it's allowed even when every place is held.
 pub fn Roster.move(edit self, id: VolunteerId, to: Stage, now: Moment) {
   claim @volunteers.size == old @volunteers.size
-  claim every at, before in old @volunteers {
-    if before.id != id { @volunteers[at] == before }
-  }
 
+  // Only this card's stage and date can change, and only a move to Waiting takes back a refusal.
   claim every at, before in old @volunteers {
-    if before.stage == :declined { @volunteers[at].stage is :declined | :waiting }
-  }
-
-  claim every at, before in old @volunteers {
-    if before.id == id and before.stage != :declined { @volunteers[at].stage == to }
-  }
-
-  // Only a move to Waiting takes back a refusal.
-  claim every at, before in old @volunteers {
-    if before.id == id and before.stage == :declined {
-      (@volunteers[at].stage == :waiting) == (to == :waiting)
-    }
-  }
-
-  claim every at, before in old @volunteers {
-    @volunteers[at].id == before.id and @volunteers[at].profile == before.profile
+    moves = before.id == id and before.stage != to and (before.stage != :declined or to == :waiting)
+    @volunteers[at] == if moves { Volunteer { ..before, stage: to, since: now } } else { before }
   }
 
   found = @volunteers.find_where(it => it.id == id) else return
