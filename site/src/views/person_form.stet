@@ -5,15 +5,33 @@ import ../navigation
 import ../rules/catalog { Category, TraitId }
 import ../rules/choices { Choices }
 import ../rules/identity { find_twin }
-import ../rules/roster { Profile, Volunteer }
+import ../rules/roster { Profile, Volunteer, VolunteerId }
 import ../state
 import ./parts { FormModal }
 
-// `person` is the card as it was when the form opened, and `traits` are what its ids meant then.
-fn problem_with(profile: Profile, person: Volunteer?, traits: Choices) -> Text? {
-  if person is some(opened)
-      and (state.board.roster.get(opened.id)?.profile != opened.profile
-        or traits.ids_in(state.board.catalog) != opened.profile.traits) {
+// What's in the form's fields.
+data Draft { name: Text, email: Text, note: Text, traits: Choices }
+
+fn Draft.new(profile: Profile) -> Draft {
+  traits = Choices(state.board.catalog, profile.traits)
+  Draft { name: profile.name, email: profile.email, note: profile.note, traits }
+}
+
+fn Draft.profile(self) -> Profile {
+  Profile { name: @name, email: @email, note: @note, traits: @traits.ids_in(state.board.catalog) }
+}
+
+// The names of the chosen traits that the board no longer has.
+fn Draft.dropped(self) -> List<Text> { @traits.dropped_from(state.board.catalog) }
+
+// Whether the card says something else than it did, even if it has the same ids for its traits.
+fn has_changed(id: VolunteerId, opened: Draft) -> Bool {
+  state.board.roster.get(id)?.profile != opened.profile() or not opened.dropped().is_empty()
+}
+
+// `card` is none for a new volunteer, and `opened` is what the form held when it opened.
+fn problem_with(profile: Profile, card: VolunteerId?, opened: Draft) -> Text? {
+  if card is some(id) and has_changed(id, opened) {
     return "This card has changed since you opened it, and saving would undo that. Cancel, and edit it again."
   }
 
@@ -22,13 +40,13 @@ fn problem_with(profile: Profile, person: Volunteer?, traits: Choices) -> Text? 
     return "That isn't an email address."
   }
 
-  twin = try find_twin(state.board.roster, profile, person?.id)
+  twin = try find_twin(state.board.roster, profile, card)
   "{twin.profile.name} is already on the board, under {twin.stage.label}. Two different people need different email addresses."
 }
 
-fn save(profile: Profile, person: Volunteer?) {
+fn save(profile: Profile, card: VolunteerId?) {
   now = Clock.now()
-  if person?.id is some(id) {
+  if card is some(id) {
     state.change("Saved {profile.name}.", it => it.update_volunteer(id, profile))
   } else {
     state.change("Added {profile.name} to Waiting.", it => it.add_volunteer(profile, :waiting, now))
@@ -36,19 +54,15 @@ fn save(profile: Profile, person: Volunteer?) {
 }
 
 pub view PersonForm(person: Volunteer?) {
-  var opened = person
-  var draft = person?.profile else Profile { name: "" }
-  var opened_traits = Choices(state.board.catalog, @draft.traits)
-  var chosen = @opened_traits
+  var opened = Draft(person?.profile else Profile { name: "" })
+  var draft = @opened
   var has_tried = false
+  live dropped = @draft.dropped()
   live profile = Profile {
-    ..@draft,
+    ..@draft.profile(),
     name: unicode.trim(@draft.name),
     email: unicode.trim(@draft.email),
-    traits: @chosen.ids_in(state.board.catalog),
   }
-
-  live dropped = @chosen.dropped_from(state.board.catalog)
 
   fn submit() {
     @has_tried = true
@@ -57,8 +71,8 @@ pub view PersonForm(person: Volunteer?) {
 
     // If another tab has only just taken a trait away, that's shown before anything is saved.
     if @dropped.size > seen { return }
-    if problem_with(@profile, @opened, @opened_traits) is not none { return }
-    save(@profile, @opened)
+    if problem_with(@profile, person?.id, @opened) is not none { return }
+    save(@profile, person?.id)
     navigation.close()
   }
 
@@ -71,9 +85,9 @@ pub view PersonForm(person: Volunteer?) {
         </label>
         for category in state.board.catalog.categories {
           if category.allows_several {
-            <TraitTicks category={category} chosen={edit @chosen}/>
+            <TraitTicks category={category} chosen={edit @draft.traits}/>
           } else {
-            <TraitField category={category} chosen={edit @chosen}/>
+            <TraitField category={category} chosen={edit @draft.traits}/>
           }
         }
       </div>
@@ -83,7 +97,7 @@ pub view PersonForm(person: Volunteer?) {
         </p>
       }
       <label>"Note" <textarea value={edit @draft.note}></textarea></label>
-      if @has_tried and problem_with(@profile, @opened, @opened_traits) is some(problem) {
+      if @has_tried and problem_with(@profile, person?.id, @opened) is some(problem) {
         <p class="danger" role="alert">{problem}</p>
       }
       <footer>
