@@ -13,7 +13,7 @@ pub view Card(person: Volunteer) {
   <article class="person" class.suggested={@is_suggested}>
     <header>
       <NameButton person={person}/>
-      <MoveMenu person={person}/>
+      <CardMenu person={person}/>
     </header>
     <ul class="traits">
       for it in state.board.catalog.look_up(person.profile.traits) {
@@ -34,7 +34,8 @@ pub view Card(person: Volunteer) {
   </article>
 }
 
-view MoveMenu(person: Volunteer) {
+// Moves a card, and pins or unpins it.
+view CardMenu(person: Volunteer) {
   <menus.Menu class="ghost icon small" aria-label="Change the stage of {person.profile.name}">
     view label() { <Icon name={icons.ellipsis}/> }
     for stage in Stage.all if can_move(person.stage, stage) {
