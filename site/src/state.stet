@@ -12,7 +12,7 @@ import extra/undo { History }
 import widgets/dialog
 import widgets/toasts
 
-const board_key = "board"
+pub const board_key = "board"
 
 var sample = sample_board(Clock.now())
 live saved = storage.slot(board_key, @sample, on.outside_change: forget_history())
@@ -23,6 +23,7 @@ var history = History<Board>.new(max_steps: 100)
 var skips: List<(VolunteerId, Text)> = []
 
 pub live board = @saved.value
+pub live is_unreadable = @saved.is_unreadable
 pub live tallies = coverage.tally(@board)
 pub live tally_of = Map.of(@tallies, it => (it.pair, it))
 pub live can_undo = @history.can_undo()
@@ -49,16 +50,6 @@ task remember_shortlist {
   restart on @shortlist
 
   @last_shortlist = @shortlist
-}
-
-// The text of each saved board that couldn't be read, and hasn't been discarded.
-pub var unread: List<Text> = []
-live other_tabs = storage.watch(board_key, on.outside_change: find_unread())
-
-task notice_unread {
-  restart on @board, @saved.is_unreadable
-
-  find_unread()
 }
 
 pub fn impact_of(person: Volunteer) -> List<Pair> { @impacts.get(person.id) else [] }
@@ -97,6 +88,14 @@ pub fn forget_skips() { @skips = [] }
 
 // Takes in what another tab has only just saved, which this one may not have heard of yet.
 pub fn catch_up() { @saved.read_again() }
+
+// Erases a save that couldn't be read. Any changes on the screen weren't saved anywhere while it
+// was there, so they take its place.
+pub fn erase_unreadable() {
+  shown = copy @saved.found
+  _ = Storage.set(:local, board_key, none)
+  if shown is some(unsaved) { @saved.set(unsaved) }
+}
 
 // Asks before a change. A yes only counts for the board that the person was asked about.
 pub fn confirm(title: Str, detail: Str, accept: Str, is_destructive: Bool = true) -> Bool {
@@ -152,31 +151,4 @@ fn travel(is_back: Bool) {
 fn forget_history() {
   @history.clear()
   offer_undo.stop()
-}
-
-// Before the slot saves over a text that it can't read, it copies that to "board.unread", or if
-// that's taken to "board.unread.2" and so on.
-fn unread_keys() -> List<Text> {
-  Storage.keys(:local).filter(key => {
-    key.starts_with("{board_key}.unread") or (key == board_key and @saved.is_unreadable)
-  })
-}
-
-fn find_unread() {
-  @unread = Set.of(unread_keys().filter_map(key => Storage.get(:local, key))).keys()
-}
-
-pub action discard_unread(text: Text) {
-  skip if running
-
-  detail = "This can't be undone, so download it first if you might need it. The board on the screen stays as it is."
-  if not await confirm("Discard the board that couldn't be read?", detail, "Discard") { return }
-
-  shown = copy @saved.found
-  keys = unread_keys().filter(key => Storage.get(:local, key) == text)
-  for key in keys { _ = Storage.set(:local, key, none) }
-
-  // If the text was in the board's own place, then the board on the screen isn't saved anywhere.
-  if keys.has(board_key) and shown is some(unsaved) { @saved.set(unsaved) }
-  find_unread()
 }

@@ -4,6 +4,7 @@ import json
 import uploads
 import widgets/toasts
 import ../navigation
+import ../rescue
 import ../rules/backup { forgotten_refusals }
 import ../rules/board { Board, SavedBoard }
 import ../rules/export { write_sheet }
@@ -44,14 +45,14 @@ pub view Keeping() {
 }
 
 pub view UnreadNotices() {
-  for at, text in state.unread key text {
+  for at, text in rescue.unread key text {
     <aside class="unread">
       <strong class="danger" role="alert">"Your saved board couldn't be read."</strong>
-      if state.unread.size > 1 { <span>"Text {at + 1} of {state.unread.size}"</span> }
+      if rescue.unread.size > 1 { <span>"Text {at + 1} of {rescue.unread.size}"</span> }
       <button class="link" on.click={Files.download(File([text], "unreadable-board.txt"))}>
         "Download its text"
       </button>
-      <button class="link" on.click={state.discard_unread(text)}>"Discard its text"</button>
+      <button class="link" on.click={rescue.discard_unread(text)}>"Discard its text"</button>
     </aside>
   }
 }
