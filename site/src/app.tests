@@ -2,12 +2,45 @@ import test_tabs { css, open_tab }
 import ./rules/board { Board }
 import ./rules/helpers { add_person, at_every_stage, board_of, category_id, pair_of }
 import ./rules/roster { Stage }
-import ./testing { open_board, places, squares, suggested }
+import ./testing { figures, open_board, places, preview, squares, suggested, verdict }
 
 with test_tabs
 
 test "a first visit shows the sample" {
   expect places(open_tab("/")) == "6 free 24 of 30 places held"
+}
+
+test "the example in README.md goes as it says" {
+  tab = open_tab("/")
+  tab.click("Import your volunteers")
+  tab.paste(
+    "Or paste from a spreadsheet",
+    """
+      Name,Email,Stage,OS,Editor
+      Ann,ann@example.com,Active,Mac,Vim
+      Bob,bob@example.com,,Linux,Vim
+      Cy,cy@example.com,,Mac,Zed
+      Di,di@example.com,,Mac,Vim
+      Ed,ed@example.com,Declined,Linux,Zed
+      """,
+  )
+  tab.click("Continue")
+  expect preview(tab) == ["5 new volunteers."] and tab.is_checked("Clear the sample board first")
+  tab.click("Import")
+  expect suggested(tab) == ["Bob", "Cy"]
+  expect verdict(tab) == "2 invitations would fill 2 of 3 open gaps. No other choice fills more."
+
+  tab.click("Invite Bob")
+  expect suggested(tab) == ["Cy"] and places(tab) == "28 free 2 of 30 places held"
+  expect figures(tab) == "0 1 1 2" and tab.has_text(css("#confirmed .headline"), "25% confirmed")
+
+  for label in ["Board", "Change the stage of Bob", "Move to Active", "Coverage"] {
+    tab.click(label)
+  }
+
+  expect figures(tab) == "0 2 0 2" and tab.has_text(css("#confirmed .headline"), "50% confirmed")
+  expect tab.texts(css("#hard-to-lose h2")) == ["Hard to lose"]
+  expect tab.texts(css("#hard-to-lose .name")) == ["Ann", "Bob"]
 }
 
 test "shortcuts undo, change the screen and open the help, but leave typing alone" {

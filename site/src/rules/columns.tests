@@ -1,5 +1,5 @@
 import csv
-import ./helpers { board_of, import_text }
+import ./helpers { board_of, import_text, with_categories }
 
 // Guesses the use of a column whose cells are separated by bars. The board has OS, with the trait
 // "Mac, Linux" that used to be "Mac; Linux", and Editor, which allows several answers.
@@ -25,6 +25,12 @@ test guess {
   "OS", "Mac|Linux|Linux, Mac"                         => :several
   "OS", "a|b|a, b|c, d, e, f, g, h, i, j, k, l, m"     => :several
   "Editor", "Vim"                                      => :several
+}
+
+test "a heading such as Status is taken for that before a category of the same name" {
+  board = with_categories([("Status", "Busy"), ("Notes", "None")])
+  sheet = Sheet { headings: ["Status", "Notes", "Status"], rows: [] }
+  expect guess_purposes(sheet, board.catalog) == [:stage, :note, :category]
 }
 
 test "whatever its heading and place, a column of stages is found by its refusals" (

@@ -74,6 +74,21 @@ test "a namesake's address can't bring back someone who declined without giving 
     == [2, 3].map(line => LeftOut { line, problem: :in_doubt(:refusal, "Ann") })
 }
 
+test "the order of namesakes' rows can decide who gets a refusal" {
+  var between = Board(), last = Board()
+  _ = import_text(edit between, "Name,Email,Stage\nSam,a@x.io,\nSam,,declined\nSam,b@x.io,")
+  expect rows_of(between) == ["Sam,a@x.io,Declined,", "Sam,b@x.io,Waiting,"]
+  report = import_text(edit last, "Name,Email,Stage\nSam,a@x.io,\nSam,b@x.io,\nSam,,declined")
+  expect rows_of(last) == ["Sam,a@x.io,Waiting,", "Sam,b@x.io,Waiting,"]
+  expect report.left_out == [LeftOut { line: 4, problem: :in_doubt(:several, "Sam") }]
+}
+
+test "rows that share an address become one card, with the first name and the last traits" {
+  var board = Board()
+  _ = import_text(edit board, "Name,Email,OS\nAnn,qa@x.io,Mac\nBob,qa@x.io,Linux")
+  expect rows_of(board) == ["Ann,qa@x.io,Waiting,,Linux"]
+}
+
 test "a doubtful row is left out and named" {
   var board = Board()
   expect import_text(

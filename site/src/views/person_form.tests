@@ -28,7 +28,7 @@ test "mistakes are explained, and a canceled form leaves nothing behind" {
   tab.click("Save")
   expect tab.texts(css(alert)) == ["Type a name first."]
   tab.type("Name", "Ivy")
-  tab.type("Email", "ivy at home")
+  tab.type("Email", each("ivy at home", "zoë@x.org"))
   tab.click("Save")
   expect tab.texts(css(alert)) == ["That isn't an email address."]
   tab.click("Cancel")

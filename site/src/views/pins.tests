@@ -128,6 +128,14 @@ test "a pin from any tab ends a skip, which unpinning doesn't bring back" {
   expect suggested(tab).has("Di") and not tab.is_visible("Bring back 1 skipped")
 }
 
+test "nor does undoing the pin bring the skip back" {
+  tab = open_board(six_waiting())
+  tab.click("Skip Di")
+  pick_from_menu(tab, "Di", "Pin")
+  tab.click("Undo the last change")
+  expect pinned_cards(tab) == [] and suggested(tab).has("Di")
+}
+
 test "a pin leaves other people's skips alone, and the assurance mentions both" {
   tab = open_board(six_waiting())
   tab.click("Skip Di")

@@ -48,6 +48,14 @@ test "skipping someone offers their place to the next best" {
   expect suggested(tab) == ["Flo"]
 }
 
+test "a skip ends when the page is reloaded" {
+  tab = open_board(at_every_stage())
+  tab.click("Skip Flo")
+  expect suggested(tab) == ["Ed"]
+  tab.reload()
+  expect suggested(tab) == ["Flo", "Ed"]
+}
+
 test "a skip doesn't pass to whoever has that id on a restored board" {
   tab = open_board(board_of([("Ann", :waiting, "Mac Vim")]))
   tab.click("Skip Ann")
